@@ -1,0 +1,56 @@
+// One running service: its breaker, the queue behind that, and its workers. The only way in is
+// `receive`, so no call can get round the breaker.
+import ./breaker { Breaker, Pass }
+import ./shop { Service }
+
+// `index` is the call's position among its request's calls.
+pub data CallId { request: Int, index: Int }
+
+pub type Admission = blocked | rejected(Pass) | accepted(Pass)
+
+pub type Station {
+  pub readonly service: Service,
+  pub breaker: Breaker = Breaker(),
+  pub readonly queue: List<CallId> = [],
+  pub readonly serving: List<CallId> = [],
+}
+  claim @serving.size <= @service.workers
+  claim @serving.size + @queue.size <= @service.workers + @service.queue_limit
+
+pub fn Station.new(service: Service) -> Station { Station { service } }
+
+// Whether a call that came now would have to wait for a worker.
+pub fn Station.is_busy(self) -> Bool { @serving.size + @queue.size >= @service.workers }
+
+pub fn Station.receive(edit self, id: CallId, now: Int) -> Admission {
+  // All that gets past an open breaker is one of its counted trials, after its rest.
+  claim if old @breaker.is_open and result is :accepted(pass) | :rejected(pass) {
+    pass.is_trial
+      and now >= old @breaker.rests_until
+      and @breaker.trials_sent == old @breaker.trials_sent + 1
+  }
+
+  claim if not old @breaker.is_open { result is not :blocked }
+  claim @queue == (if result is :accepted(_) { old @queue + [id] } else { old @queue })
+  claim @serving == old @serving
+
+  pass = @breaker.admit(now) else return :blocked
+  if @serving.size + @queue.size == @service.workers + @service.queue_limit {
+    return :rejected(pass)
+  }
+
+  @queue.push(id)
+  :accepted(pass)
+}
+
+// Gives the oldest call in the queue to a worker, if one is free.
+pub fn Station.start_next(edit self) -> CallId? {
+  if @queue.is_empty() or @serving.size == @service.workers { return none }
+  id = @queue.remove(0)
+  @serving.push(id)
+  id
+}
+
+pub fn Station.release(edit self, id: CallId) {
+  @serving.swap_remove(@serving.find(id) else panic("only a call that has a worker can finish"))
+}
