@@ -1,0 +1,138 @@
+// A customer request, and the tree of calls that it spawns.
+import ./breaker { Pass }
+import ./diagnosis { Origin, Tally }
+import ./ledger { Outcome }
+import ./shop { Journey, Service }
+
+// The position of the customer's own call to the gateway.
+pub const root = 0
+
+// How a call turned out for its caller. A call is dropped when nobody is waiting for it any more,
+// which isn't held against the service.
+pub table Verdict | label: Str {
+  succeeded       | "OK"
+  failed          | "Error"
+  timed_out       | "Timed out"
+  rejected        | "Queue full"
+  blocked         | "Breaker open"
+  dropped         | "Dropped"
+}
+
+// `origin` is none unless the call counts as a failure.
+pub data Ending { verdict: Verdict, at: Int, origin: Origin? = none }
+
+// A call's own work. It would have taken `usual_ms` if the service hadn't been slowed down.
+pub data Work { started_at: Int, ms: Int, usual_ms: Int }
+
+pub data Call {
+  service: Service,
+  sent_at: Int,
+  parent: Int? = none,
+  children: List<Int> = [],
+  attempt: Int = 1,
+  // If this is a retry, or is made for one, the origin of the failure that led to it.
+  provoked_by: Origin? = none,
+  // If every worker was busy when it came, what was holding them up.
+  queued_behind: Origin? = none,
+  pass: Pass? = none,
+  work: Work? = none,
+  // How many of the service's steps are behind it.
+  step: Int = 0,
+  // A call ends when its caller stops waiting, and finishes when the service lets go of it. After a
+  // timeout, it can finish long after it has ended.
+  ending: Ending? = none,
+  finished_at: Int? = none,
+  // When its caller, or one further up, gave up on it.
+  abandoned_at: Int? = none,
+}
+
+pub fn Call.is_trial(self) -> Bool { @pass?.is_trial else false }
+
+// Whether its own work was still unfinished when it was abandoned.
+pub fn Call.is_wasted(self) -> Bool {
+  @work is some(work) and @abandoned_at is some(time) and time < work.started_at + work.ms
+}
+
+pub data Request { id: Int, journey: Journey, calls: List<Call>, outcome: Outcome? = none }
+
+pub fn Request.new(id: Int, journey: Journey, now: Int) -> Request {
+  Request { id, journey, calls: [Call { service: :gateway, sent_at: now }] }
+}
+
+// Whether nothing more can happen to any of its calls.
+pub fn Request.is_settled(self) -> Bool {
+  @calls.all(call => call.ending is not none and call.finished_at is not none)
+}
+
+// Adds a call, and returns its position. A second call in a row to one service is a retry.
+pub fn Request.add_call(edit self, parent: Int, service: Service, now: Int) -> Int {
+  caller = @calls[parent]
+  var call = Call {
+    service,
+    sent_at: now,
+    parent,
+    provoked_by: caller.provoked_by,
+    abandoned_at: caller.abandoned_at,
+  }
+
+  if caller.children.last() is some(previous) and @calls[previous].service == service {
+    call.attempt = @calls[previous].attempt + 1
+    call.provoked_by = @calls[previous].ending?.origin
+  }
+
+  index = @calls.size
+  @calls.push(call)
+  @calls[parent].children.push(index)
+  index
+}
+
+// Marks a call as abandoned, along with whatever is still running for it.
+pub fn Request.abandon(edit self, index: Int, now: Int) {
+  edit call = @calls[index]
+  if call.finished_at is not none or call.abandoned_at is not none { return }
+  call.abandoned_at = now
+  if call.children.last() is some(child) { @abandon(child, now) }
+}
+
+// Blames a timeout on whatever lost the call the most time. If two thirds of the time went on
+// ordinary work, no service is to blame, and the timeout is just too short.
+pub fn Request.origin_of_timeout(self, index: Int, now: Int) -> Origin {
+  call = @calls[index]
+  var lost = Tally()
+  @add_lost_time(index, now, edit lost)
+  if lost.total() * 3 > now - call.sent_at and lost.leader() is some(origin) { return origin }
+  :timeout(call.service)
+}
+
+fn Request.add_lost_time(self, index: Int, now: Int, edit lost: Tally) {
+  call = @calls[index]
+  if call.queued_behind is some(origin) {
+    lost.add(origin, (call.work?.started_at else now) - call.sent_at)
+  }
+
+  @add_time_lost_by_worker(index, now, edit lost)
+}
+
+// Adds the time that a call has lost since it left the queue: to its own slowness, to calls of its
+// own that failed, and within the others.
+pub fn Request.add_time_lost_by_worker(self, index: Int, now: Int, edit lost: Tally) {
+  call = @calls[index]
+  work = call.work else return
+  worked = min(work.ms, now - work.started_at)
+  lost.add(:service(call.service), worked * (work.ms - work.usual_ms) / work.ms)
+
+  for i, child in call.children {
+    if @calls[child].ending?.origin is some(origin) {
+      // The pause before a retry is lost too.
+      next_began = if call.children.get(i + 1) is some(next) {
+        @calls[next].sent_at
+      } else {
+        call.finished_at else now
+      }
+
+      lost.add(origin, next_began - @calls[child].sent_at)
+    } else {
+      @add_lost_time(child, now, edit lost)
+    }
+  }
+}

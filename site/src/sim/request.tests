@@ -1,0 +1,45 @@
+// The gateway works for 4 ms, the cart for 10, and then it calls the sessions.
+fn cart_request(cart_ms: Int = 10) -> Request {
+  var request = Request(1, :add_to_cart, 0)
+  request.calls[root].work = Work { started_at: 0, ms: 4, usual_ms: 4 }
+  cart = request.add_call(root, :cart, 4)
+  request.calls[cart].work = Work { started_at: 4, ms: cart_ms, usual_ms: 10 }
+  _ = request.add_call(cart, :sessions, 4 + cart_ms)
+  request
+}
+
+test "a timeout is traced to the slow service two calls down" {
+  var request = cart_request()
+  request.calls[2].work = Work { started_at: 14, ms: 300, usual_ms: 15 }
+  expect request.origin_of_timeout(root, 100) == :service(:sessions)
+}
+
+test "it's traced to what was slow, and not to what was running when time ran out" {
+  var request = cart_request(cart_ms: 190)
+  request.calls[2].work = Work { started_at: 194, ms: 15, usual_ms: 15 }
+  expect request.origin_of_timeout(root, 200) == :service(:cart)
+}
+
+test "time in a queue is blamed on what held up the workers" {
+  var request = Request(1, :add_to_cart, 0)
+  request.calls[root].queued_behind = :service(:product_db)
+  expect request.origin_of_timeout(root, 3000) == :service(:product_db)
+}
+
+test "if nothing was slow, the timeout is to blame" {
+  var request = cart_request()
+  request.calls[2].work = Work { started_at: 14, ms: 15, usual_ms: 15 }
+  expect request.origin_of_timeout(1, 24) == :timeout(:cart)
+}
+
+test "giving up abandons the calls below, and the retries that they go on to make" {
+  var request = cart_request()
+  request.abandon(1, 20)
+  request.calls[2].ending = Ending { verdict: :failed, at: 29, origin: :service(:sessions) }
+  retry = request.add_call(1, :sessions, 34)
+  request.calls[retry].work = Work { started_at: 34, ms: 15, usual_ms: 15 }
+  expect request.calls.map(call => call.abandoned_at) == [none, 20, 20, 20]
+  expect request.calls.map(call => call.is_wasted()) == [false, false, false, true]
+  expect request.calls[retry].attempt == 2
+  expect request.calls[retry].provoked_by == :service(:sessions)
+}
