@@ -1,0 +1,21 @@
+expect percent(2, 3) == 67 and percent(1, 1000) == 1 and percent(999, 1000) == 99
+expect Counts { first_tries: 10, retries: 25 }.amplification() == 3.5
+expect Counts { succeeded: 3, failed: 1 }.failed_percent() == 25
+expect Counts { work_ms: 500, wasted_ms: 100 }.wasted_percent() == 20
+
+test "the window adds up the last three whole seconds, of the sixty that are kept" {
+  var history = History()
+  for second in 1..=70 {
+    history.current.counts(:cart).retries = second
+    history.current.ended_as(if second == 70 { :timeout } else { :success }) = 1
+    history.current.failures.push(Failure { service: :cart, origin: :service(:cart) })
+    history.end_second()
+  }
+
+  history.current.counts(:cart).retries = 1000
+  window = history.window()
+  expect history.past.size == 60
+  expect window.counts(:cart).retries == 68 + 69 + 70
+  expect window.per_second(window.total().calls()) == 69
+  expect window.success_percent() == 67 and window.failures.size == 3
+}
