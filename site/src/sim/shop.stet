@@ -3,7 +3,7 @@
 // A worker handles one call at a time, and is tied up while it waits on calls of its own.
 // `work_ms` is how long a call's own work takes on average, on a good day.
 pub table Service | label: Str    | workers: Int | queue_limit: Int | work_ms: Int {
-  gateway         | "Gateway"     | 36           | 60               | 4
+  gateway         | "Gateway"     | 24           | 80               | 4
   storefront      | "Storefront"  | 80           | 60               | 12
   search          | "Search"      | 40           | 40               | 25
   checkout        | "Checkout"    | 40           | 40               | 15

@@ -1,0 +1,287 @@
+// The simulation, which moves every call along one millisecond at a time.
+//
+// A call is sent, waits in a queue, gets a worker, does its own work, makes the calls that it
+// needs, and finishes. Meanwhile its caller may give up on it and send another, and unless the
+// service drops abandoned calls, the first one carries on regardless. That's all that a storm
+// needs.
+import random { Rng }
+import ./diagnosis { Failure, Origin, Tally }
+import ./history { History }
+import ./ledger { Ledger, Outcome }
+import ./request { Call, Ending, Request, Verdict, Work, root }
+import ./settings { Change, Policy, Settings }
+import ./shop { Journey, Link, Service }
+import ./station { CallId, Station }
+import ./breaker { Pass }
+
+const retry_pause_ms = 50
+const first_backoff_ms = 200
+
+// Working out what holds up a service reads the tree under each worker, so the answer is reused.
+const holdup_lifetime_ms = 50
+
+type Alarm = work_done | timeout | retry
+data Timer { at: Int, alarm: Alarm, call: CallId }
+data Holdup { origin: Origin, found_at: Int }
+
+pub type World {
+  pub readonly settings: Settings = Settings(),
+  pub readonly ledger: Ledger = Ledger(),
+  pub readonly history: History = History(),
+  pub readonly requests: Map<Int, Request> = Map(),
+  stations: List<Station> = Service.all.map(service => Station(service)),
+  holdups: Map<Service, Holdup> = Map(),
+  // Where each service's latest failure began. A call that its breaker stops is blamed on that too.
+  latest_origins: Map<Service, Origin> = Map(),
+  timers: Heap<Timer> = Heap(),
+  // Each millisecond takes the traffic off this, and the next customer comes when it runs out.
+  until_next_customer: Int = 1,
+  rng: Rng,
+}
+
+pub fn World.new(seed: Int) -> World { World { rng: random.new(seed) } }
+
+pub fn World.now(self) -> Int { @ledger.now }
+
+pub fn World.station(self, service: Service) -> read Station { @stations[Int(service)] }
+
+fn World.call(self, id: CallId) -> edit Call { @requests[id.request].calls[id.index] }
+
+pub fn World.apply(edit self, change: Change) {
+  @settings.apply(change)
+  for service in Service.all {
+    @stations[Int(service)].breaker.set_enabled(@settings.policy(service).has_breaker)
+  }
+}
+
+pub fn World.advance(edit self, ms: Int) {
+  for _ in 0..ms { @tick() }
+}
+
+fn World.tick(edit self) {
+  for id in @ledger.tick() {
+    @count_outcome(id, :timeout)
+    @time_out(CallId { request: id, index: root })
+  }
+
+  @ring_alarms()
+  @let_customer_in()
+  for service in Service.all {
+    while @stations[Int(service)].start_next() is some(id) { @start_work(id) }
+  }
+
+  if @now() % 1000 == 0 {
+    @history.end_second()
+    @requests.retain((_, kept) => not kept.is_settled())
+  }
+}
+
+fn is_sooner(a: Timer, b: Timer) -> Bool { a.at < b.at }
+
+fn World.set_alarm(edit self, ms: Int, alarm: Alarm, call: CallId) {
+  @timers.push(Timer { at: @now() + ms, alarm, call }, is_sooner)
+}
+
+fn World.ring_alarms(edit self) {
+  while @timers.peek() is some(next) and next.at <= @now() {
+    timer = @timers.pop(is_sooner) else return
+
+    // A timeout that wasn't needed can outlive its request.
+    if not @requests.has(timer.call.request) { continue }
+    match timer.alarm {
+      :work_done => @finish_work(timer.call)
+      :timeout => @time_out(timer.call)
+      :retry => @take_step(timer.call)
+    }
+  }
+}
+
+fn World.let_customer_in(edit self) {
+  @until_next_customer -= @settings.traffic
+  if @until_next_customer > 0 { return }
+  @until_next_customer += @rng.between(500, 1500)
+  journey = pick_journey(edit @rng)
+  id = @ledger.start()
+  @requests[id] = Request(id, journey, @now())
+  @send(CallId { request: id, index: root })
+}
+
+fn pick_journey(edit rng: Rng) -> Journey {
+  shares = Journey.all.map(journey => F64(journey.percent))
+  Journey.all[rng.weighted(shares) else panic("the shares add up to 100")]
+}
+
+fn World.send(edit self, id: CallId) {
+  service = @call(id).service
+  has_to_wait = @station(service).is_busy()
+  match @stations[Int(service)].receive(id, @ledger.now) {
+    :blocked => {
+      @history.current.counts(service).blocked += 1
+      @end(id, :blocked, @latest_origins[service])
+    }
+    :rejected(pass) => {
+      @arrive(id, pass)
+      @end(id, :rejected, @holdup(service))
+    }
+    :accepted(pass) => {
+      @arrive(id, pass)
+      if has_to_wait {
+        holdup = @holdup(service)
+        @call(id).queued_behind = holdup
+      }
+
+      if id.index != root {
+        @set_alarm(@settings.policy(service).timeout_ms, :timeout, id)
+      }
+    }
+  }
+}
+
+fn World.arrive(edit self, id: CallId, pass: Pass) {
+  @call(id).pass = pass
+  is_retry = @call(id).provoked_by is not none
+  edit counts = @history.current.counts(@call(id).service)
+  if is_retry { counts.retries += 1 } else { counts.first_tries += 1 }
+}
+
+// What's keeping a service's workers busy. A full queue is only the service's own fault if they
+// aren't stuck on something that it calls.
+fn World.holdup(edit self, service: Service) -> Origin {
+  if shop.callees(service).is_empty() { return :service(service) }
+  if @holdups.get(service) is some(known) and @now() - known.found_at < holdup_lifetime_ms {
+    return known.origin
+  }
+
+  var lost = Tally()
+  for id in @station(service).serving {
+    @requests[id.request].add_time_lost_by_worker(id.index, @now(), edit lost)
+
+    // Even ordinary work is owed to someone else's trouble if it's a retry, or part of a backlog.
+    if @call(id).provoked_by is some(origin) { lost.add(origin, service.work_ms) }
+    if @call(id).queued_behind is some(origin) { lost.add(origin, service.work_ms) }
+  }
+
+  origin = lost.leader() else Origin.service(service)
+  @holdups[service] = Holdup { origin, found_at: @now() }
+  origin
+}
+
+fn World.should_drop(self, id: CallId) -> Bool {
+  call = @call(id)
+  call.abandoned_at is not none and @settings.policy(call.service).drops_abandoned
+}
+
+fn World.start_work(edit self, id: CallId) {
+  if @should_drop(id) { return @finish(id, :dropped, none) }
+  service = @call(id).service
+  usual_ms = @rng.between(service.work_ms / 2, service.work_ms * 3 / 2)
+  ms = usual_ms * @settings.fault(service).slowdown
+  @call(id).work = Work { started_at: @now(), ms, usual_ms }
+  @set_alarm(ms, :work_done, id)
+}
+
+fn World.finish_work(edit self, id: CallId) {
+  (service, is_wasted) = (@call(id).service, @call(id).is_wasted())
+  ms = @call(id).work?.ms else panic("work is finished only after it has started")
+  is_error = @rng.below(100) < @settings.fault(service).error_percent
+
+  edit counts = @history.current.counts(service)
+  counts.jobs += 1
+  counts.work_ms += ms
+  if is_wasted { counts.wasted_ms += ms }
+  if is_error { counts.errors += 1 }
+
+  if is_error { @finish(id, :failed, :service(service)) } else { @take_step(id) }
+}
+
+fn World.current_step(self, id: CallId) -> Link? {
+  shop.steps(@call(id).service, @requests[id.request].journey).get(@call(id).step)
+}
+
+// Makes the next call that this one needs, or finishes it if there are no more.
+fn World.take_step(edit self, id: CallId) {
+  link = @current_step(id) else return @finish(id, :succeeded, none)
+  if @should_drop(id) { return @finish(id, :dropped, none) }
+  index = @requests[id.request].add_call(id.index, link.callee, @ledger.now)
+  @send(CallId { request: id.request, index })
+}
+
+// Frees the call's worker, and answers its caller if that's still listening.
+fn World.finish(edit self, id: CallId, verdict: Verdict, origin: Origin?) {
+  @stations[Int(@call(id).service)].release(id)
+  @call(id).finished_at = @now()
+  if @call(id).ending is none { @end(id, verdict, origin) }
+}
+
+fn World.time_out(edit self, id: CallId) {
+  if @call(id).ending is not none { return }
+  origin = @requests[id.request].origin_of_timeout(id.index, @now())
+  @requests[id.request].abandon(id.index, @ledger.now)
+  @end(id, :timed_out, origin)
+}
+
+// Tells a call's caller how it turned out.
+fn World.end(edit self, id: CallId, verdict: Verdict, origin: Origin?) {
+  ending = Ending { verdict, at: @now(), origin }
+  @call(id).ending = ending
+  if verdict is :blocked | :rejected { @call(id).finished_at = @now() }
+  @count_ending(@call(id).service, ending)
+  @tell_breaker(id, ending)
+
+  if @call(id).parent is some(index) {
+    @resume(CallId { request: id.request, index }, ending, @call(id).attempt)
+  } else if @ledger.answer(id.request, verdict == :succeeded) {
+    @count_outcome(id.request, if verdict == :succeeded { :success } else { :failure })
+  }
+}
+
+fn World.count_ending(edit self, service: Service, ending: Ending) {
+  if ending.verdict == :succeeded { @history.current.counts(service).succeeded += 1 }
+  if ending.origin is some(origin) {
+    @history.current.counts(service).failed += 1
+    @history.current.failures.push(Failure { service, origin })
+    @latest_origins[service] = origin
+  }
+}
+
+fn World.tell_breaker(edit self, id: CallId, ending: Ending) {
+  service = @call(id).service
+  pass = @call(id).pass else return
+
+  // A dropped call says nothing about the service. But a breaker would wait forever for a trial
+  // that's never answered, so that one counts as failed.
+  if ending.verdict == :dropped and not pass.is_trial { return }
+  rest_ms = @settings.policy(service).rest_seconds * 1000
+  @stations[Int(service)].breaker.record(pass, ending.verdict == :succeeded, ending.at, rest_ms)
+}
+
+// Carries on with a call, now that its `attempt` at the current step has ended.
+fn World.resume(edit self, id: CallId, ending: Ending, attempt: Int) {
+  link = @current_step(id) else panic("a call is waiting only during one of its steps")
+  policy = @settings.policy(link.callee)
+  if ending.verdict == :dropped { return @finish(id, :dropped, none) }
+
+  if ending.verdict != :succeeded {
+    if attempt <= policy.retries {
+      return @set_alarm(pause_ms(policy, attempt, edit @rng), :retry, id)
+    }
+
+    if not link.is_optional { return @finish(id, :failed, ending.origin) }
+  }
+
+  @call(id).step += 1
+  @take_step(id)
+}
+
+// Backoff doubles the pause after each attempt, and varies it so that callers don't return
+// together.
+fn pause_ms(policy: Policy, attempt: Int, edit rng: Rng) -> Int {
+  if not policy.backs_off { return retry_pause_ms }
+  middle = first_backoff_ms << (attempt - 1)
+  rng.between(middle / 2, middle * 3 / 2)
+}
+
+fn World.count_outcome(edit self, id: Int, outcome: Outcome) {
+  @requests[id].outcome = outcome
+  @history.current.ended_as(outcome) += 1
+}

@@ -1,0 +1,136 @@
+import ./history { Period }
+import ./settings { PolicyChange }
+
+fn run(edit world: World, changes: List<Change>, seconds: Int) -> Period {
+  for change in changes { world.apply(change) }
+  world.advance(seconds * 1000)
+  world.history.window()
+}
+
+fn storm() -> World {
+  var world = World(1)
+  _ = run(edit world, [:slowdown(:product_db, 5)], 15)
+  world
+}
+
+test "on a good day nothing fails, nothing is retried and nothing is wasted" {
+  var world = World(1)
+  total = run(edit world, [], 30).total()
+  expect 1170 <= world.ledger.started <= 1230
+  expect world.ledger.failures == 0 and world.ledger.timeouts == 0
+  expect total.retries == 0 and total.wasted_ms == 0
+}
+
+test "one slow database takes down the shop, and only it is named" {
+  window = storm().history.window()
+  expect window.success_percent() == 0 and window.total().wasted_percent() == 100
+  expect diagnosis.causes(window.failures) == [:service(:product_db)]
+  expect diagnosis.standing(:gateway, window.failures) == :symptom
+}
+
+test "the storm outlives the fault, until the retries are reined in" {
+  var world = storm()
+  expect run(edit world, [:slowdown(:product_db, 1)], 20).success_percent() == 0
+  cure = each(PolicyChange.retries(0), PolicyChange.breaker(true), PolicyChange.dropping(true))
+  expect run(edit world, [:policy(:everywhere, cure)], 15).success_percent() == 100
+}
+
+test "three layers that each try three times call a broken database 27 times" {
+  var world = World(1)
+  _ = run(edit world, [:traffic(5), :errors(:product_db, 100)], 5)
+  _ = run(edit world, [:traffic(0)], 30)
+  first_tries = world.history.past.sum(second => second.counts(:product_db).first_tries)
+  expect first_tries > 0
+  expect world.history.past.sum(second => second.counts(:product_db).calls()) == 27 * first_tries
+}
+
+test "backoff doubles the pause before each retry" (seed: Int) {
+  var rng = random.new(seed)
+  expect pause_ms(Policy {}, 3, edit rng) == 50
+  expect 100 <= pause_ms(Policy { backs_off: true }, 1, edit rng) <= 300
+  expect 400 <= pause_ms(Policy { backs_off: true }, 3, edit rng) <= 1200
+}
+
+// A session at the controls: each change is followed by a wait.
+type Pause = Int where 0 <= it <= 3
+type Session = List<(Change, Pause)> where it.size <= 8
+
+test "every request ends once, with the outcome of its own call" (
+  session: Session,
+  starts_in_storm: Bool,
+) {
+  set_time_limit(120s)
+  var world = World(2), outcomes = Map<Int, Outcome>()
+  if starts_in_storm { world.apply(:slowdown(:product_db, 8)) }
+  for (change, pause) in session + [(:traffic(0), 3)] {
+    world.apply(change)
+
+    // Settled requests are forgotten on the second, so they're read just before it.
+    for _ in 0..pause {
+      world.advance(999)
+      for id, seen in world.requests {
+        expected: Outcome? = match seen.calls[root].ending?.verdict {
+          none => none
+          some(:succeeded) => :success
+          some(:timed_out) => :timeout
+          else => :failure
+        }
+
+        expect seen.outcome == expected and world.ledger.waiting.has(id) == (expected is none)
+        if expected is some(outcome) { expect outcomes.get_or_insert(id, outcome) == outcome }
+      }
+
+      world.advance(1)
+    }
+  }
+
+  charted = Outcome.all.map(outcome => world.history.past.sum(second => second.ended_as(outcome)))
+  expect charted == [world.ledger.successes, world.ledger.failures, world.ledger.timeouts]
+  expect charted.sum() == world.ledger.started
+}
+
+// This judges the diagnosis by the faults that were really switched on, which it never sees.
+test "a service that calls others is never named unless it was given a fault" (
+  session: Session,
+  broken: Service,
+  seed: Int,
+) {
+  set_time_limit(120s)
+  var world = World(seed), faulty = Set<Service>()
+  for (change, pause) in [(Change.slowdown(broken, 20), 3)] + session {
+    if change is :slowdown(service, 2..=20) | :errors(service, 1..=100) { faulty.add(service) }
+    for origin in diagnosis.causes(run(edit world, [change], pause).failures) {
+      if origin is :service(service) {
+        expect faulty.has(service) or shop.callees(service).is_empty()
+      }
+    }
+  }
+}
+
+test "whichever service throws errors is the first one named" {
+  broken = Service.all[each(0..12)]
+  var world = World(3)
+  failures = run(edit world, [:errors(broken, 60)], 8).failures
+  expect diagnosis.causes(failures).first() == :service(broken)
+}
+
+test "in a storm, only trial calls reach a database whose breaker is open" {
+  var world = storm(), trials = 0
+  world.apply(:policy(:only(:product_db), :breaker(true)))
+  world.apply(:policy(:everywhere, :dropping(each(false, true))))
+  world.apply(:errors(:product_db, 100))
+  for _ in 0..10_000 {
+    was_open = world.station(:product_db).breaker.is_open
+    world.advance(1)
+    database = world.station(:product_db)
+    if not was_open or not database.breaker.is_open { continue }
+    for id in database.queue + database.serving {
+      if world.call(id).sent_at < world.now() { continue }
+      expect world.call(id).is_trial()
+      trials += 1
+    }
+  }
+
+  // Ten seconds hold at most three rests.
+  expect 1 <= trials <= 9
+}
