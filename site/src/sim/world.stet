@@ -45,6 +45,11 @@ pub fn World.now(self) -> Int { @ledger.now }
 
 pub fn World.station(self, service: Service) -> read Station { @stations[Int(service)] }
 
+// How many of a service's workers are tied up by calls that nobody is waiting for.
+pub fn World.abandoned_workers(self, service: Service) -> Int {
+  @station(service).serving.count(id => @call(id).abandoned_at is not none)
+}
+
 fn World.call(self, id: CallId) -> edit Call { @requests[id.request].calls[id.index] }
 
 pub fn World.apply(edit self, change: Change) {

@@ -1,0 +1,58 @@
+// The page's state: the running shop, and what the engineer is looking at.
+import ./sim/report { Report }
+import ./sim/shop { Service }
+import ./sim/world { World }
+
+// The same seed every time makes two tries at a problem comparable.
+const seed = 7
+
+// The shop has been open for a while when she arrives, so that there's something to see.
+const warm_up_ms = 15_000
+
+// A hidden tab gets no frames, and shouldn't have to catch up when it's shown again.
+const longest_frame_ms = 250.0
+
+pub table Speed | label: Str | factor: F64 {
+  slow          | "¼×"       | 0.25
+  normal        | "1×"       | 1.0
+  fast          | "4×"       | 4.0
+}
+
+pub var world = warmed_up()
+pub var report = Report(@world.history, @world.now())
+pub var is_paused = false
+pub var speed = Speed.normal
+pub var selected = Service.product_db
+
+pub live settings = @world.settings
+
+fn warmed_up() -> World {
+  var fresh = World(seed)
+  fresh.advance(warm_up_ms)
+  fresh
+}
+
+pub fn toggle_pause() { @is_paused = not @is_paused }
+
+pub fn set_speed(speed: Speed) { @speed = speed }
+
+pub fn select(service: Service) { @selected = service }
+
+fn advance(ms: Int) {
+  @world.advance(ms)
+  if @world.now() / 1000 != @report.second { @report = Report(@world.history, @world.now()) }
+}
+
+task run_shop {
+  run while not @is_paused
+
+  var last_frame = await Window.next_frame(), owed_ms = 0.0
+  loop {
+    frame = await Window.next_frame()
+    owed_ms += min(frame - last_frame, longest_frame_ms) * @speed.factor
+    last_frame = frame
+    whole_ms = owed_ms.floor()
+    owed_ms -= whole_ms
+    advance(whole_ms.to_int() else panic("a frame's time is a number"))
+  }
+}

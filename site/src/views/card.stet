@@ -1,0 +1,94 @@
+// One service on the map. It's drawn from its own top left corner.
+import ../session
+import ../sim/shop { Service }
+import ./layout { card_height, card_width }
+import ./words
+
+const gauge_left = 60.0
+const gauge_width = 88.0
+
+pub view Card(service: Service) {
+  live counts = session.report.window.counts(service)
+  live standing = session.report.standing(service)
+  live fault = words.fault(session.settings.fault(service))
+  center = layout.center(service)
+
+  <g
+    id="service-{service.name}"
+    class="service {@standing.name}"
+    transform="translate({center.x - card_width / 2.0} {center.y - card_height / 2.0})"
+    role="button"
+    tabindex="0"
+    aria-label="{service.label}, {@standing.name}"
+    aria-pressed={session.selected == service}
+    on.click={session.select(service)}
+    on.keydown.enter={session.select(service)}
+    on.keydown.space.prevent={session.select(service)}
+  >
+    <rect class="halo" x="-4" y="-4" width={card_width + 8.0} height={card_height + 8.0} rx="14"/>
+    <rect class="body" width={card_width} height={card_height} rx="10"/>
+    <text class="name" x="12" y="23">{service.label}</text>
+    if @counts.amplification() is some(factor) and factor >= 1.05 {
+      <text class="amplification" x="148" y="23">{words.times(factor)}</text>
+    }
+    <text class="rate" x="12" y="41">"{session.report.window.per_second(@counts.calls())}/s"</text>
+    if @counts.failed > 0 {
+      <text class="failing" x="148" y="41">
+        "{words.percent(@counts.failed_percent())} failing"
+      </text>
+    }
+    <Gauges service={service}/>
+    if @standing != :healthy {
+      <g class="standing">
+        <rect x="96" y="-9" width="66" height="17" rx="8.5"/>
+        <text x="129" y="3">{@standing.name}</text>
+      </g>
+    }
+    if not @fault.is_empty() {
+      width = 14.0 + 6.2 * F64(@fault.char_count())
+      <g class="fault">
+        <rect x={(card_width - width) / 2.0} y="76" width={width} height="17" rx="8.5"/>
+        <text x={card_width / 2.0} y="88">{@fault}</text>
+      </g>
+    }
+  </g>
+}
+
+fn filled(count: Int, most: Int) -> F64 { gauge_width * F64(count) / F64(most) }
+
+view Gauges(service: Service) {
+  live busy = session.world.station(service).serving.size
+  live abandoned = session.world.abandoned_workers(service)
+  live queued = session.world.station(service).queue.size
+
+  <g class="gauges">
+    <text x="12" y="57">"workers"</text>
+    <rect class="track" x={gauge_left} y="50" width={gauge_width} height="7" rx="2"/>
+    <rect
+      class="busy"
+      x={gauge_left}
+      y="50"
+      width={filled(@busy, service.workers)}
+      height="7"
+      rx="2"
+    />
+    <rect
+      class="abandoned"
+      x={gauge_left}
+      y="50"
+      width={filled(@abandoned, service.workers)}
+      height="7"
+      rx="2"
+    />
+    <text x="12" y="70">"queue"</text>
+    <rect class="track" x={gauge_left} y="63" width={gauge_width} height="7" rx="2"/>
+    <rect
+      class="queued"
+      x={gauge_left}
+      y="63"
+      width={filled(@queued, service.queue_limit)}
+      height="7"
+      rx="2"
+    />
+  </g>
+}

@@ -1,0 +1,14 @@
+.map {
+  padding: 0.5rem;
+  background: radial-gradient(var(--border) 1px, transparent 1px) 0 0 / 22px 22px, var(--card);
+}
+svg { display: block; width: 100%; user-select: none; }
+
+.wire { fill: none; stroke: var(--line-strong); stroke-width: 1.5; transition: stroke 0.4s; }
+.wire.optional { stroke-dasharray: 4 5; }
+.wire.troubled { stroke: color-mix(in srgb, var(--bad) 60%, transparent); }
+
+.disc { fill: var(--raised); stroke: var(--line-strong); }
+.figure { fill: none; stroke: var(--foreground); stroke-width: 2; stroke-linecap: round; }
+.customers text { fill: var(--muted-foreground); font-size: 13px; text-anchor: end; }
+.customers .name { fill: var(--foreground); font-size: 15px; font-weight: 600; }

@@ -1,0 +1,25 @@
+// How the page writes its figures.
+import ../sim/settings { Fault }
+
+pub fn clock(seconds: Int) -> Text { "{seconds / 60}:{(seconds % 60).zero_pad(2)}" }
+
+pub fn percent(share: Int?) -> Text {
+  if share is some(known) { "{known}%" } else { "–" }
+}
+
+pub fn times(factor: F64?) -> Text {
+  known = factor else return "–"
+  "{known.to_fixed(if known < 9.95 { 1 } else { 0 })}×"
+}
+
+// Returns "" if nothing is wrong.
+pub fn fault(given: Fault) -> Text {
+  var parts = List<Text>()
+  if given.slowdown > 1 { parts.push("{given.slowdown}× slower") }
+  if given.error_percent > 0 { parts.push("{given.error_percent}% errors") }
+  parts.join(", ")
+}
+
+expect clock(65) == "1:05" and percent(none) == "–"
+expect times(1.0) == "1.0×" and times(26.7) == "27×"
+expect fault(Fault { slowdown: 5, error_percent: 30 }) == "5× slower, 30% errors"
