@@ -10,6 +10,9 @@
   --card: #101827;
   --popover: #121b2c;
   --raised: #172236;
+  --secondary: #1c2940;
+  --accent: #263753;
+  --muted: #172236;
   --border: #212e45;
   --line-strong: #3a4c6b;
   --muted-foreground: #9aabc4;
@@ -37,6 +40,9 @@ h1, h2, h3, p { margin: 0; }
   padding: 0.75rem;
   font-variant-numeric: tabular-nums;
 }
+
+main { display: grid; grid-template-columns: 16.5rem minmax(0, 1fr) 22rem; gap: 0.75rem; }
+.middle { display: grid; grid-template-columns: minmax(0, 1fr); gap: 0.75rem; }
 
 .panel { padding: 0.875rem; border: 1px solid var(--border); border-radius: 0.75rem; background: var(--card); }
 .panel h2 { font-size: 0.9375rem; }

@@ -1,5 +1,6 @@
 // The page. Its rules are in sim/, its state is in session.stet, and its parts are in views/.
 import site
+import ./views/controls { Controls }
 import ./views/map { ServiceMap }
 import ./views/top_bar { TopBar }
 
@@ -9,6 +10,7 @@ view Page() {
   <div class="app dark">
     <TopBar/>
     <main>
+      <Controls/>
       <div class="middle">
         <ServiceMap/>
       </div>

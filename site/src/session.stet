@@ -2,6 +2,7 @@
 import ./sim/report { Report }
 import ./sim/shop { Service }
 import ./sim/world { World }
+import ./sim/settings { Change }
 
 // The same seed every time makes two tries at a problem comparable.
 const seed = 7
@@ -37,6 +38,8 @@ pub fn toggle_pause() { @is_paused = not @is_paused }
 pub fn set_speed(speed: Speed) { @speed = speed }
 
 pub fn select(service: Service) { @selected = service }
+
+pub fn apply(change: Change) { @world.apply(change) }
 
 fn advance(ms: Int) {
   @world.advance(ms)

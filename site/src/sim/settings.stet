@@ -39,7 +39,11 @@ pub type Change =
   | policy(Scope, PolicyChange)
 
 // Only customers call the gateway, and they have no policy but their patience.
-pub const called_services: List<Service> = Service.all.filter(service => service != :gateway)
+fn Scope.services(self) -> List<Service> {
+  Service.all.filter(
+    service => service != :gateway and (self == :everywhere or self == :only(service))
+  )
+}
 
 pub type Settings {
   // Customer requests a second.
@@ -54,17 +58,17 @@ pub fn Settings.fault(self, service: Service) -> Fault { @faults[Int(service)] }
 
 pub fn Settings.policy(self, service: Service) -> Policy { @policies[Int(service)] }
 
+pub fn Settings.policies_in(self, scope: Scope) -> List<Policy> {
+  scope.services().map(service => @policy(service))
+}
+
 pub fn Settings.apply(edit self, change: Change) {
   match change {
     :traffic(traffic) => @traffic = traffic
     :slowdown(service, slowdown) => @faults[Int(service)].slowdown = slowdown
     :errors(service, percent) => @faults[Int(service)].error_percent = percent
     :policy(scope, policy_change) => {
-      for service in called_services {
-        if scope == :everywhere or scope == :only(service) {
-          @policies[Int(service)].apply(policy_change)
-        }
-      }
+      for service in scope.services() { @policies[Int(service)].apply(policy_change) }
     }
   }
 }

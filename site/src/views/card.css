@@ -31,3 +31,11 @@ text { fill: var(--muted-foreground); font-size: 13px; }
 .fault rect { fill: var(--foreground); }
 .standing text, .fault text { fill: var(--background); font-size: 11px; font-weight: 700; text-anchor: middle; }
 .standing text { font-size: 10px; text-transform: uppercase; }
+
+.breaker { color: var(--good); }
+.breaker.open { color: var(--foreground); }
+.breaker rect { fill: var(--background); stroke: var(--line-strong); }
+.breaker.open rect { fill: color-mix(in srgb, var(--bad) 45%, var(--background)); stroke: var(--bad); }
+.breaker circle, .breaker text { fill: currentColor; font-size: 11px; font-weight: 600; }
+.breaker line { stroke: currentColor; stroke-width: 1.5; transform-origin: 7px 2px; transition: rotate 0.25s; }
+.breaker.open line { rotate: -40deg; }

@@ -1,5 +1,6 @@
 // One service on the map. It's drawn from its own top left corner.
 import ../session
+import ../sim/breaker { Breaker }
 import ../sim/shop { Service }
 import ./layout { card_height, card_width }
 import ./words
@@ -38,6 +39,7 @@ pub view Card(service: Service) {
       </text>
     }
     <Gauges service={service}/>
+    if session.settings.policy(service).has_breaker { <BreakerBadge service={service}/> }
     if @standing != :healthy {
       <g class="standing">
         <rect x="96" y="-9" width="66" height="17" rx="8.5"/>
@@ -90,5 +92,28 @@ view Gauges(service: Service) {
       height="7"
       rx="2"
     />
+  </g>
+}
+
+fn breaker_state(breaker: Breaker, now: Int) -> Text {
+  if not breaker.is_open { return "closed" }
+  if now < breaker.rests_until {
+    "open {(breaker.rests_until - now).ceil_div(1000)}s"
+  } else {
+    "on trial"
+  }
+}
+
+// It's drawn as an electrical switch, whose blade lifts when the breaker opens.
+view BreakerBadge(service: Service) {
+  live is_open = session.world.station(service).breaker.is_open
+  live state = breaker_state(session.world.station(service).breaker, session.world.now())
+
+  <g class="breaker" class.open={@is_open}>
+    <rect x="-2" y="-9" width="79" height="17" rx="8.5"/>
+    <circle cx="7" cy="2" r="1.8"/>
+    <circle cx="19" cy="2" r="1.8"/>
+    <line x1="7" y1="2" x2="19" y2="2"/>
+    <text x="25" y="3">{@state}</text>
   </g>
 }

@@ -12,6 +12,11 @@ pub fn times(factor: F64?) -> Text {
   "{known.to_fixed(if known < 9.95 { 1 } else { 0 })}×"
 }
 
+pub fn duration(ms: Int) -> Text {
+  if ms < 1000 { return "{ms} ms" }
+  if ms % 1000 == 0 { "{ms / 1000} s" } else { "{(F64(ms) / 1000.0).to_fixed(2)} s" }
+}
+
 // Returns "" if nothing is wrong.
 pub fn fault(given: Fault) -> Text {
   var parts = List<Text>()
@@ -23,3 +28,4 @@ pub fn fault(given: Fault) -> Text {
 expect clock(65) == "1:05" and percent(none) == "–"
 expect times(1.0) == "1.0×" and times(26.7) == "27×"
 expect fault(Fault { slowdown: 5, error_percent: 30 }) == "5× slower, 30% errors"
+expect duration(999) == "999 ms" and duration(3000) == "3 s" and duration(1504) == "1.50 s"

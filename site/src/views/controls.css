@@ -1,0 +1,14 @@
+.controls { display: grid; grid-template-rows: auto 1fr; gap: 0.75rem; }
+.panel { display: grid; grid-template-columns: minmax(0, 1fr); gap: 0.875rem; align-content: start; }
+
+header { display: flex; align-items: center; justify-content: space-between; gap: 0.5rem; }
+header h2 { white-space: nowrap; }
+select { width: auto; min-width: 0; }
+
+.segmented { display: flex; }
+.segmented button { flex: auto; padding-inline: 0.375rem; font-size: 0.8125rem; white-space: nowrap; }
+
+.slider, .toggle { display: grid; grid-template-columns: 1fr auto; align-items: center; gap: 0.125rem 0.5rem; }
+.slider input { grid-column: 1 / -1; width: 100%; margin: 0; }
+.reading { color: var(--first-try); font-weight: 600; }
+.toggle small { display: block; color: var(--muted-foreground); font-size: 0.75rem; font-weight: 400; }

@@ -1,0 +1,74 @@
+import test_tabs { BrowserTab, css, wait }
+import ../helpers { attribute_of, leading_number, number_in, open_shop, text_of }
+
+with test_tabs
+
+fn reading(tab: BrowserTab, label: Str) -> Text? { tab.attribute(label, "aria-valuetext") }
+
+test "slowing the database fills its queue, and ties up its workers for nobody" {
+  tab = open_shop()
+  tab.type("Slowdown", "5")
+  expect reading(tab, "Slowdown") == "5×, 200 ms a call"
+  expect text_of(tab, "#service-product_db .fault") == "5× slower"
+  wait(15s)
+  expect tab.texts(css(".service.cause .name")) == ["Product DB"]
+  expect tab.texts(css(".service.symptom .name"))
+    == ["Gateway", "Storefront", "Search", "Checkout", "Catalog", "Inventory"]
+
+  // Each layer tries three times, so the load is about 3, 9 and 27 times what it would be.
+  expect 2 <= number_in(tab, "#service-storefront .amplification") <= 3
+  expect 7 <= number_in(tab, "#service-catalog .amplification") <= 10
+  expect 23 <= number_in(tab, "#service-product_db .amplification") <= 31
+  expect text_of(tab, "#service-product_db .failing") == "100% failing"
+
+  // A full gauge is 88 wide.
+  expect attribute_of(tab, "#service-product_db .abandoned", "width") == "88"
+  expect leading_number(attribute_of(tab, "#service-product_db .queued", "width")) >= 85
+  expect attribute_of(tab, "#service-sessions .queued", "width") == "0"
+}
+
+test "a fault stays with the service that was selected" {
+  tab = open_shop()
+  tab.click("Cart, healthy")
+  tab.type("Errors", "40")
+  tab.type("Service", "Payments")
+  expect tab.value("Errors") == "0" and tab.attribute("Payments, healthy", "aria-pressed") == "true"
+  tab.press_in("Cart, healthy", "enter")
+  expect tab.value("Errors") == "40" and tab.texts(css(".fault")) == ["40% errors"]
+}
+
+test "tuning one service leaves the others, and the controls for all say that they differ" {
+  tab = open_shop()
+  tab.click("Only Product DB")
+  tab.type("Timeout", "1250")
+  tab.click("Circuit breaker")
+  expect reading(tab, "Timeout") == "1.25 s" and tab.count(css(".breaker")) == 1
+  tab.click("All services")
+  expect reading(tab, "Timeout") == "varies" and reading(tab, "Retries") == "2"
+  expect not tab.is_checked("Circuit breaker") and tab.is_visible("on for 1 of 11")
+  tab.type("Timeout", "300")
+  tab.click("Circuit breaker")
+  expect reading(tab, "Timeout") == "300 ms" and tab.count(css(".breaker")) == 11
+}
+
+test "the gateway has nothing to tune" {
+  tab = open_shop()
+  tab.click("Only Product DB")
+  expect tab.is_visible("Timeout")
+  tab.click("Gateway, healthy")
+  expect not tab.is_visible("Timeout")
+}
+
+test "an open breaker lets nothing through while it rests, and closes after the repair" {
+  tab = open_shop()
+  tab.click("Only Product DB")
+  tab.click("Circuit breaker")
+  tab.type("Rest before trial calls", "10")
+  tab.type("Errors", "100")
+  wait(6s)
+  expect text_of(tab, ".breaker") == "open 5s"
+    and text_of(tab, "#service-product_db .rate") == "0/s"
+  tab.type("Errors", "0")
+  wait(6s)
+  expect text_of(tab, ".breaker") == "closed"
+}
