@@ -5,6 +5,7 @@
 // service drops abandoned calls, the first one carries on regardless. That's all that a storm
 // needs.
 import random { Rng }
+import ./departures { Departure }
 import ./diagnosis { Failure, Origin, Tally }
 import ./history { History }
 import ./ledger { Ledger, Outcome }
@@ -29,6 +30,7 @@ pub type World {
   pub readonly ledger: Ledger = Ledger(),
   pub readonly history: History = History(),
   pub readonly requests: Map<Int, Request> = Map(),
+  pub readonly sent: List<Departure> = [],
   stations: List<Station> = Service.all.map(service => Station(service)),
   holdups: Map<Service, Holdup> = Map(),
   // Where each service's latest failure began. A call that its breaker stops is blamed on that too.
@@ -77,6 +79,8 @@ fn World.tick(edit self) {
 
   if @now() % 1000 == 0 {
     @history.end_second()
+    now = @now()
+    @sent.retain(departure => now - departure.at < departures.kept_ms)
     @requests.retain((_, kept) => not kept.is_settled())
   }
 }
@@ -121,15 +125,15 @@ fn World.send(edit self, id: CallId) {
   has_to_wait = @station(service).is_busy()
   match @stations[Int(service)].receive(id, @ledger.now) {
     :blocked => {
-      @history.current.counts(service).blocked += 1
+      @count_sent(id, none)
       @end(id, :blocked, @latest_origins[service])
     }
     :rejected(pass) => {
-      @arrive(id, pass)
+      @count_sent(id, pass)
       @end(id, :rejected, @holdup(service))
     }
     :accepted(pass) => {
-      @arrive(id, pass)
+      @count_sent(id, pass)
       if has_to_wait {
         holdup = @holdup(service)
         @call(id).queued_behind = holdup
@@ -142,11 +146,22 @@ fn World.send(edit self, id: CallId) {
   }
 }
 
-fn World.arrive(edit self, id: CallId, pass: Pass) {
+// Notes what the breaker said to a call, and counts it.
+fn World.count_sent(edit self, id: CallId, pass: Pass?) {
   @call(id).pass = pass
+  (callee, kind) = (@call(id).service, departures.kind_of(@call(id)))
+  caller = @call(id).parent.map(index => @call(CallId { ..id, index }).service)
+  @sent.push(Departure { caller, callee, at: @now(), kind })
+
   is_retry = @call(id).provoked_by is not none
-  edit counts = @history.current.counts(@call(id).service)
-  if is_retry { counts.retries += 1 } else { counts.first_tries += 1 }
+  edit counts = @history.current.counts(callee)
+  if kind == :blocked {
+    counts.blocked += 1
+  } else if is_retry {
+    counts.retries += 1
+  } else {
+    counts.first_tries += 1
+  }
 }
 
 // What's keeping a service's workers busy. A full queue is only the service's own fault if they

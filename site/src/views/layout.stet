@@ -48,3 +48,11 @@ pub fn Wire.path(self) -> Text {
   middle = (@from.y + @to.y) / 2.0
   "M{@from.x} {@from.y} C{@from.x} {middle} {@to.x} {middle} {@to.x} {@to.y}"
 }
+
+// The point on that curve, for a progress from 0 to 1.
+pub fn Wire.point_at(self, progress: F64) -> Point {
+  rest = 1.0 - progress
+  across = if @from.y == @to.y { progress } else { progress * progress * (3.0 * rest + progress) }
+  down = 1.5 * progress * rest + progress * progress * progress
+  Point { x: @from.x + (@to.x - @from.x) * across, y: @from.y + (@to.y - @from.y) * down }
+}

@@ -4,11 +4,22 @@
 }
 svg { display: block; width: 100%; user-select: none; }
 
-.wire { fill: none; stroke: var(--line-strong); stroke-width: 1.5; transition: stroke 0.4s; }
-.wire.optional { stroke-dasharray: 4 5; }
+.wire, .optional { fill: none; stroke: var(--line-strong); stroke-width: 1.5; transition: stroke 0.4s; }
+.optional { stroke-dasharray: 4 5; }
 .wire.troubled { stroke: color-mix(in srgb, var(--bad) 60%, transparent); }
 
 .disc { fill: var(--raised); stroke: var(--line-strong); }
 .figure { fill: none; stroke: var(--foreground); stroke-width: 2; stroke-linecap: round; }
 .customers text { fill: var(--muted-foreground); font-size: 13px; text-anchor: end; }
 .customers .name { fill: var(--foreground); font-size: 15px; font-weight: 600; }
+
+.dots, .sample { fill: none; stroke-width: 5; stroke-linecap: round; }
+.first_try { stroke: var(--first-try); }
+.retry { stroke: var(--retry); }
+.dots.retry { stroke-width: 3.5; }
+.blocked { stroke: var(--queued); stroke-width: 3.5; }
+.trial { stroke: white; stroke-width: 10; }
+
+.key text { fill: var(--muted-foreground); font-size: 13px; }
+.busy { fill: var(--first-try); }
+.abandoned { fill: var(--wasted); }

@@ -1,8 +1,10 @@
 // The live map of the shop.
 import extra/zoomable { Zoomable }
 import ../session
+import ../sim/departures { Kind }
 import ../sim/shop { Service }
 import ./card { Card }
+import ./dots
 import ./layout
 
 pub view ServiceMap() {
@@ -18,6 +20,8 @@ pub view ServiceMap() {
             d={layout.wire(link.caller, link.callee).path()}
           />
         }
+        for kind in Kind.all { <Dots kind={kind}/> }
+        <Key/>
         <Customers/>
         for service in Service.all { <Card service={service}/> }
       </svg>
@@ -32,5 +36,26 @@ view Customers() {
     <path class="figure" d="M-10 12 a10 9 0 0 1 20 0"/>
     <text class="name" x="-36" y="-3">"Customers"</text>
     <text x="-36" y="15">"{session.settings.traffic}/s"</text>
+  </g>
+}
+
+view Dots(kind: Kind) {
+  <path class="dots {kind.name}" d={dots.path(session.world.sent, kind, session.world.now())}/>
+}
+
+view Key() {
+  <g class="key" transform="translate(716 24)">
+    for i, kind in Kind.all key i {
+      <path class="sample {kind.name}" d="M0 {i * 19}h0"/>
+      <text x="12" y={i * 19 + 4}>{kind.label}</text>
+    }
+  </g>
+  <g class="key" transform="translate(14 486)">
+    <rect class="busy" y="-4" width="16" height="7" rx="2"/>
+    <text x="24" y="4">"Busy for a waiting caller"</text>
+    <rect class="abandoned" y="15" width="16" height="7" rx="2"/>
+    <text x="24" y="23">"Busy for a caller who gave up"</text>
+    <path class="optional" d="M0 38h16"/>
+    <text x="24" y="42">"Optional call"</text>
   </g>
 }

@@ -1,0 +1,25 @@
+import test_tabs { BrowserTab, becomes_true, wait }
+import ../helpers { attribute_of, open_shop }
+
+with test_tabs
+
+fn dot_count(tab: BrowserTab, kind: Kind) -> Int {
+  attribute_of(tab, ".dots.{kind.name}", "d").bytes.count(byte => byte == 'M')
+}
+
+test "the dots show first tries, then a swarm of retries, then the breaker's work" {
+  tab = open_shop()
+
+  // Forty requests a second make 4.55 calls each on average, and a dot lasts 0.6 s. That's 109.
+  expect 90 <= dot_count(tab, :first_try) <= 130
+  expect dot_count(tab, :retry) + dot_count(tab, :blocked) + dot_count(tab, :trial) == 0
+
+  tab.type("Slowdown", "5")
+  wait(10s)
+  expect dot_count(tab, :retry) > 4 * dot_count(tab, :first_try)
+
+  tab.click("Only Product DB")
+  tab.click("Circuit breaker")
+  expect becomes_true(8s, () => dot_count(tab, :trial) == 3)
+  expect dot_count(tab, :blocked) > 0
+}
