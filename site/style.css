@@ -2,7 +2,7 @@
 
 @palette { color: #4cc2ff; gray: cool }
 
-:root, .app.dark {
+.dark {
   color-scheme: dark;
   --font-size: 0.875rem;
   --spacing: 3.5px;
@@ -42,7 +42,7 @@ h1, h2, h3, p { margin: 0; }
 }
 
 main { display: grid; grid-template-columns: 16.5rem minmax(0, 1fr) 22rem; gap: 0.75rem; }
-.middle { display: grid; grid-template-columns: minmax(0, 1fr); gap: 0.75rem; }
+.middle, .findings { display: grid; grid-template-rows: auto 1fr; grid-template-columns: minmax(0, 1fr); gap: 0.75rem; }
 
 .panel { padding: 0.875rem; border: 1px solid var(--border); border-radius: 0.75rem; background: var(--card); }
 .panel h2 { font-size: 0.9375rem; }

@@ -1,5 +1,6 @@
 // The page. Its rules are in sim/, its state is in session.stet, and its parts are in views/.
 import site
+import ./views/console { Diagnosis }
 import ./views/controls { Controls }
 import ./views/map { ServiceMap }
 import ./views/top_bar { TopBar }
@@ -7,12 +8,15 @@ import ./views/top_bar { TopBar }
 const config = site.Config { base: "./" }
 
 view Page() {
-  <div class="app dark">
+  <div class="app">
     <TopBar/>
     <main>
       <Controls/>
       <div class="middle">
         <ServiceMap/>
+      </div>
+      <div class="findings">
+        <Diagnosis/>
       </div>
     </main>
   </div>

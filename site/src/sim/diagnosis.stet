@@ -10,6 +10,12 @@ pub const least_evidence = 3
 // Where a failure began: in a service, or in a timeout that's too short for a healthy call to one.
 pub type Origin = service(Service) | timeout(Service)
 
+pub fn Origin.place(self) -> Service {
+  match self {
+    :service(service) | :timeout(service) => service
+  }
+}
+
 // A call to `service` that failed.
 pub data Failure { service: Service, origin: Origin }
 

@@ -94,13 +94,16 @@ pub fn Request.abandon(edit self, index: Int, now: Int) {
   if call.children.last() is some(child) { @abandon(child, now) }
 }
 
-// Blames a timeout on whatever lost the call the most time. If two thirds of the time went on
-// ordinary work, no service is to blame, and the timeout is just too short.
+// Blames a timeout on whatever lost the call the most time. No service is to blame if the timeout
+// is too short for an average call on a good day, or if two thirds of it went on ordinary work.
 pub fn Request.origin_of_timeout(self, index: Int, now: Int) -> Origin {
   call = @calls[index]
+  waited = now - call.sent_at
+  if waited < shop.usual_total_ms(call.service, @journey) { return :timeout(call.service) }
+
   var lost = Tally()
   @add_lost_time(index, now, edit lost)
-  if lost.total() * 3 > now - call.sent_at and lost.leader() is some(origin) { return origin }
+  if lost.total() * 3 > waited and lost.leader() is some(origin) { return origin }
   :timeout(call.service)
 }
 

@@ -28,7 +28,13 @@ test "time in a queue is blamed on what held up the workers" {
 
 test "if nothing was slow, the timeout is to blame" {
   var request = cart_request()
-  request.calls[2].work = Work { started_at: 14, ms: 15, usual_ms: 15 }
+  request.calls[2].work = Work { started_at: 14, ms: 22, usual_ms: 22 }
+  expect request.origin_of_timeout(1, each(24, 34)) == :timeout(:cart)
+}
+
+test "a short wait in a queue isn't blamed for a timeout that no call could meet" {
+  var request = cart_request()
+  request.calls[2].queued_behind = :service(:sessions)
   expect request.origin_of_timeout(1, 24) == :timeout(:cart)
 }
 

@@ -58,6 +58,11 @@ pub fn steps(service: Service, journey: Journey) -> List<Link> {
   )
 }
 
+// How long a call takes on average on a good day, with all the calls that it makes.
+pub fn usual_total_ms(service: Service, journey: Journey) -> Int {
+  service.work_ms + steps(service, journey).sum(link => usual_total_ms(link.callee, journey))
+}
+
 pub fn callees(service: Service) -> List<Service> {
   links.filter(link => link.caller == service).map(link => link.callee)
 }
@@ -77,3 +82,4 @@ expect steps(:gateway, :buy).map(link => link.callee) == [:checkout]
 expect steps(:checkout, :buy).map(link => link.callee) == [:inventory, :payments]
 expect route(:checkout, :orders_db) == [:checkout, :payments, :orders_db]
 expect route(:cart, :product_db) is none
+expect usual_total_ms(:checkout, :buy) == 15 + (10 + 40) + (60 + 40)

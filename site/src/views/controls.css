@@ -8,7 +8,8 @@ select { width: auto; min-width: 0; }
 .segmented { display: flex; }
 .segmented button { flex: auto; padding-inline: 0.375rem; font-size: 0.8125rem; white-space: nowrap; }
 
-.slider, .toggle { display: grid; grid-template-columns: 1fr auto; align-items: center; gap: 0.125rem 0.5rem; }
+.toggle { display: flex; flex-wrap: nowrap; align-items: center; justify-content: space-between; gap: 0.25rem; }
+.slider { display: grid; grid-template-columns: 1fr auto; align-items: center; gap: 0.125rem 0.5rem; }
 .slider input { grid-column: 1 / -1; width: 100%; margin: 0; }
 .reading { color: var(--first-try); font-weight: 600; }
 .toggle small { display: block; color: var(--muted-foreground); font-size: 0.75rem; font-weight: 400; }

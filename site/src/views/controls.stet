@@ -115,13 +115,13 @@ view PolicyFields(scope: Scope) {
   />
   <Switch
     label="Drop abandoned calls"
-    hint="Skip work that nobody is waiting for."
+    hint="Skip work that nobody awaits."
     states={@policies.map(policy => policy.drops_abandoned)}
     on.flip={tune(:dropping(value))}
   />
   <Switch
     label="Circuit breaker"
-    hint="Stop calling if {breaker.failures_to_open} of the last {breaker.calls_watched} failed."
+    hint="Stop if {breaker.failures_to_open} of {breaker.calls_watched} calls fail."
     states={@policies.map(policy => policy.has_breaker)}
     on.flip={tune(:breaker(value))}
   />

@@ -1,4 +1,5 @@
 // How the page writes its figures.
+import ../sim/diagnosis { Origin }
 import ../sim/settings { Fault }
 
 pub fn clock(seconds: Int) -> Text { "{seconds / 60}:{(seconds % 60).zero_pad(2)}" }
@@ -15,6 +16,13 @@ pub fn times(factor: F64?) -> Text {
 pub fn duration(ms: Int) -> Text {
   if ms < 1000 { return "{ms} ms" }
   if ms % 1000 == 0 { "{ms / 1000} s" } else { "{(F64(ms) / 1000.0).to_fixed(2)} s" }
+}
+
+pub fn origin(source: Origin) -> Text {
+  match source {
+    :service(service) => "{service.label}"
+    :timeout(service) => "{service.label} timeout"
+  }
 }
 
 // Returns "" if nothing is wrong.

@@ -1,0 +1,43 @@
+import test_tabs { css, wait }
+import ../helpers { open_shop, text_of }
+
+with test_tabs
+
+test "the console names the slow database, and traces six symptoms to it" {
+  tab = open_shop()
+  expect text_of(tab, ".health") == "All is well" and tab.count(css(".culprit")) == 0
+  tab.type("Slowdown", "5")
+  wait(15s)
+  expect text_of(tab, ".health") == "Outage"
+  expect tab.texts(css(".culprit")) == ["Product DB"]
+  expect tab.texts(css(".symptoms strong"))
+    == ["Gateway", "Storefront", "Search", "Checkout", "Catalog", "Inventory"]
+  expect tab.texts(css(".symptoms .share")).all(text => text == "100% failing")
+  expect tab.texts(css(".symptoms .source")).count(text => text == "from Product DB") == 6
+}
+
+test "two faults are two causes, and clicking one selects it" {
+  tab = open_shop()
+  tab.type("Retries", "0")
+  for service in ["Sessions", "Payments"] {
+    tab.type("Service", service)
+    tab.type("Errors", "100")
+  }
+
+  wait(5s)
+  expect tab.texts(css(".culprit")).sorted() == ["Payments", "Sessions"]
+  expect tab.texts(css(".symptoms strong")) == ["Gateway", "Checkout", "Cart"]
+  expect tab.texts(css(".symptoms .source"))[1..] == ["from Payments", "from Sessions"]
+  tab.click(css(".culprit", text: "Sessions"))
+  expect tab.value("Service") == "sessions"
+}
+
+test "a timeout that's too short is blamed, and no service is" {
+  tab = open_shop()
+  tab.type("Service", "Payments")
+  tab.click("Only Payments")
+  tab.type("Timeout", "50")
+  wait(5s)
+  expect tab.texts(css(".culprit")) == ["Payments timeout"]
+  expect tab.count(css(".service.cause")) == 0
+}

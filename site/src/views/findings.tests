@@ -1,0 +1,39 @@
+import ../sim/history { Counts }
+
+fn database_evidence(counts: Counts) -> List<Text> {
+  var window = Period { seconds: 3 }
+  window.counts(:product_db) = counts
+  evidence(:service(:product_db), window)
+}
+
+test "the evidence gives each measurement that's out of line" {
+  counts = Counts {
+    first_tries: 90,
+    retries: 810,
+    blocked: 15,
+    jobs: 60,
+    errors: 15,
+    work_ms: 12_000,
+  }
+
+  expect database_evidence(counts) == [
+    "Its own work takes 200 ms a call, up from 40 ms.",
+    "It gets 300 calls a second, and can handle 20.",
+    "25% of its own work ends in an error.",
+    "90% of its calls come from retries.",
+    "Its breaker stops 5 calls a second.",
+  ]
+}
+
+test "a database that's only overloaded isn't called slow" {
+  counts = Counts { first_tries: 330, jobs: 300, work_ms: 12_000 }
+  expect database_evidence(counts) == ["It gets 110 calls a second, and can handle 100."]
+}
+
+test "it's an outage when fewer than half of the customers are served" {
+  expect health(Period {}, []) == :idle
+  expect health(Period { outcomes: [9, 0, 0] }, []) == :well
+  expect health(Period { outcomes: [9, 0, 0] }, [:service(:cart)]) == :coping
+  expect health(Period { outcomes: [5, 3, 2] }, []) == :degraded
+  expect health(Period { outcomes: [4, 3, 2] }, []) == :outage
+}
