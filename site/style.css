@@ -46,3 +46,14 @@ main { display: grid; grid-template-columns: 16.5rem minmax(0, 1fr) 22rem; gap: 
 
 .panel { padding: 0.875rem; border: 1px solid var(--border); border-radius: 0.75rem; background: var(--card); }
 .panel h2 { font-size: 0.9375rem; }
+
+.good { --tone: var(--good); }
+.bad { --tone: var(--bad); }
+.timeout { --tone: var(--timeout); }
+.first-try { --tone: var(--first-try); }
+.retry { --tone: var(--retry); }
+.wasted { --tone: var(--wasted); }
+
+.legend { display: flex; flex-wrap: wrap; gap: 0 0.625rem; margin: 0; padding: 0; list-style: none; color: var(--muted-foreground); font-size: 0.6875rem; }
+.legend li { margin: 0; }
+.legend li::before { content: ""; display: inline-block; width: 0.5rem; height: 0.5rem; margin-inline-end: 0.25rem; border-radius: 2px; background: var(--tone); }

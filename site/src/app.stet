@@ -1,5 +1,6 @@
 // The page. Its rules are in sim/, its state is in session.stet, and its parts are in views/.
 import site
+import ./views/charts { Charts }
 import ./views/console { Diagnosis }
 import ./views/controls { Controls }
 import ./views/map { ServiceMap }
@@ -14,6 +15,7 @@ view Page() {
       <Controls/>
       <div class="middle">
         <ServiceMap/>
+        <Charts/>
       </div>
       <div class="findings">
         <Diagnosis/>

@@ -1,4 +1,5 @@
 // The page's state: the running shop, and what the engineer is looking at.
+import ./sim/history
 import ./sim/report { Report }
 import ./sim/shop { Service }
 import ./sim/world { World }
@@ -25,6 +26,9 @@ pub var is_paused = false
 pub var speed = Speed.normal
 pub var selected = Service.product_db
 
+// The seconds in which she changed something, for the charts to mark.
+pub var changed_at = List<Int>()
+
 pub live settings = @world.settings
 
 fn warmed_up() -> World {
@@ -39,7 +43,12 @@ pub fn set_speed(speed: Speed) { @speed = speed }
 
 pub fn select(service: Service) { @selected = service }
 
-pub fn apply(change: Change) { @world.apply(change) }
+pub fn apply(change: Change) {
+  @world.apply(change)
+  now = @report.second
+  @changed_at.retain(second => now - history.seconds_kept < second < now)
+  @changed_at.push(now)
+}
 
 fn advance(ms: Int) {
   @world.advance(ms)

@@ -54,9 +54,9 @@ test "tuning one service leaves the others, and the controls for all say that th
 test "the gateway has nothing to tune" {
   tab = open_shop()
   tab.click("Only Product DB")
-  expect tab.is_visible("Timeout")
+  expect tab.is_visible(css("input[aria-label=Timeout]"))
   tab.click("Gateway, healthy")
-  expect not tab.is_visible("Timeout")
+  expect not tab.is_visible(css("input[aria-label=Timeout]"))
 }
 
 test "an open breaker lets nothing through while it rests, and closes after the repair" {
