@@ -4,6 +4,7 @@ import ./views/charts { Charts }
 import ./views/console { Diagnosis }
 import ./views/controls { Controls }
 import ./views/map { ServiceMap }
+import ./views/requests { Requests }
 import ./views/top_bar { TopBar }
 
 const config = site.Config { base: "./" }
@@ -19,6 +20,7 @@ view Page() {
       </div>
       <div class="findings">
         <Diagnosis/>
+        <Requests/>
       </div>
     </main>
   </div>

@@ -3,6 +3,7 @@ import ./sim/history
 import ./sim/report { Report }
 import ./sim/shop { Service }
 import ./sim/world { World }
+import ./sim/request { Summary }
 import ./sim/settings { Change }
 
 // The same seed every time makes two tries at a problem comparable.
@@ -21,7 +22,7 @@ pub table Speed | label: Str | factor: F64 {
 }
 
 pub var world = warmed_up()
-pub var report = Report(@world.history, @world.now())
+pub var report = Report(@world.history, @world.ledger)
 pub var is_paused = false
 pub var speed = Speed.normal
 pub var selected = Service.product_db
@@ -29,7 +30,12 @@ pub var selected = Service.product_db
 // The seconds in which she changed something, for the charts to mark.
 pub var changed_at = List<Int>()
 
+pub var ended = List<Summary>()
+var is_pointing_at_list = false
+var is_focused_on_list = false
+
 pub live settings = @world.settings
+pub live is_list_held = @is_pointing_at_list or @is_focused_on_list
 
 fn warmed_up() -> World {
   var fresh = World(seed)
@@ -43,6 +49,10 @@ pub fn set_speed(speed: Speed) { @speed = speed }
 
 pub fn select(service: Service) { @selected = service }
 
+pub fn point_at_list(is_inside: Bool) { @is_pointing_at_list = is_inside }
+
+pub fn focus_list(is_inside: Bool) { @is_focused_on_list = is_inside }
+
 pub fn apply(change: Change) {
   @world.apply(change)
   now = @report.second
@@ -52,7 +62,7 @@ pub fn apply(change: Change) {
 
 fn advance(ms: Int) {
   @world.advance(ms)
-  if @world.now() / 1000 != @report.second { @report = Report(@world.history, @world.now()) }
+  if @world.now() / 1000 != @report.second { @report = Report(@world.history, @world.ledger) }
 }
 
 task run_shop {
@@ -67,4 +77,12 @@ task run_shop {
     owed_ms -= whole_ms
     advance(whole_ms.to_int() else panic("a frame's time is a number"))
   }
+}
+
+// Dozens of requests can fail each second, so the list has to hold still for one to be picked.
+task list_requests {
+  run while not @is_list_held
+  restart on @report.second
+
+  @ended = @world.list_ended()
 }

@@ -1,4 +1,5 @@
 // A customer request, and the tree of calls that it spawns.
+import fields
 import ./breaker { Pass }
 import ./diagnosis { Origin, Tally }
 import ./ledger { Outcome }
@@ -57,6 +58,14 @@ pub data Request { id: Int, journey: Journey, calls: List<Call>, outcome: Outcom
 
 pub fn Request.new(id: Int, journey: Journey, now: Int) -> Request {
   Request { id, journey, calls: [Call { service: :gateway, sent_at: now }] }
+}
+
+// An ended request's line in a list.
+pub data Summary { id: Int, journey: Journey, outcome: Outcome, calls: Int }
+pub Summary is fields.Fields
+
+pub fn Request.summary(self) -> Summary? {
+  Summary { id: @id, journey: @journey, outcome: try @outcome, calls: @calls.size }
 }
 
 // Whether nothing more can happen to any of its calls.

@@ -9,10 +9,11 @@ import ./departures { Departure }
 import ./diagnosis { Failure, Origin, Tally }
 import ./history { History }
 import ./ledger { Ledger, Outcome }
-import ./request { Call, Ending, Request, Verdict, Work, root }
+import ./request { Call, Ending, Request, Summary, Verdict, Work, root }
 import ./settings { Change, Policy, Settings }
 import ./shop { Journey, Link, Service }
 import ./station { CallId, Station }
+import ./archive { Archive }
 import ./breaker { Pass }
 
 const retry_pause_ms = 50
@@ -31,6 +32,7 @@ pub type World {
   pub readonly history: History = History(),
   pub readonly requests: Map<Int, Request> = Map(),
   pub readonly sent: List<Departure> = [],
+  archive: Archive = Archive(),
   stations: List<Station> = Service.all.map(service => Station(service)),
   holdups: Map<Service, Holdup> = Map(),
   // Where each service's latest failure began. A call that its breaker stops is blamed on that too.
@@ -61,6 +63,12 @@ pub fn World.apply(edit self, change: Change) {
   }
 }
 
+// The latest requests that have ended. Each stays in `requests` at least until the next call.
+pub fn World.list_ended(edit self) -> List<Summary> {
+  ids = @archive.list()
+  ids.filter_map(id => @requests[id].summary())
+}
+
 pub fn World.advance(edit self, ms: Int) {
   for _ in 0..ms { @tick() }
 }
@@ -77,12 +85,14 @@ fn World.tick(edit self) {
     while @stations[Int(service)].start_next() is some(id) { @start_work(id) }
   }
 
-  if @now() % 1000 == 0 {
-    @history.end_second()
-    now = @now()
-    @sent.retain(departure => now - departure.at < departures.kept_ms)
-    @requests.retain((_, kept) => not kept.is_settled())
-  }
+  if @now() % 1000 == 0 { @end_second() }
+}
+
+fn World.end_second(edit self) {
+  (now, kept) = (@now(), @archive.kept())
+  @history.end_second()
+  @sent.retain(departure => now - departure.at < departures.kept_ms)
+  @requests.retain((id, tree) => kept.has(id) or not tree.is_settled())
 }
 
 fn is_sooner(a: Timer, b: Timer) -> Bool { a.at < b.at }
@@ -303,5 +313,6 @@ fn pause_ms(policy: Policy, attempt: Int, edit rng: Rng) -> Int {
 
 fn World.count_outcome(edit self, id: Int, outcome: Outcome) {
   @requests[id].outcome = outcome
+  @archive.add(id, outcome)
   @history.current.ended_as(outcome) += 1
 }

@@ -1,0 +1,102 @@
+// The customer requests that have ended, and the ledger that accounts for them all.
+import extra/data_table
+import extra/data_table/pagination { Pagination }
+import widgets/tabs
+import ../session
+import ../sim/request { Summary }
+
+table Shelf | label: Str  | empty: Str {
+  failed    | "Failed"    | "No request has failed yet. Slow something down."
+  succeeded | "Succeeded" | "No request has succeeded yet."
+}
+
+pub view Requests() {
+  var shelf = Shelf.failed
+
+  <section class="panel requests" aria-label="Requests">
+    <header>
+      <h2>"Requests"</h2>
+      <tabs.Tabs
+        id="shelves"
+        aria-label="Which requests"
+        items={Shelf.all}
+        selected={@shelf}
+        on.select={@shelf = value}
+      >
+        view label(choice) { {choice.label} }
+      </tabs.Tabs>
+    </header>
+    <Totals/>
+    <tabs.Panel id="shelves" class="shelf"><Listing key={@shelf} shelf={@shelf}/></tabs.Panel>
+    <small class="muted">
+      if session.is_list_held {
+        "The list holds still while you're in it."
+      } else {
+        "The newest are first."
+      }
+    </small>
+  </section>
+}
+
+view Totals() {
+  ledger = session.report.ledger
+
+  <dl class="totals">
+    <div><dt>"started"</dt><dd>{ledger.started.with_commas()}</dd></div>
+    <div class="good"><dt>"success"</dt><dd>{ledger.successes.with_commas()}</dd></div>
+    <div class="bad"><dt>"failure"</dt><dd>{ledger.failures.with_commas()}</dd></div>
+    <div class="timeout"><dt>"timeout"</dt><dd>{ledger.timeouts.with_commas()}</dd></div>
+    <div><dt>"waiting"</dt><dd>"{ledger.waiting.size}"</dd></div>
+  </dl>
+}
+
+// A click leaves the focus in the list too, but only the keyboard's focus should hold it.
+fn has_keyboard_focus() -> Bool {
+  not Window.find(".requests :focus-visible", "class").is_empty()
+}
+
+view Listing(shelf: Shelf) {
+  live rows = session.ended.filter(row => (row.outcome == :success) == (shelf == :succeeded))
+  live columns = [
+    data_table.column("id", "No."),
+    data_table.column("journey", "Request"),
+    data_table.column("outcome", "Ended"),
+    data_table.column("calls", "Calls"),
+  ]
+  live table = data_table.table(@rows, row => "{row.id}", @columns)
+
+  <div
+    class="listing"
+    on.pointerenter={session.point_at_list(true)}
+    on.pointerleave={session.point_at_list(false)}
+    on.focusin={session.focus_list(has_keyboard_focus())}
+    on.focusout={session.focus_list(false)}
+  >
+    <data_table.Table
+      table={@table}
+      label="{shelf.label} requests"
+      empty={shelf.empty}
+      cards={false}
+      class="rows"
+    >
+      view cell(row, field) { <Cell row={row} field={field}/> }
+    </data_table.Table>
+    if @table.page_count > 1 {
+      <Pagination
+        class="pages"
+        page={@table.page_number}
+        page_count={@table.page_count}
+        on.change={@table.show(data_table.Query { ..@table.shown_query, page: value })}
+      />
+    }
+  </div>
+}
+
+view Cell(row: Summary, field: Str) {
+  match field {
+    "id" => "#{row.id}"
+    "journey" => "{row.journey.label}"
+    "outcome" => <span class="outcome {row.outcome.name}">{row.outcome.label}</span>
+    else => "{row.calls}"
+  }
+}

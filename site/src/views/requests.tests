@@ -1,0 +1,54 @@
+import test_tabs { BrowserTab, css, wait }
+import ../helpers { leading_number, open_shop }
+
+with test_tabs
+
+fn totals(tab: BrowserTab) -> List<Int> {
+  tab.texts(css(".totals dd")).map(text => leading_number(text))
+}
+
+fn column(tab: BrowserTab, number: Int) -> List<Text> {
+  tab.texts(css(".requests tr:has(.outcome) td:nth-child({number})"))
+}
+
+test "the totals account for every request, through a storm and after it" {
+  tab = open_shop()
+  tab.type("Slowdown", "5")
+  for _ in 0..10 {
+    wait(1s)
+    expect totals(tab)[0] == totals(tab)[1..].sum()
+  }
+
+  expect totals(tab).all(total => total > 0)
+  tab.type("Customers", "0")
+  wait(4500ms)
+  expect totals(tab)[4] == 0 and totals(tab)[0] == totals(tab)[1..4].sum()
+}
+
+test "each request is listed under its outcome, with the calls that it made" {
+  tab = open_shop()
+  expect tab.is_visible("No request has failed yet. Slow something down.")
+  tab.type("Service", "Sessions")
+  tab.type("Errors", "100")
+  wait(4s)
+
+  // One call to the gateway, three to the cart and nine to the sessions.
+  expect Set.of(column(tab, 2)) == Set.of(["Add to cart"])
+    and Set.of(column(tab, 3)) == Set.of(["Failure"])
+  expect Set.of(column(tab, 4)) == Set.of(["13"])
+  expect totals(tab)[2] > 0 and totals(tab)[3] == 0
+  tab.click("Succeeded")
+  expect Set.of(column(tab, 3)) == Set.of(["Success"])
+}
+
+test "the list holds still under the pointer, and moves on when that leaves" {
+  tab = open_shop()
+  tab.type("Errors", "100")
+  wait(3s)
+  tab.hover(css(".listing"))
+  held = column(tab, 1)
+  wait(3s)
+  expect not held.is_empty() and column(tab, 1) == held
+  tab.hover("Pause")
+  expect column(tab, 1) != held
+}
