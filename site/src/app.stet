@@ -1,5 +1,7 @@
 // The page. Its rules are in sim/, its state is in session.stet, and its parts are in views/.
 import site
+import ./session
+import ./views/call_tree { CallTree }
 import ./views/charts { Charts }
 import ./views/console { Diagnosis }
 import ./views/controls { Controls }
@@ -23,5 +25,6 @@ view Page() {
         <Requests/>
       </div>
     </main>
+    if session.opened is some(request) { <CallTree key={request.id} request={request}/> }
   </div>
 }

@@ -3,7 +3,7 @@ import ./sim/history
 import ./sim/report { Report }
 import ./sim/shop { Service }
 import ./sim/world { World }
-import ./sim/request { Summary }
+import ./sim/request { Request, Summary }
 import ./sim/settings { Change }
 
 // The same seed every time makes two tries at a problem comparable.
@@ -31,11 +31,15 @@ pub var selected = Service.product_db
 pub var changed_at = List<Int>()
 
 pub var ended = List<Summary>()
+var opened_id: Int? = none
 var is_pointing_at_list = false
 var is_focused_on_list = false
 
 pub live settings = @world.settings
-pub live is_list_held = @is_pointing_at_list or @is_focused_on_list
+pub live is_list_held = @is_pointing_at_list or @is_focused_on_list or @opened_id is not none
+
+// Only a listed request can be opened, and the list is held while it is, so the world still has it.
+pub live opened: Request? = @opened_id.map(id => @world.requests[id])
 
 fn warmed_up() -> World {
   var fresh = World(seed)
@@ -52,6 +56,10 @@ pub fn select(service: Service) { @selected = service }
 pub fn point_at_list(is_inside: Bool) { @is_pointing_at_list = is_inside }
 
 pub fn focus_list(is_inside: Bool) { @is_focused_on_list = is_inside }
+
+pub fn open_request(id: Int) { @opened_id = id }
+
+pub fn close_request() { @opened_id = none }
 
 pub fn apply(change: Change) {
   @world.apply(change)

@@ -32,7 +32,7 @@ pub view Requests() {
       if session.is_list_held {
         "The list holds still while you're in it."
       } else {
-        "The newest are first."
+        "Click one to open its tree of calls."
       }
     </small>
   </section>
@@ -94,7 +94,13 @@ view Listing(shelf: Shelf) {
 
 view Cell(row: Summary, field: Str) {
   match field {
-    "id" => "#{row.id}"
+    "id" => <button
+      class="link row-link"
+      aria-label="Open request {row.id}"
+      on.click={session.open_request(row.id)}
+    >
+      "#{row.id}"
+    </button>
     "journey" => "{row.journey.label}"
     "outcome" => <span class="outcome {row.outcome.name}">{row.outcome.label}</span>
     else => "{row.calls}"

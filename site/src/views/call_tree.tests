@@ -1,0 +1,70 @@
+import test_tabs { BrowserTab, css, wait }
+import ../helpers { leading_number, open_shop, text_of }
+
+with test_tabs
+
+fn figures(tab: BrowserTab) -> List<Text> { tab.texts(css(".figures dd")) }
+
+fn open_newest(tab: BrowserTab) { tab.click(css(".requests tbody tr:first-child button")) }
+
+test "a failed request opens as a tree of its tries, whose branches fold" {
+  tab = open_shop()
+  tab.type("Retries", "1")
+  tab.type("Service", "Sessions")
+  tab.type("Errors", "100")
+  wait(2s)
+  number = text_of(tab, ".requests tbody tr:first-child button")
+  open_newest(tab)
+  expect text_of(tab, "dialog h2") == "Request {number}: Add to cart"
+  expect text_of(tab, ".story").ends_with("Where it began: Sessions.")
+  expect tab.texts(css(".callee"))
+    == ["Gateway", "Cart", "Sessions", "Sessions try 2", "Cart try 2", "Sessions", "Sessions try 2"]
+  expect tab.count(css(".verdict.failed")) == 7
+  expect figures(tab) == ["7", "4", "0 ms", "0"]
+
+  tab.click(css(".callee", text: "Cart try 2"))
+  expect tab.count(css(".callee")) == 5
+  tab.press("escape")
+  expect tab.count(css("dialog")) == 0
+}
+
+test "an open tree outlasts the requests that end after it, and the list moves on once it's closed" {
+  tab = open_shop()
+  tab.click("Succeeded")
+  open_newest(tab)
+  (title, newest) =
+    (text_of(tab, "dialog h2"), text_of(tab, ".requests tbody tr:first-child button"))
+
+  // Only fifty successes are kept, and this is time for 120.
+  wait(3s)
+  expect text_of(tab, "dialog h2") == title
+    and text_of(tab, ".story").starts_with("The customer was served")
+  tab.click("Close")
+  tab.hover("Pause")
+  expect text_of(tab, ".requests tbody tr:first-child button") != newest
+}
+
+test "a tree goes on growing after its customer has had an error" {
+  set_time_limit(120s)
+  tab = open_shop()
+  tab.type("Customers", "5")
+  tab.type("Retries", "0")
+  tab.type("Timeout", "150")
+  tab.type("Service", "Storefront")
+  tab.type("Slowdown", "20")
+  tab.type("Service", "Suggestions")
+  tab.type("Slowdown", "20")
+  tab.click("Only Suggestions")
+  tab.type("Retries", "4")
+  tab.click("Back off")
+  wait(2500ms)
+  row = tab.texts(css(".requests tbody td:nth-child(2)")).find("View item")
+    else panic("none failed")
+  tab.click(css(".requests tbody tr:nth-child({row + 1}) button"))
+  expect leading_number(figures(tab)[0]) < 9 and figures(tab)[3] != "0"
+
+  // The gateway, the storefront, five tries at the suggestions, the catalog and the database.
+  wait(8s)
+  expect figures(tab)[0] == "9" and figures(tab)[3] == "0"
+  expect tab.count(css(".span.working_in_vain")) >= 7
+}
