@@ -1,6 +1,7 @@
 // The console's sentences. Like the diagnosis, they come from measurements alone.
 import ../sim/diagnosis { Origin }
 import ../sim/history { Period }
+import ../sim/progress
 import ../sim/shop { Service }
 import ./words
 
@@ -14,7 +15,7 @@ pub table Health | headline: Str {
 
 pub fn health(window: Period, causes: [Origin]) -> Health {
   served = window.success_percent() else return :idle
-  if served < 50 { return :outage }
+  if served < progress.outage_percent { return :outage }
   if served < 100 { return :degraded }
   if causes.is_empty() { :well } else { :coping }
 }

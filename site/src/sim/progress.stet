@@ -1,0 +1,61 @@
+// How far the engineer has got in a drill.
+import ./drills { Drill, Goal, Step }
+import ./world { World }
+
+// The same seed every time makes two tries at a drill comparable.
+const seed = 7
+
+// The shop has been open for a while when she arrives, and any trouble has had time to spread.
+pub const calm_seconds = 15
+const trouble_seconds = 15
+
+// It's an outage when less than this share of the customers are served.
+pub const outage_percent = 50
+
+// The least slowdown at which the database falls behind the usual traffic.
+const storm_slowdown = 4
+
+pub fn opening_world(drill: Drill) -> World {
+  var world = World(seed)
+  world.advance(calm_seconds * 1000)
+  trouble = drills.trouble(drill)
+  for change in trouble { world.apply(change) }
+  if not trouble.is_empty() { world.advance(trouble_seconds * 1000) }
+  world
+}
+
+// Something that has just happened. A percent is the share of customers served, if there were any.
+pub type News = second_ended(Int?) | failure_opened(Int?) | database_speed(slowdown: Int)
+
+pub type Progress {
+  pub readonly drill: Drill,
+  pub readonly position: Int = 0,
+  // How many seconds in a row enough customers have been served.
+  pub readonly streak: Int = 0,
+}
+
+pub fn Progress.new(drill: Drill) -> Progress { Progress { drill } }
+
+pub fn Progress.step(self) -> Step { drills.steps(@drill)[@position] }
+
+// An incident has to be solved by tuning the calls, and not by switching its trouble off.
+pub fn Progress.is_trouble_locked(self) -> Bool {
+  not drills.trouble(@drill).is_empty() and @step().goal is not none
+}
+
+// Moves to the next step if the news meets this one's goal.
+pub fn Progress.hear(edit self, news: News) {
+  goal = @step().goal else return
+  is_met = match (goal, news) {
+    (:database_slowed, :database_speed(slowdown)) => slowdown >= storm_slowdown
+    (:database_repaired, :database_speed(slowdown)) => slowdown == 1
+    (:failure_opened_in_outage, :failure_opened(some(served))) => served < outage_percent
+    (:served(percent, seconds), :second_ended(served)) => {
+      @streak = if served is some(share) and share >= percent { @streak + 1 } else { 0 }
+      @streak >= seconds
+    }
+    else => false
+  }
+
+  if is_met { self = Progress { drill: @drill, position: @position + 1 } }
+}

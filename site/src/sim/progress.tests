@@ -1,0 +1,38 @@
+fn play(edit progress: Progress, edit world: World, seconds: Int) {
+  for _ in 0..seconds {
+    world.advance(1000)
+    progress.hear(:second_ended(world.history.window().success_percent()))
+  }
+}
+
+test "no incident clears up by itself, and its answer solves it whenever that's given" {
+  drill = each(Drill.flaky, Drill.hair_trigger, Drill.too_patient, Drill.lost_database)
+  var progress = Progress(drill), world = opening_world(drill)
+  play(edit progress, edit world, each(0, 7, 120))
+  expect progress.is_trouble_locked()
+  for change in progress.step().answer { world.apply(change) }
+  play(edit progress, edit world, 25)
+  expect progress.step().goal is none and not progress.is_trouble_locked()
+}
+
+test "one bad second, or one with no customers, starts the count again" {
+  var progress = Progress(:flaky)
+  for _ in 0..9 { progress.hear(:second_ended(95)) }
+  progress.hear(:second_ended(each(some(94), none)))
+  for _ in 0..9 { progress.hear(:second_ended(100)) }
+  expect progress.position == 0 and progress.streak == 9
+  progress.hear(:second_ended(95))
+  expect progress.position == 1
+}
+
+test "the first storm waits for a real slowdown, a real outage and a full repair" {
+  var progress = Progress(:first_storm)
+  misses: List<News> = [:database_speed(3), :failure_opened(50), :database_speed(2)]
+  hits: List<News> = [:database_speed(4), :failure_opened(49), :database_speed(1)]
+  for position, hit in hits {
+    progress.hear(misses[position])
+    expect progress.position == position
+    progress.hear(hit)
+    expect progress.position == position + 1
+  }
+}
