@@ -3,6 +3,7 @@ import site
 import ./session
 import ./views/call_tree { CallTree }
 import ./views/charts { Charts }
+import ./views/coach { Coach }
 import ./views/console { Diagnosis }
 import ./views/controls { Controls }
 import ./views/map { ServiceMap }
@@ -14,6 +15,7 @@ const config = site.Config { base: "./" }
 view Page() {
   <div class="app">
     <TopBar/>
+    <Coach/>
     <main>
       <Controls/>
       <div class="middle">

@@ -1,16 +1,11 @@
 // The page's state: the running shop, and what the engineer is looking at.
+import ./sim/drills { Drill }
 import ./sim/history
+import ./sim/progress { News, Progress, opening_world, outage_percent }
 import ./sim/report { Report }
 import ./sim/shop { Service }
-import ./sim/world { World }
 import ./sim/request { Request, Summary }
 import ./sim/settings { Change }
-
-// The same seed every time makes two tries at a problem comparable.
-const seed = 7
-
-// The shop has been open for a while when she arrives, so that there's something to see.
-const warm_up_ms = 15_000
 
 // A hidden tab gets no frames, and shouldn't have to catch up when it's shown again.
 const longest_frame_ms = 250.0
@@ -21,7 +16,9 @@ pub table Speed | label: Str | factor: F64 {
   fast          | "4×"       | 4.0
 }
 
-pub var world = warmed_up()
+pub var progress = Progress(:first_storm)
+pub var shows_hint = false
+pub var world = opening_world(@progress.drill)
 pub var report = Report(@world.history, @world.ledger)
 pub var is_paused = false
 pub var speed = Speed.normal
@@ -36,15 +33,22 @@ var is_pointing_at_list = false
 var is_focused_on_list = false
 
 pub live settings = @world.settings
+pub live is_outage = @report.window.success_percent() is some(served) and served < outage_percent
 pub live is_list_held = @is_pointing_at_list or @is_focused_on_list or @opened_id is not none
 
 // Only a listed request can be opened, and the list is held while it is, so the world still has it.
 pub live opened: Request? = @opened_id.map(id => @world.requests[id])
 
-fn warmed_up() -> World {
-  var fresh = World(seed)
-  fresh.advance(warm_up_ms)
-  fresh
+pub fn start(drill: Drill) {
+  @progress = Progress(drill)
+  @shows_hint = false
+  @world = opening_world(drill)
+  @report = Report(@world.history, @world.ledger)
+  @ended = @world.list_ended()
+  @opened_id = none
+  @changed_at = []
+  @selected = drill.focus
+  @is_paused = false
 }
 
 pub fn toggle_pause() { @is_paused = not @is_paused }
@@ -57,7 +61,18 @@ pub fn point_at_list(is_inside: Bool) { @is_pointing_at_list = is_inside }
 
 pub fn focus_list(is_inside: Bool) { @is_focused_on_list = is_inside }
 
-pub fn open_request(id: Int) { @opened_id = id }
+pub fn open_request(id: Int) {
+  @opened_id = id
+  if @world.requests[id].outcome != :success {
+    tell_coach(:failure_opened(@report.window.success_percent()))
+  }
+}
+
+pub fn open_largest_failure() {
+  @ended = @world.list_ended()
+  failed = @ended.filter(row => row.outcome != :success)
+  if failed.max_by(row => row.calls) is some(largest) { open_request(largest.id) }
+}
 
 pub fn close_request() { @opened_id = none }
 
@@ -66,11 +81,31 @@ pub fn apply(change: Change) {
   now = @report.second
   @changed_at.retain(second => now - history.seconds_kept < second < now)
   @changed_at.push(now)
+  tell_coach(database_speed())
+}
+
+pub fn show_hint() { @shows_hint = true }
+
+pub fn apply_answer() {
+  step = @progress.step()
+  for change in step.answer { apply(change) }
+  @is_paused = false
+}
+
+fn database_speed() -> News { :database_speed(@world.settings.fault(:product_db).slowdown) }
+
+fn tell_coach(news: News) {
+  @progress.hear(news)
+
+  // She may have repaired the database before the next step could ask her to.
+  @progress.hear(database_speed())
 }
 
 fn advance(ms: Int) {
   @world.advance(ms)
-  if @world.now() / 1000 != @report.second { @report = Report(@world.history, @world.ledger) }
+  if @world.now() / 1000 == @report.second { return }
+  @report = Report(@world.history, @world.ledger)
+  tell_coach(:second_ended(@report.window.success_percent()))
 }
 
 task run_shop {

@@ -1,5 +1,6 @@
 .controls { display: grid; grid-template-rows: auto 1fr; gap: 0.75rem; }
-.panel { display: grid; grid-template-columns: minmax(0, 1fr); gap: 0.875rem; align-content: start; }
+fieldset { min-width: 0; margin: 0; padding: 0; border: 0; }
+.panel, fieldset { display: grid; grid-template-columns: minmax(0, 1fr); gap: 0.875rem; align-content: start; }
 
 header { display: flex; align-items: center; justify-content: space-between; gap: 0.5rem; }
 header h2 { white-space: nowrap; }

@@ -26,32 +26,37 @@ view Trouble(service: Service) {
         for choice in Service.all { <option value={choice.name}>{choice.label}</option> }
       </select>
     </header>
-    <Slider
-      label="Slowdown"
-      least={1}
-      most={20}
-      amount={@fault.slowdown}
-      reading="{@fault.slowdown}×, {words.duration(service.work_ms * @fault.slowdown)} a call"
-      on.slide={session.apply(:slowdown(service, Slowdown(value)))}
-    />
-    <Slider
-      label="Errors"
-      least={0}
-      most={100}
-      step={5}
-      amount={@fault.error_percent}
-      reading="{@fault.error_percent}%"
-      on.slide={session.apply(:errors(service, Percent(value)))}
-    />
-    <Slider
-      label="Customers"
-      least={0}
-      most={120}
-      step={5}
-      amount={@traffic}
-      reading="{@traffic} a second"
-      on.slide={session.apply(:traffic(Traffic(value)))}
-    />
+    <fieldset disabled={session.progress.is_trouble_locked()}>
+      <Slider
+        label="Slowdown"
+        least={1}
+        most={20}
+        amount={@fault.slowdown}
+        reading="{@fault.slowdown}×, {words.duration(service.work_ms * @fault.slowdown)} a call"
+        on.slide={session.apply(:slowdown(service, Slowdown(value)))}
+      />
+      <Slider
+        label="Errors"
+        least={0}
+        most={100}
+        step={5}
+        amount={@fault.error_percent}
+        reading="{@fault.error_percent}%"
+        on.slide={session.apply(:errors(service, Percent(value)))}
+      />
+      <Slider
+        label="Customers"
+        least={0}
+        most={120}
+        step={5}
+        amount={@traffic}
+        reading="{@traffic} a second"
+        on.slide={session.apply(:traffic(Traffic(value)))}
+      />
+    </fieldset>
+    if session.progress.is_trouble_locked() {
+      <small class="muted">"Locked until you solve this incident."</small>
+    }
   </section>
 }
 

@@ -3,3 +3,5 @@
 h1 { font-size: 1.25rem; }
 .clock { font-size: 1rem; font-weight: 600; }
 .pause { min-width: 6.5rem; }
+select { width: auto; }
+.drill { margin-inline-end: 1rem; }

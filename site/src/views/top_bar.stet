@@ -1,6 +1,7 @@
 // The page's title, and the controls for time.
 import icons { Icon }
 import ../session { Speed }
+import ../sim/drills { Drill }
 import ./words
 
 pub view TopBar() {
@@ -8,7 +9,15 @@ pub view TopBar() {
     <Icon name={icons.cloud_lightning}/>
     <h1>"Retry Storm"</h1>
     <p class="muted wide-only">"A practice shift on call for an online shop"</p>
-    <div class="row end">
+    <div class="row end drill">
+      <select aria-label="Drill" value={session.progress.drill} on.change={session.start(value)}>
+        for drill in Drill.all { <option value={drill.name}>{drill.label}</option> }
+      </select>
+      <button class="ghost" on.click={session.start(session.progress.drill)}>
+        <Icon name={icons.rotate_ccw}/> "Start over"
+      </button>
+    </div>
+    <div class="row">
       <span class="clock" role="timer" aria-label="Shop clock">
         {words.clock(session.report.second)}
       </span>

@@ -1,0 +1,46 @@
+// The strip that says what's going on in the drill, and what to try next.
+import ../session
+import ../sim/drills { Drill, Step }
+
+pub view Coach() {
+  live step = session.progress.step()
+  live is_done = @step.goal is none and session.progress.drill != :free_play
+
+  <section class="panel coach" class.done={@is_done} aria-label="Coach">
+    <div aria-live="polite">
+      <h2>{@step.title}</h2>
+      if session.shows_hint and @step.hint is some(hint) {
+        <p class="hint">"Hint: {hint}"</p>
+      } else {
+        <p>{@step.text}</p>
+      }
+    </div>
+    if @step.goal is some(:served(percent, seconds)) {
+      <label class="goal">
+        <span>"Goal: serve {percent}% for {seconds} seconds"</span>
+        <progress max={seconds} value={session.progress.streak}></progress>
+      </label>
+    }
+    <NextMove step={@step}/>
+  </section>
+}
+
+view NextMove(step: Step) {
+  if step.goal is none {
+    if Drill.all.get(Int(session.progress.drill) + 1) is some(next) {
+      <button class="primary" on.click={session.start(next)}>"Next: {next.label}"</button>
+    }
+  } else if step.goal == :failure_opened_in_outage {
+    <button
+      class="primary"
+      disabled={not session.is_outage}
+      on.click={session.open_largest_failure()}
+    >
+      {step.button}
+    </button>
+  } else if step.hint is not none and not session.shows_hint {
+    <button on.click={session.show_hint()}>"Give me a hint"</button>
+  } else {
+    <button class="primary" on.click={session.apply_answer()}>{step.button}</button>
+  }
+}

@@ -1,0 +1,61 @@
+import test_tabs { becomes_true, css, wait }
+import ../helpers { open_shop, text_of }
+
+with test_tabs
+
+test "the first storm goes as the coach says it will" {
+  set_time_limit(180s)
+  tab = open_shop()
+  tab.click("4×")
+  tab.click("Slow the Product DB")
+  expect tab.value("Slowdown") == "5" and tab.is_disabled("Open a failed request")
+  expect becomes_true(3s, () => tab.is_enabled("Open a failed request"))
+  expect text_of(tab, ".health") == "Outage"
+  tab.click("Open a failed request")
+
+  // One gateway, three storefronts with their suggestions, nine catalogs and 27 databases.
+  expect tab.texts(css(".figures dd"))[0] == "43"
+  tab.click("Close")
+  tab.click("Repair the Product DB")
+  wait(4s)
+  expect text_of(tab, ".health") == "Outage" and tab.count(css(".fault")) == 0
+  tab.click("Circuit breaker")
+  wait(5s)
+  expect text_of(tab, ".coach h2") == "You stopped your first retry storm"
+  expect text_of(tab, ".health") == "All is well"
+  tab.click("Next: 2. A flaky database")
+  expect tab.value("Drill") == "flaky" and not tab.is_checked("Circuit breaker")
+}
+
+test "an incident's trouble can't be switched off until it's solved" {
+  tab = open_shop()
+  tab.type("Drill", "4. Too patient")
+  expect tab.texts(css(".culprit")) == ["Suggestions"]
+  for control in ["Slowdown", "Errors", "Customers"] { expect tab.is_disabled(control) }
+  tab.click("Give me a hint")
+  tab.click("Do it for me")
+  tab.click("4×")
+  wait(6s)
+  expect text_of(tab, ".coach h2") == "Solved. Waiting isn't free" and tab.is_enabled("Slowdown")
+}
+
+test "starting over forgets the storm, even while paused" {
+  tab = open_shop()
+  tab.click("Slow the Product DB")
+  wait(6s)
+  tab.click("Pause")
+  expect tab.count(css(".outcome")) > 0 and tab.count(css(".mark")) == 3
+  tab.click("Start over")
+  expect tab.count(css(".outcome")) == 0 and tab.count(css(".mark")) == 0
+  expect text_of(tab, ".clock") == "0:15" and tab.value("Slowdown") == "1"
+  expect tab.is_visible("Slow the Product DB") and tab.is_visible("Pause")
+}
+
+test "going straight from one incident to another lists the new one's failures, and hides the hint" {
+  tab = open_shop()
+  tab.type("Drill", "5. Save the carts")
+  tab.click("Give me a hint")
+  tab.type("Drill", "3. Hair trigger")
+  expect Set.of(tab.texts(css(".requests tbody td:nth-child(2)"))) == Set.of(["Check out"])
+  expect tab.is_visible("Give me a hint")
+}
