@@ -41,8 +41,20 @@ h1, h2, h3, p { margin: 0; }
   font-variant-numeric: tabular-nums;
 }
 
-main { display: grid; grid-template-columns: 16.5rem minmax(0, 1fr) 22rem; gap: 0.75rem; }
+main { display: grid; grid-template-columns: clamp(15rem, 18vw, 18rem) minmax(0, 1fr) clamp(20rem, 24vw, 24rem); gap: 0.75rem; }
 .middle, .findings { display: grid; grid-template-rows: auto 1fr; grid-template-columns: minmax(0, 1fr); gap: 0.75rem; }
+
+/* With no room for three columns, the map goes across the top. */
+@media (width < 76rem) {
+  main { grid-template-columns: repeat(2, minmax(0, 1fr)); }
+  .middle { grid-area: 1 / 1 / 2 / -1; }
+}
+@media (width < 44rem) {
+  main { grid-template-columns: minmax(0, 1fr); }
+  .middle, .findings { display: contents; }
+  main .map { order: -2; }
+  main .console { order: -1; }
+}
 
 .panel { padding: 0.875rem; border: 1px solid var(--border); border-radius: 0.75rem; background: var(--card); }
 .panel h2 { font-size: 0.9375rem; }

@@ -20,7 +20,7 @@ pub var progress = Progress(:first_storm)
 pub var shows_hint = false
 pub var world = opening_world(@progress.drill)
 pub var report = Report(@world.history, @world.ledger)
-pub var is_paused = false
+pub var is_paused = Window.matches_media("(prefers-reduced-motion: reduce)")
 pub var speed = Speed.normal
 pub var selected = Service.product_db
 

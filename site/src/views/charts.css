@@ -1,4 +1,5 @@
 .charts { display: grid; grid-template-columns: repeat(auto-fit, minmax(11.5rem, 1fr)); gap: 0.75rem; }
+@media (width >= 76rem) { .charts { max-height: 16rem; } }
 .chart { display: flex; flex-direction: column; padding: 0.75rem; }
 
 .chart h2 { display: flex; align-items: center; gap: 0.5rem; min-height: 2.25rem; }

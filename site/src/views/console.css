@@ -2,7 +2,7 @@
 .console { display: flex; flex-direction: column; gap: 0.5rem; height: 20.5rem; overflow-y: auto; }
 header { display: flex; align-items: center; justify-content: space-between; gap: 0.5rem; }
 ul { margin: 0; padding: 0; list-style: none; font-size: 0.8125rem; }
-li { margin: 0; }
+li { margin: 0; text-wrap: pretty; }
 h3 { color: var(--symptom); font-size: 0.6875rem; letter-spacing: 0.08em; text-transform: uppercase; }
 
 .health {
@@ -31,7 +31,7 @@ h3 { color: var(--symptom); font-size: 0.6875rem; letter-spacing: 0.08em; text-t
 .finding ul { grid-column: 1 / -1; }
 .culprit { justify-self: start; color: var(--foreground); font-size: 1.0625rem; font-weight: 700; }
 
-.symptoms li { display: grid; grid-template-columns: 5.25rem 5rem 1fr; gap: 0.5rem; }
+.symptoms li { display: grid; grid-template-columns: 4.75rem 4.75rem 1fr; gap: 0.25rem; }
 .share, .source { text-align: end; }
 
 .quiet { margin: auto 0.75rem; color: var(--muted-foreground); text-align: center; }

@@ -1,10 +1,10 @@
 .controls { display: grid; grid-template-rows: auto 1fr; gap: 0.75rem; }
 fieldset { min-width: 0; margin: 0; padding: 0; border: 0; }
-.panel, fieldset { display: grid; grid-template-columns: minmax(0, 1fr); gap: 0.875rem; align-content: start; }
+.panel, fieldset { display: grid; grid-template-columns: minmax(0, 1fr); gap: 0.625rem; align-content: start; }
 
 header { display: flex; align-items: center; justify-content: space-between; gap: 0.5rem; }
 header h2 { white-space: nowrap; }
-select { width: auto; min-width: 0; }
+select { width: auto; min-width: 0; font-size: 0.8125rem; }
 
 .segmented { display: flex; }
 .segmented button { flex: auto; padding-inline: 0.375rem; font-size: 0.8125rem; white-space: nowrap; }

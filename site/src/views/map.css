@@ -4,6 +4,9 @@
 }
 svg { display: block; width: 100%; user-select: none; }
 
+/* On a phone, the zoom buttons would cover a service. */
+@media (width < 44rem) { svg { padding-bottom: 2.75rem; } }
+
 .wire, .optional { fill: none; stroke: var(--line-strong); stroke-width: 1.5; transition: stroke 0.4s; }
 .optional { stroke-dasharray: 4 5; }
 .wire.troubled { stroke: color-mix(in srgb, var(--bad) 60%, transparent); }

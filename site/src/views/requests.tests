@@ -52,3 +52,16 @@ test "the list holds still under the pointer, and moves on when that leaves" {
   tab.hover("Pause")
   expect column(tab, 1) != held
 }
+
+test "the list holds still for the keyboard too" {
+  set_time_limit(120s)
+  tab = open_shop()
+  tab.type("Drill", "5. Save the carts")
+  tab.press_in("Failed", "tab")
+  for _ in 0..7 { tab.press("tab") }
+  held = column(tab, 1)
+  wait(2s)
+  expect column(tab, 1) == held
+  tab.focus("Pause")
+  expect column(tab, 1) != held
+}

@@ -5,3 +5,6 @@ h1 { font-size: 1.25rem; }
 .pause { min-width: 6.5rem; }
 select { width: auto; }
 .drill { margin-inline-end: 1rem; }
+
+@media (width < 68rem) { p { display: none; } }
+@media (width < 44rem) { .row { flex: 1 0 100%; justify-content: space-between; margin: 0; } }

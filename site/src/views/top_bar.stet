@@ -8,7 +8,7 @@ pub view TopBar() {
   <header class="top-bar">
     <Icon name={icons.cloud_lightning}/>
     <h1>"Retry Storm"</h1>
-    <p class="muted wide-only">"A practice shift on call for an online shop"</p>
+    <p class="muted">"A practice shift on call for an online shop"</p>
     <div class="row end drill">
       <select aria-label="Drill" value={session.progress.drill} on.change={session.start(value)}>
         for drill in Drill.all { <option value={drill.name}>{drill.label}</option> }
