@@ -1,5 +1,5 @@
 import ./history { Period }
-import ./settings { PolicyChange }
+import ./settings { Percent, PolicyChange, Retries, Scope, Slowdown, TimeoutMs, Traffic }
 
 fn run(edit world: World, changes: List<Change>, seconds: Int) -> Period {
   for change in changes { world.apply(change) }
@@ -133,4 +133,44 @@ test "in a storm, only trial calls reach a database whose breaker is open" {
 
   // Ten seconds hold at most three rests.
   expect 1 <= trials <= 9
+}
+
+// Any change at all, except that only `broken` is given faults. Generated values lean toward small
+// numbers, and these don't.
+fn random_change(broken: Service, edit rng: Rng) -> Change {
+  scope: Scope = if rng.chance(0.5) { :everywhere } else { :only(Service.all[rng.below(12)]) }
+  match rng.below(10) {
+    0 => :traffic(Traffic(rng.between(0, 120)))
+    1 => :slowdown(broken, Slowdown(rng.between(1, 20)))
+    2 => :slowdown(broken, 1)
+    3 => :errors(broken, Percent(rng.between(0, 100)))
+    4 => :errors(broken, 0)
+    5 => :policy(scope, :timeout(TimeoutMs(50 << rng.below(6))))
+    6 => :policy(scope, :retries(Retries(rng.between(0, 4))))
+    7 => :policy(scope, :backoff(rng.chance(0.5)))
+    8 => :policy(scope, :breaker(rng.chance(0.5)))
+    else => :policy(scope, :dropping(rng.chance(0.5)))
+  }
+}
+
+fn wrongly_named(seed: Int) -> Origin? {
+  var world = World(seed), rng = random.new(seed)
+  broken = Service.all[rng.below(12)]
+  world.apply(:traffic(120))
+  for _ in 0..40 {
+    change = random_change(broken, edit rng)
+    for origin in diagnosis.causes(run(edit world, [change], 1).failures) {
+      if origin == :timeout(:gateway) { return origin }
+      if origin is :service(named) and named != broken and not shop.callees(named).is_empty() {
+        return origin
+      }
+    }
+  }
+
+  none
+}
+
+test "a busy shop whose settings change every second never blames a caller for its callee" {
+  set_time_limit(120s)
+  expect wrongly_named(each(0..40)) is none
 }
