@@ -135,6 +135,22 @@ test "in a storm, only trial calls reach a database whose breaker is open" {
   expect 1 <= trials <= 9
 }
 
+test "a breaker whose trials were dropped still closes once all is well" {
+  var world = World(1)
+  _ = run(edit world, [:policy(:only(:catalog), :breaker(true)), :errors(:catalog, 100)], 2)
+  impatient: List<Change> = [
+    :errors(:catalog, 0),
+    :slowdown(:catalog, 20),
+    :policy(:everywhere, :dropping(true)),
+    :policy(:everywhere, :timeout(50)),
+    :policy(:only(:catalog), :timeout(500)),
+  ]
+  _ = run(edit world, impatient, 8)
+  expect world.station(:catalog).breaker.is_open
+  _ = run(edit world, [:slowdown(:catalog, 1), :policy(:everywhere, :timeout(500))], 8)
+  expect not world.station(:catalog).breaker.is_open
+}
+
 // Any change at all, except that only `broken` is given faults. Generated values lean toward small
 // numbers, and these don't.
 fn random_change(broken: Service, edit rng: Rng) -> Change {

@@ -67,4 +67,8 @@ test "a tree goes on growing after its customer has had an error" {
   wait(8s)
   expect figures(tab)[0] == "9" and figures(tab)[3] == "0"
   expect tab.count(css(".span.working_in_vain")) >= 7
+
+  // Each of the five tries was given up after 150 ms, and went on to work for 0.4 to 1.2 s.
+  expect tab.texts(css(".took"))[2..7].all(took => took == "150 ms")
+  expect figures(tab)[2].ends_with(" s") and 2 <= leading_number(figures(tab)[2]) <= 6
 }

@@ -59,3 +59,11 @@ test "with no customers, there are no shares to give" {
   expect tab.texts(css(".chart .figure")) == ["–", "–", "–"]
   expect text_of(tab, ".health") == "No customers"
 }
+
+test "each outcome's bars add up to the ledger's total" {
+  tab = open_shop()
+  tab.type("Drill", "5. Save the carts")
+  for tone in ["good", "bad", "timeout"] {
+    expect heights(tab, "#served path.{tone}").sum() == number_in(tab, ".totals .{tone} dd")
+  }
+}

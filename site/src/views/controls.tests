@@ -72,3 +72,18 @@ test "an open breaker lets nothing through while it rests, and closes after the 
   wait(6s)
   expect text_of(tab, ".breaker") == "closed"
 }
+
+test "after a repair, dropping abandoned calls ends the storm, and backing off alone doesn't" {
+  set_time_limit(120s)
+  tab = open_shop()
+  tab.click("4×")
+  tab.type("Slowdown", "5")
+  wait(3s)
+  tab.type("Slowdown", "1")
+  tab.click("Back off")
+  wait(2s)
+  expect tab.is_checked("Back off") and text_of(tab, ".health") == "Outage"
+  tab.click("Drop abandoned calls")
+  wait(2s)
+  expect tab.is_checked("Drop abandoned calls") and text_of(tab, ".health") == "All is well"
+}

@@ -1,5 +1,5 @@
 import test_tabs { BrowserTab, becomes_true, wait }
-import ../helpers { attribute_of, open_shop }
+import ../helpers { attribute_of, leading_number, open_shop }
 
 with test_tabs
 
@@ -22,4 +22,13 @@ test "the dots show first tries, then a swarm of retries, then the breaker's wor
   tab.click("Circuit breaker")
   expect becomes_true(8s, () => dot_count(tab, :trial) == 3)
   expect dot_count(tab, :blocked) > 0
+}
+
+test "a service whose workers are waiting shows them as busy, with an empty queue" {
+  tab = open_shop()
+  tab.type("Drill", "4. Too patient")
+
+  // Most of the gateway's 24 calls are at the storefront, where 80 workers fill a gauge 88 wide.
+  expect 18 <= leading_number(attribute_of(tab, "#service-storefront .busy", "width")) <= 26
+  expect attribute_of(tab, "#service-storefront .queued", "width") == "0"
 }
