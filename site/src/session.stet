@@ -3,9 +3,9 @@ import ./sim/drills { Drill }
 import ./sim/history
 import ./sim/progress { News, Progress, opening_world, outage_percent }
 import ./sim/report { Report }
-import ./sim/shop { Service }
 import ./sim/request { Request, Summary }
 import ./sim/settings { Change }
+import ./sim/shop { Service }
 
 // A hidden tab gets no frames, and shouldn't have to catch up when it's shown again.
 const longest_frame_ms = 250.0
