@@ -57,6 +57,10 @@ pub fn Breaker.record(edit self, pass: Pass, is_success: Bool, now: Int, rest_ms
     not is_success and @rests_until == now + rest_ms
   }
 
+  // Opening, closing and resting again each put all of the earlier passes out of date.
+  claim @round >= old @round
+  claim if @is_open != old @is_open or @trials_sent != old @trials_sent { @round > old @round }
+
   if not @is_enabled or pass.round != @round or pass.is_trial != @is_open { return }
   if not @is_open {
     @latest.push(is_success)
@@ -73,7 +77,7 @@ pub fn Breaker.record(edit self, pass: Pass, is_success: Bool, now: Int, rest_ms
 // A breaker that's switched off stays closed, and forgets what it had seen.
 pub fn Breaker.set_enabled(edit self, is_enabled: Bool) {
   claim @is_enabled == is_enabled
-  claim if is_enabled == old @is_enabled { identical(self, old self) }
+  claim if is_enabled == old @is_enabled { identical(self, old self) } else { @round > old @round }
 
   if is_enabled != @is_enabled { self = Breaker { is_enabled, round: @round + 1 } }
 }

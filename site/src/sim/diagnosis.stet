@@ -72,6 +72,10 @@ pub fn causes(failures: [Failure]) -> List<Origin> {
 
 pub fn standing(service: Service, failures: [Failure]) -> Standing {
   claim if is_innocent(service, failures) { result != :cause }
+  claim if result == :cause {
+    failures.count(failure => failure.origin == :service(service)) >= least_evidence
+  }
+
   claim if failures.count(failure => failure.service == service) >= least_evidence {
     result != :healthy
   }
