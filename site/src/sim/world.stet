@@ -120,6 +120,10 @@ fn World.let_customer_in(edit self) {
   if @until_next_customer > 0 { return }
   @until_next_customer += @rng.between(500, 1500)
   journey = pick_journey(edit @rng)
+  @start_request(journey)
+}
+
+fn World.start_request(edit self, journey: Journey) {
   id = @ledger.start()
   @requests[id] = Request(id, journey, @now())
   @send(CallId { request: id, index: root })

@@ -151,6 +151,117 @@ test "a breaker whose trials were dropped still closes once all is well" {
   expect not world.station(:catalog).breaker.is_open
 }
 
+// A shop with no retries, and no customers but those that a test sends in.
+fn quiet_shop(changes: List<Change>) -> World {
+  var world = World(1)
+  _ = run(edit world, [Change.traffic(0), :policy(:everywhere, :retries(0))] + changes, 0)
+  world
+}
+
+// Sends in one customer, and returns the calls made for them in the next half second. Those go to
+// the gateway, the cart and the sessions.
+fn add_to_cart(edit world: World) -> List<Call> {
+  world.start_request(:add_to_cart)
+  world.advance(500)
+  world.requests[world.ledger.started].calls
+}
+
+fn verdicts(calls: [Call]) -> List<Verdict> { calls.filter_map(call => call.ending?.verdict) }
+
+// The sessions have a breaker that rests for 2 s, and each call that it passes gets this verdict.
+fn shop_with_failing_sessions(verdict: Verdict) -> World {
+  var world = quiet_shop([
+    :policy(:only(:sessions), :breaker(true)),
+    :policy(:only(:sessions), :rest(2)),
+    :policy(:only(:sessions), :timeout(50)),
+  ])
+
+  match verdict {
+    :failed => world.apply(:errors(:sessions, 100))
+    :timed_out => world.apply(:slowdown(:sessions, 20))
+    :rejected => jam(edit world.stations[Int(Service.sessions)])
+    else => panic("that isn't a way for a service to fail")
+  }
+
+  world
+}
+
+// Fills the workers and the queue with calls that never finish.
+fn jam(edit station: Station) {
+  while station.receive(CallId { request: 0, index: root }, 0) is :accepted(_) {
+    _ = station.start_next()
+  }
+}
+
+test "the tenth error, timeout or full queue opens a breaker, for the rest that was set" {
+  verdict = each(Verdict.failed, Verdict.timed_out, Verdict.rejected)
+  var world = shop_with_failing_sessions(verdict)
+  for _ in 0..9 {
+    expect verdicts(add_to_cart(edit world)) == [:failed, :failed, verdict]
+  }
+
+  expect not world.station(:sessions).breaker.is_open
+
+  tenth = add_to_cart(edit world)[2]
+  expect world.station(:sessions).breaker.is_open
+  expect tenth.ending?.at == world.station(:sessions).breaker.rests_until - 2000
+}
+
+test "a trial that meets an error, a timeout or a full queue starts another rest" {
+  verdict = each(Verdict.failed, Verdict.timed_out, Verdict.rejected)
+  var world = shop_with_failing_sessions(verdict)
+  for _ in 0..10 { _ = add_to_cart(edit world) }
+
+  // That's more rounds than it has trials, so it would close or stick if it misheard them.
+  for _ in 0..4 {
+    expect verdicts(add_to_cart(edit world)) == [:failed, :failed, :blocked]
+    world.advance(2000)
+    trial = add_to_cart(edit world)[2]
+    expect trial.is_trial() and trial.ending?.verdict == verdict
+    expect trial.ending?.at == world.station(:sessions).breaker.rests_until - 2000
+  }
+}
+
+// The cart works for at least 100 ms, and the gateway gives up on it after 50.
+const impatient_with_cart: List<Change> = [
+  :slowdown(:cart, 20), :policy(:only(:cart), :timeout(50)),
+]
+
+test "a call that's abandoned during its work finishes that, and is dropped before its next call" {
+  drops = each(false, true)
+  var world = quiet_shop(impatient_with_cart + [:policy(:only(:cart), :dropping(drops))])
+  calls = add_to_cart(edit world)
+  work = calls[1].work else panic("the cart had a free worker")
+  expect calls.size == (if drops { 2 } else { 3 })
+  expect (calls[1].finished_at == work.started_at + work.ms) == drops
+  expect world.station(:cart).serving.is_empty()
+}
+
+test "a call that's abandoned during a pause is dropped before its retry" {
+  drops = each(false, true)
+  var world = quiet_shop([
+    :errors(:sessions, 100),
+    :policy(:only(:sessions), :retries(4)),
+    :policy(:only(:cart), :timeout(50)),
+    :policy(:only(:cart), :dropping(drops)),
+  ])
+  tries = add_to_cart(edit world).count(call => call.service == :sessions)
+  expect tries == (if drops { 1 } else { 5 })
+}
+
+test "a call that's dropped before its work isn't retried, or held against the service" {
+  var world = quiet_shop(impatient_with_cart)
+  for change in [PolicyChange.dropping(true), :breaker(true), :retries(4)] {
+    world.apply(:policy(:only(:sessions), change))
+  }
+
+  untouched = copy world.station(:sessions).breaker
+  calls = add_to_cart(edit world)
+  expect verdicts(calls) == [:failed, :timed_out, :dropped] and calls[2].work is none
+  expect world.station(:sessions).breaker == untouched
+  expect world.history.current.counts(:sessions).failed == 0
+}
+
 // Any change at all, except that only `broken` is given faults. Generated values lean toward small
 // numbers, and these don't.
 fn random_change(broken: Service, edit rng: Rng) -> Change {
