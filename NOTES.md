@@ -6,7 +6,8 @@
   its callers time out. It can't while calls to it do fail and all of those failures began elsewhere.
 - **Whose failure is a full queue?** Here it belongs to whatever the workers are stuck on, so the
   Gateway is a symptom when it overflows because of a database. A service that calls nothing always
-  owns its queue, so one that retries have overloaded is named as a cause, even with no fault.
+  owns its queue, so one that retries have overloaded is named as a cause, even with no fault,
+  and even if a slow caller provoked those retries.
 - **How far back does "any failed request" go?** The latest 500 can be opened, and the latest 50
   successes. Keeping them all would use memory without limit.
 

@@ -78,6 +78,17 @@ pub fn route(from: Service, to: Service) -> List<Service>? {
   none
 }
 
+const reachable: List<List<Service>> =
+  Service.all.map(from => Service.all.filter(to => route(from, to) is not none))
+
+// Whether one service calls another, directly or through others.
+pub fn depends_on(service: Service, other: Service) -> Bool {
+  Int(service) < Int(other) and reachable[Int(service)].has(other)
+}
+
+expect Service.all.filter(other => depends_on(:checkout, other))
+  == [:inventory, :payments, :product_db, :orders_db]
+
 expect steps(:gateway, :buy).map(link => link.callee) == [:checkout]
 expect steps(:checkout, :buy).map(link => link.callee) == [:inventory, :payments]
 expect route(:checkout, :orders_db) == [:checkout, :payments, :orders_db]

@@ -190,9 +190,14 @@ fn World.holdup(edit self, service: Service) -> Origin {
   for id in @station(service).serving {
     @requests[id.request].add_time_lost_by_worker(id.index, @now(), edit lost)
 
-    // Even ordinary work is owed to someone else's trouble if it's a retry, or part of a backlog.
-    if @call(id).provoked_by is some(origin) { lost.add(origin, service.work_ms) }
-    if @call(id).queued_behind is some(origin) { lost.add(origin, service.work_ms) }
+    // Even ordinary work is owed to trouble further down if it's a retry, or part of a backlog.
+    // Blame for any other trouble isn't handed on, since it would come back with the next retry,
+    // and go round for as long as the storm lasted.
+    for inherited in [@call(id).provoked_by, @call(id).queued_behind] {
+      if inherited is some(origin) and shop.depends_on(service, origin.place()) {
+        lost.add(origin, service.work_ms)
+      }
+    }
   }
 
   origin = lost.leader() else Origin.service(service)

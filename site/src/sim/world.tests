@@ -114,6 +114,38 @@ test "whichever service throws errors is the first one named" {
   expect diagnosis.causes(failures).first() == :service(broken)
 }
 
+// In the next two tests, the retries that some trouble provokes swamp the Orders DB, and the storm
+// goes on after the repair. Payments has a queue then, as its workers are stuck on the database.
+fn causes_after_repair(setup: List<Change>, trouble: Change, repair: Change) -> Set<Origin> {
+  var world = World(1)
+  _ = run(edit world, setup + [trouble], 8)
+  Set.of(diagnosis.causes(run(edit world, [repair], 20).failures))
+}
+
+test "a repaired service or timeout isn't blamed for a queue that's stuck on a callee" {
+  setup: List<Change> = [:traffic(80), :policy(:only(:payments), :timeout(300))]
+  (trouble, repair) = each(
+    (Change.slowdown(:payments, 10), Change.slowdown(:payments, 1)),
+    (Change.policy(:only(:payments), :timeout(50)), setup[1]),
+  )
+  expect causes_after_repair(setup, trouble, repair) == Set.of([Origin.service(:orders_db)])
+}
+
+test "a repaired service isn't blamed for a queue below it or beside it" {
+  // The broken catalog leaves the Product DB free for the checkout's retries.
+  setup: List<Change> = [
+    :traffic(120),
+    :errors(:catalog, 100),
+    :policy(:everywhere, :retries(0)),
+    :policy(:only(:checkout), :retries(4)),
+    :policy(:only(:checkout), :timeout(200)),
+    :policy(:only(:payments), :timeout(150)),
+  ]
+  repaired = each(Service.checkout, Service.inventory)
+  expect causes_after_repair(setup, :slowdown(repaired, 15), :slowdown(repaired, 1))
+    == Set.of([Origin.service(:catalog), :service(:orders_db)])
+}
+
 test "in a storm, only trial calls reach a database whose breaker is open" {
   var world = storm(), trials = 0
   world.apply(:policy(:only(:product_db), :breaker(true)))
