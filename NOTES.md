@@ -2,6 +2,10 @@
 
 ## Open questions about the spec
 
+- **Who's to blame while a breaker's trials keep being dropped?** A call that a breaker stops is
+  blamed where the service's latest failure began. A dropped trial starts another rest and shows
+  nothing new, so a repaired service can stay named for as long as callers further up give up too
+  soon. The console could name the breaker instead, but that would hide a fault that's still there.
 - **Can a slow service be the cause if no call to it fails?** Here it can, when its slowness makes
   its callers time out. It can't while calls to it do fail and all of those failures began elsewhere.
 - **Whose failure is a full queue?** Here it belongs to whatever the workers are stuck on, so the

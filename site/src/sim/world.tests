@@ -177,8 +177,9 @@ test "a breaker whose trials were dropped still closes once all is well" {
     :policy(:everywhere, :timeout(50)),
     :policy(:only(:catalog), :timeout(500)),
   ]
-  _ = run(edit world, impatient, 8)
+  window = run(edit world, impatient, 8)
   expect world.station(:catalog).breaker.is_open
+  expect callers_named(window) == [:catalog]
   _ = run(edit world, [:slowdown(:catalog, 1), :policy(:everywhere, :timeout(500))], 8)
   expect not world.station(:catalog).breaker.is_open
 }
@@ -252,6 +253,18 @@ test "a trial that meets an error, a timeout or a full queue starts another rest
     expect trial.is_trial() and trial.ending?.verdict == verdict
     expect trial.ending?.at == world.station(:sessions).breaker.rests_until - 2000
   }
+}
+
+test "a call that a breaker stops is blamed where the service's latest failure began" {
+  var world = quiet_shop([:errors(:cart, 100), :policy(:only(:cart), :breaker(true))])
+  for _ in 0..10 { _ = add_to_cart(edit world) }
+  expect add_to_cart(edit world)[1].ending
+    is some(Ending { verdict: :blocked, origin: some(:service(:cart)), .. })
+
+  _ = run(edit world, [:errors(:cart, 0), :errors(:sessions, 100)], 3)
+  expect add_to_cart(edit world)[1].is_trial()
+  expect add_to_cart(edit world)[1].ending
+    is some(Ending { verdict: :blocked, origin: some(:service(:sessions)), .. })
 }
 
 // The cart works for at least 100 ms, and the gateway gives up on it after 50.
@@ -332,4 +345,114 @@ fn wrongly_named(seed: Int) -> Origin? {
 test "a busy shop whose settings change every second never blames a caller for its callee" {
   set_time_limit(120s)
   expect wrongly_named(each(0..40)) is none
+}
+
+// A busy shop in which each service is tuned differently. Its timeouts leave little to spare, so
+// that a storm often outlives its fault.
+fn tightly_tuned_shop(seed: Int, edit rng: Rng) -> World {
+  var world = World(seed)
+  world.apply(:traffic(Traffic(rng.between(60, 120))))
+  for service in Service.all {
+    usual_ms = shop.usual_total_ms(service, :buy)
+    changes: List<PolicyChange> = [
+      :timeout(TimeoutMs(50 + rng.below(usual_ms * 4))),
+      :retries(Retries(rng.between(0, 4))),
+      :backoff(rng.chance(0.2)),
+      :breaker(rng.chance(0.2)),
+      :dropping(rng.chance(0.2)),
+    ]
+    for change in changes { world.apply(:policy(:only(service), change)) }
+  }
+
+  world
+}
+
+fn callers_named(window: Period) -> List<Service> {
+  causes = diagnosis.causes(window.failures)
+  Service.all.filter(named => causes.has(:service(named)) and not shop.callees(named).is_empty())
+}
+
+// What has to be true of any call, in a shop whose policies never change.
+fn audit_call(call: Call, tree: Request, policy: Policy) {
+  children = call.children.map(index => tree.calls[index])
+  expect call.attempt <= policy.retries + 1
+  if policy.drops_abandoned and call.abandoned_at is some(abandoned_at) {
+    expect (call.work?.started_at else 0) <= abandoned_at
+    expect children.all(child => child.sent_at <= abandoned_at)
+  }
+
+  ending = call.ending else return
+  expect (ending.origin is none) == (ending.verdict is :succeeded | :dropped)
+  if ending.origin is some(origin) { expect shop.route(call.service, origin.place()) is not none }
+  match ending.verdict {
+    :timed_out => {
+      expect ending.at - call.sent_at
+        == (if call.parent is none { 3000 } else { policy.timeout_ms })
+    }
+    :blocked | :rejected => expect call.work is none and call.finished_at == call.sent_at
+    :failed => if children.last() is some(last) { expect ending.origin == last.ending?.origin }
+    :dropped => expect call.abandoned_at is not none
+    :succeeded => for link in shop.steps(call.service, tree.journey) {
+      last_try = children.last_where(child => child.service == link.callee)
+      expect link.callee == :suggestions or last_try?.ending?.verdict == :succeeded
+    }
+  }
+}
+
+// An open breaker waits only for trials that are really still running.
+fn audit_breaker(world: World, service: Service, trials: [Call]) {
+  breaker = world.station(service).breaker
+  if not breaker.is_open { return }
+  since_rest =
+    trials.filter(call => call.service == service and call.sent_at >= breaker.rests_until)
+  running = since_rest.count(call => call.ending is none)
+  expect breaker.trials_sent - breaker.trials_succeeded == running
+}
+
+// Returns the trial calls that it saw.
+fn run_audited(edit world: World, seconds: Int) -> List<Call> {
+  var seen = List<Call>()
+  for _ in 0..seconds {
+    world.advance(999)
+    var trials = List<Call>()
+    for _, tree in world.requests {
+      // A tree that was settled before this second has been audited already.
+      if tree.calls.all(call => world.now() - (call.finished_at else world.now()) > 999) {
+        continue
+      }
+
+      for call in tree.calls {
+        audit_call(call, tree, world.settings.policy(call.service))
+        if call.is_trial() { trials.push(call) }
+      }
+    }
+
+    for service in Service.all { audit_breaker(world, service, trials) }
+    seen.extend(trials)
+    world.advance(1)
+  }
+
+  seen
+}
+
+test "a tightly tuned shop keeps its rules through a fault and a repair, and then empties" {
+  set_time_limit(120s)
+
+  // With the last seed, Payments was once blamed for good.
+  seed = each(each(0..24), 2540)
+  var rng = random.new(seed)
+  var world = tightly_tuned_shop(seed, edit rng)
+  broken = Service.all[seed % 12]
+  world.apply(if rng.chance(0.7) { :slowdown(broken, 15) } else { :errors(broken, 70) })
+  _ = run_audited(edit world, 6)
+  expect callers_named(world.history.window()).all(named => named == broken)
+
+  // A breaker whose trials are dropped hears nothing of the repair, as NOTES.md says.
+  _ = run(edit world, [:slowdown(broken, 1), :errors(broken, 0)], 0)
+  had_trial_dropped = verdicts(run_audited(edit world, 20)).has(:dropped)
+  expect callers_named(world.history.window()).all(named => named == broken and had_trial_dropped)
+
+  _ = run(edit world, [:traffic(0), :policy(:everywhere, :retries(0))], 15)
+  expect world.requests.all((_, tree) => tree.is_settled())
+  expect world.stations.all(station => station.serving.is_empty() and station.queue.is_empty())
 }
