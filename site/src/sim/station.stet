@@ -30,7 +30,11 @@ pub fn Station.receive(edit self, id: CallId, now: Int) -> Admission {
       and @breaker.trials_sent == old @breaker.trials_sent + 1
   }
 
-  claim if not old @breaker.is_open { result is not :blocked }
+  claim if not old @breaker.is_open { result is not :blocked and identical(@breaker, old @breaker) }
+  claim if now >= old @breaker.rests_until and old @breaker.trials_sent < breaker.trial_calls {
+    result is not :blocked
+  }
+
   claim @queue == (if result is :accepted(_) { old @queue + [id] } else { old @queue })
   claim @serving == old @serving
 

@@ -14,7 +14,7 @@ import ./settings { Change, Policy, Settings }
 import ./shop { Journey, Link, Service }
 import ./station { CallId, Station }
 import ./archive { Archive }
-import ./breaker { Pass }
+import ./breaker { Breaker, Pass }
 
 const retry_pause_ms = 50
 const first_backoff_ms = 200
@@ -261,6 +261,8 @@ fn World.time_out(edit self, id: CallId) {
 
 // Tells a call's caller how it turned out.
 fn World.end(edit self, id: CallId, verdict: Verdict, origin: Origin?) {
+  claim any World.tell_breaker(_, told, news) returned _ { told == id and news.verdict == verdict }
+
   ending = Ending { verdict, at: @now(), origin }
   @call(id).ending = ending
   if verdict is :blocked | :rejected { @call(id).finished_at = @now() }
@@ -284,6 +286,29 @@ fn World.count_ending(edit self, service: Service, ending: Ending) {
 }
 
 fn World.tell_breaker(edit self, id: CallId, ending: Ending) {
+  spec call = (old self).call(id)
+
+  // The breaker hears once of each call that it passed, unless that's an ordinary one that was
+  // dropped. It's told of a success only if there was one.
+  claim Breaker.record.calls.size
+    == (if call.pass is some(given) and (given.is_trial or ending.verdict != :dropped) {
+      1
+    } else {
+      0
+    })
+
+  claim before Breaker.record(told, given, is_success, now, rest) {
+    identical(told, (old self).station(call.service).breaker)
+      and call.pass == given
+      and is_success == (ending.verdict == :succeeded)
+      and now == ending.at
+      and rest == (old @settings).policy(call.service).rest_seconds * 1000
+  }
+
+  claim every Breaker.record(told, _, _, _, _) returned _ {
+    identical(told, @station(call.service).breaker)
+  }
+
   service = @call(id).service
   pass = @call(id).pass else return
 

@@ -295,16 +295,20 @@ test "a call that's abandoned during a pause is dropped before its retry" {
 }
 
 test "a call that's dropped before its work isn't retried, or held against the service" {
-  var world = quiet_shop(impatient_with_cart)
-  for change in [PolicyChange.dropping(true), :breaker(true), :retries(4)] {
-    world.apply(:policy(:only(:sessions), change))
+  var world = shop_with_failing_sessions(:failed)
+  for _ in 0..9 { _ = add_to_cart(edit world) }
+
+  // As failures these would open the breaker, and as successes they'd push out those nine.
+  world.apply(:policy(:only(:sessions), :dropping(true)))
+  _ = run(edit world, impatient_with_cart + [:policy(:only(:sessions), :retries(4))], 0)
+  for _ in 0..20 {
+    calls = add_to_cart(edit world)
+    expect verdicts(calls) == [:failed, :timed_out, :dropped] and calls[2].work is none
   }
 
-  untouched = copy world.station(:sessions).breaker
-  calls = add_to_cart(edit world)
-  expect verdicts(calls) == [:failed, :timed_out, :dropped] and calls[2].work is none
-  expect world.station(:sessions).breaker == untouched
-  expect world.history.current.counts(:sessions).failed == 0
+  expect world.history.window().counts(:sessions).failed == 0
+  world.apply(:policy(:only(:sessions), :dropping(false)))
+  expect verdicts(add_to_cart(edit world))[2..4] == [:failed, :blocked]
 }
 
 // Any change at all, except that only `broken` is given faults. Generated values lean toward small
