@@ -39,8 +39,17 @@ fn is_cause(origin: Origin, failures: [Failure]) -> Bool {
   }
 }
 
+const all_origins: List<Origin> = Service.all.map(service => Origin.service(service))
+  + Service.all.map(service => Origin.timeout(service))
+
+fn suspects() -> [Origin] {
+  claim every origin: Origin { result.count_of(origin) == 1 }
+
+  all_origins
+}
+
 // The rule's own words, kept apart from the code that they check.
-spec fn is_innocent(service: Service, failures: [Failure]) -> Bool {
+pub spec fn is_innocent(service: Service, failures: [Failure]) -> Bool {
   (any failure in failures { failure.service == service }) and every failure in failures {
     if failure.service == service { failure.origin != :service(service) }
   }
@@ -64,9 +73,13 @@ pub fn causes(failures: [Failure]) -> List<Origin> {
     }
   }
 
-  suspects = Service.all.map(service => Origin.service(service))
-    + Service.all.map(service => Origin.timeout(service))
-  found = suspects.filter(origin => is_cause(origin, failures))
+  // Each is listed once, and the services listed are just those whose standing is a cause.
+  claim every origin: Origin { result.count_of(origin) <= 1 }
+  claim every service: Service {
+    result.has(:service(service)) == (standing(service, failures) == :cause)
+  }
+
+  found = suspects().filter(origin => is_cause(origin, failures))
   found.sorted_by(origin => -count_from(origin, failures))
 }
 
@@ -78,6 +91,10 @@ pub fn standing(service: Service, failures: [Failure]) -> Standing {
 
   claim if failures.count(failure => failure.service == service) >= least_evidence {
     result != :healthy
+  }
+
+  claim if result == :symptom {
+    failures.count(failure => failure.service == service) >= least_evidence
   }
 
   if is_cause(:service(service), failures) { return :cause }

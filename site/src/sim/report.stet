@@ -1,6 +1,6 @@
 // What the page says about the shop. It's worked out once a second, so that its figures hold still
 // for long enough to be read, and all describe the same moment.
-import ./diagnosis { Origin, Standing }
+import ./diagnosis { Origin, Standing, least_evidence }
 import ./history { History, Period }
 import ./ledger { Ledger }
 import ./shop { Service }
@@ -11,15 +11,48 @@ pub type Report {
   pub readonly ledger: Ledger,
   pub readonly past: List<Period>,
   pub readonly window: Period,
+  // The console lists these two, and the map gives each service its standing.
   pub readonly causes: List<Origin>,
+  pub readonly symptoms: List<Service>,
   standings: List<Standing>,
 }
+  // The map and the console name the same services, as causes and as symptoms.
+  claim @standings.size == Service.all.size
+  claim every service: Service {
+    @causes.has(:service(service)) == (@standings.get(Int(service)) == :cause)
+      and @symptoms.has(service) == (@standings.get(Int(service)) == :symptom)
+  }
+  // A service whose failures all began elsewhere is never a cause.
+  claim every service: Service {
+    if diagnosis.is_innocent(service, @window.failures) { not @causes.has(:service(service)) }
+  }
+  // Nothing is named without evidence, and a service that keeps failing isn't missed.
+  claim every origin in @causes {
+    @window.failures.count(failure => failure.origin == origin) >= least_evidence
+  }
+  claim every failure in @window.failures {
+    if failure.origin == :service(failure.service)
+        and @window.failures.count(other => other.origin == failure.origin) >= least_evidence {
+      @causes.has(failure.origin)
+    }
+  }
+  claim every service: Service {
+    is_failing = @window.failures.count(failure => failure.service == service) >= least_evidence
+    @symptoms.has(service) == (is_failing and not @causes.has(:service(service)))
+  }
 
 pub fn Report.new(measured: History, ledger: Ledger) -> Report {
   window = measured.window()
   causes = diagnosis.causes(window.failures)
   standings = Service.all.map(service => diagnosis.standing(service, window.failures))
-  Report { second: ledger.now / 1000, ledger, past: measured.past, window, causes, standings }
+  symptoms = Service.all.filter(service => standings[Int(service)] == :symptom)
+  second = ledger.now / 1000
+  Report { second, ledger, past: measured.past, window, causes, symptoms, standings }
 }
 
-pub fn Report.standing(self, service: Service) -> Standing { @standings[Int(service)] }
+pub fn Report.standing(self, service: Service) -> Standing {
+  claim (result == :cause) == @causes.has(:service(service))
+  claim (result == :symptom) == @symptoms.has(service)
+
+  @standings[Int(service)]
+}

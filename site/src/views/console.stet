@@ -8,7 +8,7 @@ import ./words
 
 pub view Diagnosis() {
   live health = findings.health(session.report.window, session.report.causes)
-  live symptoms = Service.all.filter(service => session.report.standing(service) == :symptom)
+  live symptoms = session.report.symptoms
 
   <section class="panel console" aria-label="Console" tabindex="0">
     <header>

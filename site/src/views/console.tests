@@ -41,3 +41,21 @@ test "a timeout that's too short is blamed, and no service is" {
   expect tab.texts(css(".culprit")) == ["Payments timeout"]
   expect tab.count(css(".service.cause")) == 0
 }
+
+test "the map and the console name the same services, in every second of an incident" {
+  set_time_limit(120s)
+  tab = open_shop()
+  tab.type("Slowdown", "5")
+  tab.type("Service", "Cart")
+  tab.type("Errors", "50")
+  var named = Set<Text>()
+  for _ in 0..10 {
+    wait(1s)
+    causes = tab.texts(css(".culprit")).filter(name => not name.ends_with(" timeout"))
+    expect tab.texts(css(".service.cause .name")).sorted() == causes.sorted()
+    expect tab.texts(css(".service.symptom .name")) == tab.texts(css(".symptoms strong"))
+    for name in causes { named.add(name) }
+  }
+
+  expect named == Set.of(["Cart", "Product DB"])
+}
