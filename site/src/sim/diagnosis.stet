@@ -16,6 +16,9 @@ pub fn Origin.place(self) -> Service {
   }
 }
 
+// Callers come before their callees in Service, so this is neither the service nor a caller of it.
+pub spec fn Origin.is_below(self, service: Service) -> Bool { Int(service) < Int(@place()) }
+
 // A call to `service` that failed.
 pub data Failure { service: Service, origin: Origin }
 
@@ -115,9 +118,17 @@ pub fn main_origin(service: Service, failures: [Failure]) -> Origin? {
 // Adds up how much of something, such as lost time, is owed to each origin.
 pub type Tally { shares: List<(Origin, Int)> = [] }
 
+pub spec fn Tally.blames(self, origin: Origin) -> Bool {
+  any share in @shares { share.0 == origin }
+}
+
 pub fn Tally.new() -> Tally { Tally {} }
 
 pub fn Tally.add(edit self, origin: Origin, amount: Int) {
+  claim every other: Origin {
+    @blames(other) == ((old self).blames(other) or (other == origin and amount > 0))
+  }
+
   if @shares.find_where(share => share.0 == origin) is some(at) {
     @shares[at].1 += amount
   } else if amount > 0 {
@@ -127,4 +138,8 @@ pub fn Tally.add(edit self, origin: Origin, amount: Int) {
 
 pub fn Tally.total(self) -> Int { @shares.sum(share => share.1) }
 
-pub fn Tally.leader(self) -> Origin? { (try @shares.max_by(share => share.1)).0 }
+pub fn Tally.leader(self) -> Origin? {
+  claim if result is some(origin) { @blames(origin) }
+
+  (try @shares.max_by(share => share.1)).0
+}

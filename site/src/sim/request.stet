@@ -37,6 +37,8 @@ pub data Call {
   queued_behind: Origin? = none,
   pass: Pass? = none,
   work: Work? = none,
+  // Whether that work ended in an error.
+  has_own_error: Bool = false,
   // How many of the service's steps are behind it.
   step: Int = 0,
   // A call ends when its caller stops waiting, and finishes when the service lets go of it. After a
@@ -54,7 +56,49 @@ pub fn Call.is_wasted(self) -> Bool {
   @work is some(work) and @abandoned_at is some(time) and time < work.started_at + work.ms
 }
 
-pub data Request { id: Int, journey: Journey, calls: List<Call>, outcome: Outcome? = none }
+pub spec fn Call.is_slowed(self) -> Bool { @work is some(work) and work.ms != work.usual_ms }
+
+// A failure may be blamed on the call's own service only for trouble of that service's own. So one
+// that comes only from a callee is blamed further down. A call that's turned away has no callees.
+pub spec fn Call.may_blame(self, origin: Origin, verdict: Verdict) -> Bool {
+  has_own_trouble = match verdict {
+    :failed => @has_own_error
+    :timed_out => @is_slowed() or @queued_behind == origin or origin is :timeout(_)
+    :rejected | :blocked => true
+    :succeeded | :dropped => false
+  }
+
+  origin.is_below(@service) or (origin.place() == @service and has_own_trouble)
+}
+
+pub type Request {
+  pub readonly id: Int,
+  pub readonly journey: Journey,
+  pub readonly calls: List<Call>,
+  pub outcome: Outcome? = none,
+}
+  // Calls only go down the shop.
+  claim every call in @calls {
+    every child in call.children {
+      0 <= child < @calls.size and Int(call.service) < Int(@calls[child].service)
+    }
+  }
+  claim every call in @calls {
+    if call.parent is some(parent) {
+      0 <= parent < @calls.size and Int(@calls[parent].service) < Int(call.service)
+    }
+  }
+  // Blame only comes up it, so no service can be handed its own blame back by a callee.
+  claim every call in @calls {
+    if call.ending?.origin is some(origin) {
+      origin.place() == call.service or origin.is_below(call.service)
+    }
+  }
+  claim every call in @calls {
+    if call.queued_behind is some(origin) {
+      origin.place() == call.service or origin.is_below(call.service)
+    }
+  }
 
 pub fn Request.new(id: Int, journey: Journey, now: Int) -> Request {
   Request { id, journey, calls: [Call { service: :gateway, sent_at: now }] }
@@ -75,6 +119,8 @@ pub fn Request.is_settled(self) -> Bool {
 
 // Adds a call, and returns its position. A second call in a row to one service is a retry.
 pub fn Request.add_call(edit self, parent: Int, service: Service, now: Int) -> Int {
+  proved require if @calls.get(parent) is some(above) { Int(above.service) < Int(service) }
+
   caller = @calls[parent]
   var call = Call {
     service,
@@ -95,8 +141,41 @@ pub fn Request.add_call(edit self, parent: Int, service: Service, now: Int) -> I
   index
 }
 
+pub fn Request.set_pass(edit self, index: Int, pass: Pass?) { @calls[index].pass = pass }
+
+pub fn Request.queue_behind(edit self, index: Int, origin: Origin) {
+  proved require if @calls.get(index) is some(call) {
+    origin == :service(call.service) or origin.is_below(call.service)
+  }
+
+  @calls[index].queued_behind = origin
+}
+
+pub fn Request.start_work(edit self, index: Int, work: Work) { @calls[index].work = work }
+
+pub fn Request.note_own_error(edit self, index: Int) { @calls[index].has_own_error = true }
+
+pub fn Request.next_step(edit self, index: Int) { @calls[index].step += 1 }
+
+pub fn Request.finish(edit self, index: Int, now: Int) { @calls[index].finished_at = now }
+
+// This is the only way for a call to end, so every failure's origin has to be a fair one.
+pub fn Request.end(edit self, index: Int, ending: Ending) {
+  proved require if @calls.get(index) is some(call) and ending.origin is some(origin) {
+    call.may_blame(origin, ending.verdict)
+  }
+
+  @calls[index].ending = ending
+  if ending.verdict is :blocked | :rejected { @finish(index, ending.at) }
+}
+
 // Marks a call as abandoned, along with whatever is still running for it.
 pub fn Request.abandon(edit self, index: Int, now: Int) {
+  claim @id == old @id and @outcome == old @outcome and @calls.size == old @calls.size
+  claim every i in 0..@calls.size {
+    @calls[i] == Call { ..(old @calls)[i], abandoned_at: @calls[i].abandoned_at }
+  }
+
   edit call = @calls[index]
   if call.finished_at is not none or call.abandoned_at is not none { return }
   call.abandoned_at = now
@@ -106,6 +185,8 @@ pub fn Request.abandon(edit self, index: Int, now: Int) {
 // Blames a timeout on whatever lost the call the most time. No service is to blame if the timeout
 // is too short for an average call on a good day, or if two thirds of it went on ordinary work.
 pub fn Request.origin_of_timeout(self, index: Int, now: Int) -> Origin {
+  claim @calls[index].may_blame(result, :timed_out)
+
   call = @calls[index]
   waited = now - call.sent_at
   if waited < shop.usual_total_ms(call.service, @journey) { return :timeout(call.service) }
@@ -116,7 +197,18 @@ pub fn Request.origin_of_timeout(self, index: Int, now: Int) -> Origin {
   :timeout(call.service)
 }
 
+// Whether a call's worker could have lost time to this origin.
+pub spec fn Call.may_be_delayed_by(self, origin: Origin) -> Bool {
+  origin.is_below(@service) or (origin == :service(@service) and @is_slowed())
+}
+
 fn Request.add_lost_time(self, index: Int, now: Int, edit lost: Tally) {
+  claim every origin: Origin {
+    if lost.blames(origin) and not (old lost).blames(origin) {
+      @calls[index].may_be_delayed_by(origin) or @calls[index].queued_behind == origin
+    }
+  }
+
   call = @calls[index]
   if call.queued_behind is some(origin) {
     lost.add(origin, (call.work?.started_at else now) - call.sent_at)
@@ -128,6 +220,12 @@ fn Request.add_lost_time(self, index: Int, now: Int, edit lost: Tally) {
 // Adds the time that a call has lost since it left the queue: to its own slowness, to calls of its
 // own that failed, and within the others.
 pub fn Request.add_time_lost_by_worker(self, index: Int, now: Int, edit lost: Tally) {
+  claim every origin: Origin {
+    if lost.blames(origin) and not (old lost).blames(origin) {
+      @calls[index].may_be_delayed_by(origin)
+    }
+  }
+
   call = @calls[index]
   work = call.work else return
   worked = min(work.ms, now - work.started_at)

@@ -53,6 +53,8 @@ expect links.all(link => Int(link.caller) < Int(link.callee))
 // The calls that a service makes for one journey. The gateway picks one, and the rest make them
 // all.
 pub fn steps(service: Service, journey: Journey) -> List<Link> {
+  claim every link in result { Int(service) < Int(link.callee) }
+
   links.filter(
     link => link.caller == service and (service != :gateway or link.callee == journey.entry)
   )

@@ -42,6 +42,13 @@ pub type World {
   until_next_customer: Int = 1,
   rng: Rng,
 }
+  // What's remembered against a service's queue or breaker is never a caller's trouble.
+  claim every service, known in @holdups {
+    known.origin == :service(service) or known.origin.is_below(service)
+  }
+  claim every service, origin in @latest_origins {
+    origin.place() == service or origin.is_below(service)
+  }
 
 pub fn World.new(seed: Int) -> World { World { rng: random.new(seed) } }
 
@@ -54,7 +61,15 @@ pub fn World.abandoned_workers(self, service: Service) -> Int {
   @station(service).serving.count(id => @call(id).abandoned_at is not none)
 }
 
-fn World.call(self, id: CallId) -> edit Call { @requests[id.request].calls[id.index] }
+fn World.call(self, id: CallId) -> read Call { @requests[id.request].calls[id.index] }
+
+spec fn World.find_call(self, id: CallId) -> Call? {
+  (try @requests.get(id.request)).calls.get(id.index)
+}
+
+spec fn World.is_fair(self, id: CallId, verdict: Verdict, origin: Origin?) -> Bool {
+  if @find_call(id) is some(call) and origin is some(blamed) { call.may_blame(blamed, verdict) }
+}
 
 pub fn World.apply(edit self, change: Change) {
   @settings.apply(change)
@@ -150,7 +165,7 @@ fn World.send(edit self, id: CallId) {
       @count_sent(id, pass)
       if has_to_wait {
         holdup = @holdup(service)
-        @call(id).queued_behind = holdup
+        @requests[id.request].queue_behind(id.index, holdup)
       }
 
       if id.index != root {
@@ -162,7 +177,7 @@ fn World.send(edit self, id: CallId) {
 
 // Notes what the breaker said to a call, and counts it.
 fn World.count_sent(edit self, id: CallId, pass: Pass?) {
-  @call(id).pass = pass
+  @requests[id.request].set_pass(id.index, pass)
   (callee, kind) = (@call(id).service, departures.kind_of(@call(id)))
   caller = @call(id).parent.map(index => @call(CallId { ..id, index }).service)
   @sent.push(Departure { caller, callee, at: @now(), kind })
@@ -181,13 +196,35 @@ fn World.count_sent(edit self, id: CallId, pass: Pass?) {
 // What's keeping a service's workers busy. A full queue is only the service's own fault if they
 // aren't stuck on something that it calls.
 fn World.holdup(edit self, service: Service) -> Origin {
+  claim result == :service(service) or result.is_below(service)
+  claim shop.callees(service).is_empty()
+    or ((old @holdups).get(service) is some(cached)
+      and result == cached.origin
+      and @now() - cached.found_at < holdup_lifetime_ms)
+    or result == ((old self).main_delay(service) else Origin.service(service))
+
   if shop.callees(service).is_empty() { return :service(service) }
   if @holdups.get(service) is some(known) and @now() - known.found_at < holdup_lifetime_ms {
     return known.origin
   }
 
+  origin = @main_delay(service) else Origin.service(service)
+  @holdups[service] = Holdup { origin, found_at: @now() }
+  origin
+}
+
+// What a service's workers have lost the most time to, if they've lost any.
+fn World.main_delay(self, service: Service) -> Origin? {
+  // That's the service itself only if one of the calls that it's serving now was slowed down.
+  claim if result is some(origin) { @may_be_held_up_by(service, origin) }
+
   var lost = Tally()
   for id in @station(service).serving {
+    invariant every origin: Origin {
+      if lost.blames(origin) { @may_be_held_up_by(service, origin) }
+    }
+
+    if @call(id).service != service { panic("a station serves only its own service's calls") }
     @requests[id.request].add_time_lost_by_worker(id.index, @now(), edit lost)
 
     // Even ordinary work is owed to trouble further down if it's a retry, or part of a backlog.
@@ -200,9 +237,13 @@ fn World.holdup(edit self, service: Service) -> Origin {
     }
   }
 
-  origin = lost.leader() else Origin.service(service)
-  @holdups[service] = Holdup { origin, found_at: @now() }
-  origin
+  lost.leader()
+}
+
+spec fn World.may_be_held_up_by(self, service: Service, origin: Origin) -> Bool {
+  origin.is_below(service)
+    or (origin == :service(service)
+      and any id in @station(service).serving { @find_call(id) is some(call) and call.is_slowed() })
 }
 
 fn World.should_drop(self, id: CallId) -> Bool {
@@ -215,7 +256,7 @@ fn World.start_work(edit self, id: CallId) {
   service = @call(id).service
   usual_ms = @rng.between(service.work_ms / 2, service.work_ms * 3 / 2)
   ms = usual_ms * @settings.fault(service).slowdown
-  @call(id).work = Work { started_at: @now(), ms, usual_ms }
+  @requests[id.request].start_work(id.index, Work { started_at: @ledger.now, ms, usual_ms })
   @set_alarm(ms, :work_done, id)
 }
 
@@ -223,6 +264,7 @@ fn World.finish_work(edit self, id: CallId) {
   (service, is_wasted) = (@call(id).service, @call(id).is_wasted())
   ms = @call(id).work?.ms else panic("work is finished only after it has started")
   is_error = @rng.below(100) < @settings.fault(service).error_percent
+  if is_error { @requests[id.request].note_own_error(id.index) }
 
   edit counts = @history.current.counts(service)
   counts.jobs += 1
@@ -247,8 +289,10 @@ fn World.take_step(edit self, id: CallId) {
 
 // Frees the call's worker, and answers its caller if that's still listening.
 fn World.finish(edit self, id: CallId, verdict: Verdict, origin: Origin?) {
+  proved require @is_fair(id, verdict, origin)
+
   @stations[Int(@call(id).service)].release(id)
-  @call(id).finished_at = @now()
+  @requests[id.request].finish(id.index, @ledger.now)
   if @call(id).ending is none { @end(id, verdict, origin) }
 }
 
@@ -261,12 +305,12 @@ fn World.time_out(edit self, id: CallId) {
 
 // Tells a call's caller how it turned out.
 fn World.end(edit self, id: CallId, verdict: Verdict, origin: Origin?) {
+  proved require @is_fair(id, verdict, origin)
   claim any World.tell_breaker(_, told, news) returned _ { told == id and news.verdict == verdict }
 
   ending = Ending { verdict, at: @now(), origin }
-  @call(id).ending = ending
-  if verdict is :blocked | :rejected { @call(id).finished_at = @now() }
-  @count_ending(@call(id).service, ending)
+  @requests[id.request].end(id.index, ending)
+  @count_ending(id, ending)
   @tell_breaker(id, ending)
 
   if @call(id).parent is some(index) {
@@ -276,7 +320,16 @@ fn World.end(edit self, id: CallId, verdict: Verdict, origin: Origin?) {
   }
 }
 
-fn World.count_ending(edit self, service: Service, ending: Ending) {
+// Every failure that the diagnosis sees is added here.
+fn World.count_ending(edit self, id: CallId, ending: Ending) {
+  proved require @is_fair(id, ending.verdict, ending.origin)
+  claim @history.current.failures
+    == old @history.current.failures + match ending.origin {
+      some(origin) => [Failure { service: @call(id).service, origin }]
+      none => []
+    }
+
+  service = @call(id).service
   if ending.verdict == :succeeded { @history.current.counts(service).succeeded += 1 }
   if ending.origin is some(origin) {
     @history.current.counts(service).failed += 1
@@ -321,6 +374,11 @@ fn World.tell_breaker(edit self, id: CallId, ending: Ending) {
 
 // Carries on with a call, now that its `attempt` at the current step has ended.
 fn World.resume(edit self, id: CallId, ending: Ending, attempt: Int) {
+  // What a callee hands up is never blamed on its caller.
+  proved require if @find_call(id) is some(caller) and ending.origin is some(origin) {
+    origin.is_below(caller.service)
+  }
+
   link = @current_step(id) else panic("a call is waiting only during one of its steps")
   policy = @settings.policy(link.callee)
   if ending.verdict == :dropped { return @finish(id, :dropped, none) }
@@ -333,7 +391,7 @@ fn World.resume(edit self, id: CallId, ending: Ending, attempt: Int) {
     if not link.is_optional { return @finish(id, :failed, ending.origin) }
   }
 
-  @call(id).step += 1
+  @requests[id.request].next_step(id.index)
   @take_step(id)
 }
 

@@ -19,9 +19,9 @@ test "a call's bar follows it from the queue until it finishes" {
 
 test "the story says what the customer saw" {
   var request = Request(1, :buy, 1000)
-  request.calls[root].ending = Ending { verdict: :succeeded, at: 1170 }
+  request.end(root, Ending { verdict: :succeeded, at: 1170 })
   expect story(request) == "The customer was served in 170 ms."
-  request.calls[root].ending = Ending { verdict: :timed_out, at: 4000, origin: :service(:payments) }
+  request.end(root, Ending { verdict: :timed_out, at: 4000, origin: :service(:payments) })
   expect story(request) == "The customer gave up after 3 s. What lost the most time: Payments."
   expect timeline(request, 5000).percent(4000) == 75.0
 }
