@@ -19,7 +19,7 @@ pub table Speed | label: Str | factor: F64 {
 pub var progress = Progress(:first_storm)
 pub var shows_hint = false
 pub var world = opening_world(@progress.drill)
-pub var report = Report(@world.history, @world.ledger)
+pub var report = Report(@world)
 pub var is_paused = Window.matches_media("(prefers-reduced-motion: reduce)")
 pub var speed = Speed.normal
 pub var selected = Service.product_db
@@ -43,7 +43,7 @@ pub fn start(drill: Drill) {
   @progress = Progress(drill)
   @shows_hint = false
   @world = opening_world(drill)
-  @report = Report(@world.history, @world.ledger)
+  @report = Report(@world)
   @ended = @world.list_ended()
   @opened_id = none
   @changed_at = []
@@ -104,7 +104,7 @@ fn tell_coach(news: News) {
 fn advance(ms: Int) {
   @world.advance(ms)
   if @world.now() / 1000 == @report.second { return }
-  @report = Report(@world.history, @world.ledger)
+  @report = Report(@world)
   tell_coach(:second_ended(@report.window.success_percent()))
 }
 

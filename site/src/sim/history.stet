@@ -92,19 +92,48 @@ pub type History {
   // The latest whole seconds, oldest first.
   pub readonly past: List<Period> = [],
   pub current: Period = Period {},
+  // The seconds that are too old for the charts.
+  forgotten: ProofOnly<List<Period>> = proof_only([]),
+}
+  claim @past.size <= seconds_kept
+  claim if @past.size < seconds_kept { @forgotten.is_empty() }
+
+pub spec fn Period.endings(self, outcome: Outcome) -> Int { @outcomes.get(Int(outcome)) else 0 }
+
+pub spec fn endings_in(seconds: [Period], outcome: Outcome) -> Int {
+  seconds.sum(second => second.endings(outcome))
+}
+
+// The requests that ended this way too long ago for the charts, or in a second that isn't over.
+pub spec fn History.uncharted(self, outcome: Outcome) -> Int {
+  endings_in(@forgotten, outcome) + @current.endings(outcome)
+}
+
+pub spec fn History.counted(self, outcome: Outcome) -> Int {
+  endings_in(@past, outcome) + @uncharted(outcome)
 }
 
 pub fn History.new() -> History { History {} }
 
 pub fn History.end_second(edit self) {
+  claim every outcome: Outcome { @counted(outcome) == (old self).counted(outcome) }
+  claim @past.last() == old @current and @current == Period {}
+
   @past.push(replace(edit @current, Period {}))
-  if @past.size > seconds_kept { @past.remove(0) }
+  if @past.size > seconds_kept {
+    @forgotten = proof_only(@forgotten + [@past[0]])
+    @past.remove(0)
+  }
 
   // A storm has thousands of failures a second, and nothing reads those outside the window.
   if @past.size > window_seconds { @past[@past.size - window_seconds - 1].failures.clear() }
 }
 
 pub fn History.window(self) -> Period {
+  spec latest = @past[max(0, @past.size - window_seconds)..]
+  claim every outcome: Outcome { result.endings(outcome) == endings_in(latest, outcome) }
+  claim result.failures == latest.flat_map(second => second.failures)
+
   var sum = Period { seconds: 0 }
   for second in @past[max(0, @past.size - window_seconds)..] {
     sum.seconds += 1

@@ -1,9 +1,10 @@
 // What the page says about the shop. It's worked out once a second, so that its figures hold still
 // for long enough to be read, and all describe the same moment.
 import ./diagnosis { Origin, Standing, least_evidence }
-import ./history { History, Period }
-import ./ledger { Ledger }
+import ./history { Period }
+import ./ledger { Ledger, Outcome }
 import ./shop { Service }
+import ./world { World }
 
 pub type Report {
   // The number of whole seconds since the shop opened.
@@ -41,7 +42,18 @@ pub type Report {
     @symptoms.has(service) == (is_failing and not @causes.has(:service(service)))
   }
 
-pub fn Report.new(measured: History, ledger: Ledger) -> Report {
+pub fn Report.new(world: World) -> Report {
+  claim identical(result.ledger, world.ledger) and result.past == world.history.past
+  claim result.window == world.history.window()
+
+  // Each outcome's bars add up to its total, apart from the endings that are off the chart.
+  claim every outcome: Outcome {
+    history.endings_in(result.past, outcome) + world.history.uncharted(outcome)
+      == result.ledger.total(outcome)
+  }
+
+  measured = world.history
+  ledger = world.ledger
   window = measured.window()
   causes = diagnosis.causes(window.failures)
   standings = Service.all.map(service => diagnosis.standing(service, window.failures))

@@ -42,6 +42,15 @@ pub type World {
   until_next_customer: Int = 1,
   rng: Rng,
 }
+  // A request's outcome is the one that it has in the ledger, and it has none only while it waits.
+  claim every id, tree in @requests {
+    tree.id == id and match tree.outcome {
+      some(outcome) => @ledger.has_ended_as(id, outcome)
+      none => @ledger.waiting.has(id)
+    }
+  }
+  // The charts count each of the ledger's endings once, under the same outcome.
+  claim every outcome: Outcome { @history.counted(outcome) == @ledger.total(outcome) }
   // What's remembered against a service's queue or breaker is never a caller's trouble.
   claim every service, known in @holdups {
     known.origin == :service(service) or known.origin.is_below(service)
@@ -80,6 +89,8 @@ pub fn World.apply(edit self, change: Change) {
 
 // The latest requests that have ended. Each stays in `requests` at least until the next call.
 pub fn World.list_ended(edit self) -> List<Summary> {
+  claim every row in result { @ledger.has_ended_as(row.id, row.outcome) }
+
   ids = @archive.list()
   ids.filter_map(id => @requests[id].summary())
 }
@@ -89,11 +100,7 @@ pub fn World.advance(edit self, ms: Int) {
 }
 
 fn World.tick(edit self) {
-  for id in @ledger.tick() {
-    @count_outcome(id, :timeout)
-    @time_out(CallId { request: id, index: root })
-  }
-
+  for id in @move_clock() { @time_out(CallId { request: id, index: root }) }
   @ring_alarms()
   @let_customer_in()
   for service in Service.all {
@@ -315,8 +322,8 @@ fn World.end(edit self, id: CallId, verdict: Verdict, origin: Origin?) {
 
   if @call(id).parent is some(index) {
     @resume(CallId { request: id.request, index }, ending, @call(id).attempt)
-  } else if @ledger.answer(id.request, verdict == :succeeded) {
-    @count_outcome(id.request, if verdict == :succeeded { :success } else { :failure })
+  } else {
+    @answer_customer(id.request, verdict == :succeeded)
   }
 }
 
@@ -403,8 +410,31 @@ fn pause_ms(policy: Policy, attempt: Int, edit rng: Rng) -> Int {
   rng.between(middle / 2, middle * 3 / 2)
 }
 
-fn World.count_outcome(edit self, id: Int, outcome: Outcome) {
+// This and `move_clock` are the two ways for a request to end. Each brings the request, the list
+// and the charts into line with the ledger before anything else can happen.
+fn World.answer_customer(edit self, id: Int, is_success: Bool) {
+  if not @ledger.answer(id, is_success) { return }
+  outcome: Outcome = if is_success { :success } else { :failure }
   @requests[id].outcome = outcome
   @archive.add(id, outcome)
   @history.current.ended_as(outcome) += 1
+}
+
+// Moves on by a millisecond, and returns the requests whose customers have just given up.
+fn World.move_clock(edit self) -> List<Int> {
+  expired = @ledger.tick()
+  for done, id in expired {
+    invariant every number, tree in @requests {
+      tree.id == number and match tree.outcome {
+        some(outcome) => @ledger.has_ended_as(number, outcome)
+        none => @ledger.waiting.has(number) or expired[done..].has(number)
+      }
+    }
+
+    @requests[id].outcome = :timeout
+    @archive.add(id, :timeout)
+  }
+
+  @history.current.ended_as(:timeout) += expired.size
+  expired
 }
