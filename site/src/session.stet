@@ -101,11 +101,16 @@ fn tell_coach(news: News) {
   @progress.hear(database_speed())
 }
 
+// The report is made on the second, so that its totals stop where its charts do.
 fn advance(ms: Int) {
-  @world.advance(ms)
-  if @world.now() / 1000 == @report.second { return }
-  @report = Report(@world)
-  tell_coach(:second_ended(@report.window.success_percent()))
+  until = @world.now() + ms
+  for second in @report.second + 1..=until / 1000 {
+    @world.advance(second * 1000 - @world.now())
+    @report = Report(@world)
+    tell_coach(:second_ended(@report.window.success_percent()))
+  }
+
+  @world.advance(until - @world.now())
 }
 
 task run_shop {

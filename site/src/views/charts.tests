@@ -60,10 +60,18 @@ test "with no customers, there are no shares to give" {
   expect text_of(tab, ".health") == "No customers"
 }
 
-test "each outcome's bars add up to the ledger's total" {
+test "each outcome's bars add up to the ledger's total, at the start and as the shop runs" {
   tab = open_shop()
   tab.type("Drill", "5. Save the carts")
-  for tone in ["good", "bad", "timeout"] {
-    expect heights(tab, "#served path.{tone}").sum() == number_in(tab, ".totals .{tone} dd")
+  tab.click("4×")
+
+  // At this rate, a frame seldom ends on a whole second.
+  tab.set_frame_rate(7)
+  for _ in 0..5 {
+    for tone in ["good", "bad", "timeout"] {
+      expect heights(tab, "#served path.{tone}").sum() == number_in(tab, ".totals .{tone} dd")
+    }
+
+    wait(300ms)
   }
 }
