@@ -19,3 +19,11 @@ test "the window adds up the last three whole seconds, of the sixty that are kep
   expect window.per_second(window.total().calls()) == 69
   expect window.success_percent() == 67 and window.failures.size == 3
 }
+
+test "the window and the total add up every measurement" (counts: Counts) {
+  var history = History()
+  history.current.counts(:cart) = counts
+  history.end_second()
+  history.end_second()
+  expect history.window().counts(:cart) == counts and history.window().total() == counts
+}

@@ -1,4 +1,4 @@
-import ./history { Period }
+import ./history { Counts, Period }
 import ./settings { Percent, PolicyChange, Retries, Scope, Slowdown, TimeoutMs, Traffic }
 
 fn run(edit world: World, changes: List<Change>, seconds: Int) -> Period {
@@ -87,6 +87,34 @@ test "every request ends once, with the outcome of its own call" (
   charted = Outcome.all.map(outcome => world.history.past.sum(second => second.ended_as(outcome)))
   expect charted == [world.ledger.successes, world.ledger.failures, world.ledger.timeouts]
   expect charted.sum() == world.ledger.started
+}
+
+test "the list has the latest 500 failures and timeouts and 50 successes, and no more are kept" {
+  var world = World(1), ended = List<(Int, Outcome)>()
+  world.apply(:traffic(100))
+  for ms in 0..12_000 {
+    if ms == 2000 { world.apply(:slowdown(:product_db, 5)) }
+
+    // The next customer may come and be turned away within this millisecond.
+    unended = world.ledger.waiting.keys() + [world.ledger.started + 1]
+    world.advance(1)
+    for id in unended {
+      if world.requests.get(id)?.outcome is some(outcome) { ended.push((world.now(), outcome)) }
+    }
+  }
+
+  failed = ended.filter(end => end.1 != :success).reversed()
+  succeeded = ended.filter(end => end.1 == :success).reversed()
+  rows = world.list_ended()
+  listed = rows.map(row => (world.requests[row.id].calls[root].ending?.at else 0, row.outcome))
+  expect Outcome.all.all(outcome => rows.any(row => row.outcome == outcome))
+  expect Set.of(rows.map(row => row.id)).size == 550
+
+  // Those that ended in the same millisecond can come in either order.
+  expected = failed[..500] + succeeded[..50]
+  expect listed.map(end => end.0) == expected.map(end => end.0)
+  expect Set.of(listed) == Set.of(expected)
+  expect world.requests.all((id, tree) => rows.any(row => row.id == id) or not tree.is_settled())
 }
 
 // This judges the diagnosis by the faults that were really switched on, which it never sees.
@@ -413,12 +441,40 @@ fn audit_breaker(world: World, service: Service, trials: [Call]) {
   expect breaker.trials_sent - breaker.trials_succeeded == running
 }
 
+// Works out a service's measurements since a time afresh, from the calls in the trees.
+fn recount(calls: [Call], service: Service, since: Int, now: Int) -> Counts {
+  var counts = Counts {}
+  for call in calls {
+    if call.service != service { continue }
+    if call.sent_at > since {
+      match (call.ending?.verdict, call.provoked_by) {
+        (some(:blocked), _) => counts.blocked += 1
+        (_, some(_)) => counts.retries += 1
+        else => counts.first_tries += 1
+      }
+    }
+
+    if call.ending is some(ending) and ending.at > since and ending.verdict != :dropped {
+      if ending.verdict == :succeeded { counts.succeeded += 1 } else { counts.failed += 1 }
+    }
+
+    if call.work is some(work) and since < work.started_at + work.ms <= now {
+      counts.jobs += 1
+      counts.work_ms += work.ms
+      if call.has_own_error { counts.errors += 1 }
+      if call.is_wasted() { counts.wasted_ms += work.ms }
+    }
+  }
+
+  counts
+}
+
 // Returns the trial calls that it saw.
 fn run_audited(edit world: World, seconds: Int) -> List<Call> {
   var seen = List<Call>()
   for _ in 0..seconds {
     world.advance(999)
-    var trials = List<Call>()
+    var calls = List<Call>()
     for _, tree in world.requests {
       // A tree that was settled before this second has been audited already.
       if tree.calls.all(call => world.now() - (call.finished_at else world.now()) > 999) {
@@ -427,11 +483,17 @@ fn run_audited(edit world: World, seconds: Int) -> List<Call> {
 
       for call in tree.calls {
         audit_call(call, tree, world.settings.policy(call.service))
-        if call.is_trial() { trials.push(call) }
+        calls.push(call)
       }
     }
 
-    for service in Service.all { audit_breaker(world, service, trials) }
+    trials = calls.filter(call => call.is_trial())
+    for service in Service.all {
+      audit_breaker(world, service, trials)
+      expect world.history.current.counts(service)
+        == recount(calls, service, world.now() - 999, world.now())
+    }
+
     seen.extend(trials)
     world.advance(1)
   }
