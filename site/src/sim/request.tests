@@ -32,6 +32,21 @@ test "if nothing was slow, the timeout is to blame" {
   expect request.origin_of_timeout(1, each(24, 34)) == :timeout(:cart)
 }
 
+test "a service is blamed only if it lost more than a third of the time" {
+  var request = cart_request(cart_ms: 30)
+  request.calls[2].work = Work { started_at: 34, ms: 40, usual_ms: 40 }
+  expect request.origin_of_timeout(1, 4 + 59) == :service(:cart)
+  expect request.origin_of_timeout(1, 4 + 60) == :timeout(:cart)
+}
+
+test "the pause before a retry is blamed on the callee that failed" {
+  // The cart loses 30 ms by itself, and 60 to a try of 10 ms and its pause.
+  var request = cart_request(cart_ms: 40)
+  request.end(2, Ending { verdict: :failed, at: 54, origin: :service(:sessions) })
+  if each(false, true) { _ = request.add_call(1, :sessions, 104) }
+  expect request.origin_of_timeout(1, 104) == :service(:sessions)
+}
+
 test "a short wait in a queue isn't blamed for a timeout that no call could meet" {
   var request = cart_request()
   request.calls[2].queued_behind = :service(:sessions)
@@ -48,4 +63,11 @@ test "giving up abandons the calls below, and the retries that they go on to mak
   expect request.calls.map(call => call.is_wasted()) == [false, false, false, true]
   expect request.calls[retry].attempt == 2
   expect request.calls[retry].provoked_by == :service(:sessions)
+}
+
+test "a call is abandoned from when the first of its callers gave up" {
+  var request = cart_request()
+  request.abandon(2, 20)
+  request.abandon(root, 30)
+  expect request.calls.map(call => call.abandoned_at) == [30, 30, 20]
 }

@@ -17,3 +17,13 @@ test "of a hundred calls to an open breaker, only the three trials reach the que
   for now in 0..100 { _ = station.receive(call(now), now) }
   expect station.queue == [call(50), call(51), call(52)]
 }
+
+test "the call after the one that takes the last worker has to wait" {
+  var station = Station(:orders_db)
+  for n in 1..=3 {
+    expect not station.is_busy()
+    _ = station.receive(call(n), 0)
+  }
+
+  expect station.is_busy()
+}

@@ -295,6 +295,60 @@ test "a call that a breaker stops is blamed where the service's latest failure b
     is some(Ending { verdict: :blocked, origin: some(:service(:sessions)), .. })
 }
 
+test "an open breaker stays open through other changes, and closes when it's switched off" {
+  var world = shop_with_failing_sessions(:failed)
+  for _ in 0..10 { _ = add_to_cart(edit world) }
+  world.apply(:policy(:everywhere, :breaker(true)))
+  world.apply(:policy(:only(:cart), :breaker(false)))
+  expect verdicts(add_to_cart(edit world))[2] == :blocked
+  world.apply(:policy(:only(:sessions), :breaker(false)))
+  expect verdicts(add_to_cart(edit world))[2] == :failed
+}
+
+test "a call that's turned away is retried after 50 ms, or with backoff after longer each time" {
+  var world = shop_with_failing_sessions(:rejected)
+  for _ in 0..8 { _ = add_to_cart(edit world) }
+  backs_off = each(false, true)
+  world.apply(:policy(:only(:sessions), :rest(10)))
+  world.apply(:policy(:only(:sessions), :retries(4)))
+  world.apply(:policy(:only(:sessions), :backoff(backs_off)))
+  world.start_request(:add_to_cart)
+  world.advance(5000)
+
+  tries = world.requests[9].calls[2..]
+  expect verdicts(tries) == [:rejected, :rejected, :blocked, :blocked, :blocked]
+  for i, shortest in [100, 200, 400, 800] {
+    pause = tries[i + 1].sent_at - tries[i].sent_at
+    expect if backs_off { shortest <= pause <= 3 * shortest } else { pause == 50 }
+  }
+}
+
+test "the storefront carries on without suggestions" {
+  var world = quiet_shop([:errors(:suggestions, 100)])
+  world.start_request(:browse)
+  world.advance(500)
+  expect verdicts(world.requests[1].calls)
+    == [:succeeded, :succeeded, :failed, :succeeded, :succeeded]
+}
+
+test "ordinary work in a backlog is blamed only on what the service depends on" {
+  var world = quiet_shop([])
+  world.start_request(:add_to_cart)
+  while world.station(:cart).serving.is_empty() { world.advance(1) }
+  blamed = Service.all[each(0..12)]
+  world.requests[1].queue_behind(1, :service(blamed))
+  expect world.holdup(:cart) == :service(if blamed == :sessions { :sessions } else { :cart })
+}
+
+test "a retry's ordinary work is blamed on the callee that provoked it, in an answer kept for 50 ms" {
+  var world = quiet_shop([:errors(:sessions, 100), :policy(:only(:cart), :retries(1))])
+  world.start_request(:add_to_cart)
+  while world.requests[1].calls.size < 4 { world.advance(1) }
+  expect world.holdup(:cart) == :service(:sessions)
+  world.advance(50)
+  expect world.holdup(:cart) == :service(:cart)
+}
+
 // The cart works for at least 100 ms, and the gateway gives up on it after 50.
 const impatient_with_cart: List<Change> = [
   :slowdown(:cart, 20), :policy(:only(:cart), :timeout(50)),
