@@ -39,6 +39,9 @@
 - A call counts as coming from retries if it's a retry or is made for one. The load's multiple is
   all the calls that reached a service, divided by its first tries.
 - Rates and the diagnosis cover the last three whole seconds. A symptom needs three failures too.
+- A failure is traced only to its own service or to one that it depends on. A queue whose workers
+  aren't stuck on anything belongs to its own service.
+- The totals stop at the last whole second, as the charts do.
 - A timeout is named as the cause, in place of a service, if it's shorter than an average healthy
   call, or if two thirds of it went on ordinary work.
 - It's an outage when fewer than half of the customers are served. Only all is 100%, and only none is 0%.

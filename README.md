@@ -27,25 +27,50 @@ then free play.
 ## The rules that it keeps
 
 **Every customer request ends exactly once, as a success, a failure or a timeout.**
-It's proved that each request in the ledger is either waiting or has ended once, that the totals
-account for all of them, and that none waits longer than three seconds (`ledger.stet`). That the
-simulation gives the ledger the right answer for each request is only tested.
+
+- Proved: each request in the ledger is either waiting or has ended once, with one outcome that
+  never changes. The totals account for all of them, and none waits longer than three seconds
+  (`ledger.stet`).
+- Proved: a listed request has the outcome that the ledger gave it. The counts behind the chart of
+  customers add up to the ledger's total for each outcome, apart from the second that's under way
+  and those over a minute old (`world.stet`, `history.stet`, `report.stet`).
+- Only tested: that the simulation gives the ledger the right answer for each request, that the list
+  has the latest requests once each, and that the page reads its totals and bars at the same moment.
 
 **A service whose only failures come from something it calls is never named as the cause.**
-It's proved that the diagnosis never names a service whose failed calls were all traced elsewhere,
-names nothing without three failures traced to it, and does name a service that has those and one
-failed call of its own making (`diagnosis.stet`). Tracing a failure to where it began is only
-tested, by examples and by random sessions that compare what's named with the faults that were
-really switched on.
+
+- Proved: a call that fails only because its callee did is never blamed on its own service, and no
+  failure is blamed on a caller. An error is a service's own only if its own work went wrong. A call
+  that timed out is its own only if that call was slowed down, or waited in a queue that's blamed
+  on the service (`request.stet`, `world.stet`).
+- Proved: a queue is blamed on its own service only if that calls nothing, or if at some point in
+  the last 50 ms it was serving a slowed call or no other delay was found (`world.stet`). That a
+  service's workers hold only its own calls is checked at run time.
+- Proved: the report that the page draws never names a service whose failed calls in the last three
+  seconds were all traced elsewhere. It names nothing without three failures traced to it, and does
+  name a service that has those and one failed call of its own making. It gives the map and the
+  console the same services, as causes and as symptoms (`diagnosis.stet`, `report.stet`).
+- Only tested: finding the delays and choosing among them, when a timeout is named in place of a
+  service, and that a call which a breaker stops is blamed where the latest failure began. Random
+  sessions compare what's named with the faults that were really switched on, and after a repair.
 
 **An open breaker passes only its trial calls.**
-It's proved that an open breaker passes nothing while it rests and at most three trials after each
-rest, that it ignores answers to anything but its current trials, and that a call which it stops
-doesn't enter the service's queue (`breaker.stet`, `station.stet`). When a breaker opens, and that
-the simulation reports each answer to it, are only tested.
 
-The rest of the simulation, the drills and all that the page draws are only tested. Page tests read
-the figures, lists and drawings back.
+- Proved: an open breaker passes nothing while it rests and at most three trials after each rest,
+  and ignores answers to anything but its current trials. A call that it stops doesn't enter the
+  service's queue. Three good trials close it, and a bad one starts a whole rest (`breaker.stet`,
+  `station.stet`).
+- Proved: a closed breaker that's switched on opens as soon as 10 of its last 20 answers are
+  failures, and stays closed until then. It counts only the calls that it has passed since it closed.
+- Proved: when a call that a breaker passed ends, that breaker is told whether it succeeded, unless
+  it's an ordinary call that was dropped (`world.stet`).
+- Only tested: that every call does end, once and with the pass that it was given, and that only
+  its switch resets a breaker.
+
+The claims take their numbers, such as three trials, from the code's constants, and tests pin those.
+Retries, dropping, the other measurements, the drills and all that the page draws are only tested.
+Random sessions audit every call and recount the measurements from the trees. Page tests read the
+figures, lists and drawings back.
 
 ## The code
 

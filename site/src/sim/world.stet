@@ -204,6 +204,8 @@ fn World.count_sent(edit self, id: CallId, pass: Pass?) {
 // aren't stuck on something that it calls.
 fn World.holdup(edit self, service: Service) -> Origin {
   claim result == :service(service) or result.is_below(service)
+
+  // Unless the service calls nothing, the answer is its main delay, found now or very lately.
   claim shop.callees(service).is_empty()
     or ((old @holdups).get(service) is some(cached)
       and result == cached.origin
