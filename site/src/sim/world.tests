@@ -212,6 +212,30 @@ test "a breaker whose trials were dropped still closes once all is well" {
   expect not world.station(:catalog).breaker.is_open
 }
 
+test "a repaired service isn't blamed for good while its trials wait on a slow database" {
+  var world = World(7)
+  setup: List<Change> = [
+    :policy(:everywhere, :dropping(true)),
+    :policy(:only(:catalog), :breaker(true)),
+    :policy(:only(:catalog), :timeout(1000)),
+  ]
+  expect callers_named(run(edit world, setup + [:errors(:catalog, 100)], 3)) == [:catalog]
+  window = run(edit world, [:errors(:catalog, 0), :slowdown(:product_db, 20)], 30)
+  expect diagnosis.causes(window.failures) == [:service(:product_db)]
+}
+
+test "a breaker closes after a repair, even if the customers have left before its trials" {
+  var world = World(7)
+  setup: List<Change> = [
+    :policy(:everywhere, :dropping(true)),
+    :policy(:everywhere, :breaker(true)),
+    :policy(:everywhere, :backoff(true)),
+    :policy(:everywhere, :retries(4)),
+  ]
+  expect run(edit world, setup + [:errors(:storefront, 100)], 20).success_percent() == 0
+  expect run(edit world, [:errors(:storefront, 0)], 30).success_percent() == 100
+}
+
 // A shop with no retries, and no customers but those that a test sends in.
 fn quiet_shop(changes: List<Change>) -> World {
   var world = World(1)
