@@ -501,7 +501,7 @@ fn audit_call(call: Call, tree: Request, policy: Policy) {
     }
     :blocked | :rejected => expect call.work is none and call.finished_at == call.sent_at
     :failed => if children.last() is some(last) { expect ending.origin == last.ending?.origin }
-    :dropped => expect call.abandoned_at is not none
+    :dropped => expect call.abandoned_at is not none and not call.is_trial()
     :succeeded => for link in shop.steps(call.service, tree.journey) {
       last_try = children.last_where(child => child.service == link.callee)
       expect link.callee == :suggestions or last_try?.ending?.verdict == :succeeded
@@ -547,9 +547,7 @@ fn recount(calls: [Call], service: Service, since: Int, now: Int) -> Counts {
   counts
 }
 
-// Returns the trial calls that it saw.
-fn run_audited(edit world: World, seconds: Int) -> List<Call> {
-  var seen = List<Call>()
+fn run_audited(edit world: World, seconds: Int) {
   for _ in 0..seconds {
     world.advance(999)
     var calls = List<Call>()
@@ -572,11 +570,8 @@ fn run_audited(edit world: World, seconds: Int) -> List<Call> {
         == recount(calls, service, world.now() - 999, world.now())
     }
 
-    seen.extend(trials)
     world.advance(1)
   }
-
-  seen
 }
 
 test "a tightly tuned shop keeps its rules through a fault and a repair, and then empties" {
@@ -588,15 +583,30 @@ test "a tightly tuned shop keeps its rules through a fault and a repair, and the
   var world = tightly_tuned_shop(seed, edit rng)
   broken = Service.all[seed % 12]
   world.apply(if rng.chance(0.7) { :slowdown(broken, 15) } else { :errors(broken, 70) })
-  _ = run_audited(edit world, 6)
+  run_audited(edit world, 6)
   expect callers_named(world.history.window()).all(named => named == broken)
 
-  // A breaker whose trials are dropped hears nothing of the repair, as NOTES.md says.
   _ = run(edit world, [:slowdown(broken, 1), :errors(broken, 0)], 0)
-  had_trial_dropped = verdicts(run_audited(edit world, 20)).has(:dropped)
-  expect callers_named(world.history.window()).all(named => named == broken and had_trial_dropped)
+  run_audited(edit world, 20)
+  expect callers_named(world.history.window()).is_empty()
 
   _ = run(edit world, [:traffic(0), :policy(:everywhere, :retries(0))], 15)
   expect world.requests.all((_, tree) => tree.is_settled())
   expect world.stations.all(station => station.serving.is_empty() and station.queue.is_empty())
+}
+
+test "a shop with breakers recovers in full from any repaired fault, whatever its other defenses" {
+  set_time_limit(120s)
+  broken = Service.all[each(0..12)]
+  setup: List<Change> = [
+    :policy(:everywhere, :breaker(true)),
+    :policy(:everywhere, :retries(4)),
+    :policy(:everywhere, :dropping(each(false, true))),
+    :policy(:everywhere, :backoff(each(false, true))),
+    each(Change.errors(broken, 100), Change.slowdown(broken, 20)),
+  ]
+  var world = World(7)
+  _ = run(edit world, setup, 15)
+  window = run(edit world, [:slowdown(broken, 1), :errors(broken, 0)], 45)
+  expect window.success_percent() == 100 and window.failures.is_empty()
 }
