@@ -2,10 +2,6 @@
 
 ## Open questions about the spec
 
-- **Who's to blame while a breaker's trials keep being dropped?** A call that a breaker stops is
-  blamed where the service's latest failure began. A dropped trial starts another rest and shows
-  nothing new, so a repaired service can stay named for as long as callers further up give up too
-  soon. The console could name the breaker instead, but that would hide a fault that's still there.
 - **Can a slow service be the cause if no call to it fails?** Here it can, when its slowness makes
   its callers time out. It can't while calls to it do fail and all of those failures began elsewhere.
 - **Whose failure is a full queue?** Here it belongs to whatever the workers are stuck on, so the
@@ -31,10 +27,10 @@
   starts at about 200 ms and doubles.
 - A new timeout or slowdown doesn't affect a wait or a piece of work that has already begun.
 - Each service but the Gateway has one breaker, which its callers share. It opens when 10 of the
-  last 20 calls failed, closes after three good trials, and rests again if one fails or is dropped.
+  last 20 calls failed, closes after three good trials, and rests again if one fails.
   Calls that were already in the queue are still served. Switching a breaker off closes it.
 - A service that drops abandoned calls does so before it starts work or makes another call. It
-  doesn't interrupt work.
+  doesn't interrupt work. A breaker's trial is never dropped, and nor is a call that it's waiting on.
 - A piece of work counts as wasted, in full, if anyone above it gave up before it was done.
 - A call counts as coming from retries if it's a retry or is made for one. The load's multiple is
   all the calls that reached a service, divided by its first tries.

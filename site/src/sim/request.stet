@@ -117,6 +117,13 @@ pub fn Request.is_settled(self) -> Bool {
   @calls.all(call => call.ending is not none and call.finished_at is not none)
 }
 
+// Whether a breaker is waiting on this call, as a trial or through the calls above it.
+pub fn Request.is_needed_for_trial(self, index: Int) -> Bool {
+  call = @calls[index]
+  if call.ending is not none { return false }
+  call.is_trial() or (call.parent is some(parent) and @is_needed_for_trial(parent))
+}
+
 // Adds a call, and returns its position. A second call in a row to one service is a retry.
 pub fn Request.add_call(edit self, parent: Int, service: Service, now: Int) -> Int {
   proved require if @calls.get(parent) is some(above) { Int(above.service) < Int(service) }

@@ -255,9 +255,12 @@ spec fn World.may_be_held_up_by(self, service: Service, origin: Origin) -> Bool 
       and any id in @station(service).serving { @find_call(id) is some(call) and call.is_slowed() })
 }
 
+// A breaker learns of a repair only from its trials, so they go on after their callers have left.
 fn World.should_drop(self, id: CallId) -> Bool {
   call = @call(id)
-  call.abandoned_at is not none and @settings.policy(call.service).drops_abandoned
+  call.abandoned_at is not none
+    and @settings.policy(call.service).drops_abandoned
+    and not @requests[id.request].is_needed_for_trial(id.index)
 }
 
 fn World.start_work(edit self, id: CallId) {
@@ -348,6 +351,8 @@ fn World.count_ending(edit self, id: CallId, ending: Ending) {
 }
 
 fn World.tell_breaker(edit self, id: CallId, ending: Ending) {
+  // A breaker would wait forever for a trial that was dropped.
+  require not (@call(id).is_trial() and ending.verdict == :dropped)
   spec call = (old self).call(id)
 
   // The breaker hears once of each call that it passed, unless that's an ordinary one that was
@@ -374,9 +379,8 @@ fn World.tell_breaker(edit self, id: CallId, ending: Ending) {
   service = @call(id).service
   pass = @call(id).pass else return
 
-  // A dropped call says nothing about the service. But a breaker would wait forever for a trial
-  // that's never answered, so that one counts as failed.
-  if ending.verdict == :dropped and not pass.is_trial { return }
+  // A dropped call says nothing about the service.
+  if ending.verdict == :dropped { return }
   rest_ms = @settings.policy(service).rest_seconds * 1000
   @stations[Int(service)].breaker.record(pass, ending.verdict == :succeeded, ending.at, rest_ms)
 }

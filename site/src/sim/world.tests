@@ -195,7 +195,8 @@ test "in a storm, only trial calls reach a database whose breaker is open" {
   expect 1 <= trials <= 9
 }
 
-test "a breaker whose trials were dropped still closes once all is well" {
+test "abandoned trials keep a breaker open, and its service named, only if they really fail" {
+  are_trials_too_slow = each(false, true)
   var world = World(1)
   _ = run(edit world, [:policy(:only(:catalog), :breaker(true)), :errors(:catalog, 100)], 2)
   impatient: List<Change> = [
@@ -203,11 +204,13 @@ test "a breaker whose trials were dropped still closes once all is well" {
     :slowdown(:catalog, 20),
     :policy(:everywhere, :dropping(true)),
     :policy(:everywhere, :timeout(50)),
-    :policy(:only(:catalog), :timeout(500)),
+    :policy(:only(:catalog), :timeout(if are_trials_too_slow { 100 } else { 500 })),
   ]
   window = run(edit world, impatient, 8)
-  expect world.station(:catalog).breaker.is_open
-  expect callers_named(window) == [:catalog]
+  expect world.station(:catalog).breaker.is_open == are_trials_too_slow
+
+  // Its callers' 50 ms is too short for a healthy call, so that's blamed for their timeouts.
+  expect callers_named(window) == (if are_trials_too_slow { [Service.catalog] } else { [] })
   _ = run(edit world, [:slowdown(:catalog, 1), :policy(:everywhere, :timeout(500))], 8)
   expect not world.station(:catalog).breaker.is_open
 }
@@ -417,6 +420,28 @@ test "a call that's dropped before its work isn't retried, or held against the s
   expect verdicts(add_to_cart(edit world))[2..4] == [:failed, :blocked]
 }
 
+test "the calls for an abandoned trial are dropped only once that trial has timed out" {
+  var world = quiet_shop([:errors(:cart, 100), :policy(:only(:cart), :breaker(true))])
+  for _ in 0..10 { _ = add_to_cart(edit world) }
+  (timeout_ms, expected) = each(
+    (TimeoutMs(500), [Verdict.succeeded, Verdict.succeeded]),
+    (TimeoutMs(50), [Verdict.timed_out, Verdict.dropped]),
+  )
+  changes: List<Change> = [
+    :errors(:cart, 0),
+    :slowdown(:cart, 20),
+    :policy(:only(:sessions), :dropping(true)),
+    :policy(:only(:cart), :timeout(timeout_ms)),
+  ]
+  _ = run(edit world, changes, 3)
+  world.start_request(:add_to_cart)
+  world.advance(20)
+  world.requests[11].abandon(root, world.now())
+  world.advance(500)
+  calls = world.requests[11].calls
+  expect calls[1].is_trial() and verdicts(calls[1..]) == expected
+}
+
 // Any change at all, except that only `broken` is given faults. Generated values lean toward small
 // numbers, and these don't.
 fn random_change(broken: Service, edit rng: Rng) -> Change {
@@ -482,13 +507,22 @@ fn callers_named(window: Period) -> List<Service> {
   Service.all.filter(named => causes.has(:service(named)) and not shop.callees(named).is_empty())
 }
 
+// The last moment at which a trial was waiting on this call, or 0 if none ever was.
+fn on_trial_until(call: Call, tree: Request) -> Int {
+  ended_at = call.ending?.at else Int.max_value()
+  if call.is_trial() { return ended_at }
+  parent = call.parent else return 0
+  min(ended_at, on_trial_until(tree.calls[parent], tree))
+}
+
 // What has to be true of any call, in a shop whose policies never change.
 fn audit_call(call: Call, tree: Request, policy: Policy) {
   children = call.children.map(index => tree.calls[index])
   expect call.attempt <= policy.retries + 1
   if policy.drops_abandoned and call.abandoned_at is some(abandoned_at) {
-    expect (call.work?.started_at else 0) <= abandoned_at
-    expect children.all(child => child.sent_at <= abandoned_at)
+    wanted_until = max(abandoned_at, on_trial_until(call, tree))
+    expect (call.work?.started_at else 0) <= wanted_until
+    expect children.all(child => child.sent_at <= wanted_until)
   }
 
   ending = call.ending else return
