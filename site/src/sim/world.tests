@@ -174,6 +174,12 @@ test "a repaired service isn't blamed for a queue below it or beside it" {
     == Set.of([Origin.service(:catalog), :service(:orders_db)])
 }
 
+test "a slow service isn't hidden behind a database that has been repaired" {
+  setup: List<Change> = [:traffic(60), :slowdown(:payments, 3), :policy(:everywhere, :retries(4))]
+  expect causes_after_repair(setup, :errors(:orders_db, 100), :errors(:orders_db, 0))
+    == Set.of([Origin.service(:payments)])
+}
+
 test "in a storm, only trial calls reach a database whose breaker is open" {
   var world = storm(), trials = 0
   world.apply(:policy(:only(:product_db), :breaker(true)))
