@@ -180,6 +180,42 @@ test "a slow service isn't hidden behind a database that has been repaired" {
     == Set.of([Origin.service(:payments)])
 }
 
+test "a service whose own slowness keeps its queue full is named, whatever began the storm" {
+  set_time_limit(120s)
+  slowdown = Slowdown(each(2, 3, 4, 8))
+  var storms = 0
+  for seed in 0..12 {
+    var world = World(seed)
+    troubles: List<Change> = [
+      :errors(:orders_db, 100), :slowdown(:orders_db, 10), :slowdown(:payments, 20),
+    ]
+    setup: List<Change> = [
+      :traffic(70),
+      :slowdown(:payments, slowdown),
+      :policy(:only(:checkout), :retries(4)),
+      :policy(:only(:payments), :retries(4)),
+      :policy(:only(:payments), :timeout(200)),
+      :policy(:only(:orders_db), :dropping(seed % 2 == 0)),
+      troubles[seed % 3],
+    ]
+    repairs: List<Change> = [
+      :errors(:orders_db, 0),
+      :slowdown(:orders_db, 1),
+      :slowdown(:payments, slowdown),
+    ]
+    _ = run(edit world, setup, 8)
+    window = run(edit world, repairs, 20)
+
+    // Its slowness has to take over a third of its workers' time.
+    lost_ms = window.counts(:payments).work_ms * (slowdown - 1) / slowdown
+    if lost_ms * 3 <= Service.payments.workers * window.seconds * 1000 { continue }
+    storms += 1
+    expect callers_named(window) == [:payments]
+  }
+
+  expect storms >= 3
+}
+
 test "in a storm, only trial calls reach a database whose breaker is open" {
   var world = storm(), trials = 0
   world.apply(:policy(:only(:product_db), :breaker(true)))
