@@ -56,6 +56,12 @@ pub fn Call.is_wasted(self) -> Bool {
   @work is some(work) and @abandoned_at is some(time) and time < work.started_at + work.ms
 }
 
+// How much of its own work so far isn't due to a slowdown. Work that has just begun counts as 1 ms.
+pub fn Call.ordinary_work_ms(self, now: Int) -> Int {
+  work = @work else panic("a call that has a worker has started its work")
+  max(1, min(work.ms, now - work.started_at) * work.usual_ms / work.ms)
+}
+
 pub spec fn Call.is_slowed(self) -> Bool { @work is some(work) and work.ms != work.usual_ms }
 
 // A failure may be blamed on the call's own service only for trouble of that service's own. So one

@@ -241,7 +241,9 @@ fn World.main_delay(self, service: Service) -> Origin? {
     // and go round for as long as the storm lasted.
     for inherited in [@call(id).provoked_by, @call(id).queued_behind] {
       if inherited is some(origin) and shop.depends_on(service, origin.place()) {
-        lost.add(origin, service.work_ms)
+        // It counts once, and only as far as it has got, so that it can't outweigh a slowdown.
+        lost.add(origin, @call(id).ordinary_work_ms(@now()))
+        break
       }
     }
   }
