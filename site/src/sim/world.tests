@@ -216,6 +216,16 @@ test "a service whose own slowness keeps its queue full is named, whatever began
   expect storms >= 3
 }
 
+test "a gateway that's 16 ms slower isn't named for a queue that's stuck on a database" {
+  var world = World(6)
+  setup: List<Change> = [
+    :traffic(100), :slowdown(:gateway, 5), :policy(:everywhere, :dropping(true)),
+  ]
+  expect run(edit world, setup, 3).failures.is_empty()
+  world.apply(:slowdown(:product_db, 13))
+  for _ in 0..15 { expect callers_named(run(edit world, [], 1)) == [] }
+}
+
 test "in a storm, only trial calls reach a database whose breaker is open" {
   var world = storm(), trials = 0
   world.apply(:policy(:only(:product_db), :breaker(true)))
