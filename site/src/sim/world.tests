@@ -226,6 +226,41 @@ test "a gateway that's 16 ms slower isn't named for a queue that's stuck on a da
   for _ in 0..15 { expect callers_named(run(edit world, [], 1)) == [] }
 }
 
+test "a long wait in a queue is blamed on what held up the workers for most of it" {
+  set_time_limit(120s)
+  faults: List<Change> = [
+    :slowdown(:gateway, 20),
+    :slowdown(:sessions, 20),
+    :slowdown(:product_db, 13),
+    :slowdown(:orders_db, 20),
+  ]
+  var world = World(1), looks = List<Origin?>(), checked = 0
+  setup: List<Change> = [
+    :traffic(100),
+    :policy(:everywhere, :dropping(each(false, true))),
+    faults[each(0..4)],
+  ]
+  _ = run(edit world, setup, 0)
+
+  // The test takes its own look at the gateway's workers, every 10 ms.
+  for step in 0..1500 {
+    if step == 400 {
+      world.apply(each(faults[2], Change.slowdown(:suggestions, 20)))
+    }
+
+    looks.push(world.main_delay(:gateway))
+    world.advance(10)
+    call = world.call(world.station(:gateway).queue.first() else continue)
+    during = looks[call.sent_at / 10..]
+    if during.size >= 50 and during.count(look => look == looks[step]) * 4 > during.size * 3 {
+      checked += 1
+      expect call.queued_behind == looks[step]
+    }
+  }
+
+  expect checked > 0
+}
+
 test "in a storm, only trial calls reach a database whose breaker is open" {
   var world = storm(), trials = 0
   world.apply(:policy(:only(:product_db), :breaker(true)))
