@@ -37,6 +37,7 @@
 - Rates and the diagnosis cover the last three whole seconds. A symptom needs three failures too.
 - A failure is traced only to its own service or to one that it depends on. A queue whose workers
   aren't stuck on anything belongs to its own service.
+- A call's wait in a queue is blamed on whatever held up the workers for the longest part of it.
 - The totals stop at the last whole second, as the charts do.
 - A timeout is named as the cause, in place of a service, if it's shorter than an average healthy
   call, or if two thirds of it went on ordinary work.

@@ -33,7 +33,9 @@ pub data Call {
   attempt: Int = 1,
   // If this is a retry, or is made for one, the origin of the failure that led to it.
   provoked_by: Origin? = none,
-  // If every worker was busy when it came, what was holding them up.
+  // If it had to wait for a worker, how often each origin was found to be holding them up, and the
+  // one that was found most often.
+  holdups: Tally = Tally(),
   queued_behind: Origin? = none,
   pass: Pass? = none,
   work: Work? = none,
@@ -105,6 +107,13 @@ pub type Request {
       origin.place() == call.service or origin.is_below(call.service)
     }
   }
+  claim every call in @calls {
+    every origin: Origin {
+      if call.holdups.blames(origin) {
+        origin.place() == call.service or origin.is_below(call.service)
+      }
+    }
+  }
 
 pub fn Request.new(id: Int, journey: Journey, now: Int) -> Request {
   Request { id, journey, calls: [Call { service: :gateway, sent_at: now }] }
@@ -161,7 +170,9 @@ pub fn Request.queue_behind(edit self, index: Int, origin: Origin) {
     origin == :service(call.service) or origin.is_below(call.service)
   }
 
-  @calls[index].queued_behind = origin
+  edit call = @calls[index]
+  call.holdups.add(origin, 1)
+  call.queued_behind = call.holdups.leader()
 }
 
 pub fn Request.start_work(edit self, index: Int, work: Work) { @calls[index].work = work }

@@ -107,6 +107,10 @@ fn World.tick(edit self) {
     while @stations[Int(service)].start_next() is some(id) { @start_work(id) }
   }
 
+  if @now() % holdup_lifetime_ms == 0 {
+    for service in Service.all { @review_queue(service) }
+  }
+
   if @now() % 1000 == 0 { @end_second() }
 }
 
@@ -170,11 +174,7 @@ fn World.send(edit self, id: CallId) {
     }
     :accepted(pass) => {
       @count_sent(id, pass)
-      if has_to_wait {
-        holdup = @holdup(service)
-        @requests[id.request].queue_behind(id.index, holdup)
-      }
-
+      if has_to_wait { @note_holdup(id) }
       if id.index != root {
         @set_alarm(@settings.policy(service).timeout_ms, :timeout, id)
       }
@@ -198,6 +198,17 @@ fn World.count_sent(edit self, id: CallId, pass: Pass?) {
   } else {
     counts.first_tries += 1
   }
+}
+
+// What holds up a queue can change while a call waits in it, unless the service calls nothing.
+fn World.review_queue(edit self, service: Service) {
+  if shop.callees(service).is_empty() { return }
+  for id in copy @station(service).queue { @note_holdup(id) }
+}
+
+fn World.note_holdup(edit self, id: CallId) {
+  holdup = @holdup(@call(id).service)
+  @requests[id.request].queue_behind(id.index, holdup)
 }
 
 // What's keeping a service's workers busy. A full queue is only the service's own fault if they
