@@ -55,13 +55,31 @@ test "the list holds still under the pointer, and moves on when that leaves" {
 
 test "the list holds still for the keyboard too" {
   set_time_limit(120s)
-  tab = open_shop()
-  tab.type("Drill", "5. Save the carts")
-  tab.press_in("Failed", "tab")
-  for _ in 0..7 { tab.press("tab") }
+  tab = tab_into_list()
   held = column(tab, 1)
   wait(2s)
   expect column(tab, 1) == held
   tab.focus("Pause")
   expect column(tab, 1) != held
+}
+
+// Tabs past the list's panel and headings to one of its first rows, in an outage.
+fn tab_into_list() -> BrowserTab {
+  tab = open_shop()
+  tab.type("Drill", "5. Save the carts")
+  tab.press_in("Failed", "tab")
+  for _ in 0..7 { tab.press("tab") }
+  tab
+}
+
+fn focused_row(tab: BrowserTab) -> List<Text> { tab.texts(css(".requests tbody button:focus")) }
+
+test "Tab goes to the next row of a list that has been held for a while" {
+  set_time_limit(120s)
+  tab = tab_into_list()
+  held = column(tab, 1)
+  row = held.find(focused_row(tab)[0]) else panic("the focus is on a row")
+  wait(3s)
+  tab.press("tab")
+  expect focused_row(tab) == [held[row + 1]]
 }
