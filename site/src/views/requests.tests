@@ -83,3 +83,16 @@ test "Tab goes to the next row of a list that has been held for a while" {
   tab.press("tab")
   expect focused_row(tab) == [held[row + 1]]
 }
+
+test "however the keyboard moves about in the list, it comes back to the same rows" {
+  set_time_limit(180s)
+  tab = tab_into_list()
+  (held, row) = (column(tab, 1), focused_row(tab))
+  for key in each(["enter", "escape"], ["enter", "enter"], ["shift+tab", "tab"]) {
+    wait(2s)
+    tab.press(key)
+  }
+
+  wait(1s)
+  expect focused_row(tab) == row and column(tab, 1) == held
+}
