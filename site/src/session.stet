@@ -132,5 +132,7 @@ task list_requests {
   run while not @is_list_held
   restart on @report.second
 
+  // The focus is nowhere for an instant, on its way to another row or back from a tree.
+  await sleep(0ms)
   @ended = @world.list_ended()
 }
