@@ -59,3 +59,21 @@ test "the map and the console name the same services, in every second of an inci
 
   expect named == Set.of(["Cart", "Product DB"])
 }
+
+test "the console doesn't say that there are no customers while they're all waiting" {
+  tab = open_shop()
+  tab.type("Customers", "0")
+  wait(5s)
+  expect text_of(tab, ".health") == "No customers"
+  tab.type("Timeout", "3000")
+  tab.type("Retries", "4")
+  tab.click("Back off")
+  for service in ["Product DB", "Sessions"] {
+    tab.type("Service", service)
+    tab.type("Errors", "100")
+  }
+
+  tab.type("Customers", "30")
+  wait(3s)
+  expect tab.count(css(".culprit")) == 2 and text_of(tab, ".health") == "Customers are waiting"
+}
