@@ -14,6 +14,11 @@ pub table Health | headline: Str {
 }
 
 pub fn health(window: Period, causes: [Origin]) -> Health {
+  require window.services.size == Service.all.size
+
+  // There are no customers only if none came and none left.
+  claim (result == :idle) == (window.counts(:gateway).calls() == 0 and window.outcomes.sum() == 0)
+
   served = window.success_percent() else return :idle
   if served < progress.outage_percent { return :outage }
   if served < 100 { return :degraded }
