@@ -7,6 +7,7 @@ import ./words
 
 pub table Health | headline: Str {
   idle           | "No customers"
+  waiting        | "Customers are waiting"
   well           | "All is well"
   coping         | "Trouble, but customers are served"
   degraded       | "Some customers are affected"
@@ -19,7 +20,8 @@ pub fn health(window: Period, causes: [Origin]) -> Health {
   // There are no customers only if none came and none left.
   claim (result == :idle) == (window.counts(:gateway).calls() == 0 and window.outcomes.sum() == 0)
 
-  served = window.success_percent() else return :idle
+  have_any_come = window.counts(:gateway).calls() != 0
+  served = window.success_percent() else return if have_any_come { :waiting } else { :idle }
   if served < progress.outage_percent { return :outage }
   if served < 100 { return :degraded }
   if causes.is_empty() { :well } else { :coping }
