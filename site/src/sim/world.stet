@@ -92,7 +92,7 @@ pub fn World.list_ended(edit self) -> List<Summary> {
   claim every row in result { @ledger.has_ended_as(row.id, row.outcome) }
 
   ids = @archive.list()
-  ids.filter_map(id => @requests[id].summary())
+  ids.map(id => @requests[id].summary() else panic("only an ended request is archived"))
 }
 
 pub fn World.advance(edit self, ms: Int) {
@@ -129,7 +129,7 @@ fn World.set_alarm(edit self, ms: Int, alarm: Alarm, call: CallId) {
 
 fn World.ring_alarms(edit self) {
   while @timers.peek() is some(next) and next.at <= @now() {
-    timer = @timers.pop(is_sooner) else return
+    timer = @timers.pop(is_sooner) else panic("a timer was just seen")
 
     // A timeout that wasn't needed can outlive its request.
     if not @requests.has(timer.call.request) { continue }
