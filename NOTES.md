@@ -2,14 +2,24 @@
 
 ## Open questions about the spec
 
-- **Can a slow service be the cause if no call to it fails?** Here it can, when its slowness makes
-  its callers time out. It can't while calls to it do fail and all of those failures began elsewhere.
+- **Should one stray failure clear a slow service?** A slow service is named when its callers time
+  out, but not while calls to it fail and all of those are traced to a callee or to a short timeout.
+  So with the Catalog 20 times slower, no retries and 200 ms timeouts on its callers, 5% errors in
+  the Product DB make that the only cause, while the symptoms and trees point to the Catalog. That
+  follows the second rule's words. Counting slowness as a failure of its own would name both.
 - **Whose failure is a full queue?** Here it belongs to whatever the workers are stuck on, so the
-  Gateway is a symptom when it overflows because of a database. A service that calls nothing always
-  owns its queue, so one that retries have overloaded is named as a cause, even with no fault,
-  and even if a slow caller provoked those retries.
+  Gateway is a symptom when it overflows because of a database. But a service that retries have
+  overloaded is named, even with no fault, unless those retries came from trouble below it. A
+  database always is, and so is Payments if short timeouts swamp it. The retries could be named instead.
+- **Should a repaired service stay named while a breaker rests?** A stopped call is blamed where the
+  service's latest failure began, until a trial shows otherwise. So a repair can go unseen for one
+  rest of each breaker on the way, and a callee that breaks meanwhile can too. The breaker could be
+  named instead, but that would hide a fault that's still there.
 - **How far back does "any failed request" go?** The latest 500 can be opened, and the latest 50
-  successes. Keeping them all would use memory without limit.
+  successes. That's 12 s of a usual outage, and 4 s of the busiest. Keeping them all would use
+  memory without limit.
+- **What if she repairs the database before the first drill's outage?** The coach waits for an
+  outage until she slows it again or starts over. It could go back a step instead.
 
 ## Rules that must always hold
 
@@ -31,6 +41,7 @@
   Calls that were already in the queue are still served. Switching a breaker off closes it.
 - A service that drops abandoned calls does so before it starts work or makes another call. It
   doesn't interrupt work. A breaker's trial is never dropped, and nor is a call that it's waiting on.
+  A caller that's waiting on a dropped call stops too, even if that call was optional.
 - A piece of work counts as wasted, in full, if anyone above it gave up before it was done.
 - A call counts as coming from retries if it's a retry or is made for one. The load's multiple is
   all the calls that reached a service, divided by its first tries.
@@ -41,7 +52,8 @@
 - The totals stop at the last whole second, as the charts do.
 - A timeout is named as the cause, in place of a service, if it's shorter than an average healthy
   call, or if two thirds of it went on ordinary work.
-- It's an outage when fewer than half of the customers are served. Only all is 100%, and only none is 0%.
+- It's an outage when the rounded share of customers served is under 50%. Only all is 100%, and
+  only none is 0%.
 - Dots are slower than the calls that they stand for, and each layer of the map is drawn 0.6 s
   behind the one above. So dots that were sent before a breaker opened can still be seen arriving.
 - The list of requests holds still under the pointer, under the keyboard's focus, and while a tree is open.

@@ -39,20 +39,23 @@ then free play.
 
 **A service whose only failures come from something it calls is never named as the cause.**
 
-- Proved: a call that fails only because its callee did is never blamed on its own service, and no
+- Proved: a call that passes on its callee's failure is never blamed on its own service, and no
   failure is blamed on a caller. An error is a service's own only if its own work went wrong. A call
   that timed out is its own only if that call was slowed down, or waited in a queue that's blamed
   on the service (`request.stet`, `world.stet`).
-- Proved: a queue is blamed on its own service only if that calls nothing, or if at some point in
+- Proved: a look at a queue blames its own service only if that calls nothing, or if at some point in
   the last 50 ms it was serving a slowed call or no other delay was found (`world.stet`). That a
   service's workers hold only its own calls is checked at run time.
 - Proved: the report that the page draws never names a service whose failed calls in the last three
   seconds were all traced elsewhere. It names nothing without three failures traced to it, and does
   name a service that has those and one failed call of its own making. It gives the map and the
   console the same services, as causes and as symptoms (`diagnosis.stet`, `report.stet`).
-- Only tested: finding the delays and choosing among them, when a timeout is named in place of a
-  service, and that a call which a breaker stops is blamed where the latest failure began. Random
-  sessions compare what's named with the faults that were really switched on, and after a repair.
+- Only tested: the blame for a call that waits in a queue, is turned away by one, or is stopped by a
+  breaker. The proofs would let any of those be blamed on its own service, so the rule as a whole
+  isn't proved.
+- Only tested: finding the delays and choosing among them, and when a timeout is named in place of a
+  service. Random sessions compare what's named with the faults that were really switched on, and
+  after a repair.
 
 **An open breaker passes only its trial calls.**
 
@@ -63,9 +66,9 @@ then free play.
 - Proved: a closed breaker that's switched on opens as soon as 10 of its last 20 answers are
   failures, and stays closed until then. It counts only the calls that it has passed since it closed.
 - Proved: when a call that a breaker passed ends, that breaker is told whether it succeeded, unless
-  it's an ordinary call that was dropped (`world.stet`).
-- Only tested: that every call does end, once and with the pass that it was given, and that only
-  its switch resets a breaker.
+  it was dropped (`world.stet`). That a trial is never dropped is checked on every call.
+- Only tested: that every call does end, once and with the pass that it was given, that only its
+  switch resets a breaker, and that a shop with breakers recovers after a repair.
 
 The claims take their numbers, such as three trials, from the code's constants, and tests pin those.
 Retries, dropping, the other measurements, the drills and all that the page draws are only tested.
