@@ -1,4 +1,5 @@
 import ./history { Counts, Period }
+import ./progress
 import ./settings { Percent, PolicyChange, Retries, Scope, Slowdown, TimeoutMs, Traffic }
 
 fn run(edit world: World, changes: List<Change>, seconds: Int) -> Period {
@@ -214,6 +215,71 @@ test "a service whose own slowness keeps its queue full is named, whatever began
   }
 
   expect storms >= 3
+}
+
+// Makes the changes, gives them ten seconds to settle, and returns each second's window after that.
+fn watch(edit world: World, changes: List<Change>, seconds: Int) -> List<Period> {
+  var windows: List<Period> = [run(edit world, changes, 10)]
+  for _ in 0..seconds { windows.push(run(edit world, [], 1)) }
+  windows
+}
+
+fn served_percent(windows: [Period]) -> Int {
+  windows.sum(window => window.ended_as(:success)) * 100
+    / windows.sum(window => window.outcomes.sum())
+}
+
+fn free_play_without_retries() -> World {
+  var world = progress.opening_world(:free_play)
+  world.apply(:policy(:everywhere, :retries(0)))
+  world
+}
+
+test "stray errors in the Product DB don't clear a slow Catalog, but a repair does" {
+  var world = free_play_without_retries()
+  trouble: List<Change> = [
+    :policy(:only(:storefront), :timeout(200)),
+    :policy(:only(:search), :timeout(200)),
+    :slowdown(:catalog, 20),
+    :errors(:product_db, 5),
+  ]
+  for window in watch(edit world, trouble, 60) {
+    expect diagnosis.causes(window.failures).first() == :service(:catalog)
+    for caller in [Service.gateway, :storefront, :search] {
+      expect diagnosis.standing(caller, window.failures) == :symptom
+    }
+  }
+
+  repaired = watch(edit world, [:slowdown(:catalog, 1)], 60)
+  expect 94 <= served_percent(repaired) <= 98
+  expect Set.of(repaired.flat_map(window => diagnosis.causes(window.failures)))
+    == Set.of([Origin.service(:product_db)])
+}
+
+test "errors in the Orders DB don't hide a slow Payments" {
+  var world = free_play_without_retries()
+  trouble: List<Change> = [
+    :policy(:only(:payments), :timeout(3000)),
+    :slowdown(:payments, 20),
+    :errors(:orders_db, 10),
+  ]
+  windows = watch(edit world, trouble, 60)
+  expect 83 <= served_percent(windows) <= 87
+  for window in windows {
+    expect diagnosis.causes(window.failures).first() == :service(:payments)
+  }
+}
+
+test "a slow Catalog that fails nobody isn't named for its database's errors" {
+  var world = free_play_without_retries()
+  trouble: List<Change> = [
+    :policy(:everywhere, :timeout(3000)), :slowdown(:catalog, 20), :errors(:product_db, 30),
+  ]
+  windows = watch(edit world, trouble, 60)
+  expect 74 <= served_percent(windows) <= 78
+  for window in windows {
+    expect diagnosis.causes(window.failures) == [:service(:product_db)]
+  }
 }
 
 test "a gateway that's 16 ms slower isn't named for a queue that's stuck on a database" {

@@ -32,6 +32,32 @@ test "two faults are two causes, and clicking one selects it" {
   expect tab.value("Service") == "sessions"
 }
 
+test "a slow service is the first cause, on the map too, although its database has a few errors" {
+  set_time_limit(120s)
+  tab = open_shop()
+  tab.type("Drill", "Free play")
+  tab.type("Retries", "0")
+  for service in ["Storefront", "Search"] {
+    tab.type("Service", service)
+    tab.click("Only {service}")
+    tab.type("Timeout", "200")
+  }
+
+  tab.type("Service", "Catalog")
+  tab.type("Slowdown", "20")
+  tab.type("Service", "Product DB")
+  tab.type("Errors", "5")
+  wait(10s)
+  for _ in 0..60 {
+    expect tab.texts(css(".culprit")) is ["Catalog"] | ["Catalog", "Product DB"]
+    expect tab.texts(css(".finding li"))[0].ends_with(" ms a call, up from 10 ms.")
+    expect tab.texts(css(".service.cause .name")).has("Catalog")
+    expect tab.texts(css(".symptoms strong"))[..3] == ["Gateway", "Storefront", "Search"]
+    expect tab.texts(css(".symptoms .source"))[..3].all(text => text == "from Catalog")
+    wait(1s)
+  }
+}
+
 test "a timeout that's too short is blamed, and no service is" {
   tab = open_shop()
   tab.type("Service", "Payments")
