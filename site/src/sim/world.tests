@@ -270,6 +270,63 @@ test "errors in the Orders DB don't hide a slow Payments" {
   }
 }
 
+fn services_below(service: Service) -> List<Service> {
+  Service.all.filter(other => shop.depends_on(service, other))
+}
+
+test "a service that's too slow for a timeout anywhere above it is named, whatever fails below it" {
+  set_time_limit(120s)
+  links = shop.links.filter(link => not services_below(link.callee).is_empty())
+  link = each(links)
+  (slow, below) = (link.callee, each(services_below(link.callee)))
+  impatient = if link.caller == :gateway { slow } else { each(slow, link.caller) }
+  trouble: List<Change> = [
+    :policy(:everywhere, :retries(0)),
+    :policy(:only(slow), :timeout(3000)),
+    :policy(:only(impatient), :timeout(200)),
+    :policy(
+      :only(impatient),
+      each(PolicyChange.retries(0), PolicyChange.retries(1), PolicyChange.dropping(true)),
+    ),
+    :slowdown(slow, 20),
+    each(
+      Change.errors(below, 10),
+      Change.errors(below, 100),
+      Change.slowdown(below, 20),
+      Change.policy(:only(below), :timeout(50)),
+    ),
+  ]
+  var world = World(1)
+  for window in watch(edit world, trouble, 10) { expect callers_named(window).has(slow) }
+}
+
+test "slowness is named when it fails requests through a queue or a breaker, despite errors below" {
+  set_time_limit(120s)
+  ways: List<(Service, List<Change>)> = [
+    // Customers are turned away by the gateway, whose workers are all waiting on it.
+    (:catalog, [:traffic(120)]),
+    // The checkout times out while it's still in the queue for payments.
+    (:payments, [:traffic(100), :policy(:only(:checkout), :timeout(300))]),
+    // The checkout's breaker has opened, and stops nearly all of the calls.
+    (
+      :payments,
+      [:policy(:only(:checkout), :timeout(300)), :policy(:only(:checkout), :breaker(true))],
+    ),
+  ]
+  (slow, setup) = each(ways)
+  trouble: List<Change> = [
+    :policy(:everywhere, :retries(0)),
+    :policy(:everywhere, :timeout(3000)),
+    :slowdown(slow, 20),
+    :errors(shop.callees(slow)[0], Percent(each(5, 30, 100))),
+  ]
+  var world = World(each(0..3))
+
+  // The gateway's queue takes a while to fill.
+  _ = run(edit world, trouble + setup, 10)
+  for window in watch(edit world, [], 20) { expect callers_named(window) == [slow] }
+}
+
 test "a slow Catalog that fails nobody isn't named for its database's errors" {
   var world = free_play_without_retries()
   trouble: List<Change> = [
