@@ -2,11 +2,6 @@
 
 ## Open questions about the spec
 
-- **Should one stray failure clear a slow service?** A slow service is named when its callers time
-  out, but not while calls to it fail and all of those are traced to a callee or to a short timeout.
-  So with the Catalog 20 times slower, no retries and 200 ms timeouts on its callers, 5% errors in
-  the Product DB make that the only cause, while the symptoms and trees point to the Catalog. That
-  follows the second rule's words. Counting slowness as a failure of its own would name both.
 - **Whose failure is a full queue?** Here it belongs to whatever the workers are stuck on, so the
   Gateway is a symptom when it overflows because of a database. But a service that retries have
   overloaded is named, even with no fault, unless those retries came from trouble below it. A
@@ -24,7 +19,9 @@
 ## Rules that must always hold
 
 - Every customer request ends exactly once, as a success, a failure or a timeout.
-- A service whose only failures come from something it calls is never named as the cause.
+- A service whose only failures come from something it calls is never named as the cause, even if
+  it's slow.
+- A service whose own slowness keeps failing requests is named as a cause, whatever fails below it.
 - An open breaker passes only its trial calls.
 
 ## Other rules that a user would notice
@@ -46,6 +43,8 @@
 - A call counts as coming from retries if it's a retry or is made for one. The load's multiple is
   all the calls that reached a service, divided by its first tries.
 - Rates and the diagnosis cover the last three whole seconds. A symptom needs three failures too.
+- Slowness is a service's own failure when it makes calls fail, even if those are further up. Three
+  such failures make it a cause. Whatever explains the most failures comes first.
 - A failure is traced only to its own service or to one that it depends on. A queue whose workers
   aren't stuck on anything belongs to its own service.
 - A call's wait in a queue is blamed on whatever held up the workers for the longest part of it.

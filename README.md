@@ -37,7 +37,8 @@ then free play.
 - Only tested: that the simulation gives the ledger the right answer for each request, that the list
   has the latest requests once each, and that the page reads its totals and bars at the same moment.
 
-**A service whose only failures come from something it calls is never named as the cause.**
+**A service whose only failures come from something it calls is never named as the cause, even if it's
+slow. One whose own slowness keeps failing requests is named, whatever fails below it.**
 
 - Proved: a call that passes on its callee's failure is never blamed on its own service, and no
   failure is blamed on a caller. An error is a service's own only if its own work went wrong. A call
@@ -46,10 +47,13 @@ then free play.
 - Proved: a look at a queue blames its own service only if that calls nothing, or if at some point in
   the last 50 ms it was serving a slowed call or no other delay was found (`world.stet`). That a
   service's workers hold only its own calls is checked at run time.
+- Proved: nothing is traced to a service's slowness unless one of its calls really was slowed down
+  (`slowness.stet`). How long such blame lasts is only tested.
 - Proved: the report that the page draws never names a service whose failed calls in the last three
-  seconds were all traced elsewhere. It names nothing without three failures traced to it, and does
-  name a service that has those and one failed call of its own making. It gives the map and the
-  console the same services, as causes and as symptoms (`diagnosis.stet`, `report.stet`).
+  seconds were all traced elsewhere, unless another call's failure was traced to its slowness. It
+  names nothing without three failures traced to it. It does name a service that has those, if one
+  is from its slowness or is a failed call of its own making. It gives the map and the console the
+  same services, as causes and as symptoms (`diagnosis.stet`, `report.stet`).
 - Only tested: the blame for a call that waits in a queue, is turned away by one, or is stopped by a
   breaker. The proofs would let any of those be blamed on its own service, so the rule as a whole
   isn't proved.

@@ -3,17 +3,27 @@
 //
 // It sees only the calls that failed, and never the faults that were switched on.
 import ./shop { Service }
+import ./slowness { Slowness }
 
 // A stray failure or two isn't worth waking anyone for.
 pub const least_evidence = 3
 
-// Where a failure began: in a service, or in a timeout that's too short for a healthy call to one.
-pub type Origin = service(Service) | timeout(Service)
+// Where a failure began: in a service's errors or overload, in its slow work, or in a timeout
+// that's too short for a healthy call to it.
+pub type Origin = service(Service) | slowness(Slowness) | timeout(Service)
 
 pub fn Origin.place(self) -> Service {
   match self {
     :service(service) | :timeout(service) => service
+    :slowness(slow) => slow.service
   }
+}
+
+// What would be named for a failure that began here. A service answers for its own slowness.
+pub fn Origin.culprit(self) -> Origin {
+  claim result == (if self is :timeout(_) { self } else { Origin.service(@place()) })
+
+  if self is :slowness(slow) { :service(slow.service) } else { self }
 }
 
 // Callers come before their callees in Service, so this is neither the service nor a caller of it.
@@ -24,38 +34,52 @@ pub data Failure { service: Service, origin: Origin }
 
 pub type Standing = healthy | symptom | cause
 
-fn count_from(origin: Origin, failures: [Failure]) -> Int {
-  failures.count(failure => failure.origin == origin)
+fn count_from(culprit: Origin, failures: [Failure]) -> Int {
+  failures.count(failure => failure.origin.culprit() == culprit)
 }
 
-// Whether calls to the service have failed, and every one of those failures began somewhere else.
+// Whether calls to the service have failed, and it has no failure of its own. Slowness is one even
+// if the call that fails is further up, since a slow call can still end well for its own caller.
 fn only_passes_failures_on(service: Service, failures: [Failure]) -> Bool {
   failures.any(failure => failure.service == service)
     and not failures.has(Failure { service, origin: :service(service) })
+    and not failures.any(failure => failure.origin is :slowness(slow) and slow.service == service)
 }
 
 fn is_cause(origin: Origin, failures: [Failure]) -> Bool {
   if count_from(origin, failures) < least_evidence { return false }
-  match origin {
-    :service(service) => not only_passes_failures_on(service, failures)
-    :timeout(_) => true
-  }
+  not (origin is :service(service) and only_passes_failures_on(service, failures))
 }
 
-const all_origins: List<Origin> = Service.all.map(service => Origin.service(service))
+const all_culprits: List<Origin> = Service.all.map(service => Origin.service(service))
   + Service.all.map(service => Origin.timeout(service))
 
 fn suspects() -> [Origin] {
-  claim every origin: Origin { result.count_of(origin) == 1 }
+  claim every origin: Origin {
+    result.count_of(origin) == (if origin is :slowness(_) { 0 } else { 1 })
+  }
 
-  all_origins
+  all_culprits
 }
 
 // The rule's own words, kept apart from the code that they check.
 pub spec fn is_innocent(service: Service, failures: [Failure]) -> Bool {
   (any failure in failures { failure.service == service }) and every failure in failures {
-    if failure.service == service { failure.origin != :service(service) }
+    match failure.origin {
+      :service(source) => source != service or failure.service != service
+      :slowness(slow) => slow.service != service
+      :timeout(_) => true
+    }
   }
+}
+
+// Whether a service failed a call by itself, or failed any call at all by being slow.
+pub spec fn Failure.is_own_doing(self) -> Bool {
+  @origin == :service(@service) or @origin is :slowness(_)
+}
+
+pub spec fn traced_to(culprit: Origin, failures: [Failure]) -> Int {
+  failures.count(failure => failure.origin.culprit() == culprit)
 }
 
 // What's to blame for these failures, with whatever explains the most first.
@@ -65,15 +89,16 @@ pub fn causes(failures: [Failure]) -> List<Origin> {
   }
 
   // Nothing is named without evidence, and a service that keeps failing by itself isn't missed.
-  claim every origin in result {
-    failures.count(failure => failure.origin == origin) >= least_evidence
-  }
+  claim every origin in result { traced_to(origin, failures) >= least_evidence }
 
   claim every failure in failures {
-    if failure.origin == :service(failure.service)
-        and failures.count(other => other.origin == failure.origin) >= least_evidence {
-      result.has(failure.origin)
+    if failure.is_own_doing() and traced_to(failure.origin.culprit(), failures) >= least_evidence {
+      result.has(failure.origin.culprit())
     }
+  }
+
+  claim every i in 1..result.size {
+    traced_to(result[i - 1], failures) >= traced_to(result[i], failures)
   }
 
   // Each is listed once, and the services listed are just those whose standing is a cause.
@@ -86,11 +111,15 @@ pub fn causes(failures: [Failure]) -> List<Origin> {
   found.sorted_by(origin => -count_from(origin, failures))
 }
 
+// Three failures traced to a service's slowness are enough to name it, whatever the others are.
+pub proof fn slowness_is_named(slow: Slowness, failures: [Failure]) {
+  require failures.count(failure => failure.origin == :slowness(slow)) >= least_evidence
+  claim causes(failures).has(:service(slow.service))
+}
+
 pub fn standing(service: Service, failures: [Failure]) -> Standing {
   claim if is_innocent(service, failures) { result != :cause }
-  claim if result == :cause {
-    failures.count(failure => failure.origin == :service(service)) >= least_evidence
-  }
+  claim if result == :cause { traced_to(:service(service), failures) >= least_evidence }
 
   claim if failures.count(failure => failure.service == service) >= least_evidence {
     result != :healthy
@@ -138,8 +167,14 @@ pub fn Tally.add(edit self, origin: Origin, amount: Int) {
 
 pub fn Tally.total(self) -> Int { @shares.sum(share => share.1) }
 
+fn Tally.owed_to(self, culprit: Origin) -> Int {
+  @shares.sum(share => if share.0.culprit() == culprit { share.1 } else { 0 })
+}
+
+// The largest share of the culprit that owes the most in all.
 pub fn Tally.leader(self) -> Origin? {
   claim if result is some(origin) { @blames(origin) }
 
-  (try @shares.max_by(share => share.1)).0
+  culprit = (try @shares.max_by(share => @owed_to(share.0.culprit()))).0.culprit()
+  (try @shares.max_by(share => (share.0.culprit() == culprit, share.1))).0
 }

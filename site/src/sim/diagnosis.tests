@@ -1,3 +1,10 @@
+import ./request { Call, Work }
+
+pub fn slowness_of(service: Service) -> Origin {
+  work = Work { started_at: 0, ms: 2, usual_ms: 1 }
+  :slowness(Slowness(Call { service, sent_at: 0, work }))
+}
+
 fn failing(service: Service, origin: Origin, count: Size) -> List<Failure> {
   List.filled(count, Failure { service, origin })
 }
@@ -24,7 +31,23 @@ test "a slow service is named although only its callers time out" {
   expect causes(failing(:catalog, database, 3)) == [database]
 }
 
-test "a slow service isn't named while all of its own failed calls began below it" {
+test "three failures from a service's slowness name it, though its failed calls began below it" {
+  passed_on = failing(:catalog, database, 4)
+  slow = slowness_of(:catalog)
+  expect causes(passed_on + failing(:search, slow, 2)) == [database]
+  expect causes(passed_on + failing(:search, slow, 3)) == [database, :service(:catalog)]
+  expect causes(passed_on + failing(:search, slow, 5)) == [:service(:catalog), database]
+}
+
+test "a service's slowness and its errors count together, and it's named once" {
+  failures = failing(:catalog, database, 4)
+    + failing(:catalog, :service(:catalog), 2)
+    + failing(:catalog, slowness_of(:catalog), 3)
+  expect causes(failures) == [:service(:catalog), database]
+  expect main_origin(:catalog, failures) == slowness_of(:catalog)
+}
+
+test "a service that's only overloaded isn't named while all of its failed calls began below it" {
   failures = failing(:search, :service(:catalog), 9) + failing(:catalog, database, 3)
   expect causes(failures) == [database]
 }

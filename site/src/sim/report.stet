@@ -1,6 +1,6 @@
 // What the page says about the shop. It's worked out once a second, so that its figures hold still
 // for long enough to be read, and all describe the same moment.
-import ./diagnosis { Origin, Standing, least_evidence }
+import ./diagnosis { Origin, Standing, least_evidence, traced_to }
 import ./history { Period }
 import ./ledger { Ledger, Outcome }
 import ./shop { Service }
@@ -23,18 +23,16 @@ pub type Report {
     @causes.has(:service(service)) == (@standings.get(Int(service)) == :cause)
       and @symptoms.has(service) == (@standings.get(Int(service)) == :symptom)
   }
-  // A service whose failures all began elsewhere is never a cause.
+  // A service is never a cause if its failures all began elsewhere and its slowness failed nobody.
   claim every service: Service {
     if diagnosis.is_innocent(service, @window.failures) { not @causes.has(:service(service)) }
   }
   // Nothing is named without evidence, and a service that keeps failing isn't missed.
-  claim every origin in @causes {
-    @window.failures.count(failure => failure.origin == origin) >= least_evidence
-  }
+  claim every origin in @causes { traced_to(origin, @window.failures) >= least_evidence }
   claim every failure in @window.failures {
-    if failure.origin == :service(failure.service)
-        and @window.failures.count(other => other.origin == failure.origin) >= least_evidence {
-      @causes.has(failure.origin)
+    culprit = failure.origin.culprit()
+    if failure.is_own_doing() and traced_to(culprit, @window.failures) >= least_evidence {
+      @causes.has(culprit)
     }
   }
   claim every service: Service {

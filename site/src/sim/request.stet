@@ -4,6 +4,7 @@ import ./breaker { Pass }
 import ./diagnosis { Origin, Tally }
 import ./ledger { Outcome }
 import ./shop { Journey, Service }
+import ./slowness { Slowness }
 
 // The position of the customer's own call to the gateway.
 pub const root = 0
@@ -64,7 +65,7 @@ pub fn Call.ordinary_work_ms(self, now: Int) -> Int {
   max(1, min(work.ms, now - work.started_at) * work.usual_ms / work.ms)
 }
 
-pub spec fn Call.is_slowed(self) -> Bool { @work is some(work) and work.ms != work.usual_ms }
+pub fn Call.is_slowed(self) -> Bool { @work is some(work) and work.ms != work.usual_ms }
 
 // A failure may be blamed on the call's own service only for trouble of that service's own. So one
 // that comes only from a callee is blamed further down. A call that's turned away has no callees.
@@ -167,7 +168,7 @@ pub fn Request.set_pass(edit self, index: Int, pass: Pass?) { @calls[index].pass
 
 pub fn Request.queue_behind(edit self, index: Int, origin: Origin) {
   proved require if @calls.get(index) is some(call) {
-    origin == :service(call.service) or origin.is_below(call.service)
+    origin.culprit() == :service(call.service) or origin.is_below(call.service)
   }
 
   edit call = @calls[index]
@@ -223,7 +224,8 @@ pub fn Request.origin_of_timeout(self, index: Int, now: Int) -> Origin {
 
 // Whether a call's worker could have lost time to this origin.
 pub spec fn Call.may_be_delayed_by(self, origin: Origin) -> Bool {
-  origin.is_below(@service) or (origin == :service(@service) and @is_slowed())
+  origin.is_below(@service)
+    or (origin is :slowness(slow) and slow.service == @service and @is_slowed())
 }
 
 fn Request.add_lost_time(self, index: Int, now: Int, edit lost: Tally) {
@@ -252,8 +254,10 @@ pub fn Request.add_time_lost_by_worker(self, index: Int, now: Int, edit lost: Ta
 
   call = @calls[index]
   work = call.work else return
-  worked = min(work.ms, now - work.started_at)
-  lost.add(:service(call.service), worked * (work.ms - work.usual_ms) / work.ms)
+  if call.is_slowed() {
+    worked = min(work.ms, now - work.started_at)
+    lost.add(:slowness(Slowness(call)), worked * (work.ms - work.usual_ms) / work.ms)
+  }
 
   for i, child in call.children {
     if @calls[child].ending?.origin is some(origin) {

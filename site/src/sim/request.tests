@@ -1,3 +1,5 @@
+import ./diagnosis { slowness_of }
+
 // The gateway works for 4 ms, the cart for 10, and then it calls the sessions.
 fn cart_request(cart_ms: Int = 10) -> Request {
   var request = Request(1, :add_to_cart, 0)
@@ -11,13 +13,13 @@ fn cart_request(cart_ms: Int = 10) -> Request {
 test "a timeout is traced to the slow service two calls down" {
   var request = cart_request()
   request.calls[2].work = Work { started_at: 14, ms: 300, usual_ms: 15 }
-  expect request.origin_of_timeout(root, 100) == :service(:sessions)
+  expect request.origin_of_timeout(root, 100) == slowness_of(:sessions)
 }
 
 test "it's traced to what was slow, and not to what was running when time ran out" {
   var request = cart_request(cart_ms: 190)
   request.calls[2].work = Work { started_at: 194, ms: 15, usual_ms: 15 }
-  expect request.origin_of_timeout(root, 200) == :service(:cart)
+  expect request.origin_of_timeout(root, 200) == slowness_of(:cart)
 }
 
 test "time in a queue is blamed on what held up the workers" {
@@ -35,7 +37,7 @@ test "if nothing was slow, the timeout is to blame" {
 test "a service is blamed only if it lost more than a third of the time" {
   var request = cart_request(cart_ms: 30)
   request.calls[2].work = Work { started_at: 34, ms: 40, usual_ms: 40 }
-  expect request.origin_of_timeout(1, 4 + 59) == :service(:cart)
+  expect request.origin_of_timeout(1, 4 + 59) == slowness_of(:cart)
   expect request.origin_of_timeout(1, 4 + 60) == :timeout(:cart)
 }
 

@@ -53,7 +53,7 @@ pub type World {
   claim every outcome: Outcome { @history.counted(outcome) == @ledger.total(outcome) }
   // What's remembered against a service's queue or breaker is never a caller's trouble.
   claim every service, known in @holdups {
-    known.origin == :service(service) or known.origin.is_below(service)
+    known.origin.culprit() == :service(service) or known.origin.is_below(service)
   }
   claim every service, origin in @latest_origins {
     origin.place() == service or origin.is_below(service)
@@ -214,7 +214,7 @@ fn World.note_holdup(edit self, id: CallId) {
 // What's keeping a service's workers busy. A full queue is only the service's own fault if they
 // aren't stuck on something that it calls.
 fn World.holdup(edit self, service: Service) -> Origin {
-  claim result == :service(service) or result.is_below(service)
+  claim result.culprit() == :service(service) or result.is_below(service)
 
   // Unless the service calls nothing, the answer is its main delay, found now or very lately.
   claim shop.callees(service).is_empty()
@@ -264,7 +264,8 @@ fn World.main_delay(self, service: Service) -> Origin? {
 
 spec fn World.may_be_held_up_by(self, service: Service, origin: Origin) -> Bool {
   origin.is_below(service)
-    or (origin == :service(service)
+    or (origin is :slowness(slow)
+      and slow.service == service
       and any id in @station(service).serving { @find_call(id) is some(call) and call.is_slowed() })
 }
 

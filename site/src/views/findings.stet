@@ -33,7 +33,7 @@ pub fn evidence(origin: Origin, window: Period) -> List<Text> {
     :timeout(_) => [
       "Callers give up although most of the time goes on ordinary work. The timeout is too short.",
     ]
-    :service(service) => evidence_against(service, window)
+    :service(_) | :slowness(_) => evidence_against(origin.place(), window)
   }
 }
 

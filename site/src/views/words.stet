@@ -20,7 +20,7 @@ pub fn duration(ms: Int) -> Text {
 
 pub fn origin(source: Origin) -> Text {
   match source {
-    :service(service) => "{service.label}"
+    :service(_) | :slowness(_) => "{source.place().label}"
     :timeout(service) => "{service.label} timeout"
   }
 }
