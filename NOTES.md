@@ -2,6 +2,11 @@
 
 ## Open questions about the spec
 
+- **Whose failure is a call that lost time to two faults?** It goes to the one that lost it the most,
+  since nothing says how it would have ended otherwise. So a Catalog that's 20 times slower, and
+  fails nobody under 500 ms timeouts, is named second once the Product DB is 20 times slower too.
+  And at 120 customers a second with 3 s timeouts, where it would fill the Gateway's queue alone, it
+  isn't named while a slow Product DB holds that queue up more. Both could be named in such cases.
 - **Whose failure is a full queue?** Here it belongs to whatever the workers are stuck on, so the
   Gateway is a symptom when it overflows because of a database. But a service that retries have
   overloaded is named, even with no fault, unless those retries came from trouble below it. A

@@ -339,6 +339,23 @@ test "a slow Catalog that fails nobody isn't named for its database's errors" {
   }
 }
 
+test "slowness that's well within its timeouts is never named, whatever fails below it" {
+  set_time_limit(120s)
+  slow = each(Service.all.filter(service => not services_below(service).is_empty()))
+  below = each(services_below(slow))
+  (timeout_ms, retries) = each((500, 0), (500, 2), (3000, 0))
+  setup: List<Change> = [
+    :policy(:everywhere, :timeout(TimeoutMs(timeout_ms))),
+    :policy(:everywhere, :retries(Retries(retries))),
+    // Its work takes about a fifth of a timeout.
+    :slowdown(slow, Slowdown(min(20, (timeout_ms / 5).ceil_div(slow.work_ms)))),
+  ]
+  var world = World(1)
+  expect run(edit world, setup, 5).failures.is_empty()
+  fault = each(Change.errors(below, 10), Change.errors(below, 100), Change.slowdown(below, 20))
+  for window in watch(edit world, [fault], 10) { expect not callers_named(window).has(slow) }
+}
+
 test "a gateway that's 16 ms slower isn't named for a queue that's stuck on a database" {
   var world = World(6)
   setup: List<Change> = [
