@@ -7,17 +7,6 @@
   fails nobody under 500 ms timeouts, is named second once the Product DB is 20 times slower too.
   And at 120 customers a second with 3 s timeouts, where it would fill the Gateway's queue alone, it
   isn't named while a slow Product DB holds that queue up more. Both could be named in such cases.
-- **Whose failure is a full queue?** Here it belongs to whatever the workers are stuck on, so the
-  Gateway is a symptom when it overflows because of a database. But a service that retries have
-  overloaded is named, even with no fault, unless those retries came from trouble below it. A
-  database always is, and so is Payments if short timeouts swamp it. The retries could be named instead.
-- **Should a repaired service stay named while a breaker rests?** A stopped call is blamed where the
-  service's latest failure began, until a trial shows otherwise. So a repair can go unseen for one
-  rest of each breaker on the way, and a callee that breaks meanwhile can too. The breaker could be
-  named instead, but that would hide a fault that's still there.
-- **How far back does "any failed request" go?** The latest 500 can be opened, and the latest 50
-  successes. That's 12 s of a usual outage, and 4 s of the busiest. Keeping them all would use
-  memory without limit.
 - **What if she repairs the database before the first drill's outage?** The coach waits for an
   outage until she slows it again or starts over. It could go back a step instead.
 
@@ -53,6 +42,10 @@
 - A failure is traced only to its own service or to one that it depends on. A queue whose workers
   aren't stuck on anything belongs to its own service.
 - A call's wait in a queue is blamed on whatever held up the workers for the longest part of it.
+- A full queue belongs to whatever the workers are stuck on. But for now, a service that retries have
+  overloaded is named, even with no fault, unless those retries came from trouble below it.
+- A stopped call is blamed where the service's latest failure began, until a trial shows otherwise.
+  So a repaired service may stay named until the rest of each breaker on the way has ended.
 - The totals stop at the last whole second, as the charts do.
 - A timeout is named as the cause, in place of a service, if it's shorter than an average healthy
   call, or if two thirds of it went on ordinary work.

@@ -23,6 +23,7 @@ then free play.
   work is for callers who gave up. A dashed line marks each of your changes.
 - **The console** names the cause, gives its evidence, and lists the symptoms.
 - **Click a request** to open its tree of calls, which can go on growing after its customer has left.
+  "Any failed request" means the latest 500, and the latest 50 successes can be opened too.
 
 ## The rules that it keeps
 
