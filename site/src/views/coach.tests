@@ -1,11 +1,9 @@
-import test_tabs { becomes_true, css, wait }
+import test_tabs { BrowserTab, becomes_true, css, wait }
 import ../helpers { open_shop, text_of }
 
 with test_tabs
 
-test "the first storm goes as the coach says it will" {
-  set_time_limit(180s)
-  tab = open_shop()
+fn play_first_storm(tab: BrowserTab) {
   tab.click("4×")
   tab.click("Slow the Product DB")
   expect tab.value("Slowdown") == "5" and tab.is_disabled("Open a failed request")
@@ -23,8 +21,39 @@ test "the first storm goes as the coach says it will" {
   wait(5s)
   expect text_of(tab, ".coach h2") == "You stopped your first retry storm"
   expect text_of(tab, ".health") == "All is well"
+}
+
+test "the first storm goes as the coach says it will" {
+  set_time_limit(180s)
+  tab = open_shop()
+  play_first_storm(tab)
   tab.click("Next: 2. A flaky database")
   expect tab.value("Drill") == "flaky" and not tab.is_checked("Circuit breaker")
+}
+
+test "the coach goes back if the database is repaired before a storm, and the shop carries on" {
+  set_time_limit(180s)
+  tab = open_shop()
+  customers = each("40", "45")
+  tab.type("Customers", customers)
+  tab.click("Slow the Product DB")
+  wait(1s)
+  tab.type("Slowdown", "1")
+  wait(9500ms)
+  expect text_of(tab, ".coach h2") == "You're on call, and all is quiet"
+  expect text_of(tab, ".clock") == "0:25" and tab.value("Customers") == customers
+  play_first_storm(tab)
+}
+
+test "the drill goes on if the repair comes too late to stop the storm" {
+  set_time_limit(120s)
+  tab = open_shop()
+  tab.click("Slow the Product DB")
+  wait(3s)
+  tab.type("Slowdown", "1")
+  wait(20s)
+  expect text_of(tab, ".coach h2") == "Watch the retries multiply"
+  expect tab.is_enabled("Open a failed request")
 }
 
 test "an incident's trouble can't be switched off until it's solved" {
