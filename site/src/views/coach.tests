@@ -56,6 +56,18 @@ test "the drill goes on if the repair comes too late to stop the storm" {
   expect tab.is_enabled("Open a failed request")
 }
 
+test "however she takes back the slowdown, the coach soon has a button that she can press" {
+  set_time_limit(180s)
+  tab = open_shop()
+  tab.click("Slow the Product DB")
+  wait(each(0s, 2s, 6s))
+  tab.type("Slowdown", each("1", "2", "3"))
+  if each(false, true) { tab.click("Circuit breaker") }
+  tab.click("4×")
+  wait(5s)
+  expect becomes_true(5s, () => tab.is_enabled(css(".coach button")))
+}
+
 test "an incident's trouble can't be switched off until it's solved" {
   tab = open_shop()
   tab.type("Drill", "4. Too patient")
