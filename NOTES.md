@@ -7,8 +7,6 @@
   fails nobody under 500 ms timeouts, is named second once the Product DB is 20 times slower too.
   And at 120 customers a second with 3 s timeouts, where it would fill the Gateway's queue alone, it
   isn't named while a slow Product DB holds that queue up more. Both could be named in such cases.
-- **What if she repairs the database before the first drill's outage?** The coach waits for an
-  outage until she slows it again or starts over. It could go back a step instead.
 
 ## Rules that must always hold
 
@@ -54,6 +52,9 @@
 - Dots are slower than the calls that they stand for, and each layer of the map is drawn 0.6 s
   behind the one above. So dots that were sent before a breaker opened can still be seen arriving.
 - The list of requests holds still under the pointer, under the keyboard's focus, and while a tree is open.
+- While the first drill waits for its outage, the coach goes back to its first step once five of the
+  clock's seconds in a row have ended with "All is well" and the Product DB slowed less than 4 times.
+  The shop, its clock and her settings carry on.
 - An incident's faults and traffic are locked until it's solved. Every drill starts from the same
   seed, and nothing is kept after a reload.
 - The shop starts paused on a device that asks for reduced motion, and stands still in a hidden tab.

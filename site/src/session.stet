@@ -1,7 +1,8 @@
 // The page's state: the running shop, and what the engineer is looking at.
 import ./sim/drills { Drill }
+import ./sim/health { Health }
 import ./sim/history
-import ./sim/progress { News, Progress, opening_world, outage_percent }
+import ./sim/progress { News, Progress, opening_world }
 import ./sim/report { Report }
 import ./sim/request { Request, Summary }
 import ./sim/settings { Change }
@@ -33,7 +34,8 @@ var is_pointing_at_list = false
 var is_focused_on_list = false
 
 pub live settings = @world.settings
-pub live is_outage = @report.window.success_percent() is some(served) and served < outage_percent
+pub live health = Health.of(@report.window, @report.causes)
+pub live is_outage = @health == :outage
 pub live is_list_held = @is_pointing_at_list or @is_focused_on_list or @opened_id is not none
 
 // Only a listed request can be opened, and the list is held while it is, so the world still has it.
@@ -97,7 +99,8 @@ fn database_speed() -> News { :database_speed(@world.settings.fault(:product_db)
 fn tell_coach(news: News) {
   @progress.hear(news)
 
-  // She may have repaired the database before the next step could ask her to.
+  // She may have repaired the database before the next step could ask her to. And if it's
+  // still slow, a good second doesn't mean that no storm is coming.
   @progress.hear(database_speed())
 }
 
@@ -108,6 +111,7 @@ fn advance(ms: Int) {
     @world.advance(second * 1000 - @world.now())
     @report = Report(@world)
     tell_coach(:second_ended(@report.window.success_percent()))
+    tell_coach(:console_said(@health))
   }
 
   @world.advance(until - @world.now())

@@ -1,5 +1,6 @@
 // How far the engineer has got in a drill.
 import ./drills { Drill, Goal, Step }
+import ./health { Health }
 import ./world { World }
 
 // The same seed every time makes two tries at a drill comparable.
@@ -15,6 +16,9 @@ pub const outage_percent = 50
 // The least slowdown at which the database falls behind the usual traffic.
 const storm_slowdown = 4
 
+// After this many good seconds in a row with less than that slowdown, no storm is coming.
+const all_clear_seconds = 5
+
 pub fn opening_world(drill: Drill) -> World {
   var world = World(seed)
   world.advance(calm_seconds * 1000)
@@ -25,12 +29,17 @@ pub fn opening_world(drill: Drill) -> World {
 }
 
 // Something that has just happened. A percent is the share of customers served, if there were any.
-pub type News = second_ended(Int?) | failure_opened(Int?) | database_speed(slowdown: Int)
+// The console speaks once a second.
+pub type News =
+  | second_ended(Int?)
+  | console_said(Health)
+  | failure_opened(Int?)
+  | database_speed(slowdown: Int)
 
 pub type Progress {
   pub readonly drill: Drill,
   pub readonly position: Int = 0,
-  // How many seconds in a row enough customers have been served.
+  // How many seconds in a row enough customers have been served, or no storm has been in sight.
   pub readonly streak: Int = 0,
 }
 
@@ -43,13 +52,23 @@ pub fn Progress.is_trouble_locked(self) -> Bool {
   not drills.trouble(@drill).is_empty() and @step().goal is not none
 }
 
-// Moves to the next step if the news meets this one's goal.
+// Moves to the next step if the news meets this one's goal, or back to the first if the outage that
+// it's waiting for isn't coming.
 pub fn Progress.hear(edit self, news: News) {
   goal = @step().goal else return
   is_met = match (goal, news) {
     (:database_slowed, :database_speed(slowdown)) => slowdown >= storm_slowdown
     (:database_repaired, :database_speed(slowdown)) => slowdown == 1
     (:failure_opened_in_outage, :failure_opened(some(served))) => served < outage_percent
+    (:failure_opened_in_outage, :database_speed(slowdown)) => {
+      if slowdown >= storm_slowdown { @streak = 0 }
+      false
+    }
+    (:failure_opened_in_outage, :console_said(said)) => {
+      @streak = if said == :well { @streak + 1 } else { 0 }
+      if @streak >= all_clear_seconds { self = Progress(@drill) }
+      false
+    }
     (:served(percent, seconds), :second_ended(served)) => {
       @streak = if served is some(share) and share >= percent { @streak + 1 } else { 0 }
       @streak >= seconds

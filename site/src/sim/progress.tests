@@ -36,3 +36,26 @@ test "the first storm waits for a real slowdown, a real outage and a full repair
     expect progress.position == position + 1
   }
 }
+
+test "only five good seconds in a row, without a real slowdown, call off the wait for an outage" {
+  var progress = Progress(:first_storm)
+  progress.hear(:database_speed(5))
+  for _ in 0..4 { progress.hear(:console_said(:well)) }
+  others = Health.all.filter(said => said != :well).map(said => News.console_said(said))
+  progress.hear(each(others + [News.database_speed(4)]))
+  for _ in 0..5 {
+    expect progress.position == 1
+    progress.hear(:console_said(:well))
+    progress.hear(:database_speed(3))
+  }
+
+  expect progress == Progress(:first_storm)
+}
+
+test "good seconds don't move any other step" {
+  drill = each(Drill.all)
+  position = each(0..drills.steps(drill).size)
+  var progress = Progress { drill, position }
+  for _ in 0..20 { progress.hear(:console_said(:well)) }
+  expect progress.position == (if drill == :first_storm and position == 1 { 0 } else { position })
+}

@@ -56,6 +56,19 @@ test "the drill goes on if the repair comes too late to stop the storm" {
   expect tab.is_enabled("Open a failed request")
 }
 
+test "the coach counts its five good seconds only once the database is under 4× slower" {
+  tab = open_shop()
+  tab.type("Customers", "5")
+  tab.type("Slowdown", "4")
+  wait(12_500ms)
+  expect text_of(tab, ".health") == "All is well"
+  tab.type("Slowdown", "3")
+  wait(4s)
+  expect text_of(tab, ".coach h2") == "Watch the retries multiply"
+  wait(1s)
+  expect tab.is_visible("Slow the Product DB") and tab.value("Slowdown") == "3"
+}
+
 test "however she takes back the slowdown, the coach soon has a button that she can press" {
   set_time_limit(180s)
   tab = open_shop()

@@ -7,7 +7,7 @@ import ./findings
 import ./words
 
 pub view Diagnosis() {
-  live health = findings.health(session.report.window, session.report.causes)
+  live health = session.health
   live symptoms = session.report.symptoms
 
   <section class="panel console" aria-label="Console" tabindex="0">

@@ -1,31 +1,8 @@
 // The console's sentences. Like the diagnosis, they come from measurements alone.
 import ../sim/diagnosis { Origin }
 import ../sim/history { Period }
-import ../sim/progress
 import ../sim/shop { Service }
 import ./words
-
-pub table Health | headline: Str {
-  idle           | "No customers"
-  waiting        | "Customers are waiting"
-  well           | "All is well"
-  coping         | "Trouble, but customers are served"
-  degraded       | "Some customers are affected"
-  outage         | "Outage"
-}
-
-pub fn health(window: Period, causes: [Origin]) -> Health {
-  require window.services.size == Service.all.size
-
-  // There are no customers only if none came and none left.
-  claim (result == :idle) == (window.counts(:gateway).calls() == 0 and window.outcomes.sum() == 0)
-
-  have_any_come = window.counts(:gateway).calls() != 0
-  served = window.success_percent() else return if have_any_come { :waiting } else { :idle }
-  if served < progress.outage_percent { return :outage }
-  if served < 100 { return :degraded }
-  if causes.is_empty() { :well } else { :coping }
-}
 
 // Why something has been named as a cause.
 pub fn evidence(origin: Origin, window: Period) -> List<Text> {

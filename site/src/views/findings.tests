@@ -29,11 +29,3 @@ test "a database that's only overloaded isn't called slow" {
   counts = Counts { first_tries: 330, jobs: 300, work_ms: 12_000 }
   expect database_evidence(counts) == ["It gets 110 calls a second, and can handle 100."]
 }
-
-test "it's an outage when fewer than half of the customers are served" {
-  expect health(Period {}, []) == :idle
-  expect health(Period { outcomes: [9, 0, 0] }, []) == :well
-  expect health(Period { outcomes: [9, 0, 0] }, [:service(:cart)]) == :coping
-  expect health(Period { outcomes: [5, 3, 2] }, []) == :degraded
-  expect health(Period { outcomes: [4, 3, 2] }, []) == :outage
-}
