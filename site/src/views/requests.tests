@@ -96,3 +96,33 @@ test "however the keyboard moves about in the list, it comes back to the same ro
   wait(1s)
   expect focused_row(tab) == row and column(tab, 1) == held
 }
+
+const top_row = ".requests tbody tr:first-child button"
+
+fn click_top_request() -> BrowserTab {
+  tab = open_shop()
+  tab.type("Drill", "5. Save the carts")
+  tab.click(css(top_row))
+  tab
+}
+
+test "the list moves on after a clicked tree is closed with Escape" {
+  set_time_limit(120s)
+  tab = click_top_request()
+  clicked = column(tab, 1)[0]
+  tab.press("escape")
+  tab.hover("Pause")
+  wait(2s)
+  expect column(tab, 1)[0] != clicked and tab.is_visible("Click one to open its tree of calls.")
+}
+
+test "a tree that's opened with Enter and closed with Escape leaves the rows and the focus alone" {
+  set_time_limit(120s)
+  tab = tab_into_list()
+  (held, row) = (column(tab, 1), focused_row(tab))
+  tab.press("enter")
+  expect tab.count(css("dialog")) == 1
+  tab.press("escape")
+  wait(2s)
+  expect focused_row(tab) == row and column(tab, 1) == held
+}
