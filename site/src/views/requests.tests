@@ -126,3 +126,53 @@ test "a tree that's opened with Enter and closed with Escape leaves the rows and
   wait(2s)
   expect focused_row(tab) == row and column(tab, 1) == held
 }
+
+fn is_list_moving(tab: BrowserTab) -> Bool {
+  rows = column(tab, 1)
+  wait(1500ms)
+  column(tab, 1) != rows
+}
+
+test "however a clicked tree is closed, only the pointer holds the list" {
+  set_time_limit(180s)
+  tab = tab_into_list()
+
+  // The row that's clicked may be the one that has the keyboard's focus.
+  tab.click(css(each(top_row, ".requests tbody button:focus")))
+  match each("escape", "enter", "space", "click") {
+    "click" => tab.click("Close")
+    key => tab.press(key)
+  }
+
+  tab.hover("Pause")
+  expect is_list_moving(tab)
+
+  // By now the row has gone and passed its focus on, and a stray key isn't a move.
+  tab.press("escape")
+  expect is_list_moving(tab)
+  tab.hover(css(".listing"))
+  expect not is_list_moving(tab)
+}
+
+test "after a clicked tree, the keys hold the list again once they're used in it" {
+  set_time_limit(180s)
+  tab = click_top_request()
+  tab.press("escape")
+  match each("within", "forward", "backward", "reopen") {
+    "within" => tab.press(each("tab", "shift+tab", "down"))
+    "forward" => {
+      tab.press_in("Failed", "tab")
+      tab.press("tab")
+    }
+    "backward" => {
+      tab.click(css(".requests > small"))
+      tab.press("shift+tab")
+    }
+    else => for key in ["enter", "escape"] { tab.press(key) }
+  }
+
+  tab.hover("Pause")
+  expect not is_list_moving(tab)
+  tab.focus("Pause")
+  expect is_list_moving(tab)
+}
