@@ -52,6 +52,8 @@
 - Dots are slower than the calls that they stand for, and each layer of the map is drawn 0.6 s
   behind the one above. So dots that were sent before a breaker opened can still be seen arriving.
 - The list of requests holds still under the pointer, under the keyboard's focus, and while a tree is open.
+  After a tree that the pointer opened, only the pointer holds it, until she moves into or within it
+  with Tab, Up, Down, Page Up, Page Down, Home or End, or opens a tree by the keys.
 - While the first drill waits for its outage, the coach goes back to its first step once five of the
   clock's seconds in a row have ended with "All is well" and the Product DB slowed less than 4 times.
   The shop, its clock and her settings carry on.

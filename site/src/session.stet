@@ -33,6 +33,9 @@ var opened_id: Int? = none
 var is_pointing_at_list = false
 var is_focused_on_list = false
 
+// A clicked tree hands the focus back to the list when it closes, though she never moved it there.
+var is_focus_from_click = false
+
 pub live settings = @world.settings
 pub live health = Health.of(@report.window, @report.causes)
 pub live is_outage = @health == :outage
@@ -61,9 +64,19 @@ pub fn select(service: Service) { @selected = service }
 
 pub fn point_at_list(is_inside: Bool) { @is_pointing_at_list = is_inside }
 
-pub fn focus_list(is_inside: Bool) { @is_focused_on_list = is_inside }
+pub fn focus_list(is_inside: Bool) { @is_focused_on_list = is_inside and not @is_focus_from_click }
 
-pub fn open_request(id: Int) {
+pub fn move_in_list_by_keys() {
+  @is_focus_from_click = false
+  @is_focused_on_list = true
+}
+
+pub fn open_row(id: Int, is_by_pointer: Bool) {
+  @is_focus_from_click = is_by_pointer
+  open_request(id)
+}
+
+fn open_request(id: Int) {
   @opened_id = id
   if @world.requests[id].outcome != :success {
     tell_coach(:failure_opened(@report.window.success_percent()))

@@ -55,6 +55,15 @@ fn has_keyboard_focus() -> Bool {
   not Window.find(".requests :focus-visible", "class").is_empty()
 }
 
+// A key that comes into the list from outside is heard only as it's let go.
+fn hear_key(press: KeyEvent) {
+  // With these, Tab switches between the browser's tabs or windows.
+  if press.ctrl or press.alt or press.meta { return }
+  if press.key is "Tab" | "ArrowUp" | "ArrowDown" | "PageUp" | "PageDown" | "Home" | "End" {
+    session.move_in_list_by_keys()
+  }
+}
+
 view Listing(shelf: Shelf) {
   live rows = session.ended.filter(row => (row.outcome == :success) == (shelf == :succeeded))
   live columns = [
@@ -71,6 +80,8 @@ view Listing(shelf: Shelf) {
     on.pointerleave={session.point_at_list(false)}
     on.focusin={session.focus_list(has_keyboard_focus())}
     on.focusout={session.focus_list(false)}
+    on.keydown={hear_key(event)}
+    on.keyup={hear_key(event)}
   >
     <data_table.Table
       table={@table}
@@ -97,7 +108,7 @@ view Cell(row: Summary, field: Str) {
     "id" => <button
       class="link row-link"
       aria-label="Open request {row.id}"
-      on.click={session.open_request(row.id)}
+      on.click={session.open_row(row.id, event.click_count > 0)}
     >
       "#{row.id}"
     </button>

@@ -148,7 +148,7 @@ test "however a clicked tree is closed, only the pointer holds the list" {
   expect is_list_moving(tab)
 
   // By now the row has gone and passed its focus on, and a stray key isn't a move.
-  tab.press("escape")
+  for stray in ["escape", "ctrl+tab"] { tab.press(stray) }
   expect is_list_moving(tab)
   tab.hover(css(".listing"))
   expect not is_list_moving(tab)
