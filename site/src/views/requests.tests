@@ -176,3 +176,29 @@ test "after a clicked tree, the keys hold the list again once they're used in it
   tab.focus("Pause")
   expect is_list_moving(tab)
 }
+
+fn sort_by(tab: BrowserTab, heading: Str) { tab.click(css(".requests th button", text: heading)) }
+
+// Reads a column from this page to the last.
+fn whole_column(tab: BrowserTab, number: Int) -> List<Text> {
+  var cells = column(tab, number)
+  while tab.is_enabled("Next page") {
+    tab.click("Next page")
+    cells.append(column(tab, number))
+  }
+
+  cells
+}
+
+test "the Request column sorts from Add to cart to View item, and back" {
+  set_time_limit(120s)
+  tab = open_shop()
+  tab.click("Succeeded")
+  ascending: List<Text> = ["Add to cart", "Check out", "Search", "View item"]
+  for order in [ascending, ascending.reversed()] {
+    sort_by(tab, "Request")
+    cells = whole_column(tab, 2)
+    expect Set.of(cells) == Set.of(order)
+    expect cells == order.flat_map(word => cells.filter(cell => cell == word))
+  }
+}
