@@ -202,3 +202,20 @@ test "the Request column sorts from Add to cart to View item, and back" {
     expect cells == order.flat_map(word => cells.filter(cell => cell == word))
   }
 }
+
+test "every column sorts by what it shows, both ways and across all of its pages" {
+  set_time_limit(120s)
+  tab = open_shop()
+  tab.type("Drill", "5. Save the carts")
+  for index, heading in tab.texts(css(".requests th button")) {
+    for direction in ["ascending", "descending"] {
+      sort_by(tab, heading)
+      expect tab.attribute(css(".requests th:nth-child({index + 1})"), "aria-sort") == direction
+      shown =
+        whole_column(tab, index + 1).map(cell => (cell.replace("#", "").to_int() else 0, cell))
+      expect shown.size == 500 and Set.of(shown).size > 1
+      expect shown
+        == (if direction == "ascending" { shown.sorted() } else { shown.sorted().reversed() })
+    }
+  }
+}
