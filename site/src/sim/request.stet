@@ -1,5 +1,4 @@
 // A customer request, and the tree of calls that it spawns.
-import fields
 import ./breaker { Pass }
 import ./diagnosis { Origin, Tally }
 import ./ledger { Outcome }
@@ -122,7 +121,6 @@ pub fn Request.new(id: Int, journey: Journey, now: Int) -> Request {
 
 // An ended request's line in a list.
 pub data Summary { id: Int, journey: Journey, outcome: Outcome, calls: Int }
-pub Summary is fields.Fields
 
 pub fn Request.summary(self) -> Summary? {
   Summary { id: @id, journey: @journey, outcome: try @outcome, calls: @calls.size }

@@ -1,13 +1,24 @@
 // The customer requests that have ended, and the ledger that accounts for them all.
+import fields
 import extra/data_table
 import extra/data_table/pagination { Pagination }
 import widgets/tabs
 import ../session
+import ../sim/ledger { Outcome }
 import ../sim/request { Summary }
 
 table Shelf | label: Str  | empty: Str {
   failed    | "Failed"    | "No request has failed yet. Slow something down."
   succeeded | "Succeeded" | "No request has succeeded yet."
+}
+
+// A column sorts by its field, so `request` and `ended` hold the words that are shown.
+data Row { id: Int, request: Text, ended: Text, outcome: Outcome, calls: Int }
+Row is fields.Fields
+
+fn Row.new(summary: Summary) -> Row {
+  Summary { id, journey, outcome, calls } = summary
+  Row { id, request: journey.label, ended: outcome.label, outcome, calls }
 }
 
 pub view Requests() {
@@ -65,11 +76,13 @@ fn hear_key(press: KeyEvent) {
 }
 
 view Listing(shelf: Shelf) {
-  live rows = session.ended.filter(row => (row.outcome == :success) == (shelf == :succeeded))
+  live rows = session.ended
+    .filter(row => (row.outcome == :success) == (shelf == :succeeded))
+    .map(row => Row(row))
   live columns = [
     data_table.column("id", "No."),
-    data_table.column("journey", "Request"),
-    data_table.column("outcome", "Ended"),
+    data_table.column("request", "Request"),
+    data_table.column("ended", "Ended"),
     data_table.column("calls", "Calls"),
   ]
   live table = data_table.table(@rows, row => "{row.id}", @columns)
@@ -103,7 +116,7 @@ view Listing(shelf: Shelf) {
   </div>
 }
 
-view Cell(row: Summary, field: Str) {
+view Cell(row: Row, field: Str) {
   match field {
     "id" => <button
       class="link row-link"
@@ -112,8 +125,8 @@ view Cell(row: Summary, field: Str) {
     >
       "#{row.id}"
     </button>
-    "journey" => "{row.journey.label}"
-    "outcome" => <span class="outcome {row.outcome.name}">{row.outcome.label}</span>
+    "request" => "{row.request}"
+    "ended" => <span class="outcome {row.outcome.name}">{row.ended}</span>
     else => "{row.calls}"
   }
 }
