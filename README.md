@@ -59,8 +59,9 @@ slow. One whose own slowness keeps failing requests is named, whatever fails bel
   breaker. The proofs would let any of those be blamed on its own service, so the rule as a whole
   isn't proved.
 - Only tested: finding the delays and choosing among them, and when a timeout is named in place of a
-  service. Random sessions compare what's named with the faults that were really switched on, and
-  after a repair.
+  service. So it's only tested that a failure is traced to slowness when it should be. Random
+  sessions compare what's named with the faults that were really switched on, and after a repair.
+  Other tests slow a service, a little or a lot, with each kind of fault below it.
 
 **An open breaker passes only its trial calls.**
 
