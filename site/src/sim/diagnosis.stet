@@ -34,8 +34,17 @@ pub data Failure { service: Service, origin: Origin }
 
 pub type Standing = healthy | symptom | cause
 
+// A storm has thousands of failures, so this doesn't build the culprit of each.
 fn count_from(culprit: Origin, failures: [Failure]) -> Int {
-  failures.count(failure => failure.origin.culprit() == culprit)
+  claim result == traced_to(culprit, failures)
+
+  (place, is_service, is_timeout) =
+    (culprit.place(), culprit is :service(_), culprit is :timeout(_))
+  failures.count(failure => match failure.origin {
+    :service(service) => service == place and is_service
+    :slowness(slow) => slow.service == place and is_service
+    :timeout(service) => service == place and is_timeout
+  })
 }
 
 // Whether calls to the service have failed, and it has no failure of its own. Slowness is one even
