@@ -6,7 +6,8 @@
   since nothing says how it would have ended otherwise. So a Catalog that's 20 times slower, and
   fails nobody under 500 ms timeouts, is named second once the Product DB is 20 times slower too.
   And at 120 customers a second with 3 s timeouts, where it would fill the Gateway's queue alone, it
-  isn't named while a slow Product DB holds that queue up more. Both could be named in such cases.
+  isn't named while a slow Product DB holds that queue up more. If the two rules on blame are meant
+  to go by what the slowness would do alone, the first case breaks one and the second the other.
 
 ## Rules that must always hold
 
