@@ -11,15 +11,6 @@ been tried only in Chromium.
     stet prove          # proves the claims
     stet release        # writes the site to site/dist
 
-## Open questions about the spec
-
-- **Whose failure is a call that lost time to two faults?** It goes to the one that lost it the most,
-  since nothing says how it would have ended otherwise. So a Catalog that's 20 times slower, and
-  fails nobody under 500 ms timeouts, is named second once the Product DB is 20 times slower too.
-  And at 120 customers a second with 3 s timeouts, where it would fill the Gateway's queue alone, it
-  isn't named while a slow Product DB holds that queue up more. If the two rules on blame are meant
-  to go by what the slowness would do alone, the first case breaks one and the second the other.
-
 ## Using it
 
 Press **Slow the Product DB** and follow the coach. Four incidents to solve alone come next, and
@@ -48,7 +39,8 @@ then free play.
   has the latest requests once each, and that the page reads its totals and bars at the same moment.
 
 **A service whose only failures come from something it calls is never named as the cause, even if it's
-slow. One whose own slowness keeps failing requests is named, whatever fails below it.**
+slow. One whose own slowness keeps failing requests is named, whatever fails below it.** A call that
+loses time to two faults goes to the one that lost it more, and the rules on blame are read by that.
 
 - Proved: a call that passes on its callee's failure is never blamed on its own service, and no
   failure is blamed on a caller. An error is a service's own only if its own work went wrong. A call
@@ -85,6 +77,13 @@ slow. One whose own slowness keeps failing requests is named, whatever fails bel
 - Only tested: that every call does end, once and with the pass that it was given, that only its
   switch resets a breaker, and that a shop with breakers recovers after a repair.
 
+**In any stretch of time when a retry budget is on and unchanged, it grants at most 10 retries plus
+its share of the first tries.**
+
+**A service's own slowness or errors are never put down to a retry storm.**
+
+**With every budget off, every call goes just as it did before there were budgets.**
+
 The claims take their numbers, such as three trials, from the code's constants, and tests pin those.
 Retries, dropping, the other measurements, the drills and all that the page draws are only tested.
 Random sessions audit every call and recount the measurements from the trees. Page tests read the
@@ -102,6 +101,16 @@ figures, lists and drawings back.
 - Each service but the Gateway has one breaker, which its callers share. It opens when 10 of the
   last 20 calls failed, closes after three good trials, and rests again if one fails.
   Calls that were already in the queue are still served. Switching a breaker off closes it.
+- Each service but the Gateway has one retry budget, which its callers share. It's off at first, or
+  has a share of 10% to 100% in tens. It holds at most 10 retries, is full when it's switched on, and
+  keeps what's saved when its share changes.
+- Each first try that reaches a service adds that share of a retry, even if the queue is full. A call
+  that's made for a retry further up, or that a breaker stops, adds nothing.
+- Each retry of a call to the service costs one, even after a breaker's refusal. It's paid before the
+  pause and never refunded, and the calls that are made for it cost nothing. The Retries setting
+  still limits each call.
+- With less than one saved, a retry is refused, and its caller goes on at once as if it had used its
+  last. A refusal is neither a call nor a failure, so no breaker hears of it and no blame moves.
 - A service that drops abandoned calls does so before it starts work or makes another call. It
   doesn't interrupt work. A breaker's trial is never dropped, and nor is a call that it's waiting on.
   A caller that's waiting on a dropped call stops too, even if that call was optional.
@@ -112,12 +121,18 @@ figures, lists and drawings back.
 - Slowness is a service's own failure when it makes calls fail, even if those are further up. Three
   such failures make it a cause. Whatever explains the most failures comes first.
 - A failure is traced only to its own service or to one that it depends on. A queue whose workers
-  aren't stuck on anything belongs to its own service.
+  aren't stuck on anything belongs to its own service, or to a retry storm there.
+- It's a storm whenever over half of the calls that are queued or being served there come from
+  retries, and none of the service's work in the last 3,000 ms was slowed or ended in an error.
+  Slowed work counts until it ends.
+- A storm needs three failures, and is ranked with the other causes. It doesn't make its service a
+  cause.
 - A call's wait in a queue is blamed on whatever held up the workers for the longest part of it.
-- A full queue belongs to whatever the workers are stuck on. But for now, a service that retries have
-  overloaded is named, even with no fault, unless those retries came from trouble below it.
+- A full queue belongs to whatever the workers are stuck on. Work for retries that came from trouble
+  below the service is owed to that trouble.
 - A stopped call is blamed where the service's latest failure began, until a trial shows otherwise.
-  So a repaired service may stay named until the rest of each breaker on the way has ended.
+  So a repaired service, or a storm that's over, may stay named until the rest of each breaker on the
+  way has ended.
 - The totals stop at the last whole second, as the charts do.
 - A timeout is named as the cause, in place of a service, if it's shorter than an average healthy
   call, or if two thirds of it went on ordinary work.
@@ -131,8 +146,8 @@ figures, lists and drawings back.
 - While the first drill waits for its outage, the coach goes back to its first step once five of the
   clock's seconds in a row have ended with "All is well" and the Product DB slowed less than 4 times.
   The shop, its clock and her settings carry on.
-- An incident's faults and traffic are locked until it's solved. Every drill starts from the same
-  seed, and nothing is kept after a reload.
+- An incident's faults and traffic are locked until it's solved, and in the sixth drill so is all
+  tuning but the budgets. Every drill starts from the same seed, and nothing is kept after a reload.
 - The shop starts paused on a device that asks for reduced motion, and stands still in a hidden tab.
 
 ## The code
