@@ -871,3 +871,39 @@ test "a shop with breakers recovers in full from any repaired fault, whatever it
   window = run(edit world, [:slowdown(broken, 1), :errors(broken, 0)], 45)
   expect window.success_percent() == 100 and window.failures.is_empty()
 }
+
+// Sums up when each call was sent, worked on, ended and let go, and how it ended, but not its
+// blame.
+fn fingerprint(seed: Int) -> Int {
+  var world = World(seed), rng = random.new(seed), sum = 0
+  for _ in 0..40 {
+    world.apply(random_change(Service.all[seed % 12], edit rng))
+    world.advance(999)
+    for _, tree in world.requests {
+      for call in tree.calls {
+        facts: List<Int?> = [
+          Int(call.service),
+          call.sent_at,
+          call.work?.started_at,
+          call.ending?.at,
+          call.ending.map(ending => Int(ending.verdict)),
+          call.finished_at,
+        ]
+        for fact in facts { sum = (sum * 31 + (fact else -1) + 1) % 1_000_003 }
+      }
+    }
+
+    world.advance(1)
+  }
+
+  sum
+}
+
+test "with every budget off, every call goes as it did before there were budgets" {
+  set_time_limit(120s)
+  recorded = [
+    456674, 602798, 465345, 860707, 913660, 543285, 834943, 651783, 788412, 477866, 90899, 595015,
+  ]
+  seed = each(0..recorded.size)
+  expect fingerprint(seed) == recorded[seed]
+}
