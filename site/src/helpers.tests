@@ -1,9 +1,20 @@
-import test_tabs { BrowserTab, css, open_tab }
+import test_tabs { BrowserTab, css, open_tab, wait }
 
 // Four frames a second is the least at which the shop keeps up with the clock.
 pub fn open_shop() -> BrowserTab {
   tab = open_tab("/")
   tab.set_frame_rate(4)
+  tab
+}
+
+// Free play, ten seconds after the repair of a Product DB that was five times slower for fifteen.
+pub fn open_storm() -> BrowserTab {
+  tab = open_shop()
+  tab.type("Drill", "Free play")
+  tab.type("Slowdown", "5")
+  wait(15s)
+  tab.type("Slowdown", "1")
+  wait(10s)
   tab
 }
 
@@ -23,3 +34,9 @@ pub fn leading_number(text: Str) -> Int {
 }
 
 pub fn number_in(tab: BrowserTab, selector: Str) -> Int { leading_number(text_of(tab, selector)) }
+
+// The whole numbers in the sentences that match.
+pub fn numbers_in(tab: BrowserTab, selector: Str) -> List<Int> {
+  sentences = tab.texts(css(selector)).join(" ")
+  sentences.words().list().filter(word => word[0].is_digit()).map(word => leading_number(word))
+}

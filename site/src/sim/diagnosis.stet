@@ -8,26 +8,31 @@ import ./slowness { Slowness }
 // A stray failure or two isn't worth waking anyone for.
 pub const least_evidence = 3
 
-// Where a failure began: in a service's errors or overload, in its slow work, or in a timeout
-// that's too short for a healthy call to it.
-pub type Origin = service(Service) | slowness(Slowness) | timeout(Service)
+// Where a failure began: in a service's errors or overload, in its slow work, in a timeout that's
+// too short for a healthy call to it, or in retries that swamp it while nothing is wrong with it.
+pub type Origin = service(Service) | slowness(Slowness) | timeout(Service) | storm(Service)
 
 pub fn Origin.place(self) -> Service {
   match self {
-    :service(service) | :timeout(service) => service
+    :service(service) | :timeout(service) | :storm(service) => service
     :slowness(slow) => slow.service
   }
 }
 
 // What would be named for a failure that began here. A service answers for its own slowness.
 pub fn Origin.culprit(self) -> Origin {
-  claim result == (if self is :timeout(_) { self } else { Origin.service(@place()) })
+  claim result == (if self is :timeout(_) | :storm(_) { self } else { Origin.service(@place()) })
 
   if self is :slowness(slow) { :service(slow.service) } else { self }
 }
 
 // Callers come before their callees in Service, so this is neither the service nor a caller of it.
 pub spec fn Origin.is_below(self, service: Service) -> Bool { Int(service) < Int(@place()) }
+
+// A queue belongs to its service, to a retry storm there, or to something further down.
+pub spec fn Origin.may_hold_up(self, service: Service) -> Bool {
+  @culprit() == :service(service) or self == :storm(service) or @is_below(service)
+}
 
 // A call to `service` that failed.
 pub data Failure { service: Service, origin: Origin }
@@ -38,12 +43,13 @@ pub type Standing = healthy | symptom | cause
 fn count_from(culprit: Origin, failures: [Failure]) -> Int {
   claim result == traced_to(culprit, failures)
 
-  (place, is_service, is_timeout) =
-    (culprit.place(), culprit is :service(_), culprit is :timeout(_))
+  (place, is_service, is_timeout, is_storm) =
+    (culprit.place(), culprit is :service(_), culprit is :timeout(_), culprit is :storm(_))
   failures.count(failure => match failure.origin {
     :service(service) => service == place and is_service
     :slowness(slow) => slow.service == place and is_service
     :timeout(service) => service == place and is_timeout
+    :storm(service) => service == place and is_storm
   })
 }
 
@@ -62,6 +68,7 @@ fn is_cause(origin: Origin, failures: [Failure]) -> Bool {
 
 const all_culprits: List<Origin> = Service.all.map(service => Origin.service(service))
   + Service.all.map(service => Origin.timeout(service))
+  + Service.all.map(service => Origin.storm(service))
 
 fn suspects() -> [Origin] {
   claim every origin: Origin {
@@ -77,7 +84,7 @@ pub spec fn is_innocent(service: Service, failures: [Failure]) -> Bool {
     match failure.origin {
       :service(source) => source != service or failure.service != service
       :slowness(slow) => slow.service != service
-      :timeout(_) => true
+      :timeout(_) | :storm(_) => true
     }
   }
 }
@@ -104,6 +111,10 @@ pub fn causes(failures: [Failure]) -> List<Origin> {
     if failure.is_own_doing() and traced_to(failure.origin.culprit(), failures) >= least_evidence {
       result.has(failure.origin.culprit())
     }
+  }
+
+  claim every service: Service {
+    result.has(:storm(service)) == (traced_to(:storm(service), failures) >= least_evidence)
   }
 
   claim every i in 1..result.size {

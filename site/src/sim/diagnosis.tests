@@ -62,3 +62,12 @@ test "two failures, or none, name nothing" {
   expect causes(failing(:product_db, database, 2)).is_empty()
   expect causes([]).is_empty() and main_origin(:gateway, []) is none
 }
+
+test "a storm needs three failures, is ranked with the other causes, and isn't held against its service" {
+  storm = Origin.storm(:product_db)
+  errors = failing(:cart, :service(:cart), 4)
+  expect causes(failing(:product_db, storm, 2) + failing(:product_db, database, 2)).is_empty()
+  expect causes(errors + failing(:product_db, storm, 3)) == [:service(:cart), storm]
+  expect causes(errors + failing(:gateway, storm, 5)) == [storm, :service(:cart)]
+  expect standing(:product_db, failing(:product_db, storm, 3)) == :symptom
+}

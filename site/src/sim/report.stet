@@ -36,6 +36,9 @@ pub type Report {
     }
   }
   claim every service: Service {
+    @causes.has(:storm(service)) == (traced_to(:storm(service), @window.failures) >= least_evidence)
+  }
+  claim every service: Service {
     is_failing = @window.failures.count(failure => failure.service == service) >= least_evidence
     @symptoms.has(service) == (is_failing and not @causes.has(:service(service)))
   }

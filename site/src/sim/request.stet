@@ -165,9 +165,7 @@ pub fn Request.add_call(edit self, parent: Int, service: Service, now: Int) -> I
 pub fn Request.set_pass(edit self, index: Int, pass: Pass?) { @calls[index].pass = pass }
 
 pub fn Request.queue_behind(edit self, index: Int, origin: Origin) {
-  proved require if @calls.get(index) is some(call) {
-    origin.culprit() == :service(call.service) or origin.is_below(call.service)
-  }
+  proved require if @calls.get(index) is some(call) { origin.may_hold_up(call.service) }
 
   edit call = @calls[index]
   call.holdups.add(origin, 1)

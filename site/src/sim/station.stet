@@ -13,6 +13,8 @@ pub type Station {
   pub breaker: Breaker = Breaker(),
   pub readonly queue: List<CallId> = [],
   pub readonly serving: List<CallId> = [],
+  // The end of its latest work that was slowed or went wrong. For slow work, that may be yet to come.
+  pub readonly faulty_until: Int? = none,
 }
   claim @serving.size <= @service.workers
   claim @serving.size + @queue.size <= @service.workers + @service.queue_limit
@@ -57,4 +59,8 @@ pub fn Station.start_next(edit self) -> CallId? {
 
 pub fn Station.release(edit self, id: CallId) {
   @serving.swap_remove(@serving.find(id) else panic("only a call that has a worker can finish"))
+}
+
+pub fn Station.note_fault(edit self, until: Int) {
+  @faulty_until = max(until, @faulty_until else until)
 }

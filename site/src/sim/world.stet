@@ -22,9 +22,12 @@ const first_backoff_ms = 200
 // Working out what holds up a service reads the tree under each worker, so the answer is reused.
 const holdup_lifetime_ms = 50
 
+// A queue is put down to a retry storm only once the service's work has been sound for this long.
+const sound_before_storm_ms = 3000
+
 type Alarm = work_done | timeout | retry
 data Timer { at: Int, alarm: Alarm, call: CallId }
-data Holdup { origin: Origin, found_at: Int }
+data Holdup { delay: Origin?, found_at: Int }
 
 pub type World {
   pub readonly settings: Settings = Settings(),
@@ -53,7 +56,9 @@ pub type World {
   claim every outcome: Outcome { @history.counted(outcome) == @ledger.total(outcome) }
   // What's remembered against a service's queue or breaker is never a caller's trouble.
   claim every service, known in @holdups {
-    known.origin.culprit() == :service(service) or known.origin.is_below(service)
+    if known.delay is some(origin) {
+      origin.culprit() == :service(service) or origin.is_below(service)
+    }
   }
   claim every service, origin in @latest_origins {
     origin.place() == service or origin.is_below(service)
@@ -174,7 +179,7 @@ fn World.send(edit self, id: CallId) {
     }
     :accepted(pass) => {
       @count_sent(id, pass)
-      if has_to_wait { @note_holdup(id) }
+      if has_to_wait { @note_holdup(service, [id]) }
       if id.index != root {
         @set_alarm(@settings.policy(service).timeout_ms, :timeout, id)
       }
@@ -200,37 +205,64 @@ fn World.count_sent(edit self, id: CallId, pass: Pass?) {
   }
 }
 
-// What holds up a queue can change while a call waits in it, unless the service calls nothing.
+// What holds up a queue can change while a call waits in it.
 fn World.review_queue(edit self, service: Service) {
-  if shop.callees(service).is_empty() { return }
-  for id in copy @station(service).queue { @note_holdup(id) }
+  if @station(service).queue.is_empty() { return }
+  @note_holdup(service, copy @station(service).queue)
 }
 
-fn World.note_holdup(edit self, id: CallId) {
-  holdup = @holdup(@call(id).service)
-  @requests[id.request].queue_behind(id.index, holdup)
+fn World.note_holdup(edit self, service: Service, waiting: [CallId]) {
+  holdup = @holdup(service)
+  for id in waiting {
+    if @call(id).service != service { panic("a station queues only its own service's calls") }
+    @requests[id.request].queue_behind(id.index, holdup)
+  }
 }
 
-// What's keeping a service's workers busy. A full queue is only the service's own fault if they
-// aren't stuck on something that it calls.
+// What's keeping a service's workers busy. A full queue is only the service's own fault, or a retry
+// storm's, if they aren't stuck on something that it calls.
 fn World.holdup(edit self, service: Service) -> Origin {
-  claim result.culprit() == :service(service) or result.is_below(service)
+  claim result.may_hold_up(service)
 
-  // Unless the service calls nothing, the answer is its main delay, found now or very lately.
-  claim shop.callees(service).is_empty()
-    or ((old @holdups).get(service) is some(cached)
-      and result == cached.origin
-      and @now() - cached.found_at < holdup_lifetime_ms)
-    or result == ((old self).main_delay(service) else Origin.service(service))
-
-  if shop.callees(service).is_empty() { return :service(service) }
-  if @holdups.get(service) is some(known) and @now() - known.found_at < holdup_lifetime_ms {
-    return known.origin
+  // The answer is its main delay, found now or very lately, or else what's overloading it just now.
+  spec overload = (old self).overload(service)
+  claim if shop.callees(service).is_empty() {
+    result == overload
+  } else {
+    ((old @holdups).get(service) is some(cached)
+        and result == (cached.delay else overload)
+        and @now() - cached.found_at < holdup_lifetime_ms)
+      or result == ((old self).main_delay(service) else overload)
   }
 
-  origin = @main_delay(service) else Origin.service(service)
-  @holdups[service] = Holdup { origin, found_at: @now() }
+  if shop.callees(service).is_empty() { return @overload(service) }
+  if @holdups.get(service) is some(known) and @now() - known.found_at < holdup_lifetime_ms {
+    return known.delay else @overload(service)
+  }
+
+  delay = @main_delay(service)
+  origin = delay else @overload(service)
+  @holdups[service] = Holdup { delay, found_at: @now() }
   origin
+}
+
+// Whose queue it is when the workers aren't stuck on anything.
+fn World.overload(self, service: Service) -> Origin {
+  here = @station(service)
+  if here.faulty_until is some(until) and @now() - until < sound_before_storm_ms {
+    return :service(service)
+  }
+
+  from_retries = @count_from_retries(here.queue) + @count_from_retries(here.serving)
+  if from_retries * 2 > here.queue.size + here.serving.size {
+    :storm(service)
+  } else {
+    :service(service)
+  }
+}
+
+fn World.count_from_retries(self, ids: [CallId]) -> Int {
+  ids.count(id => @call(id).provoked_by is not none)
 }
 
 // What a service's workers have lost the most time to, if they've lost any.
@@ -283,6 +315,7 @@ fn World.start_work(edit self, id: CallId) {
   usual_ms = @rng.between(service.work_ms / 2, service.work_ms * 3 / 2)
   ms = usual_ms * @settings.fault(service).slowdown
   @requests[id.request].start_work(id.index, Work { started_at: @ledger.now, ms, usual_ms })
+  if ms != usual_ms { @stations[Int(service)].note_fault(@ledger.now + ms) }
   @set_alarm(ms, :work_done, id)
 }
 
@@ -290,7 +323,10 @@ fn World.finish_work(edit self, id: CallId) {
   (service, is_wasted) = (@call(id).service, @call(id).is_wasted())
   ms = @call(id).work?.ms else panic("work is finished only after it has started")
   is_error = @rng.below(100) < @settings.fault(service).error_percent
-  if is_error { @requests[id.request].note_own_error(id.index) }
+  if is_error {
+    @requests[id.request].note_own_error(id.index)
+    @stations[Int(service)].note_fault(@ledger.now)
+  }
 
   edit counts = @history.current.counts(service)
   counts.jobs += 1

@@ -157,7 +157,7 @@ test "a repaired service or timeout isn't blamed for a queue that's stuck on a c
     (Change.slowdown(:payments, 10), Change.slowdown(:payments, 1)),
     (Change.policy(:only(:payments), :timeout(50)), setup[1]),
   )
-  expect causes_after_repair(setup, trouble, repair) == Set.of([Origin.service(:orders_db)])
+  expect causes_after_repair(setup, trouble, repair) == Set.of([Origin.storm(:orders_db)])
 }
 
 test "a repaired service isn't blamed for a queue below it or beside it" {
@@ -172,7 +172,7 @@ test "a repaired service isn't blamed for a queue below it or beside it" {
   ]
   repaired = each(Service.checkout, Service.inventory)
   expect causes_after_repair(setup, :slowdown(repaired, 15), :slowdown(repaired, 1))
-    == Set.of([Origin.service(:catalog), :service(:orders_db)])
+    == Set.of([Origin.service(:catalog), :storm(:orders_db)])
 }
 
 test "a slow service isn't hidden behind a database that has been repaired" {
@@ -494,7 +494,7 @@ fn shop_with_failing_sessions(verdict: Verdict) -> World {
   match verdict {
     :failed => world.apply(:errors(:sessions, 100))
     :timed_out => world.apply(:slowdown(:sessions, 20))
-    :rejected => jam(edit world.stations[Int(Service.sessions)])
+    :rejected => jam(edit world, :sessions)
     else => panic("that isn't a way for a service to fail")
   }
 
@@ -502,8 +502,12 @@ fn shop_with_failing_sessions(verdict: Verdict) -> World {
 }
 
 // Fills the workers and the queue with calls that never finish.
-fn jam(edit station: Station) {
-  while station.receive(CallId { request: 0, index: root }, 0) is :accepted(_) {
+fn jam(edit world: World, service: Service) {
+  id = world.ledger.start()
+  world.requests[id] = Request(id, :add_to_cart, 0)
+  index = world.requests[id].add_call(root, service, 0)
+  edit station = world.stations[Int(service)]
+  while station.receive(CallId { request: id, index }, 0) is :accepted(_) {
     _ = station.start_next()
   }
 }
@@ -569,7 +573,7 @@ test "a call that's turned away is retried after 50 ms, or with backoff after lo
   world.start_request(:add_to_cart)
   world.advance(5000)
 
-  tries = world.requests[9].calls[2..]
+  tries = world.requests[world.ledger.started].calls[2..]
   expect verdicts(tries) == [:rejected, :rejected, :blocked, :blocked, :blocked]
   for i, shortest in [100, 200, 400, 800] {
     pause = tries[i + 1].sent_at - tries[i].sent_at
@@ -906,4 +910,143 @@ test "with every budget off, every call goes as it did before there were budgets
   ]
   seed = each(0..recorded.size)
   expect fingerprint(seed) == recorded[seed]
+}
+
+fn expect_only_cause(windows: [Period], cause: Origin) {
+  for window in windows { expect diagnosis.causes(window.failures) == [cause] }
+}
+
+// Free play, just after the repair of a Product DB that was five times slower for 15 s.
+fn repaired_storm() -> World {
+  var world = progress.opening_world(:free_play)
+  expect_only_cause([run(edit world, [:slowdown(:product_db, 5)], 15)], :service(:product_db))
+  world.apply(:slowdown(:product_db, 1))
+  world
+}
+
+test "a storm that outlives its fault is named in place of the database, until breakers end it" {
+  var world = repaired_storm()
+  windows = watch(edit world, [], 60)
+  expect_only_cause(windows, :storm(:product_db))
+  for window in windows {
+    counts = window.counts(:product_db)
+    expect window.success_percent() == 0
+    expect diagnosis.standing(:product_db, window.failures) == :symptom
+    expect 350 <= window.per_second(counts.calls()) <= 450
+    expect 10 <= window.per_second(counts.first_tries) <= 20
+  }
+
+  cured = run(edit world, [:policy(:everywhere, :breaker(true))], 15)
+  expect cured.success_percent() == 100 and diagnosis.causes(cured.failures).is_empty()
+}
+
+test "in a storm, a database that's a little slow or has a few errors is the only cause" {
+  var world = repaired_storm()
+  expect_only_cause(watch(edit world, [], 0), :storm(:product_db))
+  fault = each(Change.slowdown(:product_db, 2), Change.errors(:product_db, 5))
+  expect_only_cause(watch(edit world, [fault], 60), :service(:product_db))
+}
+
+test "with no retries, no failure is ever put down to a storm" {
+  var world = free_play_without_retries()
+  for second in 0..85 {
+    window = run(edit world, [:slowdown(:product_db, if second < 15 { 5 } else { 1 })], 1)
+    expect not window.failures.any(failure => failure.origin is :storm(_))
+  }
+}
+
+test "timeouts of 100 ms start a storm with no fault at all, and are named beside it" {
+  var world = progress.opening_world(:free_play)
+  windows = watch(edit world, [:policy(:everywhere, :timeout(100))], 60)
+  named = windows.map(window => diagnosis.causes(window.failures))
+  expect 72 <= served_percent(windows) <= 76
+  expect named.count(causes => causes.first() == :storm(:orders_db)) >= 55
+  expect named.all(causes => causes.has(:timeout(:storefront)) and causes.has(:timeout(:checkout)))
+}
+
+// Puts calls in the sessions' queue, each for a request of its own, and doesn't move the clock.
+fn queue_at_sessions(edit world: World, first_tries: Int, retries: Int) {
+  for i in 0..first_tries + retries {
+    id = world.ledger.start()
+    var tree = Request(id, :add_to_cart, world.now())
+    cart = tree.add_call(root, :cart, world.now())
+    var index = tree.add_call(cart, :sessions, world.now())
+    if i >= first_tries {
+      tree.end(index, Ending { verdict: :timed_out, at: world.now(), origin: :timeout(:sessions) })
+      index = tree.add_call(cart, :sessions, world.now())
+    }
+
+    world.requests[id] = tree
+    world.send(CallId { request: id, index })
+  }
+}
+
+test "it's a storm only if over half of the calls that are queued or being served come from retries" {
+  (first_tries, retries, is_storm) = each((5, 5, false), (5, 6, true), (4, 3, false), (0, 4, true))
+  var world = quiet_shop([])
+  queue_at_sessions(edit world, first_tries, retries)
+  world.advance(1)
+  expect world.holdup(:sessions)
+    == (if is_storm { Origin.storm(:sessions) } else { :service(:sessions) })
+}
+
+test "it's no storm until three seconds after slowed or failed work has ended" {
+  var world = quiet_shop([each(Change.slowdown(:sessions, 20), Change.errors(:sessions, 100))])
+  work = add_to_cart(edit world)[2].work else panic("the sessions had a free worker")
+  (quiet_ms, expected) = each((2999, Origin.service(:sessions)), (3000, Origin.storm(:sessions)))
+  world.advance(work.started_at + work.ms + quiet_ms - world.now())
+  queue_at_sessions(edit world, 0, 9)
+  expect world.holdup(:sessions) == expected
+}
+
+test "a call that joined a storm's queue is blamed on the slowness that then kept it there" {
+  var world = repaired_storm()
+  world.advance(10_000)
+  id = world.station(:product_db).queue.last() else panic("a storm has a queue")
+  expect world.call(id).queued_behind == :storm(:product_db)
+  world.apply(:slowdown(:product_db, 20))
+  world.advance(500)
+  expect world.call(id).ending?.origin == :service(:product_db)
+}
+
+// For each millisecond, whether any of these calls was slowed or went wrong in the 3 s before it.
+fn faulty_moments(calls: [Call], until: Int) -> List<Bool> {
+  var moments = List.filled(until + 4000, false)
+  for call in calls {
+    work = call.work else continue
+    end = work.started_at + work.ms
+    if call.is_slowed() { moments[work.started_at + 1..end + 3000].fill(true) }
+    if call.has_own_error { moments[end + 1..end + 3000].fill(true) }
+  }
+
+  moments
+}
+
+// A service with errors can still have a storm, if a breaker has kept it from erring for 3 s.
+test "however the calls are tuned, a service's slowness or errors aren't put down to a storm" {
+  set_time_limit(120s)
+  seed = each(0..24)
+  var rng = random.new(seed)
+  var world = tightly_tuned_shop(seed, edit rng), calls = Map<CallId, Call>()
+  broken = [Service.product_db, :orders_db, :suggestions, :payments][seed % 4]
+  fault = each(Change.slowdown(broken, 2), Change.errors(broken, 20))
+  world.apply(fault)
+  for _ in 0..20 {
+    world.advance(999)
+    for id, tree in world.requests {
+      for index, call in tree.calls {
+        if call.service == broken { calls[CallId { request: id, index }] = call }
+      }
+    }
+
+    world.advance(1)
+  }
+
+  is_faulty = faulty_moments(calls.values(), world.now())
+  for _, call in calls {
+    ending = call.ending else continue
+    if ending.origin != :storm(broken) { continue }
+    expect fault is :errors(_, _) and ending.verdict != :failed
+    expect ending.verdict == :blocked or is_faulty[call.sent_at..ending.at + 1].has(false)
+  }
 }

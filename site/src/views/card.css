@@ -29,8 +29,12 @@ text { fill: var(--muted-foreground); font-size: 13px; }
 
 .standing rect { fill: var(--tone); }
 .fault rect { fill: var(--foreground); }
-.standing text, .fault text { fill: var(--background); font-size: 11px; font-weight: 700; text-anchor: middle; }
+.standing text, .fault text, .storm text { fill: var(--background); font-size: 11px; font-weight: 700; text-anchor: middle; }
 .standing text { font-size: 10px; text-transform: uppercase; }
+
+.storm rect { fill: var(--retry); stroke: var(--background); stroke-width: 5; paint-order: stroke; }
+.storm .ring { fill: color-mix(in srgb, var(--retry) 14%, transparent); stroke: var(--retry); stroke-width: 2; stroke-dasharray: 7 5; }
+.storm text { text-transform: uppercase; }
 
 .breaker { color: var(--good); }
 .breaker.open { color: var(--foreground); }

@@ -11,6 +11,7 @@ const gauge_width = 88.0
 pub view Card(service: Service) {
   live counts = session.report.window.counts(service)
   live standing = session.report.standing(service)
+  live has_storm = session.report.causes.has(:storm(service))
   live fault = words.fault(session.settings.fault(service))
   center = layout.center(service)
 
@@ -20,12 +21,13 @@ pub view Card(service: Service) {
     transform="translate({center.x - card_width / 2.0} {center.y - card_height / 2.0})"
     role="button"
     tabindex="0"
-    aria-label="{service.label}, {@standing.name}"
+    aria-label="{service.label}, {@standing.name}{if @has_storm { ", retry storm" } else { "" }}"
     aria-pressed={session.selected == service}
     on.click={session.select(service)}
     on.keydown.enter={session.select(service)}
     on.keydown.space.prevent={session.select(service)}
   >
+    if @has_storm { <StormMark/> }
     <rect class="halo" x="-4" y="-4" width={card_width + 8.0} height={card_height + 8.0} rx="14"/>
     <rect class="body" width={card_width} height={card_height} rx="10"/>
     <text class="name" x="12" y="23">{service.label}</text>
@@ -53,6 +55,15 @@ pub view Card(service: Service) {
         <text x={card_width / 2.0} y="88">{@fault}</text>
       </g>
     }
+  </g>
+}
+
+// A storm goes round the card, since the trouble isn't inside the service.
+view StormMark() {
+  <g class="storm">
+    <rect class="ring" x="-10" y="-19" width={card_width + 20.0} height={card_height + 29.0} rx="20"/>
+    <rect x="-4" y="-28" width="104" height="17" rx="8.5"/>
+    <text x="48" y="-15.5">"Retry storm"</text>
   </g>
 }
 

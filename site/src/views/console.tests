@@ -1,5 +1,5 @@
 import test_tabs { css, wait }
-import ../helpers { open_shop, text_of }
+import ../helpers { numbers_in, open_shop, open_storm, text_of }
 
 with test_tabs
 
@@ -102,4 +102,26 @@ test "the console doesn't say that there are no customers while they're all wait
   tab.type("Customers", "30")
   wait(3s)
   expect tab.count(css(".culprit")) == 2 and text_of(tab, ".health") == "Customers are waiting"
+}
+
+test "after a repair, the console, the map and the trees name the storm, until there's a fault again" {
+  set_time_limit(120s)
+  tab = open_storm()
+  expect text_of(tab, ".health") == "Outage"
+  expect tab.texts(css(".culprit")) == ["Retry storm at Product DB"]
+  [calls, capacity, first_tries] = numbers_in(tab, ".finding li") else panic("expected three")
+  expect 350 <= calls <= 450 and 95 <= capacity <= 105 and 10 <= first_tries <= 20
+
+  expect tab.texts(css(".symptoms strong")).last() == "Product DB"
+  expect Set.of(tab.texts(css(".symptoms .source"))) == Set.of(["from Retry storm at Product DB"])
+  expect tab.count(css(".service.cause")) == 0 and tab.count(css(".storm")) == 1
+  expect text_of(tab, "#service-product_db .storm") == "Retry storm"
+  expect tab.is_visible("Product DB, symptom, retry storm")
+  tab.click(css(".requests tbody tr:first-child button"))
+  expect text_of(tab, ".story").ends_with(": Retry storm at Product DB.")
+  tab.click("Close")
+
+  tab.type("Errors", "5")
+  wait(10s)
+  expect tab.texts(css(".culprit")) == ["Product DB"] and tab.count(css(".storm")) == 0
 }

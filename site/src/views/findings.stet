@@ -1,6 +1,6 @@
 // The console's sentences. Like the diagnosis, they come from measurements alone.
 import ../sim/diagnosis { Origin }
-import ../sim/history { Period }
+import ../sim/history { Counts, Period }
 import ../sim/shop { Service }
 import ./words
 
@@ -11,7 +11,31 @@ pub fn evidence(origin: Origin, window: Period) -> List<Text> {
       "Callers give up although most of the time goes on ordinary work. The timeout is too short.",
     ]
     :service(_) | :slowness(_) => evidence_against(origin.place(), window)
+    :storm(service) => evidence_of_storm(service, window)
   }
+}
+
+// How many calls a second a service can handle, at its usual pace if it has done no work lately.
+fn capacity(service: Service, counts: Counts) -> Int {
+  work_ms = if counts.jobs > 0 { counts.work_ms / counts.jobs } else { service.work_ms }
+  service.workers * 1000 / work_ms
+}
+
+fn evidence_of_storm(service: Service, window: Period) -> List<Text> {
+  counts = window.counts(service)
+  calls = window.per_second(counts.calls()).with_noun("call", "calls")
+  first_tries = window.per_second(counts.first_tries).with_noun("is a first try", "are first tries")
+  facts: List<Text> = [
+    "It gets {calls} a second, and can handle {capacity(service, counts).with_commas()}.",
+    "Of the calls that it gets, {first_tries}.",
+  ]
+  facts + stopped_calls(service, window)
+}
+
+fn stopped_calls(service: Service, window: Period) -> List<Text> {
+  blocked = window.counts(service).blocked
+  if blocked == 0 { return [] }
+  ["Its breaker stops {window.per_second(blocked).with_noun("call", "calls")} a second."]
 }
 
 fn evidence_against(service: Service, window: Period) -> List<Text> {
@@ -25,9 +49,9 @@ fn evidence_against(service: Service, window: Period) -> List<Text> {
       )
     }
 
-    (load, capacity) = (window.per_second(counts.calls()), service.workers * 1000 / work_ms)
-    if load > capacity {
-      facts.push("It gets {load} calls a second, and can handle {capacity}.")
+    (load, most) = (window.per_second(counts.calls()), capacity(service, counts))
+    if load > most {
+      facts.push("It gets {load} calls a second, and can handle {most}.")
     }
   }
 
@@ -43,12 +67,7 @@ fn evidence_against(service: Service, window: Period) -> List<Text> {
     )
   }
 
-  if counts.blocked > 0 {
-    facts.push(
-      "Its breaker stops {window.per_second(counts.blocked).with_noun("call", "calls")} a second."
-    )
-  }
-
+  facts += stopped_calls(service, window)
   if facts.is_empty() {
     facts.push("The calls that failed lost most of their time to it.")
   }

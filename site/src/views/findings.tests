@@ -1,9 +1,9 @@
 import ../sim/history { Counts }
 
-fn database_evidence(counts: Counts) -> List<Text> {
+fn database_evidence(counts: Counts, origin: Origin = :service(:product_db)) -> List<Text> {
   var window = Period { seconds: 3 }
   window.counts(:product_db) = counts
-  evidence(:service(:product_db), window)
+  evidence(origin, window)
 }
 
 test "the evidence gives each measurement that's out of line" {
@@ -28,4 +28,20 @@ test "the evidence gives each measurement that's out of line" {
 test "a database that's only overloaded isn't called slow" {
   counts = Counts { first_tries: 330, jobs: 300, work_ms: 12_000 }
   expect database_evidence(counts) == ["It gets 110 calls a second, and can handle 100."]
+}
+
+test "a storm's evidence gives the calls, the first tries and what the service can handle" {
+  counts = Counts { first_tries: 45, retries: 1155, jobs: 291, work_ms: 11_931 }
+  expect database_evidence(counts, :storm(:product_db)) == [
+    "It gets 400 calls a second, and can handle 97.",
+    "Of the calls that it gets, 15 are first tries.",
+  ]
+}
+
+test "a storm that's named only for stopped calls says so" {
+  expect database_evidence(Counts { blocked: 90 }, :storm(:product_db)) == [
+    "It gets 0 calls a second, and can handle 100.",
+    "Of the calls that it gets, 0 are first tries.",
+    "Its breaker stops 30 calls a second.",
+  ]
 }

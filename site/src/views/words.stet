@@ -22,6 +22,7 @@ pub fn origin(source: Origin) -> Text {
   match source {
     :service(_) | :slowness(_) => "{source.place().label}"
     :timeout(service) => "{service.label} timeout"
+    :storm(service) => "Retry storm at {service.label}"
   }
 }
 
