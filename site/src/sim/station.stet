@@ -3,6 +3,9 @@
 import ./breaker { Breaker, Pass }
 import ./shop { Service }
 
+// A queue is put down to retries only once the service's work has been sound for this long.
+const sound_before_storm_ms = 3000
+
 // `index` is the call's position among its request's calls.
 pub data CallId { request: Int, index: Int }
 
@@ -13,7 +16,10 @@ pub type Station {
   pub breaker: Breaker = Breaker(),
   pub readonly queue: List<CallId> = [],
   pub readonly serving: List<CallId> = [],
-  // The end of its latest work that was slowed or went wrong. For slow work, that may be yet to come.
+  // How many of the calls in those two come from retries.
+  pub readonly retries_held: Int = 0,
+  // The end of its latest work that was slowed or went wrong. For slow work, that may be yet to
+  // come.
   pub readonly faulty_until: Int? = none,
 }
   claim @serving.size <= @service.workers
@@ -24,7 +30,7 @@ pub fn Station.new(service: Service) -> Station { Station { service } }
 // Whether a call that came now would have to wait for a worker.
 pub fn Station.is_busy(self) -> Bool { @serving.size + @queue.size >= @service.workers }
 
-pub fn Station.receive(edit self, id: CallId, now: Int) -> Admission {
+pub fn Station.receive(edit self, id: CallId, now: Int, is_retry: Bool) -> Admission {
   // All that gets past an open breaker is one of its counted trials, after its rest.
   claim if old @breaker.is_open and result is :accepted(pass) | :rejected(pass) {
     pass.is_trial
@@ -46,6 +52,7 @@ pub fn Station.receive(edit self, id: CallId, now: Int) -> Admission {
   }
 
   @queue.push(id)
+  if is_retry { @retries_held += 1 }
   :accepted(pass)
 }
 
@@ -57,10 +64,16 @@ pub fn Station.start_next(edit self) -> CallId? {
   id
 }
 
-pub fn Station.release(edit self, id: CallId) {
+pub fn Station.release(edit self, id: CallId, is_retry: Bool) {
   @serving.swap_remove(@serving.find(id) else panic("only a call that has a worker can finish"))
+  if is_retry { @retries_held -= 1 }
 }
 
 pub fn Station.note_fault(edit self, until: Int) {
   @faulty_until = max(until, @faulty_until else until)
+}
+
+pub fn Station.is_swamped_by_retries(self, now: Int) -> Bool {
+  if @faulty_until is some(until) and now - until < sound_before_storm_ms { return false }
+  @retries_held * 2 > @queue.size + @serving.size
 }

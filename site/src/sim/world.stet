@@ -22,9 +22,6 @@ const first_backoff_ms = 200
 // Working out what holds up a service reads the tree under each worker, so the answer is reused.
 const holdup_lifetime_ms = 50
 
-// A queue is put down to a retry storm only once the service's work has been sound for this long.
-const sound_before_storm_ms = 3000
-
 type Alarm = work_done | timeout | retry
 data Timer { at: Int, alarm: Alarm, call: CallId }
 data Holdup { delay: Origin?, found_at: Int }
@@ -167,8 +164,8 @@ fn pick_journey(edit rng: Rng) -> Journey {
 
 fn World.send(edit self, id: CallId) {
   service = @call(id).service
-  has_to_wait = @station(service).is_busy()
-  match @stations[Int(service)].receive(id, @ledger.now) {
+  (has_to_wait, is_retry) = (@station(service).is_busy(), @call(id).provoked_by is not none)
+  match @stations[Int(service)].receive(id, @ledger.now, is_retry) {
     :blocked => {
       @count_sent(id, none)
       @end(id, :blocked, @latest_origins[service])
@@ -235,34 +232,20 @@ fn World.holdup(edit self, service: Service) -> Origin {
       or result == ((old self).main_delay(service) else overload)
   }
 
-  if shop.callees(service).is_empty() { return @overload(service) }
+  own = @overload(service)
+  if shop.callees(service).is_empty() { return own }
   if @holdups.get(service) is some(known) and @now() - known.found_at < holdup_lifetime_ms {
-    return known.delay else @overload(service)
+    return known.delay else own
   }
 
   delay = @main_delay(service)
-  origin = delay else @overload(service)
   @holdups[service] = Holdup { delay, found_at: @now() }
-  origin
+  delay else own
 }
 
 // Whose queue it is when the workers aren't stuck on anything.
 fn World.overload(self, service: Service) -> Origin {
-  here = @station(service)
-  if here.faulty_until is some(until) and @now() - until < sound_before_storm_ms {
-    return :service(service)
-  }
-
-  from_retries = @count_from_retries(here.queue) + @count_from_retries(here.serving)
-  if from_retries * 2 > here.queue.size + here.serving.size {
-    :storm(service)
-  } else {
-    :service(service)
-  }
-}
-
-fn World.count_from_retries(self, ids: [CallId]) -> Int {
-  ids.count(id => @call(id).provoked_by is not none)
+  if @station(service).is_swamped_by_retries(@now()) { :storm(service) } else { :service(service) }
 }
 
 // What a service's workers have lost the most time to, if they've lost any.
@@ -353,7 +336,8 @@ fn World.take_step(edit self, id: CallId) {
 fn World.finish(edit self, id: CallId, verdict: Verdict, origin: Origin?) {
   proved require @is_fair(id, verdict, origin)
 
-  @stations[Int(@call(id).service)].release(id)
+  is_retry = @call(id).provoked_by is not none
+  @stations[Int(@call(id).service)].release(id, is_retry)
   @requests[id.request].finish(id.index, @ledger.now)
   if @call(id).ending is none { @end(id, verdict, origin) }
 }

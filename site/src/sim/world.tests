@@ -507,7 +507,7 @@ fn jam(edit world: World, service: Service) {
   world.requests[id] = Request(id, :add_to_cart, 0)
   index = world.requests[id].add_call(root, service, 0)
   edit station = world.stations[Int(service)]
-  while station.receive(CallId { request: id, index }, 0) is :accepted(_) {
+  while station.receive(CallId { request: id, index }, 0, false) is :accepted(_) {
     _ = station.start_next()
   }
 }
@@ -831,6 +831,9 @@ fn run_audited(edit world: World, seconds: Int) {
     trials = calls.filter(call => call.is_trial())
     for service in Service.all {
       audit_breaker(world, service, trials)
+      held = world.station(service).queue + world.station(service).serving
+      expect world.station(service).retries_held
+        == held.count(id => world.call(id).provoked_by is not none)
       expect world.history.current.counts(service)
         == recount(calls, service, world.now() - 999, world.now())
     }
