@@ -15,6 +15,8 @@ pub data Counts {
   retries: Int = 0,
   // The calls that its breaker stopped.
   blocked: Int = 0,
+  // The retries that its budget refused, which aren't calls.
+  refused: Int = 0,
   // How calls to it turned out for their callers, including those that were stopped.
   succeeded: Int = 0,
   failed: Int = 0,
@@ -30,6 +32,7 @@ fn Counts.add(edit self, other: Counts) {
   @first_tries += other.first_tries
   @retries += other.retries
   @blocked += other.blocked
+  @refused += other.refused
   @succeeded += other.succeeded
   @failed += other.failed
   @jobs += other.jobs

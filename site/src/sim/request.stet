@@ -49,6 +49,8 @@ pub data Call {
   finished_at: Int? = none,
   // When its caller, or one further up, gave up on it.
   abandoned_at: Int? = none,
+  // Whether it would have been retried, but for its service's budget.
+  is_retry_refused: Bool = false,
 }
 
 pub fn Call.is_trial(self) -> Bool { @pass?.is_trial else false }
@@ -175,6 +177,8 @@ pub fn Request.queue_behind(edit self, index: Int, origin: Origin) {
 pub fn Request.start_work(edit self, index: Int, work: Work) { @calls[index].work = work }
 
 pub fn Request.note_own_error(edit self, index: Int) { @calls[index].has_own_error = true }
+
+pub fn Request.refuse_retry(edit self, index: Int) { @calls[index].is_retry_refused = true }
 
 pub fn Request.next_step(edit self, index: Int) { @calls[index].step += 1 }
 

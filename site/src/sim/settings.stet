@@ -1,4 +1,5 @@
 // Everything that the engineer can adjust.
+import ./budget { Share }
 import ./shop { Service }
 
 // These ranges are also those of the page's sliders.
@@ -16,6 +17,7 @@ pub data Fault { slowdown: Slowdown = 1, error_percent: Percent = 0 }
 pub data Policy {
   timeout_ms: TimeoutMs = 500,
   retries: Retries = 2,
+  budget: Share? = none,
   backs_off: Bool = false,
   has_breaker: Bool = false,
   rest_seconds: RestSeconds = 3,
@@ -25,6 +27,7 @@ pub data Policy {
 pub type PolicyChange =
   | timeout(TimeoutMs)
   | retries(Retries)
+  | budget(Share?)
   | backoff(Bool)
   | breaker(Bool)
   | rest(RestSeconds)
@@ -77,6 +80,7 @@ fn Policy.apply(edit self, change: PolicyChange) {
   match change {
     :timeout(ms) => @timeout_ms = ms
     :retries(count) => @retries = count
+    :budget(share) => @budget = share
     :backoff(is_on) => @backs_off = is_on
     :breaker(is_on) => @has_breaker = is_on
     :rest(seconds) => @rest_seconds = seconds

@@ -1,6 +1,7 @@
 // One running service: its breaker, the queue behind that, and its workers. The only way in is
 // `receive`, so no call can get round the breaker.
 import ./breaker { Breaker, Pass }
+import ./budget { Budget }
 import ./shop { Service }
 
 // A queue is put down to retries only once the service's work has been sound for this long.
@@ -14,6 +15,7 @@ pub type Admission = blocked | rejected(Pass) | accepted(Pass)
 pub type Station {
   pub readonly service: Service,
   pub breaker: Breaker = Breaker(),
+  pub budget: Budget = Budget(),
   pub readonly queue: List<CallId> = [],
   pub readonly serving: List<CallId> = [],
   // How many of the calls in those two come from retries.

@@ -86,6 +86,7 @@ pub fn World.apply(edit self, change: Change) {
   @settings.apply(change)
   for service in Service.all {
     @stations[Int(service)].breaker.set_enabled(@settings.policy(service).has_breaker)
+    @stations[Int(service)].budget.set_share(@settings.policy(service).budget)
   }
 }
 
@@ -199,6 +200,7 @@ fn World.count_sent(edit self, id: CallId, pass: Pass?) {
     counts.retries += 1
   } else {
     counts.first_tries += 1
+    @stations[Int(callee)].budget.add_first_try()
   }
 }
 
@@ -360,7 +362,7 @@ fn World.end(edit self, id: CallId, verdict: Verdict, origin: Origin?) {
   @tell_breaker(id, ending)
 
   if @call(id).parent is some(index) {
-    @resume(CallId { request: id.request, index }, ending, @call(id).attempt)
+    @resume(CallId { request: id.request, index }, ending, id)
   } else {
     @answer_customer(id.request, verdict == :succeeded)
   }
@@ -419,8 +421,8 @@ fn World.tell_breaker(edit self, id: CallId, ending: Ending) {
   @stations[Int(service)].breaker.record(pass, ending.verdict == :succeeded, ending.at, rest_ms)
 }
 
-// Carries on with a call, now that its `attempt` at the current step has ended.
-fn World.resume(edit self, id: CallId, ending: Ending, attempt: Int) {
+// Carries on with a call, now that its latest try at the current step has ended.
+fn World.resume(edit self, id: CallId, ending: Ending, tried: CallId) {
   // What a callee hands up is never blamed on its caller.
   proved require if @find_call(id) is some(caller) and ending.origin is some(origin) {
     origin.is_below(caller.service)
@@ -431,7 +433,8 @@ fn World.resume(edit self, id: CallId, ending: Ending, attempt: Int) {
   if ending.verdict == :dropped { return @finish(id, :dropped, none) }
 
   if ending.verdict != :succeeded {
-    if attempt <= policy.retries {
+    attempt = @call(tried).attempt
+    if attempt <= policy.retries and @pay_for_retry(tried) {
       return @set_alarm(pause_ms(policy, attempt, edit @rng), :retry, id)
     }
 
@@ -440,6 +443,15 @@ fn World.resume(edit self, id: CallId, ending: Ending, attempt: Int) {
 
   @requests[id.request].next_step(id.index)
   @take_step(id)
+}
+
+// Returns false if the budget of the service that was tried refuses.
+fn World.pay_for_retry(edit self, tried: CallId) -> Bool {
+  service = @call(tried).service
+  if @stations[Int(service)].budget.pay_for_retry() { return true }
+  @requests[tried.request].refuse_retry(tried.index)
+  @history.current.counts(service).refused += 1
+  false
 }
 
 // Backoff doubles the pause after each attempt, and varies it so that callers don't return

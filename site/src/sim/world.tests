@@ -1,3 +1,4 @@
+import ./budget { Share }
 import ./history { Counts, Period }
 import ./progress
 import ./settings { Percent, PolicyChange, Retries, Scope, Slowdown, TimeoutMs, Traffic }
@@ -750,6 +751,15 @@ fn on_trial_until(call: Call, tree: Request) -> Int {
 fn audit_call(call: Call, tree: Request, policy: Policy) {
   children = call.children.map(index => tree.calls[index])
   expect call.attempt <= policy.retries + 1
+  if call.is_retry_refused {
+    expect policy.budget is not none and call.attempt <= policy.retries
+    expect call.ending?.origin is not none
+  }
+
+  for i, child in children {
+    if child.is_retry_refused { expect children.get(i + 1)?.service != child.service }
+  }
+
   if policy.drops_abandoned and call.abandoned_at is some(abandoned_at) {
     wanted_until = max(abandoned_at, on_trial_until(call, tree))
     expect (call.work?.started_at else 0) <= wanted_until
@@ -799,6 +809,7 @@ fn recount(calls: [Call], service: Service, since: Int, now: Int) -> Counts {
 
     if call.ending is some(ending) and ending.at > since and ending.verdict != :dropped {
       if ending.verdict == :succeeded { counts.succeeded += 1 } else { counts.failed += 1 }
+      if call.is_retry_refused { counts.refused += 1 }
     }
 
     if call.work is some(work) and since < work.started_at + work.ms <= now {
@@ -849,6 +860,10 @@ test "a tightly tuned shop keeps its rules through a fault and a repair, and the
   seed = each(each(0..24), 2540)
   var rng = random.new(seed)
   var world = tightly_tuned_shop(seed, edit rng)
+  if each(false, true) {
+    world.apply(:policy(:everywhere, :budget(Share(10 + seed % 10 * 10))))
+  }
+
   broken = Service.all[seed % 12]
   world.apply(if rng.chance(0.7) { :slowdown(broken, 15) } else { :errors(broken, 70) })
   run_audited(edit world, 6)
@@ -1012,6 +1027,18 @@ test "a call that joined a storm's queue is blamed on the slowness that then kep
   expect world.call(id).ending?.origin == :service(:product_db)
 }
 
+// Runs the shop, and returns each request as it last was, even if the shop has forgotten it.
+fn record_trees(edit world: World, seconds: Int) -> List<Request> {
+  var trees = Map<Int, Request>()
+  for _ in 0..seconds {
+    world.advance(999)
+    for id, tree in world.requests { trees[id] = tree }
+    world.advance(1)
+  }
+
+  trees.values()
+}
+
 // For each millisecond, whether any of these calls was slowed or went wrong in the 3 s before it.
 fn faulty_moments(calls: [Call], until: Int) -> List<Bool> {
   var moments = List.filled(until + 4000, false)
@@ -1030,26 +1057,170 @@ test "however the calls are tuned, a service's slowness or errors aren't put dow
   set_time_limit(120s)
   seed = each(0..24)
   var rng = random.new(seed)
-  var world = tightly_tuned_shop(seed, edit rng), calls = Map<CallId, Call>()
+  var world = tightly_tuned_shop(seed, edit rng)
   broken = [Service.product_db, :orders_db, :suggestions, :payments][seed % 4]
   fault = each(Change.slowdown(broken, 2), Change.errors(broken, 20))
   world.apply(fault)
-  for _ in 0..20 {
-    world.advance(999)
-    for id, tree in world.requests {
-      for index, call in tree.calls {
-        if call.service == broken { calls[CallId { request: id, index }] = call }
-      }
-    }
-
-    world.advance(1)
-  }
-
-  is_faulty = faulty_moments(calls.values(), world.now())
-  for _, call in calls {
+  calls =
+    record_trees(edit world, 20).flat_map(tree => tree.calls).filter(call => call.service == broken)
+  is_faulty = faulty_moments(calls, world.now())
+  for call in calls {
     ending = call.ending else continue
     if ending.origin != :storm(broken) { continue }
     expect fault is :errors(_, _) and ending.verdict != :failed
     expect ending.verdict == :blocked or is_faulty[call.sent_at..ending.at + 1].has(false)
+  }
+}
+
+// One of a service's measurements, added up over the last minute.
+fn in_last_minute(world: World, service: Service, measure: fn(Counts) -> Int) -> Int {
+  world.history.past.sum(second => measure(second.counts(service)))
+}
+
+fn load_multiple(world: World, service: Service) -> F64 {
+  F64(in_last_minute(world, service, counts => counts.calls()))
+    / F64(in_last_minute(world, service, counts => counts.first_tries))
+}
+
+test "a budget at the database alone doesn't end a storm, and one at every service does" {
+  var world = repaired_storm()
+  world.advance(10_000)
+  alone = watch(edit world, [:policy(:only(:product_db), :budget(10))], 60)
+  expect_only_cause(alone, :storm(:product_db))
+  expect 8.5 <= load_multiple(world, :product_db) <= 9.5
+
+  everywhere = watch(edit world, [:policy(:everywhere, :budget(10))], 60)
+  expect everywhere.all(window => served_percent([window]) >= 95)
+
+  slowed = watch(edit world, [:slowdown(:product_db, 5)], 60)
+  expect_only_cause(slowed, :service(:product_db))
+  expect 17 <= served_percent(slowed) <= 23 and 1.25 <= load_multiple(world, :product_db) <= 1.35
+}
+
+// Only the calls to the Product DB have retries, on a budget of 20%, and they all fail.
+const broken_on_a_budget: List<Change> = [
+  :policy(:only(:product_db), :retries(4)),
+  :policy(:only(:product_db), :budget(20)),
+  :errors(:product_db, 100),
+]
+
+test "a broken database with a 20% budget gets a fifth more calls, and the other retries are refused" {
+  var world = free_play_without_retries()
+  expect_only_cause(watch(edit world, broken_on_a_budget, 60), :service(:product_db))
+  expect 31 <= in_last_minute(world, :product_db, counts => counts.first_tries) / 60 <= 32
+  expect in_last_minute(world, :product_db, counts => counts.retries) / 60 == 6
+  expect 31 <= in_last_minute(world, :product_db, counts => counts.refused) / 60 <= 32
+  expect load_multiple(world, :product_db).to_fixed(2) == "1.20"
+}
+
+test "behind an open breaker, only the trials add to the budget" {
+  var world = free_play_without_retries()
+  world.apply(:policy(:only(:product_db), :breaker(true)))
+  world.apply(:policy(:only(:product_db), :rest(10)))
+  _ = run(edit world, broken_on_a_budget, 10)
+  var watched = copy world
+  expect_only_cause(watch(edit watched, [], 50), :service(:product_db))
+
+  since = world.now()
+  calls = record_trees(edit world, 60).flat_map(tree => tree.calls)
+  expect 1 <= calls.count(call => call.attempt > 1 and call.sent_at > since) <= 5
+}
+
+test "a budget spares broken suggestions most of their retries, and costs no customer" {
+  (share, expected) = each((some(Share(10)), "1.1"), (none, "3.0"))
+  var world = progress.opening_world(:free_play)
+  windows =
+    watch(edit world, [:policy(:everywhere, :budget(share)), :errors(:suggestions, 100)], 60)
+  expect served_percent(windows) == 100
+  expect load_multiple(world, :suggestions).to_fixed(1) == expected
+}
+
+fn saved(world: World, service: Service) -> Int { world.station(service).budget.saved }
+
+// Gives a service a 10% budget that has only this many retries left.
+fn leave_retries(edit world: World, service: Service, left: Int) {
+  world.apply(:policy(:only(service), :budget(10)))
+  for _ in left..10 { expect world.stations[Int(service)].budget.pay_for_retry() }
+}
+
+test "the calls that are made for a retry neither add to a budget nor cost it anything" {
+  var world = quiet_shop([:errors(:sessions, 100), :policy(:only(:cart), :retries(3))])
+  for service in [Service.cart, :sessions] { leave_retries(edit world, service, 5) }
+  expect add_to_cart(edit world).count(call => call.service == :sessions) == 4
+  expect saved(world, :cart) == 210 and saved(world, :sessions) == 510
+}
+
+test "a first try adds to the budget at a full queue but not at a breaker, and a retry pays at both" {
+  var world = shop_with_failing_sessions(:rejected)
+  for _ in 0..8 { _ = add_to_cart(edit world) }
+  world.apply(:policy(:only(:sessions), :retries(1)))
+  leave_retries(edit world, :sessions, 5)
+  expect verdicts(add_to_cart(edit world))[2..] == [:rejected, :rejected]
+  expect saved(world, :sessions) == 410
+  expect verdicts(add_to_cart(edit world))[2..] == [:blocked, :blocked]
+  expect saved(world, :sessions) == 310
+}
+
+test "a retry that's dropped during its pause isn't refunded" {
+  var world = quiet_shop([
+    :errors(:sessions, 100),
+    :policy(:only(:sessions), :retries(4)),
+    :policy(:only(:cart), :timeout(50)),
+    :policy(:only(:cart), :dropping(true)),
+  ])
+  leave_retries(edit world, :sessions, 5)
+  expect add_to_cart(edit world).size == 3 and saved(world, :sessions) == 410
+}
+
+test "after a refusal the caller fails at once, with the same blame, and no breaker hears of it" {
+  var world = shop_with_failing_sessions(:failed)
+  world.apply(:policy(:only(:sessions), :retries(4)))
+  leave_retries(edit world, :sessions, 0)
+  for _ in 0..9 {
+    calls = add_to_cart(edit world)
+    expect calls.map(call => call.is_retry_refused) == [false, false, true]
+    expect calls[1].ending == calls[2].ending and calls[1].ending?.origin == :service(:sessions)
+  }
+
+  world.advance(500)
+  expect not world.station(:sessions).breaker.is_open
+  expect in_last_minute(world, :sessions, counts => counts.calls()) == 9
+  expect in_last_minute(world, :sessions, counts => counts.failed) == 9
+}
+
+test "the trees never show more retries, in any stretch, than ten and a share of the first tries" {
+  set_time_limit(120s)
+  seed = each(0..24)
+  var rng = random.new(seed)
+  var world = tightly_tuned_shop(seed, edit rng)
+  share = Share(10 + seed % 10 * 10)
+  _ = run(
+    edit world,
+    [:policy(:everywhere, :budget(share)), :errors(Service.all[seed % 12], 70)],
+    0,
+  )
+
+  // How far each millisecond's retries are over their share, in hundredths.
+  var excess = Service.all.map(_ => List.filled(15_000, 0))
+  for tree in record_trees(edit world, 15) {
+    for caller in tree.calls {
+      for i, child in caller.children {
+        call = tree.calls[child]
+        if call.attempt > 1 {
+          paid_at = tree.calls[caller.children[i - 1]].ending?.at else panic("it had failed")
+          excess[Int(call.service)][paid_at] += 100
+        } else if call.provoked_by is none and call.ending?.verdict != :blocked {
+          excess[Int(call.service)][call.sent_at] -= share
+        }
+      }
+    }
+  }
+
+  for moments in excess {
+    var worst_stretch = 0
+    for over in moments {
+      worst_stretch = max(worst_stretch, 0) + over
+      expect worst_stretch <= 1000
+    }
   }
 }
