@@ -10,6 +10,7 @@ header { display: flex; align-items: center; justify-content: space-between; }
 .calls :global([role="treeitem"]) { position: relative; }
 
 .attempt { color: var(--retry); font-size: 0.75rem; }
+.refusal { color: var(--retry); font-style: italic; }
 .trial { font-size: 0.75rem; font-weight: 700; }
 
 .verdict { position: absolute; right: calc(var(--lane) + 1.25rem); color: var(--muted-foreground); }

@@ -66,7 +66,11 @@ view Calls(request: Request, timeline: Timeline) {
     on.open={keep_open(value)}
   >
     view text(row) {
-      <Row call={call_named(request, row.id)} timeline={timeline} ended_at={@ended_at}/>
+      if row.id.ends_with(waterfall.refusal_suffix) {
+        <span class="refusal">{row.label}</span>
+      } else {
+        <Row call={call_named(request, row.id)} timeline={timeline} ended_at={@ended_at}/>
+      }
     }
   </tree_view.Tree>
 }

@@ -26,6 +26,8 @@ text { fill: var(--muted-foreground); font-size: 13px; }
 .busy { fill: var(--first-try); }
 .abandoned { fill: var(--wasted); }
 .queued { fill: var(--queued); }
+.saved { fill: var(--retry); }
+.left { fill: var(--retry); font-weight: 600; text-anchor: end; }
 
 .standing rect { fill: var(--tone); }
 .fault rect { fill: var(--foreground); }

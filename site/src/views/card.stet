@@ -1,6 +1,7 @@
 // One service on the map. It's drawn from its own top left corner.
 import ../session
 import ../sim/breaker { Breaker }
+import ../sim/budget
 import ../sim/shop { Service }
 import ./layout { card_height, card_width }
 import ./words
@@ -8,11 +9,16 @@ import ./words
 const gauge_left = 60.0
 const gauge_width = 88.0
 
+// A card grows by this much while its budget is on.
+const budget_height = 14.0
+
 pub view Card(service: Service) {
   live counts = session.report.window.counts(service)
   live standing = session.report.standing(service)
   live has_storm = session.report.causes.has(:storm(service))
   live fault = words.fault(session.settings.fault(service))
+  live has_budget = session.settings.policy(service).budget is not none
+  live height = card_height + (if @has_budget { budget_height } else { 0.0 })
   center = layout.center(service)
 
   <g
@@ -27,9 +33,9 @@ pub view Card(service: Service) {
     on.keydown.enter={session.select(service)}
     on.keydown.space.prevent={session.select(service)}
   >
-    if @has_storm { <StormMark/> }
-    <rect class="halo" x="-4" y="-4" width={card_width + 8.0} height={card_height + 8.0} rx="14"/>
-    <rect class="body" width={card_width} height={card_height} rx="10"/>
+    if @has_storm { <StormMark height={@height}/> }
+    <rect class="halo" x="-4" y="-4" width={card_width + 8.0} height={@height + 8.0} rx="14"/>
+    <rect class="body" width={card_width} height={@height} rx="10"/>
     <text class="name" x="12" y="23">{service.label}</text>
     if @counts.amplification() is some(factor) and factor >= 1.05 {
       <text class="amplification" x="148" y="23">{words.times(factor)}</text>
@@ -41,6 +47,7 @@ pub view Card(service: Service) {
       </text>
     }
     <Gauges service={service}/>
+    if @has_budget { <BudgetGauge service={service}/> }
     if session.settings.policy(service).has_breaker { <BreakerBadge service={service}/> }
     if @standing != :healthy {
       <g class="standing">
@@ -51,17 +58,17 @@ pub view Card(service: Service) {
     if not @fault.is_empty() {
       width = 14.0 + 6.2 * F64(@fault.char_count())
       <g class="fault">
-        <rect x={(card_width - width) / 2.0} y="76" width={width} height="17" rx="8.5"/>
-        <text x={card_width / 2.0} y="88">{@fault}</text>
+        <rect x={(card_width - width) / 2.0} y={@height - 4.0} width={width} height="17" rx="8.5"/>
+        <text x={card_width / 2.0} y={@height + 8.0}>{@fault}</text>
       </g>
     }
   </g>
 }
 
 // A storm goes round the card, since the trouble isn't inside the service.
-view StormMark() {
+view StormMark(height: F64) {
   <g class="storm">
-    <rect class="ring" x="-10" y="-19" width={card_width + 20.0} height={card_height + 29.0} rx="20"/>
+    <rect class="ring" x="-10" y="-19" width={card_width + 20.0} height={height + 29.0} rx="20"/>
     <rect x="-4" y="-28" width="104" height="17" rx="8.5"/>
     <text x="48" y="-15.5">"Retry storm"</text>
   </g>
@@ -103,6 +110,17 @@ view Gauges(service: Service) {
       height="7"
       rx="2"
     />
+  </g>
+}
+
+view BudgetGauge(service: Service) {
+  live saved = session.world.station(service).budget.saved
+
+  <g class="gauges budget">
+    <text x="12" y="83">"budget"</text>
+    <rect class="track" x={gauge_left} y="76" width={gauge_width / 2.0} height="7" rx="2"/>
+    <rect class="saved" x={gauge_left} y="76" width={filled(@saved, budget.most_saved) / 2.0} height="7" rx="2"/>
+    <text class="left" x="148" y="83">{words.retries_left(@saved)}</text>
   </g>
 }
 

@@ -1,6 +1,7 @@
 // The controls that break a service, and those that decide how its callers cope.
 import ../session
 import ../sim/breaker
+import ../sim/budget { Share }
 import ../sim/ledger
 import ../sim/settings {
   Percent, Policy, PolicyChange, RestSeconds, Retries, Scope, Slowdown, TimeoutMs, Traffic,
@@ -111,6 +112,15 @@ view PolicyFields(scope: Scope) {
     amount={@first.retries}
     reading={shared_reading(@policies, policy => "{policy.retries}")}
     on.slide={tune(:retries(Retries(value)))}
+  />
+  <Slider
+    label="Retry budget"
+    least={0}
+    most={100}
+    step={10}
+    amount={@first.budget else 0}
+    reading={shared_reading(@policies, policy => words.budget_share(policy.budget))}
+    on.slide={tune(:budget(if value == 0 { none } else { Share(value) }))}
   />
   <Switch
     label="Back off"

@@ -1,5 +1,5 @@
 import test_tabs { BrowserTab, css, wait }
-import ../helpers { attribute_of, leading_number, number_in, open_shop, text_of }
+import ../helpers { attribute_of, leading_number, number_in, numbers_in, open_shop, text_of }
 
 with test_tabs
 
@@ -86,4 +86,50 @@ test "after a repair, dropping abandoned calls ends the storm, and backing off a
   tab.click("Drop abandoned calls")
   wait(2s)
   expect tab.is_checked("Drop abandoned calls") and text_of(tab, ".health") == "All is well"
+}
+
+test "budgets are off at first, and each service but the gateway has its own" {
+  tab = open_shop()
+  expect reading(tab, "Retry budget") == "Off" and tab.count(css(".budget")) == 0
+  tab.type("Retry budget", "100")
+  expect reading(tab, "Retry budget") == "100%"
+  expect tab.texts(css(".budget .left")) == List.filled(11, "10 left")
+  expect tab.count(css("#service-gateway .budget")) == 0
+  tab.click("Only Product DB")
+  tab.type("Retry budget", "0")
+  tab.click("All services")
+  expect reading(tab, "Retry budget") == "varies" and tab.count(css(".budget")) == 10
+}
+
+test "a spent budget shows in the console, the trees and the map, and is filled by switching it on" {
+  set_time_limit(120s)
+  tab = open_shop()
+  tab.type("Drill", "Free play")
+  tab.type("Retries", "0")
+  tab.click("Only Product DB")
+  tab.type("Retries", "4")
+  tab.type("Retry budget", "20")
+  tab.type("Errors", "100")
+  wait(10s)
+  tab.click("Pause")
+  expect tab.texts(css(".finding li"))[2].starts_with("Its budget refuses ")
+  expect 28 <= numbers_in(tab, ".finding li")[2] <= 36
+  expect text_of(tab, "#service-product_db .amplification") == "1.2×"
+
+  tab.click(css(".requests tbody tr:first-child button"))
+  expect tab.texts(css(".refusal")) == ["No retry: budget spent"]
+  expect tab.texts(css(".callee, .refusal")).last() == "No retry: budget spent"
+  expect tab.texts(css(".figures dd"))[0] == "{tab.count(css(".callee"))}"
+  tab.click("Close")
+
+  left = text_of(tab, "#service-product_db .budget .left")
+  expect leading_number(left) <= 1
+  tab.type("Retry budget", "30")
+  expect text_of(tab, ".budget .left") == left
+  tab.type("Retry budget", "0")
+  expect tab.count(css(".budget")) == 0
+  tab.type("Retry budget", "30")
+  expect text_of(tab, ".budget .left") == "10 left"
+  expect attribute_of(tab, ".budget .saved", "width")
+    == attribute_of(tab, ".budget .track", "width")
 }

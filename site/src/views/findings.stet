@@ -6,13 +6,23 @@ import ./words
 
 // Why something has been named as a cause.
 pub fn evidence(origin: Origin, window: Period) -> List<Text> {
-  match origin {
+  facts: List<Text> = match origin {
     :timeout(_) => [
       "Callers give up although most of the time goes on ordinary work. The timeout is too short.",
     ]
     :service(_) | :slowness(_) => evidence_against(origin.place(), window)
     :storm(service) => evidence_of_storm(service, window)
   }
+
+  facts + refused_retries(origin.place(), window)
+}
+
+fn refused_retries(service: Service, window: Period) -> List<Text> {
+  refused = window.counts(service).refused
+  if refused == 0 { return [] }
+  rate = window.per_second(refused)
+  retries = if rate == 0 { "under 1 retry" } else { rate.with_noun("retry", "retries") }
+  ["Its budget refuses {retries} a second."]
 }
 
 // How many calls a second a service can handle, at its usual pace if it has done no work lately.

@@ -45,3 +45,10 @@ test "a storm that's named only for stopped calls says so" {
     "Its breaker stops 30 calls a second.",
   ]
 }
+
+test "every kind of cause says how many retries its service's budget refuses, if there are any" {
+  origin = each(Origin.service(:product_db), Origin.timeout(:product_db), Origin.storm(:product_db))
+  (refused, rate) = each((96, "32 retries"), (3, "1 retry"), (1, "under 1 retry"))
+  expect database_evidence(Counts { refused }, origin)
+    == database_evidence(Counts {}, origin) + ["Its budget refuses {rate} a second."]
+}

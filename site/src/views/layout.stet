@@ -2,7 +2,7 @@
 import ../sim/shop { Service }
 
 pub const width = 880.0
-pub const height = 548.0
+pub const height = 558.0
 pub const card_width = 160.0
 pub const card_height = 80.0
 

@@ -44,14 +44,21 @@ pub fn Timeline.percent(self, time: Int) -> F64 {
   100.0 * F64(time - @from) / F64(max(@to - @from, 1))
 }
 
+// A refused retry has a row where the retry would have been, whose id is the failed call's plus this.
+pub const refusal_suffix = "-refusal"
+
 // A call and all those below it. An item's id is its call's position.
 pub fn item(request: Request, index: Int) -> Item {
   call = request.calls[index]
-  Item {
-    id: "{index}",
-    label: call.service.label,
-    children: call.children.map(child => item(request, child)),
+  var children = List<Item>()
+  for child in call.children {
+    children.push(item(request, child))
+    if request.calls[child].is_retry_refused {
+      children.push(Item { id: "{child}{refusal_suffix}", label: "No retry: budget spent" })
+    }
   }
+
+  Item { id: "{index}", label: call.service.label, children }
 }
 
 // What happened to the customer, and why.

@@ -1,4 +1,5 @@
 // How the page writes its figures.
+import ../sim/budget { Share, retry_cost }
 import ../sim/diagnosis { Origin }
 import ../sim/settings { Fault }
 
@@ -26,6 +27,14 @@ pub fn origin(source: Origin) -> Text {
   }
 }
 
+pub fn budget_share(share: Share?) -> Text {
+  if share is some(known) { "{known}%" } else { "Off" }
+}
+
+pub fn retries_left(saved: Int) -> Text {
+  "{(F64(saved) / F64(retry_cost)).to_fixed(if saved == budget.most_saved { 0 } else { 1 })} left"
+}
+
 // Returns "" if nothing is wrong.
 pub fn fault(given: Fault) -> Text {
   var parts = List<Text>()
@@ -38,3 +47,4 @@ expect clock(65) == "1:05" and percent(none) == "–"
 expect times(1.0) == "1.0×" and times(26.7) == "27×"
 expect fault(Fault { slowdown: 5, error_percent: 30 }) == "5× slower, 30% errors"
 expect duration(999) == "999 ms" and duration(3000) == "3 s" and duration(1504) == "1.50 s"
+expect retries_left(1000) == "10 left" and retries_left(90) == "0.9 left"
