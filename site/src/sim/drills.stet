@@ -9,6 +9,7 @@ pub table Drill | label: Str            | focus: Service {
   hair_trigger  | "3. Hair trigger"     | :checkout
   too_patient   | "4. Too patient"      | :storefront
   lost_database | "5. Save the carts"   | :product_db
+  spend_wisely | "6. Spend retries wisely" | :product_db
   free_play     | "Free play"           | :product_db
 }
 
@@ -35,7 +36,14 @@ pub table trouble(drill: Drill) -> List<Change> {
   :hair_trigger              => [:policy(:only(:checkout), :timeout(100))]
   :too_patient               => [:policy(:everywhere, :timeout(3000)), :slowdown(:suggestions, 20)]
   :lost_database             => [:slowdown(:product_db, 20)]
+  :spend_wisely => [:traffic(60), :errors(:storefront, 30), :slowdown(:product_db, 5)]
   :first_storm or :free_play => []
+}
+
+// The part of that which has been put right again by then.
+pub table repairs(drill: Drill) -> List<Change> {
+  :spend_wisely => [:slowdown(:product_db, 1)]
+  else => []
 }
 
 // The last step of each has no goal.
@@ -45,6 +53,7 @@ pub table steps(drill: Drill) -> List<Step> {
   :hair_trigger  => hair_trigger
   :too_patient   => too_patient
   :lost_database => lost_database
+  :spend_wisely => spend_wisely
   :free_play     => free_play
 }
 
@@ -138,6 +147,20 @@ const lost_database: List<Step> = [
   Step {
     title: "Solved. Failing fast contains the damage",
     text: "No setting can serve a request without its database. But when hopeless calls end quickly, the rest of the shop keeps working.",
+  },
+]
+
+const spend_wisely: List<Step> = [
+  Step {
+    title: "The database was repaired, but the storm goes on",
+    text: "The Product DB was slow for five seconds, and retries have swamped it ever since. But the Storefront gets three calls in ten wrong, and needs its retries. You can change only the retry budgets.",
+    goal: :served(95, 10),
+    hint: "Each first try earns a share of a retry. Give every service a retry budget of 50%.",
+    answer: [:policy(:everywhere, :budget(50))],
+  },
+  Step {
+    title: "Solved. A budget pays for errors, but not for a storm",
+    text: "It ties retries to first tries, so they can't multiply. But too small a budget lets errors through: try 10%, and the Storefront runs out of the retries that hid them.",
   },
 ]
 

@@ -10,6 +10,9 @@ const seed = 7
 pub const calm_seconds = 15
 const trouble_seconds = 15
 
+// Any repair came this long after the trouble began.
+const repair_seconds = 5
+
 // It's an outage when less than this share of the customers are served.
 pub const outage_percent = 50
 
@@ -23,8 +26,11 @@ pub fn opening_world(drill: Drill) -> World {
   var world = World(seed)
   world.advance(calm_seconds * 1000)
   trouble = drills.trouble(drill)
+  if trouble.is_empty() { return world }
   for change in trouble { world.apply(change) }
-  if not trouble.is_empty() { world.advance(trouble_seconds * 1000) }
+  world.advance(repair_seconds * 1000)
+  for change in drills.repairs(drill) { world.apply(change) }
+  world.advance((trouble_seconds - repair_seconds) * 1000)
   world
 }
 
@@ -50,6 +56,11 @@ pub fn Progress.step(self) -> Step { drills.steps(@drill)[@position] }
 // An incident has to be solved by tuning the calls, and not by switching its trouble off.
 pub fn Progress.is_trouble_locked(self) -> Bool {
   not drills.trouble(@drill).is_empty() and @step().goal is not none
+}
+
+// One incident has to be solved with budgets alone.
+pub fn Progress.allows_only_budgets(self) -> Bool {
+  @drill == :spend_wisely and @is_trouble_locked()
 }
 
 // Moves to the next step if the news meets this one's goal, or back to the first if the outage that

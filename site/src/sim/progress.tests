@@ -1,3 +1,5 @@
+import ./diagnosis
+
 fn play(edit progress: Progress, edit world: World, seconds: Int) {
   for _ in 0..seconds {
     world.advance(1000)
@@ -6,7 +8,9 @@ fn play(edit progress: Progress, edit world: World, seconds: Int) {
 }
 
 test "no incident clears up by itself, and its answer solves it whenever that's given" {
-  drill = each(Drill.flaky, Drill.hair_trigger, Drill.too_patient, Drill.lost_database)
+  drill = each(
+    Drill.flaky, Drill.hair_trigger, Drill.too_patient, Drill.lost_database, Drill.spend_wisely,
+  )
   var progress = Progress(drill), world = opening_world(drill)
   play(edit progress, edit world, each(0, 7, 120))
   expect progress.is_trouble_locked()
@@ -59,3 +63,19 @@ test "good seconds don't move any other step" {
   for _ in 0..20 { progress.hear(:console_said(:well)) }
   expect progress.position == (if drill == :first_storm and position == 1 { 0 } else { position })
 }
+
+test "in the sixth drill, 10% budgets end the storm but let the storefront's errors through" {
+  var progress = Progress(:spend_wisely), world = opening_world(:spend_wisely)
+  world.apply(:policy(:everywhere, :budget(10)))
+  play(edit progress, edit world, 10)
+  for _ in 0..60 {
+    play(edit progress, edit world, 1)
+    expect diagnosis.causes(world.history.window().failures) == [:service(:storefront)]
+  }
+
+  served = world.history.past.sum(second => second.ended_as(:success))
+  expect 88 <= served * 100 / world.history.past.sum(second => second.outcomes.sum()) <= 92
+  expect progress.allows_only_budgets()
+}
+
+expect Drill.all.filter(drill => Progress(drill).allows_only_budgets()) == [:spend_wisely]

@@ -113,3 +113,37 @@ test "going straight from one incident to another lists the new one's failures, 
   expect Set.of(tab.texts(css(".requests tbody td:nth-child(2)"))) == Set.of(["Check out"])
   expect tab.is_visible("Give me a hint")
 }
+
+test "the sixth drill opens in a storm, and only budgets can be changed until they've solved it" {
+  set_time_limit(120s)
+  tab = open_shop()
+  tab.type("Drill", "6. Spend retries wisely")
+  expect text_of(tab, ".health") == "Outage" and tab.value("Customers") == "60"
+  expect tab.texts(css(".culprit")) == ["Retry storm at Product DB", "Storefront"]
+  expect tab.texts(css(".fault")) == ["30% errors"]
+
+  notice = "Only budgets can be changed until you solve this incident."
+  others = [
+    "Slowdown",
+    "Errors",
+    "Customers",
+    "Timeout",
+    "Retries",
+    "Back off",
+    "Drop abandoned calls",
+    "Circuit breaker",
+  ]
+  for scope in ["Only Product DB", "All services"] {
+    tab.click(scope)
+    expect tab.is_visible(notice) and tab.is_enabled("Retry budget")
+    for control in others { expect tab.is_disabled(control) }
+  }
+
+  tab.click("Give me a hint")
+  tab.click("Do it for me")
+  expect tab.attribute("Retry budget", "aria-valuetext") == "50%"
+  wait(25s)
+  expect text_of(tab, ".coach p").contains("too small a budget lets errors through")
+  expect not tab.is_visible(notice) and tab.is_visible("Next: Free play")
+  for control in others { expect tab.is_enabled(control) }
+}

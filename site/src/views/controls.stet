@@ -72,6 +72,9 @@ view Defenses(service: Service) {
         "Only {service.label}"
       </button>
     </div>
+    if session.progress.allows_only_budgets() {
+      <small class="muted">"Only budgets can be changed until you solve this incident."</small>
+    }
     if @is_for_all {
       <PolicyFields scope={:everywhere}/>
     } else if service == :gateway {
@@ -93,6 +96,7 @@ fn shared_reading(policies: [Policy], reading: fn(Policy) -> Text) -> Text {
 view PolicyFields(scope: Scope) {
   live policies = session.settings.policies_in(scope)
   live first = @policies[0]
+  live is_locked = session.progress.allows_only_budgets()
 
   fn tune(change: PolicyChange) { session.apply(:policy(scope, change)) }
 
@@ -103,6 +107,7 @@ view PolicyFields(scope: Scope) {
     step={50}
     amount={@first.timeout_ms}
     reading={shared_reading(@policies, policy => words.duration(policy.timeout_ms))}
+    is_locked={@is_locked}
     on.slide={tune(:timeout(TimeoutMs(value)))}
   />
   <Slider
@@ -111,6 +116,7 @@ view PolicyFields(scope: Scope) {
     most={4}
     amount={@first.retries}
     reading={shared_reading(@policies, policy => "{policy.retries}")}
+    is_locked={@is_locked}
     on.slide={tune(:retries(Retries(value)))}
   />
   <Slider
@@ -126,18 +132,21 @@ view PolicyFields(scope: Scope) {
     label="Back off"
     hint="Wait longer before each retry."
     states={@policies.map(policy => policy.backs_off)}
+    is_locked={@is_locked}
     on.flip={tune(:backoff(value))}
   />
   <Switch
     label="Drop abandoned calls"
     hint="Skip work that nobody awaits."
     states={@policies.map(policy => policy.drops_abandoned)}
+    is_locked={@is_locked}
     on.flip={tune(:dropping(value))}
   />
   <Switch
     label="Circuit breaker"
     hint="Stop if {breaker.failures_to_open} of {breaker.calls_watched} calls fail."
     states={@policies.map(policy => policy.has_breaker)}
+    is_locked={@is_locked}
     on.flip={tune(:breaker(value))}
   />
   if @policies.any(policy => policy.has_breaker) {
@@ -147,6 +156,7 @@ view PolicyFields(scope: Scope) {
       most={10}
       amount={@first.rest_seconds}
       reading={shared_reading(@policies, policy => "{policy.rest_seconds} s")}
+      is_locked={@is_locked}
       on.slide={tune(:rest(RestSeconds(value)))}
     />
   }
@@ -159,6 +169,7 @@ view Slider(
   step: Int = 1,
   amount: Int,
   reading: Str,
+  is_locked: Bool = false,
   on.slide: Int,
 ) {
   <label class="slider">
@@ -172,13 +183,14 @@ view Slider(
       max={most}
       step={step}
       value={amount}
+      disabled={is_locked}
       on.input={on.slide(value)}
     />
   </label>
 }
 
 // A switch for several services is on only if it's on for them all.
-view Switch(label: Str, hint: Str, states: [Bool], on.flip: Bool) {
+view Switch(label: Str, hint: Str, states: [Bool], is_locked: Bool, on.flip: Bool) {
   live count_on = states.count(is_on => is_on)
 
   <label class="toggle">
@@ -194,6 +206,7 @@ view Switch(label: Str, hint: Str, states: [Bool], on.flip: Bool) {
       role="switch"
       aria-label={label}
       checked={@count_on == states.size}
+      disabled={is_locked}
       on.change={on.flip(checked)}
     />
   </label>
