@@ -32,17 +32,26 @@ body { background: var(--background); }
 h1, h2, h3, p { margin: 0; }
 
 .app {
+  --gutter: 0.75rem;
   display: grid;
   grid-template-columns: minmax(0, 1fr);
-  gap: 0.75rem;
+  gap: var(--gutter);
   max-width: 105rem;
   margin-inline: auto;
-  padding: 0.75rem;
+  padding: var(--gutter);
   font-variant-numeric: tabular-nums;
 }
 
-main { display: grid; grid-template-columns: clamp(15rem, 18vw, 18rem) minmax(0, 1fr) clamp(20rem, 24vw, 24rem); gap: 0.75rem; }
-.middle, .findings { display: grid; grid-template-rows: auto 1fr; grid-template-columns: minmax(0, 1fr); gap: 0.75rem; }
+main { display: grid; grid-template-columns: clamp(15rem, 18vw, 18rem) minmax(0, 1fr) clamp(23rem, 24vw, 24rem); gap: var(--gutter); }
+.middle, .findings { display: grid; grid-template-rows: auto 1fr; grid-template-columns: minmax(0, 1fr); gap: var(--gutter); }
+
+/* Three columns fit the window's height, so that nothing scrolls the map, the charts or the causes away. */
+@media screen and (width >= 76rem) {
+  .app { grid-template-rows: auto auto minmax(0, 1fr); height: clamp(40rem, 100dvh, 64rem); }
+  main { grid-template-rows: minmax(0, 1fr); }
+  .middle { grid-template-rows: minmax(0, 5fr) 2fr; }
+}
+@media (width >= 76rem) and (height < 56rem) { .app { --gutter: 0.5rem; } }
 
 /* With no room for three columns, the map goes across the top. */
 @media (width < 76rem) {

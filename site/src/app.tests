@@ -1,4 +1,4 @@
-import test_tabs { css, open_blank_tab, wait }
+import test_tabs { BoundingBox, BrowserTab, becomes_true, css, open_blank_tab, wait }
 import ./helpers { number_in, open_shop, text_of }
 
 with test_tabs
@@ -39,13 +39,67 @@ test "the shop starts paused for someone who asks for less motion" {
 test "an incident fits a phone, a tablet and a small laptop" {
   set_time_limit(120s)
   tab = open_shop()
-  tab.type("Drill", "5. Save the carts")
+  tab.type("Drill", each("5. Save the carts", "6. Spend retries wisely"))
   for width in [360, 800, 1220] {
     tab.resize(width, 800)
     for part in ["html", ".console", ".requests"] {
       expect not tab.overflows_horizontally(css(part))
     }
   }
+}
+
+fn is_inside(inner: BoundingBox, outer: BoundingBox) -> Bool {
+  outer.x <= inner.x < inner.x + inner.width <= outer.x + outer.width
+    and outer.y <= inner.y < inner.y + inner.height <= outer.y + outer.height
+}
+
+fn expect_inside(tab: BrowserTab, selector: Str, outer: BoundingBox) {
+  boxes = tab.bounding_boxes(css(selector))
+  expect not boxes.is_empty()
+  for inner in boxes { expect is_inside(inner, outer) }
+}
+
+fn expect_all_in_view(tab: BrowserTab) {
+  window = BoundingBox { x: 0.0, y: 0.0, width: 1280.0, height: 720.0 }
+  expect_inside(tab, ".app, .panel, input, select", window)
+  expect_inside(tab, ".service, .key, .customers", tab.bounding_box(css(".map")))
+  expect_inside(tab, ".finding:nth-of-type(-n + 2)", tab.bounding_box(css(".console")))
+  expect_inside(tab, ".chart svg, .chart .legend", tab.bounding_box(css(".charts")))
+  expect tab.bounding_box(css("#service-cart .body")).width >= 100.0
+  expect tab.bounding_box(css("#load svg")).height >= 48.0
+}
+
+test "at 1280×720, every incident shows the map, the charts, its causes and the controls together" {
+  set_time_limit(120s)
+  tab = open_shop()
+  tab.resize(1280, 720)
+  for drill in tab.texts(css(".drill option"))[1..6] {
+    tab.type("Drill", drill)
+    expect_all_in_view(tab)
+    tab.type("Retry budget", "10")
+    if tab.is_enabled("Circuit breaker") { tab.click("Circuit breaker") }
+    expect_all_in_view(tab)
+  }
+
+  expect tab.texts(css(".culprit")) == ["Retry storm at Product DB", "Storefront"]
+}
+
+test "at 1280×720, there's room for two causes that each have every kind of evidence" {
+  set_time_limit(120s)
+  tab = open_shop()
+  tab.resize(1280, 720)
+  tab.type("Customers", "120")
+  tab.type("Retry budget", "10")
+  for service in ["Sessions", "Product DB"] {
+    tab.type("Service", service)
+    tab.type("Slowdown", "20")
+    tab.type("Errors", "50")
+  }
+
+  wait(5s)
+  tab.click("Circuit breaker")
+  expect becomes_true(10s, () => tab.count(css(".finding li")) == 12)
+  expect_all_in_view(tab)
 }
 
 test "a real pointer can pick a service through the map's zooming, and a request by its whole row" {

@@ -1,6 +1,6 @@
-.charts { display: grid; grid-template-columns: repeat(auto-fit, minmax(11.5rem, 1fr)); gap: 0.75rem; }
-@media (width >= 76rem) { .charts { max-height: 16rem; } }
-.chart { display: flex; flex-direction: column; padding: 0.75rem; }
+.charts { display: grid; grid-template-columns: repeat(auto-fit, minmax(11.5rem, 1fr)); gap: var(--gutter); }
+@media (width >= 76rem) { .charts { grid-template-columns: repeat(3, minmax(0, 1fr)); } }
+.chart { display: flex; flex-direction: column; padding: var(--gutter) 0.75rem; }
 
 .chart h2 { display: flex; align-items: center; gap: 0.5rem; min-height: 2.25rem; }
 .figure { font-size: 1.625rem; line-height: 1; }
@@ -10,3 +10,5 @@
 svg { flex: 1 0 4.5rem; width: 100%; height: 0; margin-bottom: 0.5rem; border-block: 1px solid var(--border); }
 path { fill: var(--tone); shape-rendering: crispEdges; }
 .mark { fill: none; stroke: var(--foreground); stroke-dasharray: 3 3; vector-effect: non-scaling-stroke; }
+
+@media (width >= 76rem) and (height < 56rem) { svg { flex-basis: 3rem; margin-bottom: 0.25rem; } }

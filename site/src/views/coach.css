@@ -4,7 +4,7 @@
   flex-wrap: wrap;
   align-items: center;
   gap: 0.625rem 1.5rem;
-  padding: 0.75rem 1rem;
+  padding: var(--gutter) 1rem;
   border-color: color-mix(in srgb, var(--tone) 40%, transparent);
   background: linear-gradient(100deg, color-mix(in srgb, var(--tone) 16%, var(--card)), var(--card) 70%);
 }

@@ -1,4 +1,4 @@
-.controls { display: grid; grid-template-rows: auto 1fr; gap: 0.75rem; }
+.controls { display: grid; grid-template-rows: auto 1fr; gap: var(--gutter); overflow-y: auto; scrollbar-width: thin; }
 fieldset { min-width: 0; margin: 0; padding: 0; border: 0; }
 .panel, fieldset { display: grid; grid-template-columns: minmax(0, 1fr); gap: 0.625rem; align-content: start; }
 
@@ -14,3 +14,10 @@ select { width: auto; min-width: 0; font-size: 0.8125rem; }
 .slider input { grid-column: 1 / -1; width: 100%; margin: 0; }
 .reading { color: var(--first-try); font-weight: 600; }
 .toggle small { display: block; color: var(--muted-foreground); font-size: 0.75rem; font-weight: 400; }
+
+@media (width >= 76rem) and (height < 56rem) {
+  .panel { padding-block: 0.5rem; }
+  .panel, fieldset { gap: 0.375rem; }
+  .slider { row-gap: 0; }
+  label, small { line-height: 1.2; }
+}

@@ -4,6 +4,12 @@
 }
 svg { display: block; width: 100%; user-select: none; }
 
+/* The map shrinks to the height that the charts leave it. */
+@media screen and (width >= 76rem) {
+  .map { container-type: size; }
+  svg { height: 100cqh; }
+}
+
 /* On a phone, the zoom buttons would cover a service. */
 @media (width < 44rem) { svg { padding-bottom: 2.75rem; } }
 

@@ -19,3 +19,10 @@ header { display: flex; align-items: center; justify-content: space-between; }
 .outcome.success { color: var(--good); }
 .outcome.failure { color: var(--bad); }
 .outcome.timeout { color: var(--timeout); }
+
+@media screen and (width >= 76rem) { .shelf { flex-basis: 5rem; } }
+@media (width >= 76rem) and (height < 56rem) {
+  .requests { gap: 0.125rem; padding-block: 0 0.25rem; line-height: 1.25; }
+  .listing { gap: 0; }
+  .rows :global(td) { padding-block: 0.125rem; }
+}
