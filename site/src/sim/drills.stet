@@ -3,14 +3,14 @@ import ./settings { Change }
 import ./shop { Service }
 
 // `focus` is the service that's selected at the start.
-pub table Drill | label: Str            | focus: Service {
-  first_storm   | "1. Your first storm" | :product_db
-  flaky         | "2. A flaky database" | :product_db
-  hair_trigger  | "3. Hair trigger"     | :checkout
-  too_patient   | "4. Too patient"      | :storefront
-  lost_database | "5. Save the carts"   | :product_db
-  spend_wisely | "6. Spend retries wisely" | :product_db
-  free_play     | "Free play"           | :product_db
+pub table Drill | label: Str                | focus: Service {
+  first_storm   | "1. Your first storm"     | :product_db
+  flaky         | "2. A flaky database"     | :product_db
+  hair_trigger  | "3. Hair trigger"         | :checkout
+  too_patient   | "4. Too patient"          | :storefront
+  lost_database | "5. Save the carts"       | :product_db
+  spend_wisely  | "6. Spend retries wisely" | :product_db
+  free_play     | "Free play"               | :product_db
 }
 
 pub type Goal =
@@ -36,14 +36,14 @@ pub table trouble(drill: Drill) -> List<Change> {
   :hair_trigger              => [:policy(:only(:checkout), :timeout(100))]
   :too_patient               => [:policy(:everywhere, :timeout(3000)), :slowdown(:suggestions, 20)]
   :lost_database             => [:slowdown(:product_db, 20)]
-  :spend_wisely => [:traffic(60), :errors(:storefront, 30), :slowdown(:product_db, 5)]
+  :spend_wisely              => [:traffic(60), :errors(:storefront, 30), :slowdown(:product_db, 5)]
   :first_storm or :free_play => []
 }
 
 // The part of that which has been put right again by then.
 pub table repairs(drill: Drill) -> List<Change> {
   :spend_wisely => [:slowdown(:product_db, 1)]
-  else => []
+  else          => []
 }
 
 // The last step of each has no goal.
@@ -53,7 +53,7 @@ pub table steps(drill: Drill) -> List<Step> {
   :hair_trigger  => hair_trigger
   :too_patient   => too_patient
   :lost_database => lost_database
-  :spend_wisely => spend_wisely
+  :spend_wisely  => spend_wisely
   :free_play     => free_play
 }
 

@@ -72,7 +72,7 @@ pub fn Call.is_slowed(self) -> Bool { @work is some(work) and work.ms != work.us
 // that comes only from a callee is blamed further down. A call that's turned away has no callees.
 pub spec fn Call.may_blame(self, origin: Origin, verdict: Verdict) -> Bool {
   has_own_trouble = match verdict {
-    :failed => @has_own_error
+    :failed => @has_own_error and origin is not :storm(_)
     :timed_out => @is_slowed() or @queued_behind == origin or origin is :timeout(_)
     :rejected | :blocked => true
     :succeeded | :dropped => false

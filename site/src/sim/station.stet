@@ -26,6 +26,14 @@ pub type Station {
 }
   claim @serving.size <= @service.workers
   claim @serving.size + @queue.size <= @service.workers + @service.queue_limit
+  // A fault is never forgotten.
+  claim every pub method {
+    if old @faulty_until is some(earlier) { @faulty_until is some(until) and until >= earlier }
+  }
+
+pub spec fn Station.is_faulty_until(self, time: Int) -> Bool {
+  @faulty_until is some(until) and until >= time
+}
 
 pub fn Station.new(service: Service) -> Station { Station { service } }
 
@@ -72,6 +80,8 @@ pub fn Station.release(edit self, id: CallId, is_retry: Bool) {
 }
 
 pub fn Station.note_fault(edit self, until: Int) {
+  claim @is_faulty_until(until)
+
   @faulty_until = max(until, @faulty_until else until)
 }
 

@@ -15,6 +15,7 @@ import ./shop { Journey, Link, Service }
 import ./station { CallId, Station }
 import ./archive { Archive }
 import ./breaker { Breaker, Pass }
+import ./budget { Budget }
 
 const retry_pause_ms = 50
 const first_backoff_ms = 200
@@ -223,6 +224,9 @@ fn World.note_holdup(edit self, service: Service, waiting: [CallId]) {
 fn World.holdup(edit self, service: Service) -> Origin {
   claim result.may_hold_up(service)
 
+  // There's no storm at a service within three seconds of its own faulty work, whatever is cached.
+  claim if (old self).station(service).is_faulty_until(@now() - 2999) { result != :storm(service) }
+
   // The answer is its main delay, found now or very lately, or else what's overloading it just now.
   spec overload = (old self).overload(service)
   claim if shop.callees(service).is_empty() {
@@ -295,6 +299,14 @@ fn World.should_drop(self, id: CallId) -> Bool {
 }
 
 fn World.start_work(edit self, id: CallId) {
+  claim if not (old self).should_drop(id)
+      and @find_call(id) is some(call)
+      and call.work is some(work) {
+    if call.is_slowed() {
+      @station(call.service).is_faulty_until(work.started_at + work.ms)
+    }
+  }
+
   if @should_drop(id) { return @finish(id, :dropped, none) }
   service = @call(id).service
   usual_ms = @rng.between(service.work_ms / 2, service.work_ms * 3 / 2)
@@ -305,6 +317,10 @@ fn World.start_work(edit self, id: CallId) {
 }
 
 fn World.finish_work(edit self, id: CallId) {
+  claim after Request.note_own_error(_, _) returned _ {
+    Station.note_fault(until: (old self).now()) called
+  }
+
   (service, is_wasted) = (@call(id).service, @call(id).is_wasted())
   ms = @call(id).work?.ms else panic("work is finished only after it has started")
   is_error = @rng.below(100) < @settings.fault(service).error_percent
@@ -426,6 +442,11 @@ fn World.resume(edit self, id: CallId, ending: Ending, tried: CallId) {
   // What a callee hands up is never blamed on its caller.
   proved require if @find_call(id) is some(caller) and ending.origin is some(origin) {
     origin.is_below(caller.service)
+  }
+
+  // No pause before a retry begins until that retry has been paid for.
+  claim before World.set_alarm(_, _, alarm, _) {
+    if alarm == :retry { last Budget.pay_for_retry(_) returned true }
   }
 
   link = @current_step(id) else panic("a call is waiting only during one of its steps")

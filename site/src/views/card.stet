@@ -119,7 +119,14 @@ view BudgetGauge(service: Service) {
   <g class="gauges budget">
     <text x="12" y="83">"budget"</text>
     <rect class="track" x={gauge_left} y="76" width={gauge_width / 2.0} height="7" rx="2"/>
-    <rect class="saved" x={gauge_left} y="76" width={filled(@saved, budget.most_saved) / 2.0} height="7" rx="2"/>
+    <rect
+      class="saved"
+      x={gauge_left}
+      y="76"
+      width={filled(@saved, budget.most_saved) / 2.0}
+      height="7"
+      rx="2"
+    />
     <text class="left" x="148" y="83">{words.retries_left(@saved)}</text>
   </g>
 }

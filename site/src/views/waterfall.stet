@@ -44,7 +44,8 @@ pub fn Timeline.percent(self, time: Int) -> F64 {
   100.0 * F64(time - @from) / F64(max(@to - @from, 1))
 }
 
-// A refused retry has a row where the retry would have been, whose id is the failed call's plus this.
+// A refused retry has a row where the retry would have been, whose id is the failed call's plus
+// this.
 pub const refusal_suffix = "-refusal"
 
 // A call and all those below it. An item's id is its call's position.
