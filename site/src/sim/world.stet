@@ -378,7 +378,7 @@ fn World.end(edit self, id: CallId, verdict: Verdict, origin: Origin?) {
   @tell_breaker(id, ending)
 
   if @call(id).parent is some(index) {
-    @resume(CallId { request: id.request, index }, ending, id)
+    @resume(CallId { request: id.request, index }, ending, id.index)
   } else {
     @answer_customer(id.request, verdict == :succeeded)
   }
@@ -437,8 +437,8 @@ fn World.tell_breaker(edit self, id: CallId, ending: Ending) {
   @stations[Int(service)].breaker.record(pass, ending.verdict == :succeeded, ending.at, rest_ms)
 }
 
-// Carries on with a call, now that its latest try at the current step has ended.
-fn World.resume(edit self, id: CallId, ending: Ending, tried: CallId) {
+// Carries on with a call, now that `child`, its latest try at the current step, has ended.
+fn World.resume(edit self, id: CallId, ending: Ending, child: Int) {
   // What a callee hands up is never blamed on its caller.
   proved require if @find_call(id) is some(caller) and ending.origin is some(origin) {
     origin.is_below(caller.service)
@@ -454,11 +454,13 @@ fn World.resume(edit self, id: CallId, ending: Ending, tried: CallId) {
   if ending.verdict == :dropped { return @finish(id, :dropped, none) }
 
   if ending.verdict != :succeeded {
+    tried = CallId { ..id, index: child }
     attempt = @call(tried).attempt
     if attempt <= policy.retries and @pay_for_retry(tried) {
       return @set_alarm(pause_ms(policy, attempt, edit @rng), :retry, id)
     }
 
+    prove @is_fair(id, :failed, ending.origin)
     if not link.is_optional { return @finish(id, :failed, ending.origin) }
   }
 
@@ -468,6 +470,10 @@ fn World.resume(edit self, id: CallId, ending: Ending, tried: CallId) {
 
 // Returns false if the budget of the service that was tried refuses.
 fn World.pay_for_retry(edit self, tried: CallId) -> Bool {
+  // A refusal is neither a call nor a failure, and no breaker hears of it.
+  claim @history.current.failures == old @history.current.failures
+  claim Breaker.record never called and Request.add_call never called
+
   service = @call(tried).service
   if @stations[Int(service)].budget.pay_for_retry() { return true }
   @requests[tried.request].refuse_retry(tried.index)
