@@ -11,19 +11,30 @@ been tried only in Chromium.
     stet prove          # proves the claims
     stet release        # writes the site to site/dist
 
+## Open questions about the spec
+
+- **May a storm be named at a service whose errors are switched on?** For now it may, since the
+  diagnosis sees only work that was done. After a breaker's rest of 3 s or more, the service has had
+  no error for three seconds, so a rush of retries is a storm until the next error comes.
+
 ## Using it
 
-Press **Slow the Product DB** and follow the coach. Four incidents to solve alone come next, and
+Press **Slow the Product DB** and follow the coach. Five incidents to solve alone come next, and
 then free play.
 
-- **The map** has a dot for every call. Pick a service to slow it down or give it errors.
-- **Tune the calls** to one service or to all: the timeout, retries, backoff, dropping abandoned
-  calls, and circuit breakers.
+- **The map** has a dot for every call. Pick a service to slow it down or give it errors. A dashed
+  ring marks a retry storm, and a service shows what's left of its budget while that's on.
+- **Tune the calls** to one service or to all: the timeout, retries, a retry budget, backoff,
+  dropping abandoned calls, and circuit breakers.
 - **The charts** show how many customers are served, how retries multiply the load, and how much
   work is for callers who gave up. A dashed line marks each of your changes.
-- **The console** names the cause, gives its evidence, and lists the symptoms.
+- **The console** names the cause, gives its evidence, and lists the symptoms. A cause is a service,
+  a timeout that's too short, or a retry storm at a service.
 - **Click a request** to open its tree of calls, which can go on growing after its customer has left.
   "Any failed request" means the latest 500, and the latest 50 successes can be opened too.
+  A refused retry has a line where it would have been, and isn't counted as a call.
+
+At 1280×720, the map, the charts, the first two causes and the controls all fit the window.
 
 ## The rules that it keeps
 
@@ -48,7 +59,7 @@ loses time to two faults goes to the one that lost it more, and the rules on bla
   on the service (`request.stet`, `world.stet`).
 - Proved: a look at a queue blames its own service only if that calls nothing, or if at some point in
   the last 50 ms it was serving a slowed call or no other delay was found (`world.stet`). That a
-  service's workers hold only its own calls is checked at run time.
+  service's workers and queue hold only its own calls is checked at run time.
 - Proved: nothing is traced to a service's slowness unless one of its calls really was slowed down
   (`slowness.stet`). How long such blame lasts is only tested.
 - Proved: the report that the page draws never names a service whose failed calls in the last three
@@ -80,11 +91,31 @@ loses time to two faults goes to the one that lost it more, and the rules on bla
 **In any stretch of time when a retry budget is on and unchanged, it grants at most 10 retries plus
 its share of the first tries.**
 
+- Proved: that limit, in every stretch, for the first tries that the budget is told of. It refuses a
+  retry only when it's on and has less than one saved. It's full when it's switched on, and a new
+  share keeps what's saved (`budget.stet`).
+- Proved: a failed call's pause begins only once a budget has granted its retry, and asking the budget
+  adds no call or failure, and tells no breaker anything (`world.stet`).
+- Only tested: that the budget is the called service's, that it's told of just the first tries that
+  the load chart counts, and that the caller goes on at once after a refusal. Random sessions check
+  the limit from the trees.
+
 **A service's own slowness or errors are never put down to a retry storm.**
+
+- Proved: a call that ends in an error is never blamed on a storm at its own service, and nor is the
+  time that a call loses after it has left the queue (`request.stet`).
+- Proved: slowed work is noted as it starts, and an error as it happens. No look at a queue finds a
+  storm there until three seconds after the latest noted work has ended (`world.stet`).
+- Proved: a storm is named just when three failures are traced to it (`report.stet`).
+- Only tested: that an error is noted against the right service, counting the retries in a queue, and
+  whose wait it is when a queue changes hands. So the rule as a whole isn't proved.
 
 **With every budget off, every call goes just as it did before there were budgets.**
 
-The claims take their numbers, such as three trials, from the code's constants, and tests pin those.
+- Only tested: twelve random sessions match what the earlier code did, in the times and verdict of
+  every call. A change that's meant to move calls has to record those sums afresh (`world.tests`).
+
+Most claims take their numbers, such as three trials, from the code's constants, and tests pin those.
 Retries, dropping, the other measurements, the drills and all that the page draws are only tested.
 Random sessions audit every call and recount the measurements from the trees. Page tests read the
 figures, lists and drawings back.
