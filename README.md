@@ -13,9 +13,9 @@ been tried only in Chromium.
 
 ## Open questions about the spec
 
-- **May a storm be named at a service whose errors are switched on?** For now it may, since the
-  diagnosis sees only work that was done. After a breaker's rest of 3 s or more, the service has had
-  no error for three seconds, so a rush of retries is a storm until the next error comes.
+- **Should a checkout's call get past an open breaker?** For now it doesn't. The ticket says that it
+  "gets in wherever it's sent", but the spec says that an open breaker passes only its trial calls,
+  and that rule is kept. So "Checkouts first" applies to the queue behind the breaker.
 
 ## Using it
 
@@ -26,8 +26,9 @@ then free play.
   ring marks a retry storm, and a service shows what's left of its budget while that's on.
 - **Tune the calls** to one service or to all: the timeout, retries, a retry budget, backoff,
   dropping abandoned calls, and circuit breakers.
-- **The charts** show how many customers are served, how retries multiply the load, and how much
-  work is for callers who gave up. A dashed line marks each of your changes.
+- **Checkouts first** is one switch for the whole shop, which puts checkouts ahead in every queue.
+- **The charts** show how many customers and checkouts are served, how retries multiply the load,
+  and how much work is for callers who gave up. A dashed line marks each of your changes.
 - **The console** names the cause, gives its evidence, and lists the symptoms. A cause is a service,
   a timeout that's too short, or a retry storm at a service.
 - **Click a request** to open its tree of calls, which can go on growing after its customer has left.
@@ -115,6 +116,11 @@ its share of the first tries.**
 - Only tested: twelve random sessions match what the earlier code did, in the times and verdict of
   every call. A change that's meant to move calls has to record those sums afresh (`world.tests`).
 
+**While "Checkouts first" is on, no other call gets a worker while a checkout's call waits in the
+same queue.**
+
+**If "Checkouts first" is never turned on, every call goes just as it did before there was a switch.**
+
 Most claims take their numbers, such as three trials, from the code's constants, and tests pin those.
 Retries, dropping, the other measurements, the drills and all that the page draws are only tested.
 Random sessions audit every call and recount the measurements from the trees. Page tests read the
@@ -145,6 +151,18 @@ figures, lists and drawings back.
 - A service that drops abandoned calls does so before it starts work or makes another call. It
   doesn't interrupt work. A breaker's trial is never dropped, and nor is a call that it's waiting on.
   A caller that's waiting on a dropped call stops too, even if that call was optional.
+- "Checkouts first" is off when a drill starts. A checkout's call is any call that's made for a
+  "Check out" request, retries included, and even if its caller has given up.
+- While it's on, a free worker at any service, the Gateway too, takes the oldest checkout's call in
+  the queue, or else the oldest call. Work that has begun isn't interrupted. A flip applies at once
+  to the calls that are waiting, and with it off the oldest call goes first.
+- While it's on, a checkout's call that its breaker passes is turned away only by a queue that's full
+  of checkouts' calls. In any other full queue, the newest other call gives up its place.
+- A call that gives way fails at once, and is blamed, retried and reported to its breaker as if it
+  had found the queue full just then. Its tree says "Gave way to a checkout". One that had already
+  timed out doesn't fail again: it stays a timeout, and its tree says both.
+- The share of checkouts is of those that ended in the same three seconds as the share of customers
+  covers. It's rounded the same way, and is "–" if none did.
 - A piece of work counts as wasted, in full, if anyone above it gave up before it was done.
 - A call counts as coming from retries if it's a retry or is made for one. The load's multiple is
   all the calls that reached a service, divided by its first tries.
@@ -156,6 +174,8 @@ figures, lists and drawings back.
 - It's a storm whenever over half of the calls that are queued or being served there come from
   retries, and none of the service's work in the last 3,000 ms was slowed or ended in an error.
   Slowed work counts until it ends.
+- The diagnosis goes by work that was done. So a storm may be named at a service whose errors are
+  switched on, if it has had none for three seconds, as after a breaker's rest.
 - A storm needs three failures, and is ranked with the other causes. It doesn't make its service a
   cause.
 - A call's wait in a queue is blamed on whatever held up the workers for the longest part of it.
@@ -178,7 +198,8 @@ figures, lists and drawings back.
   clock's seconds in a row have ended with "All is well" and the Product DB slowed less than 4 times.
   The shop, its clock and her settings carry on.
 - An incident's faults and traffic are locked until it's solved, and in the sixth drill so is all
-  tuning but the budgets. Every drill starts from the same seed, and nothing is kept after a reload.
+  tuning but the budgets, "Checkouts first" included. Every drill starts from the same seed, and
+  nothing is kept after a reload.
 - The shop starts paused on a device that asks for reduced motion, and stands still in a hidden tab.
 
 ## The code
