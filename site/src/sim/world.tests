@@ -930,6 +930,57 @@ test "with every budget off, every call goes as it did before there were budgets
   expect fingerprint(seed) == recorded[seed]
 }
 
+// The same, in a busier shop that has budgets too, and with each call's blame.
+fn fingerprint_with_blame(seed: Int) -> Int {
+  var rng = random.new(seed), sum = 0
+  var world = tightly_tuned_shop(seed, edit rng)
+  for _ in 0..30 {
+    world.apply(random_change(Service.all[seed % 12], edit rng))
+    share: Share? = if rng.chance(0.5) { Share(10 * rng.between(1, 10)) } else { none }
+    world.apply(:policy(:only(Service.all[rng.below(12)]), :budget(share)))
+    world.advance(999)
+    for _, tree in world.requests {
+      for call in tree.calls {
+        facts: List<Int?> = [
+          Int(call.service),
+          call.sent_at,
+          call.work?.started_at,
+          call.ending?.at,
+          call.ending.map(ending => Int(ending.verdict)),
+          call.ending?.origin.map(origin => origin_number(origin)),
+          call.queued_behind.map(origin => origin_number(origin)),
+          call.finished_at,
+        ]
+        for fact in facts { sum = (sum * 31 + (fact else -1) + 1) % 1_000_003 }
+      }
+    }
+
+    world.advance(1)
+  }
+
+  sum
+}
+
+fn origin_number(origin: Origin) -> Int {
+  kind = match origin {
+    :service(_) => 0
+    :slowness(_) => 1
+    :timeout(_) => 2
+    :storm(_) => 3
+  }
+
+  kind * 12 + Int(origin.place())
+}
+
+test "if checkouts are never put first, every call goes as it did before they could be" {
+  set_time_limit(120s)
+  recorded = [
+    195395, 258774, 868504, 500272, 980932, 736542, 22898, 790267, 572686, 492549, 289830, 91982,
+  ]
+  seed = each(0..recorded.size)
+  expect fingerprint_with_blame(seed) == recorded[seed]
+}
+
 fn expect_only_cause(windows: [Period], cause: Origin) {
   for window in windows { expect diagnosis.causes(window.failures) == [cause] }
 }
