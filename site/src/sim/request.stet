@@ -128,6 +128,8 @@ pub fn Request.summary(self) -> Summary? {
   Summary { id: @id, journey: @journey, outcome: try @outcome, calls: @calls.size }
 }
 
+pub fn Request.is_checkout(self) -> Bool { @journey == :buy }
+
 // Whether nothing more can happen to any of its calls.
 pub fn Request.is_settled(self) -> Bool {
   @calls.all(call => call.ending is not none and call.finished_at is not none)

@@ -40,6 +40,7 @@ pub type Change =
   | slowdown(Service, Slowdown)
   | errors(Service, Percent)
   | policy(Scope, PolicyChange)
+  | checkouts_first(Bool)
 
 // Only customers call the gateway, and they have no policy but their patience.
 fn Scope.services(self) -> List<Service> {
@@ -51,6 +52,7 @@ fn Scope.services(self) -> List<Service> {
 pub type Settings {
   // Customer requests a second.
   pub readonly traffic: Traffic = 40,
+  pub readonly puts_checkouts_first: Bool = false,
   faults: List<Fault> = Service.all.map(_ => Fault {}),
   policies: List<Policy> = Service.all.map(_ => Policy {}),
 }
@@ -73,6 +75,7 @@ pub fn Settings.apply(edit self, change: Change) {
     :policy(scope, policy_change) => {
       for service in scope.services() { @policies[Int(service)].apply(policy_change) }
     }
+    :checkouts_first(is_on) => @puts_checkouts_first = is_on
   }
 }
 

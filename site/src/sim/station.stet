@@ -10,13 +10,17 @@ const sound_before_storm_ms = 3000
 // `index` is the call's position among its request's calls.
 pub data CallId { request: Int, index: Int }
 
+// A call as its queue knows it. It's a checkout's if it's made for a "Check out" request.
+pub data Arrival { id: CallId, is_retry: Bool, is_checkout: Bool }
+
 pub type Admission = blocked | rejected(Pass) | accepted(Pass)
 
 pub type Station {
   pub readonly service: Service,
   pub breaker: Breaker = Breaker(),
   pub budget: Budget = Budget(),
-  pub readonly queue: List<CallId> = [],
+  // Oldest first, whoever is served first.
+  pub readonly queue: List<Arrival> = [],
   pub readonly serving: List<CallId> = [],
   // How many of the calls in those two come from retries.
   pub readonly retries_held: Int = 0,
@@ -37,10 +41,12 @@ pub spec fn Station.is_faulty_until(self, time: Int) -> Bool {
 
 pub fn Station.new(service: Service) -> Station { Station { service } }
 
+pub fn Station.queued(self) -> List<CallId> { @queue.map(call => call.id) }
+
 // Whether a call that came now would have to wait for a worker.
 pub fn Station.is_busy(self) -> Bool { @serving.size + @queue.size >= @service.workers }
 
-pub fn Station.receive(edit self, id: CallId, now: Int, is_retry: Bool) -> Admission {
+pub fn Station.receive(edit self, call: Arrival, now: Int) -> Admission {
   // All that gets past an open breaker is one of its counted trials, after its rest.
   claim if old @breaker.is_open and result is :accepted(pass) | :rejected(pass) {
     pass.is_trial
@@ -53,7 +59,7 @@ pub fn Station.receive(edit self, id: CallId, now: Int, is_retry: Bool) -> Admis
     result is not :blocked
   }
 
-  claim @queue == (if result is :accepted(_) { old @queue + [id] } else { old @queue })
+  claim @queue == (if result is :accepted(_) { old @queue + [call] } else { old @queue })
   claim @serving == old @serving
 
   pass = @breaker.admit(now) else return :blocked
@@ -61,15 +67,17 @@ pub fn Station.receive(edit self, id: CallId, now: Int, is_retry: Bool) -> Admis
     return :rejected(pass)
   }
 
-  @queue.push(id)
-  if is_retry { @retries_held += 1 }
+  @queue.push(call)
+  if call.is_retry { @retries_held += 1 }
   :accepted(pass)
 }
 
-// Gives the oldest call in the queue to a worker, if one is free.
-pub fn Station.start_next(edit self) -> CallId? {
+// Gives the oldest call in the queue to a worker, if one is free. If checkouts come first, that's
+// the oldest of theirs, if there is one.
+pub fn Station.start_next(edit self, checkouts_first: Bool) -> CallId? {
   if @queue.is_empty() or @serving.size == @service.workers { return none }
-  id = @queue.remove(0)
+  checkout = if checkouts_first { @queue.find_where(call => call.is_checkout) } else { none }
+  id = @queue.remove(checkout else 0).id
   @serving.push(id)
   id
 }

@@ -12,7 +12,7 @@ import ./ledger { Ledger, Outcome }
 import ./request { Call, Ending, Request, Summary, Verdict, Work, root }
 import ./settings { Change, Policy, Settings }
 import ./shop { Journey, Link, Service }
-import ./station { CallId, Station }
+import ./station { Arrival, CallId, Station }
 import ./archive { Archive }
 import ./breaker { Breaker, Pass }
 import ./budget { Budget }
@@ -108,7 +108,7 @@ fn World.tick(edit self) {
   @ring_alarms()
   @let_customer_in()
   for service in Service.all {
-    while @stations[Int(service)].start_next() is some(id) { @start_work(id) }
+    while @give_worker(service) is some(id) { @start_work(id) }
   }
 
   if @now() % holdup_lifetime_ms == 0 {
@@ -116,6 +116,10 @@ fn World.tick(edit self) {
   }
 
   if @now() % 1000 == 0 { @end_second() }
+}
+
+fn World.give_worker(edit self, service: Service) -> CallId? {
+  @stations[Int(service)].start_next(@settings.puts_checkouts_first)
 }
 
 fn World.end_second(edit self) {
@@ -167,7 +171,8 @@ fn pick_journey(edit rng: Rng) -> Journey {
 fn World.send(edit self, id: CallId) {
   service = @call(id).service
   (has_to_wait, is_retry) = (@station(service).is_busy(), @call(id).provoked_by is not none)
-  match @stations[Int(service)].receive(id, @ledger.now, is_retry) {
+  arrival = Arrival { id, is_retry, is_checkout: @requests[id.request].is_checkout() }
+  match @stations[Int(service)].receive(arrival, @ledger.now) {
     :blocked => {
       @count_sent(id, none)
       @end(id, :blocked, @latest_origins[service])
@@ -178,12 +183,19 @@ fn World.send(edit self, id: CallId) {
     }
     :accepted(pass) => {
       @count_sent(id, pass)
-      if has_to_wait { @note_holdup(service, [id]) }
+      if has_to_wait { @note_holdup(service, @newly_waiting(arrival)) }
       if id.index != root {
         @set_alarm(@settings.policy(service).timeout_ms, :timeout, id)
       }
     }
   }
+}
+
+// The calls that may have to wait because this one came. If it goes first, it can take the worker
+// that an earlier one was about to get.
+fn World.newly_waiting(self, arrival: Arrival) -> List<CallId> {
+  if not (arrival.is_checkout and @settings.puts_checkouts_first) { return [arrival.id] }
+  @station(@call(arrival.id).service).queued().filter(id => @call(id).queued_behind is none)
 }
 
 // Notes what the breaker said to a call, and counts it.
@@ -208,7 +220,7 @@ fn World.count_sent(edit self, id: CallId, pass: Pass?) {
 // What holds up a queue can change while a call waits in it.
 fn World.review_queue(edit self, service: Service) {
   if @station(service).queue.is_empty() { return }
-  @note_holdup(service, copy @station(service).queue)
+  @note_holdup(service, @station(service).queued())
 }
 
 fn World.note_holdup(edit self, service: Service, waiting: [CallId]) {

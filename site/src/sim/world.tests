@@ -391,7 +391,7 @@ test "a long wait in a queue is blamed on what held up the workers for most of i
 
     looks.push(world.main_delay(:gateway))
     world.advance(10)
-    call = world.call(world.station(:gateway).queue.first() else continue)
+    call = world.call(world.station(:gateway).queue.first()?.id else continue)
     during = looks[call.sent_at / 10..]
     if during.size >= 50 and during.count(look => look == looks[step]) * 4 > during.size * 3 {
       checked += 1
@@ -412,7 +412,7 @@ test "in a storm, only trial calls reach a database whose breaker is open" {
     world.advance(1)
     database = world.station(:product_db)
     if not was_open or not database.breaker.is_open { continue }
-    for id in database.queue + database.serving {
+    for id in database.queued() + database.serving {
       if world.call(id).sent_at < world.now() { continue }
       expect world.call(id).is_trial()
       trials += 1
@@ -508,9 +508,8 @@ fn jam(edit world: World, service: Service) {
   world.requests[id] = Request(id, :add_to_cart, 0)
   index = world.requests[id].add_call(root, service, 0)
   edit station = world.stations[Int(service)]
-  while station.receive(CallId { request: id, index }, 0, false) is :accepted(_) {
-    _ = station.start_next()
-  }
+  arrival = Arrival { id: CallId { request: id, index }, is_retry: false, is_checkout: false }
+  while station.receive(arrival, 0) is :accepted(_) { _ = station.start_next(false) }
 }
 
 test "the tenth error, timeout or full queue opens a breaker, for the rest that was set" {
@@ -842,7 +841,7 @@ fn run_audited(edit world: World, seconds: Int) {
     trials = calls.filter(call => call.is_trial())
     for service in Service.all {
       audit_breaker(world, service, trials)
-      held = world.station(service).queue + world.station(service).serving
+      held = world.station(service).queued() + world.station(service).serving
       expect world.station(service).retries_held
         == held.count(id => world.call(id).provoked_by is not none)
       expect world.history.current.counts(service)
@@ -1071,7 +1070,7 @@ test "it's no storm until three seconds after slowed or failed work has ended" {
 test "a call that joined a storm's queue is blamed on the slowness that then kept it there" {
   var world = repaired_storm()
   world.advance(10_000)
-  id = world.station(:product_db).queue.last() else panic("a storm has a queue")
+  id = world.station(:product_db).queue.last()?.id else panic("a storm has a queue")
   expect world.call(id).queued_behind == :storm(:product_db)
   world.apply(:slowdown(:product_db, 20))
   world.advance(500)
@@ -1274,4 +1273,38 @@ test "the trees never show more retries, in any stretch, than ten and a share of
       expect worst_stretch <= 1000
     }
   }
+}
+
+// Sends customers in at the same moment, and returns the number of the last.
+fn send_in(edit world: World, journey: Journey, count: Int) -> Int {
+  for _ in 0..count { world.start_request(journey) }
+  world.ledger.started
+}
+
+fn gateway_call(world: World, request: Int) -> Call { world.requests[request].calls[root] }
+
+test "a flip applies to the calls that are already waiting, and interrupts no work" {
+  is_on = each(false, true)
+  var world = quiet_shop([:slowdown(:gateway, 20), :checkouts_first(not is_on)])
+  oldest = send_in(edit world, :add_to_cart, 25)
+  world.advance(1)
+  checkout = send_in(edit world, :buy, 1)
+  world.apply(:checkouts_first(is_on))
+  world.advance(1)
+  expect world.station(:gateway).queue.size == 2
+  while world.station(:gateway).queue.size == 2 { world.advance(1) }
+  expect world.station(:gateway).queued().map(id => id.request)
+    == [if is_on { oldest } else { checkout }]
+  world.advance(2000)
+  expect world.ledger.successes == 26
+}
+
+test "a call whose worker is taken by a checkout in the same millisecond has its wait blamed" {
+  var world = quiet_shop([:checkouts_first(true)])
+  overtaken = send_in(edit world, :add_to_cart, 24)
+  checkout = send_in(edit world, :buy, 1)
+  world.advance(1)
+  expect gateway_call(world, checkout).work is not none
+  expect gateway_call(world, overtaken).work is none
+  expect gateway_call(world, overtaken).queued_behind == :service(:gateway)
 }
