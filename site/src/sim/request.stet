@@ -17,6 +17,7 @@ pub table Verdict | label: Str {
   rejected        | "Queue full"
   blocked         | "Breaker open"
   dropped         | "Dropped"
+  gave_way        | "Gave way to a checkout"
 }
 
 // `origin` is none unless the call counts as a failure.
@@ -51,6 +52,8 @@ pub data Call {
   abandoned_at: Int? = none,
   // Whether it would have been retried, but for its service's budget.
   is_retry_refused: Bool = false,
+  // Whether it gave up its place in a queue. That's its verdict too, unless it had timed out.
+  has_given_way: Bool = false,
 }
 
 pub fn Call.is_trial(self) -> Bool { @pass?.is_trial else false }
@@ -74,7 +77,7 @@ pub spec fn Call.may_blame(self, origin: Origin, verdict: Verdict) -> Bool {
   has_own_trouble = match verdict {
     :failed => @has_own_error and origin is not :storm(_)
     :timed_out => @is_slowed() or @queued_behind == origin or origin is :timeout(_)
-    :rejected | :blocked => true
+    :rejected | :gave_way | :blocked => true
     :succeeded | :dropped => false
   }
 
@@ -181,6 +184,11 @@ pub fn Request.start_work(edit self, index: Int, work: Work) { @calls[index].wor
 pub fn Request.note_own_error(edit self, index: Int) { @calls[index].has_own_error = true }
 
 pub fn Request.refuse_retry(edit self, index: Int) { @calls[index].is_retry_refused = true }
+
+pub fn Request.give_way(edit self, index: Int, now: Int) {
+  @calls[index].has_given_way = true
+  @finish(index, now)
+}
 
 pub fn Request.next_step(edit self, index: Int) { @calls[index].step += 1 }
 

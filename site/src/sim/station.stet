@@ -13,7 +13,8 @@ pub data CallId { request: Int, index: Int }
 // A call as its queue knows it. It's a checkout's if it's made for a "Check out" request.
 pub data Arrival { id: CallId, is_retry: Bool, is_checkout: Bool }
 
-pub type Admission = blocked | rejected(Pass) | accepted(Pass)
+// `displaced` is the call that gave up its place, if one had to.
+pub type Admission = blocked | rejected(Pass) | accepted(Pass, displaced: CallId?)
 
 pub type Station {
   pub readonly service: Service,
@@ -46,9 +47,9 @@ pub fn Station.queued(self) -> List<CallId> { @queue.map(call => call.id) }
 // Whether a call that came now would have to wait for a worker.
 pub fn Station.is_busy(self) -> Bool { @serving.size + @queue.size >= @service.workers }
 
-pub fn Station.receive(edit self, call: Arrival, now: Int) -> Admission {
+pub fn Station.receive(edit self, call: Arrival, now: Int, checkouts_first: Bool) -> Admission {
   // All that gets past an open breaker is one of its counted trials, after its rest.
-  claim if old @breaker.is_open and result is :accepted(pass) | :rejected(pass) {
+  claim if old @breaker.is_open and result is :accepted(pass, _) | :rejected(pass) {
     pass.is_trial
       and now >= old @breaker.rests_until
       and @breaker.trials_sent == old @breaker.trials_sent + 1
@@ -59,17 +60,32 @@ pub fn Station.receive(edit self, call: Arrival, now: Int) -> Admission {
     result is not :blocked
   }
 
-  claim @queue == (if result is :accepted(_) { old @queue + [call] } else { old @queue })
+  // A call that gets in goes to the back, and nobody leaves but the one that's named.
+  claim match result {
+    :accepted(_, none) => @queue == old @queue + [call]
+    :accepted(_, some(displaced)) => any at in 0..(old @queue).size {
+      (old @queue)[at].id == displaced
+        and @queue == (old @queue)[..at] + (old @queue)[at + 1..] + [call]
+    }
+    :blocked | :rejected(_) => @queue == old @queue
+  }
+
   claim @serving == old @serving
 
   pass = @breaker.admit(now) else return :blocked
+  var displaced: CallId? = none
   if @serving.size + @queue.size == @service.workers + @service.queue_limit {
-    return :rejected(pass)
+    if not (checkouts_first and call.is_checkout) { return :rejected(pass) }
+    newest_other =
+      @queue.find_last_where(other => not other.is_checkout) else return :rejected(pass)
+    other = @queue.remove(newest_other)
+    if other.is_retry { @retries_held -= 1 }
+    displaced = other.id
   }
 
   @queue.push(call)
   if call.is_retry { @retries_held += 1 }
-  :accepted(pass)
+  :accepted(pass, displaced)
 }
 
 // Gives the oldest call in the queue to a worker, if one is free. If checkouts come first, that's

@@ -172,7 +172,7 @@ fn World.send(edit self, id: CallId) {
   service = @call(id).service
   (has_to_wait, is_retry) = (@station(service).is_busy(), @call(id).provoked_by is not none)
   arrival = Arrival { id, is_retry, is_checkout: @requests[id.request].is_checkout() }
-  match @stations[Int(service)].receive(arrival, @ledger.now) {
+  match @stations[Int(service)].receive(arrival, @ledger.now, @settings.puts_checkouts_first) {
     :blocked => {
       @count_sent(id, none)
       @end(id, :blocked, @latest_origins[service])
@@ -181,14 +181,22 @@ fn World.send(edit self, id: CallId) {
       @count_sent(id, pass)
       @end(id, :rejected, @holdup(service))
     }
-    :accepted(pass) => {
+    :accepted(pass, displaced) => {
       @count_sent(id, pass)
       if has_to_wait { @note_holdup(service, @newly_waiting(arrival)) }
       if id.index != root {
         @set_alarm(@settings.policy(service).timeout_ms, :timeout, id)
       }
+
+      if displaced is some(other) { @give_way(other) }
     }
   }
+}
+
+// Fails a call that has lost its place in a queue, unless its caller has stopped waiting already.
+fn World.give_way(edit self, id: CallId) {
+  @requests[id.request].give_way(id.index, @ledger.now)
+  if @call(id).ending is none { @end(id, :gave_way, @holdup(@call(id).service)) }
 }
 
 // The calls that may have to wait because this one came. If it goes first, it can take the worker

@@ -60,10 +60,12 @@ type Session = List<(Change, Pause)> where it.size <= 8
 test "every request ends once, with the outcome of its own call" (
   session: Session,
   starts_in_storm: Bool,
+  checkouts_first: Bool,
 ) {
   set_time_limit(120s)
   var world = World(2), outcomes = Map<Int, Outcome>()
   if starts_in_storm { world.apply(:slowdown(:product_db, 8)) }
+  world.apply(:checkouts_first(checkouts_first))
   for (change, pause) in session + [(:traffic(0), 3)] {
     world.apply(change)
 
@@ -502,14 +504,18 @@ fn shop_with_failing_sessions(verdict: Verdict) -> World {
   world
 }
 
-// Fills the workers and the queue with calls that never finish.
-fn jam(edit world: World, service: Service) {
+// Fills the workers and the queue with calls that never finish, but for any spare places. They're a
+// checkout's, so that they never give way either.
+fn jam(edit world: World, service: Service, spare: Int = 0) {
   id = world.ledger.start()
-  world.requests[id] = Request(id, :add_to_cart, 0)
+  world.requests[id] = Request(id, :buy, 0)
   index = world.requests[id].add_call(root, service, 0)
   edit station = world.stations[Int(service)]
-  arrival = Arrival { id: CallId { request: id, index }, is_retry: false, is_checkout: false }
-  while station.receive(arrival, 0) is :accepted(_) { _ = station.start_next(false) }
+  arrival = Arrival { id: CallId { request: id, index }, is_retry: false, is_checkout: true }
+  for _ in spare..service.workers + service.queue_limit {
+    expect station.receive(arrival, 0, false) is :accepted(_, none)
+    _ = station.start_next(false)
+  }
 }
 
 test "the tenth error, timeout or full queue opens a breaker, for the rest that was set" {
@@ -691,10 +697,11 @@ fn random_change(broken: Service, edit rng: Rng) -> Change {
   }
 }
 
-fn wrongly_named(seed: Int) -> Origin? {
+fn wrongly_named(seed: Int, checkouts_first: Bool) -> Origin? {
   var world = World(seed), rng = random.new(seed)
   broken = Service.all[rng.below(12)]
   world.apply(:traffic(120))
+  world.apply(:checkouts_first(checkouts_first))
   for _ in 0..40 {
     change = random_change(broken, edit rng)
     for origin in diagnosis.causes(run(edit world, [change], 1).failures) {
@@ -710,7 +717,7 @@ fn wrongly_named(seed: Int) -> Origin? {
 
 test "a busy shop whose settings change every second never blames a caller for its callee" {
   set_time_limit(120s)
-  expect wrongly_named(each(0..40)) is none
+  expect wrongly_named(each(0..40), each(false, true)) is none
 }
 
 // A busy shop in which each service is tuned differently. Its timeouts leave little to spare, so
@@ -765,6 +772,11 @@ fn audit_call(call: Call, tree: Request, policy: Policy) {
     expect children.all(child => child.sent_at <= wanted_until)
   }
 
+  if call.has_given_way {
+    expect tree.journey != :buy and call.work is none and call.finished_at is not none
+    expect call.ending?.verdict is some(:gave_way | :timed_out)
+  }
+
   ending = call.ending else return
   expect (ending.origin is none) == (ending.verdict is :succeeded | :dropped)
   if ending.origin is some(origin) { expect shop.route(call.service, origin.place()) is not none }
@@ -774,6 +786,7 @@ fn audit_call(call: Call, tree: Request, policy: Policy) {
         == (if call.parent is none { 3000 } else { policy.timeout_ms })
     }
     :blocked | :rejected => expect call.work is none and call.finished_at == call.sent_at
+    :gave_way => expect call.has_given_way and call.finished_at == ending.at
     :failed => if children.last() is some(last) { expect ending.origin == last.ending?.origin }
     :dropped => expect call.abandoned_at is not none and not call.is_trial()
     :succeeded => for link in shop.steps(call.service, tree.journey) {
@@ -863,6 +876,7 @@ test "a tightly tuned shop keeps its rules through a fault and a repair, and the
     world.apply(:policy(:everywhere, :budget(Share(10 + seed % 10 * 10))))
   }
 
+  world.apply(:checkouts_first(each(false, true)))
   broken = Service.all[seed % 12]
   world.apply(if rng.chance(0.7) { :slowdown(broken, 15) } else { :errors(broken, 70) })
   run_audited(edit world, 6)
@@ -885,6 +899,7 @@ test "a shop with breakers recovers in full from any repaired fault, whatever it
     :policy(:everywhere, :retries(4)),
     :policy(:everywhere, :dropping(each(false, true))),
     :policy(:everywhere, :backoff(each(false, true))),
+    :checkouts_first(each(false, true)),
     each(Change.errors(broken, 100), Change.slowdown(broken, 20)),
   ]
   var world = World(7)
@@ -1111,6 +1126,7 @@ test "however the calls are tuned, a service's slowness or errors aren't put dow
   broken = [Service.product_db, :orders_db, :suggestions, :payments][seed % 4]
   fault = each(Change.slowdown(broken, 2), Change.errors(broken, 20))
   world.apply(fault)
+  world.apply(:checkouts_first(each(false, true)))
   calls =
     record_trees(edit world, 20).flat_map(tree => tree.calls).filter(call => call.service == broken)
   is_faulty = faulty_moments(calls, world.now())
@@ -1307,4 +1323,132 @@ test "a call whose worker is taken by a checkout in the same millisecond has its
   expect gateway_call(world, checkout).work is not none
   expect gateway_call(world, overtaken).work is none
   expect gateway_call(world, overtaken).queued_behind == :service(:gateway)
+}
+
+test "a customer who gives way at the gateway fails at once, with the blame of one who's turned away" {
+  var world = quiet_shop([:slowdown(:sessions, 20), :checkouts_first(true)])
+  newest = send_in(edit world, :add_to_cart, 24 + 80)
+  world.advance(100)
+  turned_away = send_in(edit world, :search, 1)
+  checkout = send_in(edit world, :buy, 1)
+  expect gateway_call(world, turned_away).ending
+    == Ending { verdict: :rejected, at: 100, origin: world.holdup(:gateway) }
+  expect gateway_call(world, newest).ending
+    == Ending { verdict: :gave_way, at: 100, origin: world.holdup(:gateway) }
+  expect world.holdup(:gateway).place() == :sessions
+  expect world.requests[newest].is_settled() and world.requests[newest].outcome == :failure
+  expect world.ledger.failures == 2 and world.ledger.waiting.has(checkout)
+}
+
+// A search takes the last place in the Product DB's queue, and a checkout comes 200 ms after it.
+// Returns the search's calls to the database.
+fn search_then_checkout(edit world: World) -> List<Call> {
+  world.apply(:checkouts_first(true))
+  jam(edit world, :product_db, spare: 1)
+  search = send_in(edit world, :search, 1)
+  world.advance(200)
+  _ = send_in(edit world, :buy, 1)
+  world.advance(799)
+  world.requests[search].calls[3..]
+}
+
+test "a call that gives way is retried, on the budget, and counts as one failure" {
+  retries_left = each(0, 5)
+  var world = quiet_shop([:policy(:only(:product_db), :retries(1))])
+  leave_retries(edit world, :product_db, retries_left)
+  tries = search_then_checkout(edit world)
+  ending = tries[0].ending else panic("it gave way")
+  expect ending.origin == :service(:product_db)
+  expect ending.at == world.requests[3].calls[3].sent_at and tries[0].finished_at == ending.at
+  if retries_left == 0 {
+    expect verdicts(tries) == [:gave_way] and tries[0].is_retry_refused
+
+    // The other failure is the checkout's timeout.
+    expect world.history.current.counts(:product_db).failed == 2
+  } else {
+    expect verdicts(tries) == [:gave_way, :rejected] and tries[1].sent_at == ending.at + 50
+  }
+}
+
+test "a call that has timed out gives way without failing again" {
+  var world = quiet_shop([:policy(:only(:product_db), :timeout(50))])
+  tries = search_then_checkout(edit world)
+  expect verdicts(tries) == [:timed_out] and tries[0].has_given_way
+  expect tries[0].finished_at == world.requests[3].calls[3].sent_at
+  expect world.history.current.counts(:product_db).failed == 2
+  expect world.requests[2].is_settled() and world.ledger.failures == 2
+}
+
+test "a trial that gives way starts another rest" {
+  var world = quiet_shop([:policy(:only(:product_db), :breaker(true)), :checkouts_first(true)])
+  jam(edit world, :product_db, spare: 1)
+  edit database = world.stations[Int(Service.product_db)]
+  while not database.breaker.is_open {
+    pass = database.breaker.admit(0) else panic("it's closed")
+    database.breaker.record(pass, false, 0, 0)
+  }
+
+  search = send_in(edit world, :search, 1)
+  world.advance(200)
+  _ = send_in(edit world, :buy, 1)
+  world.advance(200)
+  trial = world.requests[search].calls[3]
+  expect trial.is_trial() and trial.ending?.verdict == :gave_way
+  expect trial.ending?.at == world.station(:product_db).breaker.rests_until - 3000
+}
+
+// This goes by the request's journey, and not by what the stations have been told.
+fn is_for_checkout(world: World, id: CallId) -> Bool { world.requests[id.request].journey == :buy }
+
+// Checks the calls that have just got a worker, and returns how many older ones they went ahead of.
+fn audit_turns(world: World, service: Service) -> Int {
+  queued = world.station(service).queued()
+  var passed_over = 0
+  for id in world.station(service).serving {
+    if world.call(id).work?.started_at != world.now() { continue }
+    older = queued.filter(other => world.call(other).sent_at < world.call(id).sent_at)
+    if not world.settings.puts_checkouts_first {
+      expect older.is_empty()
+    } else if is_for_checkout(world, id) {
+      expect not older.any(other => is_for_checkout(world, other))
+    } else {
+      expect older.is_empty() and not queued.any(other => is_for_checkout(world, other))
+    }
+
+    passed_over += older.size
+  }
+
+  passed_over
+}
+
+test "in a busy shop, no other call gets a worker or keeps a place that a checkout's call needs" {
+  set_time_limit(120s)
+  seed = each(0..12)
+  var rng = random.new(seed), passed_over = 0, kept_places = Set<(Service, Int)>()
+  var world = tightly_tuned_shop(seed, edit rng)
+  world.apply(:slowdown([Service.product_db, :gateway][seed % 2], 20))
+  world.apply(:policy(:everywhere, :breaker(false)))
+  for ms in 0..12_000 {
+    if ms % 1500 == 0 { world.apply(:checkouts_first(ms != 0 and ms != 6000)) }
+    world.advance(1)
+    for service in Service.all {
+      passed_over += audit_turns(world, service)
+      oldest = world.station(service).queued().first_where(id => not is_for_checkout(world, id))
+        else continue
+      if world.settings.puts_checkouts_first and world.call(oldest).sent_at < world.now() {
+        kept_places.add((service, world.now()))
+      }
+    }
+
+    if world.now() % 1000 != 999 { continue }
+    for _, tree in world.requests {
+      for call in tree.calls {
+        if tree.journey == :buy and call.ending?.verdict == :rejected {
+          expect not kept_places.has((call.service, call.sent_at))
+        }
+      }
+    }
+  }
+
+  expect passed_over > 0
 }
