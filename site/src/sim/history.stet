@@ -70,6 +70,9 @@ pub fn percent(part: Int, whole: Int) -> Int? {
 pub data Period {
   seconds: Int = 1,
   outcomes: List<Int> = Outcome.all.map(_ => 0),
+  // The checkouts among those requests, and how many of them were served.
+  checkouts_ended: Int = 0,
+  checkouts_served: Int = 0,
   services: List<Counts> = Service.all.map(_ => Counts {}),
   failures: List<Failure> = [],
 }
@@ -80,6 +83,8 @@ pub fn Period.counts(self, service: Service) -> edit Counts { @services[Int(serv
 pub fn Period.ended_as(self, outcome: Outcome) -> edit Int { @outcomes[Int(outcome)] }
 
 pub fn Period.success_percent(self) -> Int? { percent(@ended_as(:success), @outcomes.sum()) }
+
+pub fn Period.checkout_percent(self) -> Int? { percent(@checkouts_served, @checkouts_ended) }
 
 pub fn Period.total(self) -> Counts {
   var total = Counts {}
@@ -141,6 +146,8 @@ pub fn History.window(self) -> Period {
   for second in @past[max(0, @past.size - window_seconds)..] {
     sum.seconds += 1
     for outcome in Outcome.all { sum.ended_as(outcome) += second.ended_as(outcome) }
+    sum.checkouts_ended += second.checkouts_ended
+    sum.checkouts_served += second.checkouts_served
     for service in Service.all { sum.counts(service).add(second.counts(service)) }
     sum.failures.extend(second.failures)
   }

@@ -27,3 +27,18 @@ test "the window and the total add up every measurement" (counts: Counts) {
   history.end_second()
   expect history.window().counts(:cart) == counts and history.window().total() == counts
 }
+
+test "the share of checkouts covers the same seconds as the share of customers" {
+  var history = History()
+  for (served, ended) in [(9, 9), (0, 1), (0, 0), (2, 2)] {
+    history.current.checkouts_served = served
+    history.current.checkouts_ended = ended
+    history.end_second()
+  }
+
+  history.current.checkouts_ended = 50
+  expect history.window().checkout_percent() == 67
+}
+
+expect Period { outcomes: [5, 0, 0] }.checkout_percent() is none
+expect Period { checkouts_served: 999, checkouts_ended: 1000 }.checkout_percent() == 99

@@ -517,6 +517,10 @@ fn World.answer_customer(edit self, id: Int, is_success: Bool) {
   @requests[id].outcome = outcome
   @archive.add(id, outcome)
   @history.current.ended_as(outcome) += 1
+  if @requests[id].is_checkout() {
+    @history.current.checkouts_ended += 1
+    if is_success { @history.current.checkouts_served += 1 }
+  }
 }
 
 // Moves on by a millisecond, and returns the requests whose customers have just given up.
@@ -532,6 +536,7 @@ fn World.move_clock(edit self) -> List<Int> {
 
     @requests[id].outcome = :timeout
     @archive.add(id, :timeout)
+    if @requests[id].is_checkout() { @history.current.checkouts_ended += 1 }
   }
 
   @history.current.ended_as(:timeout) += expired.size

@@ -835,6 +835,19 @@ fn recount(calls: [Call], service: Service, since: Int, now: Int) -> Counts {
   counts
 }
 
+fn audit_checkouts(world: World, since: Int) {
+  var ended = 0, served = 0
+  for _, tree in world.requests {
+    if tree.journey == :buy and tree.calls[root].ending is some(ending) and ending.at > since {
+      ended += 1
+      if ending.verdict == :succeeded { served += 1 }
+    }
+  }
+
+  expect world.history.current.checkouts_ended == ended
+  expect world.history.current.checkouts_served == served
+}
+
 fn run_audited(edit world: World, seconds: Int) {
   for _ in 0..seconds {
     world.advance(999)
@@ -851,6 +864,7 @@ fn run_audited(edit world: World, seconds: Int) {
       }
     }
 
+    audit_checkouts(world, world.now() - 999)
     trials = calls.filter(call => call.is_trial())
     for service in Service.all {
       audit_breaker(world, service, trials)
@@ -1451,4 +1465,75 @@ test "in a busy shop, no other call gets a worker or keeps a place that a checko
   }
 
   expect passed_over > 0
+}
+
+fn checkouts_percent(windows: [Period]) -> Int {
+  windows.sum(window => window.checkouts_served) * 100
+    / windows.sum(window => window.checkouts_ended)
+}
+
+fn serves_no_checkout(windows: [Period]) -> Bool {
+  windows.all(window => window.checkout_percent() == 0)
+}
+
+test "with no fault, every customer and checkout is served, whoever comes first" {
+  var world = progress.opening_world(:free_play)
+  windows = watch(edit world, [:checkouts_first(each(false, true))], 60)
+  expect served_percent(windows) == 100 and checkouts_percent(windows) == 100
+  expect run(edit world, [:traffic(0)], 10).checkout_percent() is none
+}
+
+test "putting checkouts first saves them from a storm, and doesn't end it" {
+  var world = repaired_storm()
+  expect serves_no_checkout(watch(edit world, [], 60))
+
+  first = watch(edit world, [:checkouts_first(true)], 60)
+  expect checkouts_percent(first) >= 97 and 13 <= served_percent(first) <= 17
+  expect_only_cause(first, :storm(:product_db))
+
+  off_again = watch(edit world, [:checkouts_first(false)], 60)
+  expect off_again.all(window => window.success_percent() == 0)
+}
+
+test "in a storm with checkouts first, other customers give way after a wait at the gateway" {
+  var world = repaired_storm()
+  _ = run(edit world, [:checkouts_first(true)], 20)
+  rows = world.list_ended().filter(row => gateway_call(world, row.id).ending?.verdict == :gave_way)
+  expect not rows.is_empty()
+  for row in rows {
+    call = gateway_call(world, row.id)
+    expect row.calls == 1 and row.outcome == :failure and row.journey != :buy
+    expect (call.ending?.at else 0) > call.sent_at
+  }
+}
+
+test "with a slow database, checkouts are served only if they come first and retries have budgets" {
+  var world = progress.opening_world(:free_play)
+  _ = run(edit world, [:slowdown(:product_db, 5)], 15)
+  first = watch(edit world, [:checkouts_first(true)], 60)
+  expect serves_no_checkout(first)
+
+  both = watch(edit world, [:policy(:everywhere, :budget(10))], 60)
+  expect checkouts_percent(both) >= 97 and 32 <= served_percent(both) <= 38
+
+  budgets = watch(edit world, [:checkouts_first(false)], 60)
+  expect serves_no_checkout(budgets) and 17 <= served_percent(budgets) <= 23
+  expect_only_cause(first + both + budgets, :service(:product_db))
+}
+
+test "putting checkouts first saves them from slow suggestions, which they never call" {
+  var world = progress.opening_world(:free_play)
+  usual = watch(edit world, [:policy(:everywhere, :timeout(3000)), :slowdown(:suggestions, 20)], 60)
+  expect checkouts_percent(usual) < 10
+
+  first = watch(edit world, [:checkouts_first(true)], 60)
+  expect checkouts_percent(first) >= 97 and 13 <= served_percent(first) <= 17
+  expect_only_cause(usual + first, :service(:suggestions))
+}
+
+test "putting checkouts first can't save them from slow payments, and costs nobody else" {
+  var world = progress.opening_world(:free_play)
+  windows = watch(edit world, [:checkouts_first(true), :slowdown(:payments, 20)], 60)
+  expect serves_no_checkout(windows) and 83 <= served_percent(windows) <= 87
+  expect_only_cause(windows, :service(:payments))
 }
