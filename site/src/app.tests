@@ -64,7 +64,7 @@ fn expect_all_in_view(tab: BrowserTab) {
   expect_inside(tab, ".app, .panel, input, select", window)
   expect_inside(tab, ".service, .key, .customers", tab.bounding_box(css(".map")))
   expect_inside(tab, ".finding:nth-of-type(-n + 2)", tab.bounding_box(css(".console")))
-  expect_inside(tab, ".chart svg, .chart .legend", tab.bounding_box(css(".charts")))
+  expect_inside(tab, ".chart svg, .chart .legend, .checkouts", tab.bounding_box(css(".charts")))
   expect tab.bounding_box(css("#service-cart .body")).width >= 100.0
   expect tab.bounding_box(css("#load svg")).height >= 48.0
 }

@@ -5,6 +5,7 @@
 .chart h2 { display: flex; align-items: center; gap: 0.5rem; min-height: 2.25rem; }
 .figure { font-size: 1.625rem; line-height: 1; }
 .caption { color: var(--muted-foreground); font-size: 0.75rem; font-weight: 400; letter-spacing: 0; line-height: 1.25; }
+.checkouts { line-height: 1; }
 
 .scale { margin-top: 0.25rem; color: var(--muted-foreground); font-size: 0.6875rem; }
 svg { flex: 1 0 4.5rem; width: 100%; height: 0; margin-bottom: 0.5rem; border-block: 1px solid var(--border); }

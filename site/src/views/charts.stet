@@ -27,6 +27,7 @@ view Served() {
     id="served"
     figure={words.percent(session.report.window.success_percent())}
     caption="of customers are served"
+    checkouts={words.percent(session.report.window.checkout_percent())}
     unit="requests/s"
     layers={@layers}
   />
@@ -63,11 +64,23 @@ view Waste() {
   />
 }
 
-view Chart(id: Literal, figure: Str, caption: Str, unit: Str, layers: [Series]) {
+view Chart(
+  id: Literal,
+  figure: Str,
+  caption: Str,
+  unit: Str,
+  layers: [Series],
+  checkouts: Str? = none,
+) {
   live top = bars.ceiling(layers)
 
   <section id={id} class="panel chart">
     <h2><span class="figure">{figure}</span> <span class="caption">" {caption}"</span></h2>
+    if checkouts is some(share) {
+      <p class="checkouts">
+        <strong>{share}</strong><span class="caption">" of checkouts are served"</span>
+      </p>
+    }
     <small class="scale">"{@top.with_commas()} {unit}"</small>
     <svg
       viewBox="0 0 {bars.width} {@top}"

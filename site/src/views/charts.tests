@@ -13,6 +13,7 @@ fn newest(tab: BrowserTab, selector: Str) -> Int { heights(tab, selector).last()
 test "on a good day, the charts show forty successes a second and no waste" {
   tab = open_shop()
   expect tab.texts(css(".chart .figure")) == ["100%", "1.0×", "0%"]
+  expect text_of(tab, "#served .checkouts") == "100% of checkouts are served"
   expect heights(tab, "#served path.good").size == 15
   expect 585 <= heights(tab, "#served path.good").sum() <= 615
 
@@ -57,7 +58,16 @@ test "with no customers, there are no shares to give" {
   tab.type("Customers", "0")
   wait(5s)
   expect tab.texts(css(".chart .figure")) == ["–", "–", "–"]
+  expect text_of(tab, ".checkouts strong") == "–"
   expect text_of(tab, ".health") == "No customers"
+}
+
+test "the share of checkouts is apart from the share of customers" {
+  tab = open_shop()
+  tab.type("Service", "Payments")
+  tab.type("Errors", "100")
+  wait(8s)
+  expect text_of(tab, ".checkouts strong") == "0%" and 75 <= number_in(tab, "#served .figure") <= 95
 }
 
 test "each outcome's bars add up to the ledger's total, at the start and as the shop runs" {
