@@ -66,7 +66,8 @@ fn expect_all_in_view(tab: BrowserTab) {
   expect_inside(tab, ".finding:nth-of-type(-n + 2)", tab.bounding_box(css(".console")))
   expect_inside(tab, ".chart svg, .chart .legend, .checkouts", tab.bounding_box(css(".charts")))
   expect tab.bounding_box(css("#service-cart .body")).width >= 100.0
-  expect tab.bounding_box(css("#load svg")).height >= 48.0
+  expect_inside(tab, ".controls .panel, .toggle", tab.bounding_box(css(".controls")))
+  for chart in tab.bounding_boxes(css(".chart svg")) { expect chart.height >= 48.0 }
 }
 
 test "at 1280×720, every incident shows the map, the charts, its causes and the controls together" {
@@ -82,6 +83,21 @@ test "at 1280×720, every incident shows the map, the charts, its causes and the
   }
 
   expect tab.texts(css(".culprit")) == ["Retry storm at Product DB", "Storefront"]
+  expect tab.is_visible("Checkouts first")
+}
+
+test "at 1280×720, everything still fits with a hint showing, and once an incident is solved" {
+  set_time_limit(120s)
+  tab = open_shop()
+  tab.resize(1280, 720)
+  tab.type("Drill", "6. Spend retries wisely")
+  tab.click("Give me a hint")
+  expect_all_in_view(tab)
+  tab.click("Do it for me")
+  tab.click("4×")
+  expect becomes_true(10s, () => tab.is_enabled("Checkouts first"))
+  tab.click("Circuit breaker")
+  expect_all_in_view(tab)
 }
 
 test "at 1280×720, there's room for two causes that each have every kind of evidence" {
@@ -100,6 +116,19 @@ test "at 1280×720, there's room for two causes that each have every kind of evi
   tab.click("Circuit breaker")
   expect becomes_true(10s, () => tab.count(css(".finding li")) == 12)
   expect_all_in_view(tab)
+}
+
+test "the controls fit a taller window too, on either side of where they spread out" {
+  set_time_limit(120s)
+  tab = open_shop()
+  for drill in ["6. Spend retries wisely", "4. Too patient"] {
+    tab.type("Drill", drill)
+    if tab.is_enabled("Circuit breaker") { tab.click("Circuit breaker") }
+    for height in [900, 960] {
+      tab.resize(1280, height)
+      expect_inside(tab, ".controls .panel", tab.bounding_box(css(".controls")))
+    }
+  }
 }
 
 test "a real pointer can pick a service through the map's zooming, and a request by its whole row" {

@@ -117,7 +117,9 @@ test "going straight from one incident to another lists the new one's failures, 
 test "the sixth drill opens in a storm, and only budgets can be changed until they've solved it" {
   set_time_limit(120s)
   tab = open_shop()
+  tab.click("Checkouts first")
   tab.type("Drill", "6. Spend retries wisely")
+  expect not tab.is_checked("Checkouts first")
   expect text_of(tab, ".health") == "Outage" and tab.value("Customers") == "60"
   expect tab.texts(css(".culprit")) == ["Retry storm at Product DB", "Storefront"]
   expect tab.texts(css(".fault")) == ["30% errors"]
@@ -132,6 +134,7 @@ test "the sixth drill opens in a storm, and only budgets can be changed until th
     "Back off",
     "Drop abandoned calls",
     "Circuit breaker",
+    "Checkouts first",
   ]
   for scope in ["Only Product DB", "All services"] {
     tab.click(scope)

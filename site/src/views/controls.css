@@ -14,10 +14,13 @@ select { width: auto; min-width: 0; font-size: 0.8125rem; }
 .slider input { grid-column: 1 / -1; width: 100%; margin: 0; }
 .reading { color: var(--first-try); font-weight: 600; }
 .toggle small { display: block; color: var(--muted-foreground); font-size: 0.75rem; font-weight: 400; }
+.whole-shop { padding-top: 0.625rem; border-top: 1px solid var(--border); }
 
-@media (width >= 76rem) and (height < 56rem) {
+@media (width >= 76rem) and (height < 60rem) {
   .panel { padding-block: 0.5rem; }
   .panel, fieldset { gap: 0.375rem; }
   .slider { row-gap: 0; }
+  .slider input { margin-block: -0.25rem; }
+  .whole-shop { padding-top: 0.375rem; }
   label, small { line-height: 1.2; }
 }

@@ -84,6 +84,15 @@ view Defenses(service: Service) {
     } else {
       <PolicyFields scope={:only(service)}/>
     }
+    <div class="whole-shop">
+      <Switch
+        label="Checkouts first"
+        hint="In every queue in the shop."
+        states={[session.settings.puts_checkouts_first]}
+        is_locked={session.progress.allows_only_budgets()}
+        on.flip={session.apply(:checkouts_first(value))}
+      />
+    </div>
   </section>
 }
 

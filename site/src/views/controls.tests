@@ -1,5 +1,7 @@
 import test_tabs { BrowserTab, css, wait }
-import ../helpers { attribute_of, leading_number, number_in, numbers_in, open_shop, text_of }
+import ../helpers {
+  attribute_of, leading_number, number_in, numbers_in, open_shop, open_storm, text_of,
+}
 
 with test_tabs
 
@@ -132,4 +134,32 @@ test "a spent budget shows in the console, the trees and the map, and is filled 
   expect text_of(tab, ".budget .left") == "10 left"
   expect attribute_of(tab, ".budget .saved", "width")
     == attribute_of(tab, ".budget .track", "width")
+}
+
+test "one switch puts checkouts first, whichever service is being tuned, and marks the charts" {
+  tab = open_shop()
+  expect not tab.is_checked("Checkouts first")
+  tab.click("Only Product DB")
+  tab.click("Checkouts first")
+  expect tab.count(css(".mark")) == 3
+  tab.type("Service", "Gateway")
+  expect tab.is_checked("Checkouts first")
+  tab.click("All services")
+  expect tab.is_checked("Checkouts first")
+  tab.click("Start over")
+  expect not tab.is_checked("Checkouts first")
+}
+
+test "in a storm, checkouts are served while they come first" {
+  set_time_limit(120s)
+  tab = open_storm()
+  expect text_of(tab, ".checkouts strong") == "0%"
+  tab.click("Checkouts first")
+  wait(10s)
+  expect text_of(tab, ".checkouts strong") == "100%"
+    and 8 <= number_in(tab, "#served .figure") <= 22
+  expect tab.texts(css(".culprit")) == ["Retry storm at Product DB"]
+  tab.click("Checkouts first")
+  wait(10s)
+  expect text_of(tab, ".checkouts strong") == "0%" and text_of(tab, "#served .figure") == "0%"
 }
