@@ -11,11 +11,12 @@ header { display: flex; align-items: center; justify-content: space-between; }
 
 .attempt { color: var(--retry); font-size: 0.75rem; }
 .refusal { color: var(--retry); font-style: italic; }
+.late { color: var(--muted-foreground); font-style: italic; }
 .trial { font-size: 0.75rem; font-weight: 700; }
 
 .verdict { position: absolute; right: calc(var(--lane) + 1.25rem); color: var(--muted-foreground); }
 .succeeded { color: var(--good); }
-.failed, .rejected { color: var(--bad); }
+.failed, .rejected, .gave_way { color: var(--bad); }
 .timed_out { color: var(--timeout); }
 .blocked { color: var(--symptom); }
 .took { display: inline-block; width: 3.5rem; color: var(--muted-foreground); text-align: end; }
@@ -32,6 +33,11 @@ header { display: flex; align-items: center; justify-content: space-between; }
 .waiting { --tone: color-mix(in srgb, var(--first-try) 35%, transparent); }
 .working_in_vain { --tone: var(--wasted); }
 .waiting_in_vain { --tone: color-mix(in srgb, var(--wasted) 35%, transparent); }
+
+/* The longest verdict takes two lines where one would run into its service's name. */
+@media (width < 65rem) {
+  .gave_way .wording { display: inline-block; width: 4.25rem; font-size: 0.6875rem; line-height: 1; text-align: end; vertical-align: middle; white-space: normal; }
+}
 
 @media (width < 44rem) {
   .call-tree { --lane: 22%; }

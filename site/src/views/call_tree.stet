@@ -50,7 +50,7 @@ view Calls(request: Request, timeline: Timeline) {
   var closed = List<Text>()
   live ids = List.filled_by(request.calls.size, index => "{index}")
   live open = @ids.filter(id => not @closed.has(id))
-  live items: List<tree_view.Item> = [waterfall.item(request, root)]
+  live items = waterfall.items(request, root)
   live ended_at = request.calls[root].ending?.at else timeline.to
 
   fn keep_open(wanted: [Text]) {
@@ -68,6 +68,8 @@ view Calls(request: Request, timeline: Timeline) {
     view text(row) {
       if row.id.ends_with(waterfall.refusal_suffix) {
         <span class="refusal">{row.label}</span>
+      } else if row.id.ends_with(waterfall.gave_way_suffix) {
+        <span class="late">{row.label}</span>
       } else {
         <Row call={call_named(request, row.id)} timeline={timeline} ended_at={@ended_at}/>
       }
@@ -87,7 +89,8 @@ view Row(call: Call, timeline: Timeline, ended_at: Int) {
   </span>
   if call.ending is some(ending) {
     <span class="verdict {ending.verdict.name}">
-      " {ending.verdict.label}"
+      " "
+      <span class="wording">{ending.verdict.label}</span>
       <span class="took">" {words.duration(ending.at - call.sent_at)}"</span>
     </span>
   } else {

@@ -1,5 +1,5 @@
 import test_tabs { BrowserTab, css, wait }
-import ../helpers { leading_number, open_shop, text_of }
+import ../helpers { leading_number, open_shop, open_storm, text_of }
 
 with test_tabs
 
@@ -71,4 +71,45 @@ test "a tree goes on growing after its customer has had an error" {
   // Each of the five tries was given up after 150 ms, and went on to work for 0.4 to 1.2 s.
   expect tab.texts(css(".took"))[2..7].all(took => took == "150 ms")
   expect figures(tab)[2].ends_with(" s") and 2 <= leading_number(figures(tab)[2]) <= 6
+}
+
+test "a customer who gave way is listed as a failure, and wasn't turned away at once" {
+  set_time_limit(120s)
+  tab = open_storm()
+  tab.click("Checkouts first")
+  wait(10s)
+  tab.click("Pause")
+  var found = 0
+  for row in 1..=25 {
+    cells = tab.texts(css(".requests tbody tr:nth-child({row}) td"))
+    if cells[3] != "1" { continue }
+    tab.click(css(".requests tbody tr:nth-child({row}) button"))
+    if text_of(tab, ".wording") == "Gave way to a checkout" {
+      found += 1
+      expect cells[1] != "Check out" and cells[2] == "Failure"
+      expect tab.texts(css(".callee")) == ["Gateway"] and tab.count(css(".span.queued")) == 1
+      expect text_of(tab, ".story").starts_with("The customer waited ")
+      expect not text_of(tab, "dialog").contains("turned away")
+    }
+
+    tab.click("Close")
+  }
+
+  expect found > 0
+}
+
+test "a call that gives way after its timeout is still a timeout, and its tree says both" {
+  set_time_limit(120s)
+  tab = open_shop()
+  tab.click("Checkouts first")
+  tab.type("Slowdown", "20")
+  wait(8s)
+
+  // The first requests to fail had calls in the database's queue before it filled up.
+  tab.click("No.")
+  tab.click(css(".requests tbody tr:first-child button"))
+  lines = tab.texts(css(".wording, .late"))
+  expect tab.count(css(".late")) > 0
+  expect lines.join(", ").contains("Timed out, Gave way to a checkout")
+  expect figures(tab)[0] == "{tab.count(css(".callee"))}"
 }

@@ -1,6 +1,6 @@
 // Turns a request's calls into the rows, bars and sentences that tell its story.
 import extra/tree_view { Item }
-import ../sim/request { Call, Request, root }
+import ../sim/request { Call, Request, Verdict, root }
 import ./words
 
 pub table Activity | label: Str {
@@ -48,18 +48,23 @@ pub fn Timeline.percent(self, time: Int) -> F64 {
 // this.
 pub const refusal_suffix = "-refusal"
 
-// A call and all those below it. An item's id is its call's position.
-pub fn item(request: Request, index: Int) -> Item {
+// A call that gave way after it had timed out keeps its verdict, so a row after it says the rest.
+pub const gave_way_suffix = "-gave-way"
+
+// A call with all those below it, and the rows that follow it. An item's id is its call's position.
+pub fn items(request: Request, index: Int) -> List<Item> {
   call = request.calls[index]
-  var children = List<Item>()
-  for child in call.children {
-    children.push(item(request, child))
-    if request.calls[child].is_retry_refused {
-      children.push(Item { id: "{child}{refusal_suffix}", label: "No retry: budget spent" })
-    }
+  children = call.children.flat_map(child => items(request, child))
+  var rows: List<Item> = [Item { id: "{index}", label: call.service.label, children }]
+  if call.has_given_way and call.ending?.verdict != :gave_way {
+    rows.push(Item { id: "{index}{gave_way_suffix}", label: Verdict.gave_way.label })
   }
 
-  Item { id: "{index}", label: call.service.label, children }
+  if call.is_retry_refused {
+    rows.push(Item { id: "{index}{refusal_suffix}", label: "No retry: budget spent" })
+  }
+
+  rows
 }
 
 // What happened to the customer, and why.
@@ -70,6 +75,7 @@ pub fn story(request: Request) -> Text {
   origin = words.origin(ending.origin else return "The customer was served in {waited}.")
   match ending.verdict {
     :rejected => "The customer was turned away at once, because the Gateway's queue was full. What held it up: {origin}."
+    :gave_way => "The customer waited {waited} in the Gateway's queue, and then lost their place to a checkout. What held it up: {origin}."
     :timed_out => "The customer gave up after {waited}. What lost the most time: {origin}."
     else => "The customer got an error after {waited}. Where it began: {origin}."
   }

@@ -24,4 +24,19 @@ test "the story says what the customer saw" {
   request.end(root, Ending { verdict: :timed_out, at: 4000, origin: :service(:payments) })
   expect story(request) == "The customer gave up after 3 s. What lost the most time: Payments."
   expect timeline(request, 5000).percent(4000) == 75.0
+  request.end(root, Ending { verdict: :gave_way, at: 1040, origin: :storm(:product_db) })
+  expect story(request)
+    == "The customer waited 40 ms in the Gateway's queue, and then lost their place to a checkout. What held it up: Retry storm at Product DB."
+}
+
+test "a call that gives way after its timeout has a row to say so, before any refusal" {
+  var request = Request(1, :search, 0)
+  search = request.add_call(root, :search, 10)
+  verdict = each(Verdict.timed_out, Verdict.gave_way)
+  request.end(search, Ending { verdict, at: 510, origin: :service(:product_db) })
+  request.give_way(search, 510)
+  request.refuse_retry(search)
+  late: List<Text> = if verdict == :timed_out { ["Gave way to a checkout"] } else { [] }
+  expect items(request, root)[0].children.map(item => item.label)
+    == ["Search"] + late + ["No retry: budget spent"]
 }
