@@ -140,6 +140,8 @@ pub fn History.end_second(edit self) {
 pub fn History.window(self) -> Period {
   spec latest = @past[max(0, @past.size - window_seconds)..]
   claim every outcome: Outcome { result.endings(outcome) == endings_in(latest, outcome) }
+  claim result.checkouts_ended == latest.sum(second => second.checkouts_ended)
+  claim result.checkouts_served == latest.sum(second => second.checkouts_served)
   claim result.failures == latest.flat_map(second => second.failures)
 
   var sum = Period { seconds: 0 }

@@ -31,6 +31,10 @@ pub type Station {
 }
   claim @serving.size <= @service.workers
   claim @serving.size + @queue.size <= @service.workers + @service.queue_limit
+  // There's only one way to get a worker.
+  claim every pub method except [start_next] {
+    every id in @serving { (old @serving).has(id) }
+  }
   // A fault is never forgotten.
   claim every pub method {
     if old @faulty_until is some(earlier) { @faulty_until is some(until) and until >= earlier }
@@ -38,6 +42,10 @@ pub type Station {
 
 pub spec fn Station.is_faulty_until(self, time: Int) -> Bool {
   @faulty_until is some(until) and until >= time
+}
+
+pub spec fn Station.is_full(self) -> Bool {
+  @serving.size + @queue.size >= @service.workers + @service.queue_limit
 }
 
 pub fn Station.new(service: Service) -> Station { Station { service } }
@@ -60,14 +68,31 @@ pub fn Station.receive(edit self, call: Arrival, now: Int, checkouts_first: Bool
     result is not :blocked
   }
 
-  // A call that gets in goes to the back, and nobody leaves but the one that's named.
+  // A call that gets in goes to the back, and nobody leaves but the one that's named, which is
+  // the newest that isn't a checkout's.
   claim match result {
     :accepted(_, none) => @queue == old @queue + [call]
     :accepted(_, some(displaced)) => any at in 0..(old @queue).size {
       (old @queue)[at].id == displaced
         and @queue == (old @queue)[..at] + (old @queue)[at + 1..] + [call]
+        and not (old @queue)[at].is_checkout
+        and every newer in at + 1..(old @queue).size { (old @queue)[newer].is_checkout }
     }
     :blocked | :rejected(_) => @queue == old @queue
+  }
+
+  // A full queue turns a call away, unless it comes first and there's another to give way.
+  spec takes_a_place = checkouts_first
+    and call.is_checkout
+    and any other in old @queue { not other.is_checkout }
+  claim if result is not :blocked {
+    (result is :rejected(_)) == ((old self).is_full() and not takes_a_place)
+      and (result is :accepted(_, some(_))) == ((old self).is_full() and takes_a_place)
+  }
+
+  // No checkout ever loses its place, and nobody's work is interrupted.
+  claim every waiting in old @queue {
+    if waiting.is_checkout { @queue.has(waiting) }
   }
 
   claim @serving == old @serving
@@ -91,6 +116,26 @@ pub fn Station.receive(edit self, call: Arrival, now: Int, checkouts_first: Bool
 // Gives the oldest call in the queue to a worker, if one is free. If checkouts come first, that's
 // the oldest of theirs, if there is one.
 pub fn Station.start_next(edit self, checkouts_first: Bool) -> CallId? {
+  spec waiting = old @queue
+  spec working = old @serving
+  spec is_checkouts_turn = checkouts_first and any call in waiting { call.is_checkout }
+
+  // No worker stands idle while a call waits, whoever it's for.
+  claim (result is none) == (waiting.is_empty() or working.size == @service.workers)
+  claim match result {
+    none => @queue == waiting and @serving == working
+    some(id) => any at in 0..waiting.size {
+      waiting[at].id == id
+        and @queue == waiting[..at] + waiting[at + 1..]
+        and @serving == working + [id]
+        and if is_checkouts_turn {
+          waiting[at].is_checkout and every older in 0..at { not waiting[older].is_checkout }
+        } else {
+          at == 0
+        }
+    }
+  }
+
   if @queue.is_empty() or @serving.size == @service.workers { return none }
   checkout = if checkouts_first { @queue.find_where(call => call.is_checkout) } else { none }
   id = @queue.remove(checkout else 0).id

@@ -12,7 +12,7 @@ import ./ledger { Ledger, Outcome }
 import ./request { Call, Ending, Request, Summary, Verdict, Work, root }
 import ./settings { Change, Policy, Settings }
 import ./shop { Journey, Link, Service }
-import ./station { Arrival, CallId, Station }
+import ./station { Admission, Arrival, CallId, Station }
 import ./archive { Archive }
 import ./breaker { Breaker, Pass }
 import ./budget { Budget }
@@ -119,6 +119,10 @@ fn World.tick(edit self) {
 }
 
 fn World.give_worker(edit self, service: Service) -> CallId? {
+  claim before Station.start_next(_, checkouts_first) {
+    checkouts_first == (old @settings).puts_checkouts_first
+  }
+
   @stations[Int(service)].start_next(@settings.puts_checkouts_first)
 }
 
@@ -170,9 +174,8 @@ fn pick_journey(edit rng: Rng) -> Journey {
 
 fn World.send(edit self, id: CallId) {
   service = @call(id).service
-  (has_to_wait, is_retry) = (@station(service).is_busy(), @call(id).provoked_by is not none)
-  arrival = Arrival { id, is_retry, is_checkout: @requests[id.request].is_checkout() }
-  match @stations[Int(service)].receive(arrival, @ledger.now, @settings.puts_checkouts_first) {
+  has_to_wait = @station(service).is_busy()
+  match @deliver(id) {
     :blocked => {
       @count_sent(id, none)
       @end(id, :blocked, @latest_origins[service])
@@ -183,7 +186,7 @@ fn World.send(edit self, id: CallId) {
     }
     :accepted(pass, displaced) => {
       @count_sent(id, pass)
-      if has_to_wait { @note_holdup(service, @newly_waiting(arrival)) }
+      if has_to_wait { @note_holdup(service, @newly_waiting(id)) }
       if id.index != root {
         @set_alarm(@settings.policy(service).timeout_ms, :timeout, id)
       }
@@ -191,6 +194,19 @@ fn World.send(edit self, id: CallId) {
       if displaced is some(other) { @give_way(other) }
     }
   }
+}
+
+fn World.deliver(edit self, id: CallId) -> Admission {
+  // A station is told truly whether the call is a checkout's, and whether those come first.
+  claim before Station.receive(_, told, _, checkouts_first) {
+    told.id == id
+      and told.is_checkout == ((old @requests).get(id.request)?.journey == :buy)
+      and checkouts_first == (old @settings).puts_checkouts_first
+  }
+
+  (service, is_retry) = (@call(id).service, @call(id).provoked_by is not none)
+  arrival = Arrival { id, is_retry, is_checkout: @requests[id.request].is_checkout() }
+  @stations[Int(service)].receive(arrival, @ledger.now, @settings.puts_checkouts_first)
 }
 
 // Fails a call that has lost its place in a queue, unless its caller has stopped waiting already.
@@ -201,9 +217,9 @@ fn World.give_way(edit self, id: CallId) {
 
 // The calls that may have to wait because this one came. If it goes first, it can take the worker
 // that an earlier one was about to get.
-fn World.newly_waiting(self, arrival: Arrival) -> List<CallId> {
-  if not (arrival.is_checkout and @settings.puts_checkouts_first) { return [arrival.id] }
-  @station(@call(arrival.id).service).queued().filter(id => @call(id).queued_behind is none)
+fn World.newly_waiting(self, id: CallId) -> List<CallId> {
+  if not (@settings.puts_checkouts_first and @requests[id.request].is_checkout()) { return [id] }
+  @station(@call(id).service).queued().filter(waiting => @call(waiting).queued_behind is none)
 }
 
 // Notes what the breaker said to a call, and counts it.
