@@ -68,9 +68,9 @@ loses time to two faults goes to the one that lost it more, and the rules on bla
   names nothing without three failures traced to it. It does name a service that has those, if one
   is from its slowness or is a failed call of its own making. It gives the map and the console the
   same services, as causes and as symptoms (`diagnosis.stet`, `report.stet`).
-- Only tested: the blame for a call that waits in a queue, is turned away by one, or is stopped by a
-  breaker. The proofs would let any of those be blamed on its own service, so the rule as a whole
-  isn't proved.
+- Only tested: the blame for a call that waits in a queue, is turned away by one, gives way in one,
+  or is stopped by a breaker. The proofs would let any of those be blamed on its own service, so the
+  rule as a whole isn't proved.
 - Only tested: finding the delays and choosing among them, and when a timeout is named in place of a
   service. So it's only tested that a failure is traced to slowness when it should be. Random
   sessions compare what's named with the faults that were really switched on, and after a repair.
@@ -111,7 +111,8 @@ its share of the first tries.**
 - Only tested: that an error is noted against the right service, counting the retries in a queue, and
   whose wait it is when a queue changes hands. So the rule as a whole isn't proved.
 
-**With every budget off, every call goes just as it did before there were budgets.**
+**With every budget and "Checkouts first" off, every call goes just as it did before there were
+budgets.**
 
 - Only tested: twelve random sessions match what the earlier code did, in the times and verdict of
   every call. A change that's meant to move calls has to record those sums afresh (`world.tests`).
@@ -119,7 +120,22 @@ its share of the first tries.**
 **While "Checkouts first" is on, no other call gets a worker while a checkout's call waits in the
 same queue.**
 
+- Proved: a free worker takes the oldest checkout's call if those come first and one is waiting, and
+  otherwise the oldest call. There's no other way to get a worker (`station.stet`).
+- Proved: a call that its breaker passes is turned away just when the queue is full, unless it's a
+  checkout's, those come first and another call is waiting. Then the newest other call leaves, and
+  the rest keep their order. No checkout's call loses its place, and no work is interrupted.
+- Proved: as a call is delivered and a worker is given out, the station is told how the switch is
+  set, and the call is marked as a checkout's just if its request is a "Check out" (`world.stet`).
+- Only tested: that the page's switch changes that setting, that free workers are given out every
+  millisecond, and what becomes of a call that gave way. Random sessions check each turn against the
+  requests' own journeys.
+
 **If "Checkouts first" is never turned on, every call goes just as it did before there was a switch.**
+
+- Proved: with the switch off, the oldest call goes first and no call gives way (`station.stet`).
+- Only tested: the rest. Twelve more random sessions, which have budgets, match what the earlier code
+  did in the times, verdict and blame of every call (`world.tests`).
 
 Most claims take their numbers, such as three trials, from the code's constants, and tests pin those.
 Retries, dropping, the other measurements, the drills and all that the page draws are only tested.
@@ -128,8 +144,8 @@ figures, lists and drawings back.
 
 ## Other rules that a user would notice
 
-- Customers wait 3 s and never retry. Being turned away by a full queue is a failure, and so is an
-  error that began as a timeout further down.
+- Customers wait 3 s and never retry. Being turned away by a full queue is a failure, and so are
+  giving way to a checkout and an error that began as a timeout further down.
 - A worker is tied up while it waits on its own calls, which it makes one at a time.
 - The Storefront carries on without Suggestions. Every other call is required.
 - A retry comes 50 ms after any failure, including a breaker's refusal. With backoff the pause
