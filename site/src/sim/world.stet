@@ -178,11 +178,14 @@ fn World.send(edit self, id: CallId) {
   match @deliver(id) {
     :blocked => {
       @count_sent(id, none)
+      prove @call(id).service == service
       @end(id, :blocked, @latest_origins[service])
     }
     :rejected(pass) => {
       @count_sent(id, pass)
-      @end(id, :rejected, @holdup(service))
+      origin = @holdup(service)
+      prove @call(id).service == service
+      @end(id, :rejected, origin)
     }
     :accepted(pass, displaced) => {
       @count_sent(id, pass)
