@@ -39,106 +39,102 @@ At 1280×720, the map, the charts, the first two causes and the controls all fit
 
 ## The rules that it keeps
 
+The proofs cover the parts: the ledger of requests, a breaker, a budget, a queue and the diagnosis.
+Except where a line below says so, it's only tested that the simulation uses those parts for every
+call, and that the page draws what they say. So no rule is proved from end to end.
+
 **Every customer request ends exactly once, as a success, a failure or a timeout.**
 
-- Proved: each request in the ledger is either waiting or has ended once, with one outcome that
-  never changes. The totals account for all of them, and none waits longer than three seconds
-  (`ledger.stet`).
-- Proved: a listed request has the outcome that the ledger gave it. The counts behind the chart of
-  customers add up to the ledger's total for each outcome, apart from the second that's under way
-  and those over a minute old (`world.stet`, `history.stet`, `report.stet`).
-- Only tested: that the simulation gives the ledger the right answer for each request, that the list
-  has the latest requests once each, and that the page reads its totals and bars at the same moment.
+- Proved: each request is either waiting or has ended once, with an outcome that never changes. The
+  totals account for all of them, and none waits longer than three seconds (`ledger.stet`).
+- Proved: the list gives a request that same outcome. The counts behind the chart of customers add
+  up to the totals, apart from the second that's under way and those over a minute old
+  (`world.stet`, `history.stet`, `report.stet`).
+- Only tested: that the outcome is the right one for what happened to the request's calls, that the
+  list has the latest requests once each, and that the totals and the chart show the same moment.
 
 **A service whose only failures come from something it calls is never named as the cause, even if it's
-slow. One whose own slowness keeps failing requests is named, whatever fails below it.** A call that
-loses time to two faults goes to the one that lost it more, and the rules on blame are read by that.
+slow. One whose own slowness keeps failing requests is named, whatever fails below it.** Each failed
+call is blamed on one thing. If it lost time to two faults, that's the one that lost it more. If its
+timeout is too short, that's the timeout, which can hide a slow service.
 
-- Proved: a call that passes on its callee's failure is never blamed on its own service, and no
-  failure is blamed on a caller. An error is a service's own only if its own work went wrong. A call
-  that timed out is its own only if that call was slowed down, or waited in a queue that's blamed
-  on the service (`request.stet`, `world.stet`).
-- Proved: a look at a queue blames its own service only if that calls nothing, or if at some point in
-  the last 50 ms it was serving a slowed call or no other delay was found (`world.stet`). That a
-  service's workers and queue hold only its own calls is checked at run time.
-- Proved: nothing is traced to a service's slowness unless one of its calls really was slowed down
-  (`slowness.stet`). How long such blame lasts is only tested.
-- Proved: the report that the page draws never names a service whose failed calls in the last three
-  seconds were all traced elsewhere, unless another call's failure was traced to its slowness. It
-  names nothing without three failures traced to it. It does name a service that has those, if one
-  is from its slowness or is a failed call of its own making. It gives the map and the console the
-  same services, as causes and as symptoms (`diagnosis.stet`, `report.stet`).
+- Proved: a call that passes on a failure from below is never blamed on its own service, and no
+  failure is blamed on a caller. A service is blamed for its call's error only if its own work went
+  wrong. It's blamed for its call's timeout only if that call was slowed down, or waited in a queue
+  that's blamed on the service (`request.stet`, `world.stet`).
+- Proved: nothing is blamed on a service's slowness unless one of its calls really was slowed down
+  (`slowness.stet`).
+- Proved: a service isn't named if its failed calls in the last three seconds were all blamed
+  elsewhere, unless another call's failure was blamed on its slowness. Nothing is named with fewer
+  than three failures blamed on it. A service with three is named, if one is its own failed call or
+  is from its slowness. The map and the console agree on causes and symptoms (`diagnosis.stet`,
+  `report.stet`).
 - Only tested: the blame for a call that waits in a queue, is turned away by one, gives way in one,
-  or is stopped by a breaker. The proofs would let any of those be blamed on its own service, so the
-  rule as a whole isn't proved.
-- Only tested: finding the delays and choosing among them, and when a timeout is named in place of a
-  service. So it's only tested that a failure is traced to slowness when it should be. Random
-  sessions compare what's named with the faults that were really switched on, and after a repair.
-  Other tests slow a service, a little or a lot, with each kind of fault below it.
+  or is stopped by a breaker. The proofs would let any of those be blamed on its own service.
+- Only tested: that a slow service gets the blame when it should, how long that lasts, when a timeout
+  gets it instead, and that the diagnosis hears of every failure. Random sessions compare what's named
+  with the faults that were really switched on.
 
 **An open breaker passes only its trial calls.**
 
-- Proved: an open breaker passes nothing while it rests and at most three trials after each rest,
-  and ignores answers to anything but its current trials. A call that it stops doesn't enter the
-  service's queue. Three good trials close it, and a bad one starts a whole rest (`breaker.stet`,
-  `station.stet`).
+- Proved: an open breaker passes nothing while it rests, and at most three trials after each rest.
+  Three good trials close it, a bad one starts a whole rest, and no other answer moves it. A call that
+  it stops doesn't enter the service's queue (`breaker.stet`, `station.stet`).
 - Proved: a closed breaker that's switched on opens as soon as 10 of its last 20 answers are
   failures, and stays closed until then. It counts only the calls that it has passed since it closed.
 - Proved: when a call that a breaker passed ends, that breaker is told whether it succeeded, unless
   it was dropped (`world.stet`). That a trial is never dropped is checked on every call.
-- Only tested: that every call does end, once and with the pass that it was given, that only its
-  switch resets a breaker, and that a shop with breakers recovers after a repair.
+- Only tested: that every call does end, once, and is still known to be a trial if it was one. Also
+  that only its switch resets a breaker, and that a shop with breakers recovers after a repair.
 
 **In any stretch of time when a retry budget is on and unchanged, it grants at most 10 retries plus
 its share of the first tries.**
 
-- Proved: that limit, in every stretch, for the first tries that the budget is told of. It refuses a
-  retry only when it's on and has less than one saved. It's full when it's switched on, and a new
-  share keeps what's saved (`budget.stet`).
-- Proved: a failed call's pause begins only once a budget has granted its retry, and asking the budget
-  adds no call or failure, and tells no breaker anything (`world.stet`).
-- Only tested: that the budget is the called service's, that it's told of just the first tries that
-  the load chart counts, and that the caller goes on at once after a refusal. Random sessions check
-  the limit from the trees.
+- Proved: a budget keeps that limit, for the first tries that it's told of. It refuses a retry only
+  when it's on and has less than one saved. It's full when it's switched on, and a new share keeps
+  what's saved (`budget.stet`).
+- Proved: the pause before a retry begins only once a budget has granted it. A refusal adds no call
+  or failure, and no breaker hears of it (`world.stet`).
+- Only tested: that no retry is made without asking, that the budget is the called service's, and
+  that it's told of just the first tries that the load chart counts. Random sessions check the limit
+  from the trees of calls.
 
 **A service's own slowness or errors are never put down to a retry storm.**
 
 - Proved: a call that ends in an error is never blamed on a storm at its own service, and nor is the
   time that a call loses after it has left the queue (`request.stet`).
-- Proved: slowed work is noted as it starts, and an error as it happens. No look at a queue finds a
-  storm there until three seconds after the latest noted work has ended (`world.stet`).
-- Proved: a storm is named just when three failures are traced to it (`report.stet`).
-- Only tested: that an error is noted against the right service, counting the retries in a queue, and
-  whose wait it is when a queue changes hands. So the rule as a whole isn't proved.
-
-**With every budget and "Checkouts first" off, every call goes just as it did before there were
-budgets.**
-
-- Only tested: twelve random sessions match what the earlier code did, in the times and verdict of
-  every call. A change that's meant to move calls has to record those sums afresh (`world.tests`).
+- Proved: a queue isn't newly blamed on a storm at its service until three seconds after that
+  service's latest error, or the end of its latest slowed work (`world.stet`).
+- Proved: a storm is named when three failures are blamed on it, and only then (`report.stet`).
+- Only tested: that an error counts against the right service, how many of a queue's calls are
+  retries, and the blame for a wait that was partly a storm's and partly a fault's.
 
 **While "Checkouts first" is on, no other call gets a worker while a checkout's call waits in the
 same queue.**
 
-- Proved: a free worker takes the oldest checkout's call if those come first and one is waiting, and
-  otherwise the oldest call. There's no other way to get a worker (`station.stet`).
-- Proved: a call that its breaker passes is turned away just when the queue is full, unless it's a
-  checkout's, those come first and another call is waiting. Then the newest other call leaves, and
-  the rest keep their order. No checkout's call loses its place, and no work is interrupted.
-- Proved: as a call is delivered and a worker is given out, the station is told how the switch is
-  set, and the call is marked as a checkout's just if its request is a "Check out" (`world.stet`).
-- Only tested: that the page's switch changes that setting, that free workers are given out every
-  millisecond, and what becomes of a call that gave way. Random sessions check each turn against the
-  requests' own journeys.
+- Proved: while it's on, a free worker takes the first checkout's call in the queue, or else the
+  first call. A queue has no other way to give out a worker (`station.stet`).
+- Proved: a new call that its breaker passes joins the back of the queue, unless that's full. While
+  the switch is on, a checkout's call gets in even then, if any other call is waiting, and the last
+  of those leaves. A new call never pushes out a checkout's, reorders the rest or interrupts work.
+- Proved: the code that delivers a call and the code that gives out a worker both pass on the switch's
+  true setting. A call is marked as a checkout's only for a "Check out" request, and always for one
+  (`world.stet`).
+- Only tested: that nothing else reorders a queue, so that first means oldest. Also that the page's
+  switch changes the setting, that free workers are given out at once, and what becomes of a call
+  that gave way. Random sessions check who gets each worker.
 
-**If "Checkouts first" is never turned on, every call goes just as it did before there was a switch.**
+**If "Checkouts first" is never turned on, every call goes just as it did before there was a switch.
+With every budget off too, it goes as it did before there were budgets.**
 
-- Proved: with the switch off, the oldest call goes first and no call gives way (`station.stet`).
-- Only tested: the rest. Twelve more random sessions, which have budgets, match what the earlier code
-  did in the times, verdict and blame of every call (`world.tests`).
+- Proved: with the switch off, a free worker takes the first call in the queue, and no call gives way
+  (`station.stet`).
+- Only tested: the rest. Twelve random sessions without budgets match the earlier code in the times
+  and verdict of every call, and twelve with budgets match it in the blame too. A change that's meant
+  to move calls has to record those sessions afresh (`world.tests`).
 
 Most claims take their numbers, such as three trials, from the code's constants, and tests pin those.
-Retries, dropping, the other measurements, the drills and all that the page draws are only tested.
+Retries, dropping, the share of checkouts, the other measurements and the drills are only tested.
 Random sessions audit every call and recount the measurements from the trees. Page tests read the
 figures, lists and drawings back.
 
