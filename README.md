@@ -11,12 +11,6 @@ been tried only in Chromium.
     stet prove          # proves the claims
     stet release        # writes the site to site/dist
 
-## Open questions about the spec
-
-- **Should a checkout's call get past an open breaker?** For now it doesn't. The ticket says that it
-  "gets in wherever it's sent", but the spec says that an open breaker passes only its trial calls,
-  and that rule is kept. So "Checkouts first" applies to the queue behind the breaker.
-
 ## Using it
 
 Press **Slow the Product DB** and follow the coach. Five incidents to solve alone come next, and
@@ -75,11 +69,13 @@ timeout is too short, that's the timeout, which can hide a slow service.
   gets it instead, and that the diagnosis hears of every failure. Random sessions compare what's named
   with the faults that were really switched on.
 
-**An open breaker passes only its trial calls.**
+**An open breaker passes only its trial calls. It stops a checkout's call like any other, and nobody
+gives way to a call that it stops.**
 
 - Proved: an open breaker passes nothing while it rests, and at most three trials after each rest.
   Three good trials close it, a bad one starts a whole rest, and no other answer moves it. A call that
-  it stops doesn't enter the service's queue (`breaker.stet`, `station.stet`).
+  it stops leaves the service's queue just as it was, even a checkout's while those come first
+  (`breaker.stet`, `station.stet`).
 - Proved: a closed breaker that's switched on opens as soon as 10 of its last 20 answers are
   failures, and stays closed until then. It counts only the calls that it has passed since it closed.
 - Proved: when a call that a breaker passed ends, that breaker is told whether it succeeded, unless
