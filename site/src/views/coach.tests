@@ -150,3 +150,72 @@ test "the sixth drill opens in a storm, and only budgets can be changed until th
   expect not tab.is_visible(notice) and tab.is_visible("Next: Free play")
   for control in others { expect tab.is_enabled(control) }
 }
+
+fn take_the_help(tab: BrowserTab) {
+  tab.click("Give me a hint")
+  tab.click("Do it for me")
+}
+
+// At 4×, fifteen seconds are a minute of the shop's clock.
+fn is_solved_within_a_minute(tab: BrowserTab) -> Bool {
+  tab.click("4×")
+  becomes_true(15s, () => tab.count(css(".coach.done")) == 1)
+}
+
+fn says_it_started_afresh(tab: BrowserTab) -> Bool {
+  text_of(tab, ".coach p").contains("The incident was started afresh, which undid your changes.")
+}
+
+test "the coach solves the second drill after a change of hers, and says what became of that" {
+  set_time_limit(120s)
+  tab = open_shop()
+  tab.type("Drill", "2. A flaky database")
+  control = each("Circuit breaker", "Back off", "Retry budget")
+  if control == "Retry budget" { tab.type(control, "10") } else { tab.click(control) }
+  wait(3s)
+  take_the_help(tab)
+  expect is_solved_within_a_minute(tab) and says_it_started_afresh(tab)
+  expect not tab.is_checked("Circuit breaker") and not tab.is_checked("Back off")
+  expect tab.value("Retry budget") == "0"
+}
+
+test "if she has changed nothing, the clock carries on and the coach speaks of undoing nothing" {
+  set_time_limit(120s)
+  tab = open_shop()
+  tab.type("Drill", "2. A flaky database")
+  wait(3500ms)
+  take_the_help(tab)
+  tab.click("Do it for me")
+  expect text_of(tab, ".clock") == "0:33" and not says_it_started_afresh(tab)
+  expect is_solved_within_a_minute(tab) and not says_it_started_afresh(tab)
+}
+
+test "the coach solves the third drill in a storm that would outlive the settings that began it" {
+  set_time_limit(120s)
+  tab = open_shop()
+  tab.type("Drill", "3. Hair trigger")
+  tab.type("Timeout", "50")
+  tab.type("Retries", "4")
+  wait(15s)
+  take_the_help(tab)
+  expect is_solved_within_a_minute(tab) and says_it_started_afresh(tab)
+}
+
+test "the coach solves the first and fourth drills after timeouts of 100 ms" {
+  set_time_limit(120s)
+  tab = open_shop()
+  if each(true, false) {
+    tab.click("Slow the Product DB")
+    wait(8s)
+    tab.click("Open a failed request")
+    tab.click("Close")
+    tab.click("Repair the Product DB")
+  } else {
+    tab.type("Drill", "4. Too patient")
+  }
+
+  tab.type("Timeout", "100")
+  wait(3s)
+  take_the_help(tab)
+  expect is_solved_within_a_minute(tab) and says_it_started_afresh(tab)
+}
