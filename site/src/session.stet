@@ -93,17 +93,22 @@ pub fn close_request() { @opened_id = none }
 
 pub fn apply(change: Change) {
   @world.apply(change)
+  mark_change()
+  tell_coach(:she_changed(change))
+}
+
+fn mark_change() {
   now = @report.second
   @changed_at.retain(second => now - history.seconds_kept < second < now)
   @changed_at.push(now)
-  tell_coach(database_speed())
 }
 
 pub fn show_hint() { @shows_hint = true }
 
 pub fn apply_answer() {
-  step = @progress.step()
-  for change in step.answer { apply(change) }
+  @progress.give_answer(edit @world)
+  mark_change()
+  tell_coach(database_speed())
   @is_paused = false
 }
 

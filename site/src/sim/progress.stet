@@ -1,6 +1,7 @@
 // How far the engineer has got in a drill.
 import ./drills { Drill, Goal, Step }
 import ./health { Health }
+import ./settings { Change }
 import ./world { World }
 
 // The same seed every time makes two tries at a drill comparable.
@@ -41,6 +42,7 @@ pub type News =
   | console_said(Health)
   | failure_opened(Int?)
   | database_speed(slowdown: Int)
+  | she_changed(Change)
 
 pub type Progress {
   pub readonly drill: Drill,
@@ -61,6 +63,11 @@ pub fn Progress.is_trouble_locked(self) -> Bool {
 // One incident has to be solved with budgets alone.
 pub fn Progress.allows_only_budgets(self) -> Bool {
   @drill == :spend_wisely and @is_trouble_locked()
+}
+
+// Does what this step's button offers.
+pub fn Progress.give_answer(edit self, edit world: World) {
+  for change in @step().answer { world.apply(change) }
 }
 
 // Moves to the next step if the news meets this one's goal, or back to the first if the outage that

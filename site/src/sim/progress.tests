@@ -1,10 +1,98 @@
+import random { Rng }
+import ./budget { Share }
 import ./diagnosis
+import ./settings { RestSeconds }
+import ./shop { Service }
+import ./world { random_change }
+
+// As on the page, any news is followed by the database's speed.
+fn tell(edit progress: Progress, world: World, news: News) {
+  progress.hear(news)
+  progress.hear(:database_speed(world.settings.fault(:product_db).slowdown))
+}
+
+fn health_of(world: World) -> Health {
+  window = world.history.window()
+  Health.of(window, diagnosis.causes(window.failures))
+}
 
 fn play(edit progress: Progress, edit world: World, seconds: Int) {
   for _ in 0..seconds {
-    world.advance(1000)
-    progress.hear(:second_ended(world.history.window().success_percent()))
+    world.advance(1000 - world.now() % 1000)
+    tell(edit progress, world, :second_ended(world.history.window().success_percent()))
+    tell(edit progress, world, :console_said(health_of(world)))
   }
+}
+
+fn press_button(edit progress: Progress, edit world: World) {
+  progress.give_answer(edit world)
+  progress.hear(:database_speed(world.settings.fault(:product_db).slowdown))
+}
+
+// Any change that the page's locks allow just now.
+fn allowed_change(progress: Progress, edit rng: Rng) -> Change {
+  loop {
+    change: Change = match rng.below(8) {
+      0 => :policy(:everywhere, :budget(Share(10 * rng.between(1, 10))))
+      1 => :policy(:only(Service.all[rng.below(12)]), :budget(10))
+      2 => :policy(:everywhere, :rest(RestSeconds(rng.between(1, 10))))
+      3 => :checkouts_first(rng.chance(0.5))
+      else => random_change(Service.all[rng.below(12)], edit rng)
+    }
+
+    is_allowed = match change {
+      :policy(_, :budget(_)) => true
+      :policy(_, _) | :checkouts_first(_) => not progress.allows_only_budgets()
+      else => not progress.is_trouble_locked()
+    }
+
+    if is_allowed { return change }
+  }
+}
+
+// Makes up to eight changes, or none, and stops at any millisecond.
+fn meddle(edit progress: Progress, edit world: World, edit rng: Rng) {
+  for _ in 0..rng.below(9) {
+    change = allowed_change(progress, edit rng)
+    world.apply(change)
+    tell(edit progress, world, :she_changed(change))
+    play(edit progress, edit world, rng.below(3))
+  }
+
+  play(edit progress, edit world, rng.below(10))
+  world.advance(rng.below(1000))
+}
+
+// The first drill, at the step where the database has just been repaired.
+fn play_to_the_repair(edit progress: Progress, edit world: World) {
+  press_button(edit progress, edit world)
+  play(edit progress, edit world, 8)
+  tell(edit progress, world, :failure_opened(world.history.window().success_percent()))
+  press_button(edit progress, edit world)
+  expect progress.position == 3
+}
+
+test "whatever she has changed, the coach's last help solves the drill within a minute" {
+  set_time_limit(120s)
+  drill = each(Drill.all.filter(drill => drill != :free_play))
+  var rng = random.new(each(0..12) * 10 + Int(drill))
+  var progress = Progress(drill), world = opening_world(drill)
+  if drill == :first_storm { play_to_the_repair(edit progress, edit world) }
+
+  meddle(edit progress, edit world, edit rng)
+  press_button(edit progress, edit world)
+
+  // She may meddle with the answer too, and then ask again.
+  if rng.chance(0.3) {
+    meddle(edit progress, edit world, edit rng)
+    press_button(edit progress, edit world)
+  }
+
+  for _ in 0..60 {
+    if progress.step().goal is not none { play(edit progress, edit world, 1) }
+  }
+
+  expect progress.step().goal is none
 }
 
 test "no incident clears up by itself, and its answer solves it whenever that's given" {

@@ -681,7 +681,7 @@ test "the calls for an abandoned trial are dropped only once that trial has time
 
 // Any change at all, except that only `broken` is given faults. Generated values lean toward small
 // numbers, and these don't.
-fn random_change(broken: Service, edit rng: Rng) -> Change {
+pub fn random_change(broken: Service, edit rng: Rng) -> Change {
   scope: Scope = if rng.chance(0.5) { :everywhere } else { :only(Service.all[rng.below(12)]) }
   match rng.below(10) {
     0 => :traffic(Traffic(rng.between(0, 120)))
