@@ -100,6 +100,20 @@ test "at 1280×720, everything still fits with a hint showing, and once an incid
   expect_all_in_view(tab)
 }
 
+test "at 1280×720, everything still fits once the coach has started an incident afresh" {
+  set_time_limit(120s)
+  tab = open_shop()
+  tab.resize(1280, 720)
+  tab.type("Drill", each("5. Save the carts", "6. Spend retries wisely"))
+  tab.type("Retry budget", "10")
+  tab.click("Give me a hint")
+  tab.click("Do it for me")
+  expect_all_in_view(tab)
+  tab.click("4×")
+  expect becomes_true(10s, () => tab.count(css(".coach.done strong")) == 1)
+  expect_all_in_view(tab)
+}
+
 test "at 1280×720, there's room for two causes that each have every kind of evidence" {
   set_time_limit(120s)
   tab = open_shop()

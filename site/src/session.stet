@@ -48,12 +48,16 @@ pub fn start(drill: Drill) {
   @progress = Progress(drill)
   @shows_hint = false
   @world = opening_world(drill)
+  forget_old_world()
+  @selected = drill.focus
+  @is_paused = false
+}
+
+fn forget_old_world() {
   @report = Report(@world)
   @ended = @world.list_ended()
   @opened_id = none
   @changed_at = []
-  @selected = drill.focus
-  @is_paused = false
 }
 
 pub fn toggle_pause() { @is_paused = not @is_paused }
@@ -106,7 +110,8 @@ fn mark_change() {
 pub fn show_hint() { @shows_hint = true }
 
 pub fn apply_answer() {
-  @progress.give_answer(edit @world)
+  started_afresh = @progress.give_answer(edit @world)
+  if started_afresh { forget_old_world() }
   mark_change()
   tell_coach(database_speed())
   @is_paused = false

@@ -14,6 +14,9 @@ const trouble_seconds = 15
 // Any repair came this long after the trouble began.
 const repair_seconds = 5
 
+// When an incident is started afresh, each step that she had got past is replayed for this long.
+const replayed_step_seconds = 5
+
 // It's an outage when less than this share of the customers are served.
 pub const outage_percent = 50
 
@@ -44,11 +47,15 @@ pub type News =
   | database_speed(slowdown: Int)
   | she_changed(Change)
 
+// Whether she has changed anything that the coach didn't ask for, and what has become of that.
+pub type Changes = not_made | made | undone
+
 pub type Progress {
   pub readonly drill: Drill,
   pub readonly position: Int = 0,
   // How many seconds in a row enough customers have been served, or no storm has been in sight.
   pub readonly streak: Int = 0,
+  pub readonly changes: Changes = :not_made,
 }
 
 pub fn Progress.new(drill: Drill) -> Progress { Progress { drill } }
@@ -65,14 +72,48 @@ pub fn Progress.allows_only_budgets(self) -> Bool {
   @drill == :spend_wisely and @is_trouble_locked()
 }
 
-// Does what this step's button offers.
-pub fn Progress.give_answer(edit self, edit world: World) {
+// In these steps, slowing the database and repairing it are just what she's asked to do.
+fn Progress.is_about_the_database(self) -> Bool {
+  @step().goal is some(:database_slowed | :failure_opened_in_outage | :database_repaired)
+}
+
+// The shop as it would be at this step, if she had only followed the coach.
+fn Progress.fresh_world(self) -> World {
+  var world = opening_world(@drill)
+  for step in drills.steps(@drill)[..@position] {
+    for change in step.answer { world.apply(change) }
+    world.advance(replayed_step_seconds * 1000)
+  }
+
+  world
+}
+
+// Does what this step's button offers, and returns whether it started the incident afresh first.
+// Only undoing her changes wouldn't do, since a storm can outlive the settings that began it.
+pub fn Progress.give_answer(edit self, edit world: World) -> Bool {
+  starts_afresh = @changes == :made and @step().goal is some(:served(_, _))
+  if starts_afresh {
+    world = @fresh_world()
+    @streak = 0
+    @changes = :undone
+  }
+
   for change in @step().answer { world.apply(change) }
+  starts_afresh
+}
+
+fn Progress.go_to(edit self, position: Int) {
+  self = Progress { drill: @drill, position, changes: @changes }
 }
 
 // Moves to the next step if the news meets this one's goal, or back to the first if the outage that
 // it's waiting for isn't coming.
 pub fn Progress.hear(edit self, news: News) {
+  if news is :she_changed(change) {
+    is_asked_for = change is :slowdown(:product_db, _) and @is_about_the_database()
+    if not is_asked_for { @changes = :made }
+  }
+
   goal = @step().goal else return
   is_met = match (goal, news) {
     (:database_slowed, :database_speed(slowdown)) => slowdown >= storm_slowdown
@@ -84,7 +125,7 @@ pub fn Progress.hear(edit self, news: News) {
     }
     (:failure_opened_in_outage, :console_said(said)) => {
       @streak = if said == :well { @streak + 1 } else { 0 }
-      if @streak >= all_clear_seconds { self = Progress(@drill) }
+      if @streak >= all_clear_seconds { @go_to(0) }
       false
     }
     (:served(percent, seconds), :second_ended(served)) => {
@@ -94,5 +135,5 @@ pub fn Progress.hear(edit self, news: News) {
     else => false
   }
 
-  if is_met { self = Progress { drill: @drill, position: @position + 1 } }
+  if is_met { @go_to(@position + 1) }
 }

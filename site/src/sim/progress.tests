@@ -25,7 +25,7 @@ fn play(edit progress: Progress, edit world: World, seconds: Int) {
 }
 
 fn press_button(edit progress: Progress, edit world: World) {
-  progress.give_answer(edit world)
+  _ = progress.give_answer(edit world)
   progress.hear(:database_speed(world.settings.fault(:product_db).slowdown))
 }
 
@@ -105,6 +105,23 @@ test "no incident clears up by itself, and its answer solves it whenever that's 
   for change in progress.step().answer { world.apply(change) }
   play(edit progress, edit world, 25)
   expect progress.step().goal is none and not progress.is_trouble_locked()
+}
+
+test "the coach starts afresh once for her changes, and not for slowing and repairing as it asked" {
+  var progress = Progress(:first_storm), world = opening_world(:first_storm)
+  (change, is_her_own) = each((Change.slowdown(:product_db, 2), false), (Change.traffic(45), true))
+  world.apply(change)
+  tell(edit progress, world, :she_changed(change))
+  play_to_the_repair(edit progress, edit world)
+  expect world.now() == 23_000
+  expect progress.give_answer(edit world) == is_her_own
+  expect not progress.give_answer(edit world)
+  expect (progress.changes == :undone) == is_her_own and world.settings.traffic == 40
+
+  // Either way, there's still a storm for the breakers to end.
+  expect health_of(world) == :outage and progress.position == 3
+  progress.hear(:she_changed(:slowdown(:product_db, 2)))
+  expect progress.changes == :made
 }
 
 test "one bad second, or one with no customers, starts the count again" {

@@ -13,6 +13,7 @@
 .coach > div { flex: 1 1 22rem; }
 .coach h2 { color: var(--tone); font-size: 1rem; }
 .hint { color: var(--symptom); }
+.coach strong { color: var(--foreground); }
 
 .goal { gap: 0.25rem; font-size: 0.8125rem; }
 .goal progress { width: 100%; }

@@ -10,9 +10,9 @@ pub view Coach() {
     <div aria-live="polite">
       <h2>{@step.title}</h2>
       if session.shows_hint and @step.hint is some(hint) {
-        <p class="hint">"Hint: {hint}"</p>
+        <p class="hint">"Hint: {hint}" <FreshStart/></p>
       } else {
-        <p>{@step.text}</p>
+        <p>{@step.text} <FreshStart/></p>
       }
     </div>
     if @step.goal is some(:served(percent, seconds)) {
@@ -23,6 +23,12 @@ pub view Coach() {
     }
     <NextMove step={@step}/>
   </section>
+}
+
+view FreshStart() {
+  if session.progress.changes == :undone {
+    <strong>" The incident was started afresh, which undid your changes."</strong>
+  }
 }
 
 view NextMove(step: Step) {

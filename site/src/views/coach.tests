@@ -190,6 +190,21 @@ test "if she has changed nothing, the clock carries on and the coach speaks of u
   expect is_solved_within_a_minute(tab) and not says_it_started_afresh(tab)
 }
 
+test "a fresh start shows at once, even while paused, and is mentioned until her next change" {
+  tab = open_shop()
+  tab.type("Drill", "3. Hair trigger")
+  tab.type("Timeout", "50")
+  wait(5s)
+  tab.click("Pause")
+  take_the_help(tab)
+  expect text_of(tab, ".clock") == "0:30" and tab.is_visible("Pause")
+  expect tab.texts(css(".culprit")) == ["Checkout timeout"] and tab.count(css(".mark")) == 3
+  expect Set.of(tab.texts(css(".requests tbody td:nth-child(2)"))) == Set.of(["Check out"])
+  expect says_it_started_afresh(tab)
+  tab.click("Back off")
+  expect not says_it_started_afresh(tab)
+}
+
 test "the coach solves the third drill in a storm that would outlive the settings that began it" {
   set_time_limit(120s)
   tab = open_shop()
