@@ -1,4 +1,4 @@
-import test_tabs { css, wait }
+import test_tabs { BrowserTab, css, wait }
 import ../helpers { numbers_in, open_shop, open_storm, text_of }
 
 with test_tabs
@@ -124,4 +124,42 @@ test "after a repair, the console, the map and the trees name the storm, until t
   tab.type("Errors", "5")
   wait(10s)
   expect tab.texts(css(".culprit")) == ["Product DB"] and tab.count(css(".storm")) == 0
+}
+
+fn evidence_in(tab: BrowserTab) -> Text { tab.texts(css(".finding li")).join(" ") }
+
+test "while breakers rest, a broken database's evidence is its errors or the calls that they stop" {
+  set_time_limit(120s)
+  tab = open_shop()
+  tab.type("Drill", "Free play")
+  tab.click("Circuit breaker")
+  tab.type("Rest before trial calls", "10")
+  tab.type("Errors", "100")
+  wait(5s)
+  var stopped_above = 0
+  for _ in 0..60 {
+    wait(1s)
+    said = evidence_in(tab)
+    expect tab.texts(css(".culprit")) == ["Product DB"]
+    expect said.contains("ends in an error") or said.contains(" stop")
+    expect not said.contains("time") and not said.contains(" 0 calls")
+    if said.contains("After its earlier failures, breakers above it stop ") { stopped_above += 1 }
+  }
+
+  expect stopped_above >= 40
+}
+
+test "a breaker that stopped one call in three seconds stops under 1 call a second, and not 0" {
+  set_time_limit(120s)
+  tab = open_shop()
+  tab.type("Drill", "2. A flaky database")
+  tab.click("Circuit breaker")
+  var said = Set<Text>()
+  for _ in 0..60 {
+    wait(1s)
+    for fact in tab.texts(css(".finding li")) { said.add(fact) }
+  }
+
+  expect not said.has("Its breaker stops 0 calls a second.")
+  expect said.has("Its breaker stops under 1 call a second.")
 }
