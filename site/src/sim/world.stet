@@ -100,7 +100,10 @@ pub fn World.list_ended(edit self) -> List<Summary> {
 }
 
 pub fn World.advance(edit self, ms: Int) {
-  for _ in 0..ms { @tick() }
+  for _ in 0..ms {
+    @tick()
+    if @now() % 1000 == 0 { @end_second() }
+  }
 }
 
 fn World.tick(edit self) {
@@ -114,8 +117,6 @@ fn World.tick(edit self) {
   if @now() % holdup_lifetime_ms == 0 {
     for service in Service.all { @review_queue(service) }
   }
-
-  if @now() % 1000 == 0 { @end_second() }
 }
 
 fn World.give_worker(edit self, service: Service) -> CallId? {

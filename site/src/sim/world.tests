@@ -722,7 +722,7 @@ test "a busy shop whose settings change every second never blames a caller for i
 
 // A busy shop in which each service is tuned differently. Its timeouts leave little to spare, so
 // that a storm often outlives its fault.
-fn tightly_tuned_shop(seed: Int, edit rng: Rng) -> World {
+pub fn tightly_tuned_shop(seed: Int, edit rng: Rng) -> World {
   var world = World(seed)
   world.apply(:traffic(Traffic(rng.between(60, 120))))
   for service in Service.all {
@@ -807,7 +807,7 @@ fn audit_breaker(world: World, service: Service, trials: [Call]) {
 }
 
 // Works out a service's measurements since a time afresh, from the calls in the trees.
-fn recount(calls: [Call], service: Service, since: Int, now: Int) -> Counts {
+pub fn recount(calls: [Call], service: Service, since: Int, now: Int) -> Counts {
   var counts = Counts {}
   for call in calls {
     if call.service != service { continue }
@@ -1116,6 +1116,17 @@ fn record_trees(edit world: World, seconds: Int) -> List<Request> {
   }
 
   trees.values()
+}
+
+// Runs a whole second, and brings these trees up to date before the shop can forget any.
+pub fn run_second(edit world: World, edit trees: Map<Int, Request>) {
+  world.advance(999)
+  world.tick()
+  for id, tree in world.requests {
+    if not (trees.get(id)?.is_settled() else false) { trees[id] = tree }
+  }
+
+  world.end_second()
 }
 
 // For each millisecond, whether any of these calls was slowed or went wrong in the 3 s before it.

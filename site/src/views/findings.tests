@@ -1,4 +1,8 @@
+import random
 import ../sim/history { Counts }
+import ../sim/request { Call, Request, Verdict }
+import ../sim/settings { RestSeconds }
+import ../sim/world { random_change, recount, run_second, tightly_tuned_shop }
 
 fn database_evidence(counts: Counts, origin: Origin = :service(:product_db)) -> List<Text> {
   var window = Period { seconds: 3 }
@@ -51,4 +55,142 @@ test "every kind of cause says how many retries its service's budget refuses, if
   (refused, rate) = each((96, "32 retries"), (3, "1 retry"), (1, "under 1 retry"))
   expect database_evidence(Counts { refused }, origin)
     == database_evidence(Counts {}, origin) + ["Its budget refuses {rate} a second."]
+}
+
+// What the trees of calls show of one cause, in the three seconds that its evidence covers.
+data Seen { cause: Origin, counts: Counts, blamed: List<Blamed> }
+
+// A failed call that was blamed on the cause. `lost_ms` is its time that wasn't ordinary work.
+data Blamed { service: Service, verdict: Verdict, ms: Int, lost_ms: Int }
+
+// The work that a call had had done by some time, less any slowdown and any calls that had failed.
+fn ordinary_ms(call: Call, tree: Request, until: Int) -> Int {
+  work = call.work else return 0
+  own = ((until - work.started_at).clamp(0, work.ms) * work.usual_ms).ceil_div(work.ms)
+  children = call.children.map(index => tree.calls[index])
+  own + children.sum(child => if has_failed(child, until) {
+    0
+  } else {
+    ordinary_ms(child, tree, until)
+  })
+}
+
+fn has_failed(call: Call, by_time: Int) -> Bool {
+  call.ending is some(ending) and ending.origin is not none and ending.at <= by_time
+}
+
+fn look_at(cause: Origin, trees: [Request], now: Int) -> Seen {
+  var blamed = List<Blamed>()
+  for tree in trees {
+    for call in tree.calls {
+      ending = call.ending else continue
+      if ending.at <= now - 3000 or ending.origin?.culprit() != cause { continue }
+      ms = ending.at - call.sent_at
+      lost_ms = ms - ordinary_ms(call, tree, ending.at)
+      blamed.push(Blamed { service: call.service, verdict: ending.verdict, ms, lost_ms })
+    }
+  }
+
+  calls = trees.flat_map(tree => tree.calls.filter(call => call.service == cause.place()))
+  Seen { cause, counts: recount(calls, cause.place(), now - 3000, now), blamed }
+}
+
+// Splits a sentence into its words, with # for each figure, and those figures. "Under 1" is -1, and
+// seconds become milliseconds.
+fn read_sentence(sentence: Str) -> (Text, List<Int>) {
+  var shape = List<Text>(), figures = List<Int>()
+  for word in sentence.replace("under 1", "-1").replace(",", "").words() {
+    if word.replace("%", "").to_float() is some(figure) {
+      shape.push("#")
+      figures.push(figure.round().to_int() else panic("it's a number"))
+    } else {
+      shape.push(if word == "call" { "calls" } else { word })
+    }
+  }
+
+  (shape.join(" "), figures)
+}
+
+// Whether a figure is the rate for this many in three seconds.
+fn is_rate(figure: Int, count: Int) -> Bool {
+  if count == 1 { figure == -1 } else { (figure * 3 - count).abs() <= 1 }
+}
+
+fn is_share(figure: Int, part: Int, whole: Int) -> Bool {
+  part > 0 and (figure * whole - part * 100).abs() < whole
+}
+
+// Only a service that makes no calls has its workers free again after its own work.
+fn is_capacity(figure: Int, seen: Seen) -> Bool {
+  service = seen.cause.place()
+  ms = if seen.counts.jobs == 0 { service.work_ms } else { seen.counts.work_ms / seen.counts.jobs }
+  figure == service.workers * 1000 / ms
+}
+
+// A sentence that isn't listed here counts as false.
+fn is_true(sentence: Str, seen: Seen) -> Bool {
+  (shape, figures) = read_sentence(sentence)
+  (service, counts, failed) = (seen.cause.place(), seen.counts, seen.blamed)
+  match shape[..] {
+    "Its own work takes # ms a calls up from # ms"
+      | "Its own work takes # s a calls up from # ms" => sentence.contains(
+        " {words.duration(counts.work_ms / counts.jobs)} "
+      )
+        and counts.work_ms / counts.jobs > figures[1]
+        and figures[1] == service.work_ms
+    "It gets # calls a second and can handle #" => is_rate(figures[0], counts.calls())
+      and is_capacity(figures[1], seen)
+      and shop.callees(service).is_empty()
+    "Of the calls that it gets # are first tries" | "Of the calls that it gets # is a first try" =>
+      is_rate(figures[0], counts.first_tries)
+    "# of its own work ends in an error" => is_share(figures[0], counts.errors, counts.jobs)
+    "# of its calls come from retries" => is_share(figures[0], counts.retries, counts.calls())
+    "Its breaker stops # calls a second" => is_rate(figures[0], counts.blocked)
+    "Its budget refuses # retries a second" | "Its budget refuses # retry a second" =>
+      is_rate(figures[0], counts.refused)
+    "The calls that failed lost most of their time to it" => failed.sum(call => call.lost_ms) * 2
+        > failed.sum(call => call.ms)
+      and failed.all(call => call.verdict != :blocked)
+    else => false
+  }
+}
+
+fn audit_evidence(facts: [Text], seen: Seen) {
+  expect not facts.is_empty()
+  said = facts.join(" ") + " "
+  for sentence in said.split_text(". ") {
+    if not sentence.is_empty() {
+      expect (sentence, is_true(sentence, seen)) == (sentence, true)
+    }
+  }
+
+  // Calls that breakers stopped are never passed over.
+  for call in seen.blamed.filter(call => call.verdict == :blocked) {
+    expect said.contains(
+      if call.service == seen.cause.place() { "Its breaker" } else { "above it" }
+    )
+  }
+}
+
+test "each sentence of the evidence is true of the calls in its three seconds, whatever is changed" {
+  set_time_limit(120s)
+  seed = each(0..36)
+  var rng = random.new(seed), trees = Map<Int, Request>()
+  var world = tightly_tuned_shop(seed, edit rng)
+  world.apply(:policy(:everywhere, :rest(RestSeconds(rng.between(1, 10)))))
+  world.apply(:policy(:only(Service.all[rng.below(12)]), :budget(10)))
+  world.apply(:checkouts_first(rng.chance(0.3)))
+  if seed % 3 == 0 { world.apply(:policy(:everywhere, :breaker(true))) }
+  for second in 0..40 {
+    if second % 2 == 0 { world.apply(random_change(Service.all[seed / 3], edit rng)) }
+    run_second(edit world, edit trees)
+    if second < 2 { continue }
+    (now, window) = (world.now(), world.history.window())
+    recent = trees.values()
+      .filter(tree => tree.calls.any(call => (call.finished_at else now) > now - 3000))
+    for cause in diagnosis.causes(window.failures) {
+      if cause is :timeout(_) { continue }
+      audit_evidence(evidence(cause, window), look_at(cause, recent, now))
+    }
+  }
 }
