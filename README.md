@@ -192,6 +192,11 @@ figures, lists and drawings back.
 - A stopped call is blamed where the service's latest failure began, until a trial shows otherwise.
   So a repaired service, or a storm that's over, may stay named until the rest of each breaker on the
   way has ended.
+- A cause's evidence gives the calls that its own breaker stopped, and those that breakers above it
+  stopped and that are blamed on it. If nothing else is out of line, it gives the share of their time
+  that timed-out calls lost to it, and the calls that were turned away by queues that it held up.
+- What a service "can handle" goes by its own work. So for one that waits on others, it's "at most".
+- A rate that isn't zero but rounds to it reads "under 1", in the console and on the map.
 - The totals stop at the last whole second, as the charts do.
 - A timeout is named as the cause, in place of a service, if it's shorter than an average healthy
   call, or if two thirds of it went on ordinary work.

@@ -129,6 +129,7 @@ test "at 1280×720, there's room for two causes that each have every kind of evi
   wait(5s)
   tab.click("Circuit breaker")
   expect becomes_true(10s, () => tab.count(css(".finding li")) == 12)
+  expect tab.texts(css(".finding li")).count(fact => fact.contains("breakers above it")) == 2
   expect_all_in_view(tab)
 }
 

@@ -2,6 +2,7 @@
 // something it calls is never named as the cause.
 //
 // It sees only the calls that failed, and never the faults that were switched on.
+import ./request { Verdict }
 import ./shop { Service }
 import ./slowness { Slowness }
 
@@ -34,8 +35,16 @@ pub spec fn Origin.may_hold_up(self, service: Service) -> Bool {
   @culprit() == :service(service) or self == :storm(service) or @is_below(service)
 }
 
-// A call to `service` that failed.
-pub data Failure { service: Service, origin: Origin }
+// A call to `service` that failed. It has a wait if it timed out.
+pub data Failure {
+  service: Service,
+  origin: Origin,
+  verdict: Verdict = :failed,
+  wait: Wait? = none,
+}
+
+// How long a caller waited, and what that time was lost to. The rest went on ordinary work.
+pub data Wait { ms: Int, lost: Tally }
 
 pub type Standing = healthy | symptom | cause
 
@@ -57,7 +66,9 @@ fn count_from(culprit: Origin, failures: [Failure]) -> Int {
 // if the call that fails is further up, since a slow call can still end well for its own caller.
 fn only_passes_failures_on(service: Service, failures: [Failure]) -> Bool {
   failures.any(failure => failure.service == service)
-    and not failures.has(Failure { service, origin: :service(service) })
+    and not failures.any(
+      failure => failure.service == service and failure.origin == :service(service)
+    )
     and not failures.any(failure => failure.origin is :slowness(slow) and slow.service == service)
 }
 
@@ -187,7 +198,7 @@ pub fn Tally.add(edit self, origin: Origin, amount: Int) {
 
 pub fn Tally.total(self) -> Int { @shares.sum(share => share.1) }
 
-fn Tally.owed_to(self, culprit: Origin) -> Int {
+pub fn Tally.owed_to(self, culprit: Origin) -> Int {
   @shares.sum(share => if share.0.culprit() == culprit { share.1 } else { 0 })
 }
 

@@ -1,6 +1,6 @@
 // A customer request, and the tree of calls that it spawns.
 import ./breaker { Pass }
-import ./diagnosis { Origin, Tally }
+import ./diagnosis { Origin, Tally, Wait }
 import ./ledger { Outcome }
 import ./shop { Journey, Service }
 import ./slowness { Slowness }
@@ -222,14 +222,16 @@ pub fn Request.abandon(edit self, index: Int, now: Int) {
 pub fn Request.origin_of_timeout(self, index: Int, now: Int) -> Origin {
   claim @calls[index].may_blame(result, :timed_out)
 
-  call = @calls[index]
-  waited = now - call.sent_at
-  if waited < shop.usual_total_ms(call.service, @journey) { return :timeout(call.service) }
+  (service, wait) = (@calls[index].service, @wait_for(index, now))
+  if wait.ms < shop.usual_total_ms(service, @journey) { return :timeout(service) }
+  if wait.lost.total() * 3 > wait.ms and wait.lost.leader() is some(origin) { return origin }
+  :timeout(service)
+}
 
+pub fn Request.wait_for(self, index: Int, now: Int) -> Wait {
   var lost = Tally()
   @add_lost_time(index, now, edit lost)
-  if lost.total() * 3 > waited and lost.leader() is some(origin) { return origin }
-  :timeout(call.service)
+  Wait { ms: now - @calls[index].sent_at, lost }
 }
 
 // Whether a call's worker could have lost time to this origin.

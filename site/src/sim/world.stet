@@ -6,7 +6,7 @@
 // needs.
 import random { Rng }
 import ./departures { Departure }
-import ./diagnosis { Failure, Origin, Tally }
+import ./diagnosis { Failure, Origin, Tally, Wait }
 import ./history { History }
 import ./ledger { Ledger, Outcome }
 import ./request { Call, Ending, Request, Summary, Verdict, Work, root }
@@ -429,16 +429,32 @@ fn World.count_ending(edit self, id: CallId, ending: Ending) {
   proved require @is_fair(id, ending.verdict, ending.origin)
   claim @history.current.failures
     == old @history.current.failures + match ending.origin {
-      some(origin) => [Failure { service: @call(id).service, origin }]
+      some(origin) => [
+        Failure {
+          service: @call(id).service,
+          origin,
+          verdict: ending.verdict,
+          wait: (old self).wait_if_timed_out(id, ending),
+        },
+      ]
       none => []
     }
 
   service = @call(id).service
+  wait = @wait_if_timed_out(id, ending)
   if ending.verdict == :succeeded { @history.current.counts(service).succeeded += 1 }
   if ending.origin is some(origin) {
     @history.current.counts(service).failed += 1
-    @history.current.failures.push(Failure { service, origin })
+    @history.current.failures.push(Failure { service, origin, verdict: ending.verdict, wait })
     @latest_origins[service] = origin
+  }
+}
+
+fn World.wait_if_timed_out(self, id: CallId, ending: Ending) -> Wait? {
+  if ending.verdict == :timed_out {
+    @requests[id.request].wait_for(id.index, ending.at)
+  } else {
+    none
   }
 }
 

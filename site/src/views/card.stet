@@ -40,7 +40,7 @@ pub view Card(service: Service) {
     if @counts.amplification() is some(factor) and factor >= 1.05 {
       <text class="amplification" x="148" y="23">{words.times(factor)}</text>
     }
-    <text class="rate" x="12" y="41">"{session.report.window.per_second(@counts.calls())}/s"</text>
+    <text class="rate" x="12" y="41">"{words.rate(@counts.calls(), session.report.window)}/s"</text>
     if @counts.failed > 0 {
       <text class="failing" x="148" y="41">
         "{words.percent(@counts.failed_percent())} failing"

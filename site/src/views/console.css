@@ -1,8 +1,8 @@
 /* Its height is fixed, so that what's below doesn't move as the findings come and go.
    It has room for two causes that each have every kind of evidence. */
-.console { display: flex; flex-direction: column; gap: 0.375rem; height: 20.5rem; padding-block: 0.5rem; overflow-y: auto; scrollbar-width: thin; }
+.console { display: flex; flex-direction: column; gap: 0.375rem; height: 21.5rem; padding-block: 0.5rem; overflow-y: auto; scrollbar-width: thin; }
 header { display: flex; align-items: center; justify-content: space-between; gap: 0.5rem; }
-ul { margin: 0; padding: 0; list-style: none; font-size: 0.8125rem; line-height: 1.25; }
+ul { margin: 0; padding: 0; list-style: none; font-size: 0.8125rem; line-height: 1.2; }
 li { margin: 0; text-wrap: pretty; }
 h3 { color: var(--symptom); font-size: 0.6875rem; letter-spacing: 0.08em; text-transform: uppercase; }
 

@@ -154,12 +154,12 @@ test "a breaker that stopped one call in three seconds stops under 1 call a seco
   tab = open_shop()
   tab.type("Drill", "2. A flaky database")
   tab.click("Circuit breaker")
-  var said = Set<Text>()
+  var said = ""
   for _ in 0..60 {
     wait(1s)
-    for fact in tab.texts(css(".finding li")) { said.add(fact) }
+    said.add(evidence_in(tab))
   }
 
-  expect not said.has("Its breaker stops 0 calls a second.")
-  expect said.has("Its breaker stops under 1 call a second.")
+  expect not said.contains("stops 0 calls") and not said.contains("stop 0")
+  expect said.contains("Its breaker stops under 1 call a second.")
 }

@@ -1,28 +1,39 @@
-// The console's sentences. Like the diagnosis, they come from measurements alone.
-import ../sim/diagnosis { Origin }
+// The console's sentences. Like the diagnosis, they come from measurements alone, and each is true
+// of the seconds that the window covers.
+import ../sim/diagnosis { Failure, Origin }
 import ../sim/history { Counts, Period }
 import ../sim/shop { Service }
 import ./words
 
 // Why something has been named as a cause.
 pub fn evidence(origin: Origin, window: Period) -> List<Text> {
-  facts: List<Text> = match origin {
+  (cause, service) = (origin.culprit(), origin.place())
+  blamed = window.failures.filter(failure => failure.origin.culprit() == cause)
+  var facts: List<Text> = match origin {
     :timeout(_) => [
       "Callers give up although most of the time goes on ordinary work. The timeout is too short.",
     ]
-    :service(_) | :slowness(_) => evidence_against(origin.place(), window)
-    :storm(service) => evidence_of_storm(service, window)
+    :service(_) | :slowness(_) => evidence_against(service, window)
+    :storm(_) => evidence_of_storm(service, window)
   }
 
-  facts + refused_retries(origin.place(), window)
+  facts += stopped_calls(service, blamed, window)
+
+  // A failure begins as an error, a stopped call, a timeout or a full queue, and the first two
+  // would have been mentioned by now. So every cause has some evidence.
+  if facts.is_empty() {
+    facts = lost_time(cause, blamed) + turned_away(blamed, window)
+  }
+
+  facts + refused_retries(service, window)
 }
+
+fn calls(count: Int, window: Period) -> Text { words.rate_of(count, window, "call", "calls") }
 
 fn refused_retries(service: Service, window: Period) -> List<Text> {
   refused = window.counts(service).refused
   if refused == 0 { return [] }
-  rate = window.per_second(refused)
-  retries = if rate == 0 { "under 1 retry" } else { rate.with_noun("retry", "retries") }
-  ["Its budget refuses {retries} a second."]
+  ["Its budget refuses {words.rate_of(refused, window, "retry", "retries")} a second."]
 }
 
 // How many calls a second a service can handle, at its usual pace if it has done no work lately.
@@ -31,21 +42,48 @@ fn capacity(service: Service, counts: Counts) -> Int {
   service.workers * 1000 / work_ms
 }
 
-fn evidence_of_storm(service: Service, window: Period) -> List<Text> {
+// Capacity leaves out the time that a worker waits on its own calls, so with those it's a ceiling.
+fn load(service: Service, window: Period) -> Text {
   counts = window.counts(service)
-  calls = window.per_second(counts.calls()).with_noun("call", "calls")
-  first_tries = window.per_second(counts.first_tries).with_noun("is a first try", "are first tries")
-  facts: List<Text> = [
-    "It gets {calls} a second, and can handle {capacity(service, counts).with_commas()}.",
-    "Of the calls that it gets, {first_tries}.",
-  ]
-  facts + stopped_calls(service, window)
+  bound = if shop.callees(service).is_empty() { "" } else { "at most " }
+  most = capacity(service, counts).with_commas()
+  "It gets {calls(counts.calls(), window)} a second, and can handle {bound}{most}."
 }
 
-fn stopped_calls(service: Service, window: Period) -> List<Text> {
-  blocked = window.counts(service).blocked
-  if blocked == 0 { return [] }
-  ["Its breaker stops {window.per_second(blocked).with_noun("call", "calls")} a second."]
+fn evidence_of_storm(service: Service, window: Period) -> List<Text> {
+  count = window.counts(service).first_tries
+  first_tries = words.rate_of(count, window, "is a first try", "are first tries")
+  [load(service, window), "Of the calls that it gets, {first_tries}."]
+}
+
+// These are one fact, to save a line in the console.
+fn stopped_calls(service: Service, blamed: [Failure], window: Period) -> List<Text> {
+  here = window.counts(service).blocked
+  above = blamed.count(failure => failure.verdict == :blocked and failure.service != service)
+  own = "Its breaker stops {calls(here, window)} a second."
+  match (here > 0, above > 0) {
+    (false, false) => []
+    (true, false) => [own]
+    (false, true) => [
+      "After its earlier failures, breakers above it stop {calls(above, window)} a second.",
+    ]
+    (true, true) => [
+      "{own} After its earlier failures, breakers above it stop {words.rate(above, window)}.",
+    ]
+  }
+}
+
+fn lost_time(cause: Origin, blamed: [Failure]) -> List<Text> {
+  waits = blamed.filter_map(failure => failure.wait)
+  lost_ms = waits.sum(wait => wait.lost.owed_to(cause))
+  share = history.percent(lost_ms, waits.sum(wait => wait.ms)) else return []
+  ["Callers give up after losing {share}% of the time to it."]
+}
+
+fn turned_away(blamed: [Failure], window: Period) -> List<Text> {
+  count = blamed.count(failure => failure.verdict is :rejected | :gave_way)
+  if count == 0 { return [] }
+  ["Queues that it holds up turn away {calls(count, window)} a second."]
 }
 
 fn evidence_against(service: Service, window: Period) -> List<Text> {
@@ -59,9 +97,8 @@ fn evidence_against(service: Service, window: Period) -> List<Text> {
       )
     }
 
-    (load, most) = (window.per_second(counts.calls()), capacity(service, counts))
-    if load > most {
-      facts.push("It gets {load} calls a second, and can handle {most}.")
+    if window.per_second(counts.calls()) > capacity(service, counts) {
+      facts.push(load(service, window))
     }
   }
 
@@ -75,11 +112,6 @@ fn evidence_against(service: Service, window: Period) -> List<Text> {
     facts.push(
       "{words.percent(history.percent(counts.retries, counts.calls()))} of its calls come from retries."
     )
-  }
-
-  facts += stopped_calls(service, window)
-  if facts.is_empty() {
-    facts.push("The calls that failed lost most of their time to it.")
   }
 
   facts

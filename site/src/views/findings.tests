@@ -1,4 +1,5 @@
 import random
+import ../sim/diagnosis { Tally, Wait, slowness_of }
 import ../sim/history { Counts }
 import ../sim/request { Call, Request, Verdict }
 import ../sim/settings { RestSeconds }
@@ -55,6 +56,59 @@ test "every kind of cause says how many retries its service's budget refuses, if
   (refused, rate) = each((96, "32 retries"), (3, "1 retry"), (1, "under 1 retry"))
   expect database_evidence(Counts { refused }, origin)
     == database_evidence(Counts {}, origin) + ["Its budget refuses {rate} a second."]
+}
+
+fn evidence_from(failures: List<Failure>, cause: Origin, counts: Counts = Counts {}) -> List<Text> {
+  var window = Period { seconds: 3, failures }
+  window.counts(cause.place()) = counts
+  evidence(cause, window)
+}
+
+fn failing(count: Size, service: Service, verdict: Verdict, origin: Origin) -> List<Failure> {
+  List.filled(count, Failure { service, origin, verdict })
+}
+
+fn timed_out(service: Service, origin: Origin, ms: Int, losses: [(Origin, Int)]) -> Failure {
+  var lost = Tally()
+  for (owner, lost_ms) in losses { lost.add(owner, lost_ms) }
+  Failure { service, origin, verdict: :timed_out, wait: Wait { ms, lost } }
+}
+
+const database = Origin.service(:product_db)
+
+test "the calls that breakers above a cause stop are counted only if they're blamed on it" {
+  failures = failing(60, :search, :blocked, database)
+    + failing(30, :catalog, :blocked, slowness_of(:product_db))
+    + failing(12, :search, :failed, database)
+    + failing(9, :storefront, :blocked, :service(:storefront))
+  expect evidence_from(failures, database)
+    == ["After its earlier failures, breakers above it stop 30 calls a second."]
+  expect evidence_from(failures + failing(1, :product_db, :blocked, database), database, Counts {
+    blocked: 1,
+  })
+    == [
+      "Its breaker stops under 1 call a second. After its earlier failures, breakers above it stop 30.",
+    ]
+}
+
+test "with nothing else out of line, the evidence is the time that was lost and the full queues" {
+  failures: List<Failure> = [
+    timed_out(:catalog, database, 100, [(database, 30), (:service(:catalog), 10)]),
+    timed_out(:search, database, 300, [(database, 150)]),
+    timed_out(:cart, :service(:cart), 500, [(:service(:cart), 500)]),
+  ]
+  refused = failing(4, :gateway, :rejected, database) + failing(2, :gateway, :gave_way, database)
+  expect evidence_from(failures + refused, database) == [
+    "Callers give up after losing 45% of the time to it.",
+    "Queues that it holds up turn away 2 calls a second.",
+  ]
+}
+
+test "a storm's lone call isn't rounded away, and a caller's capacity is only a ceiling" {
+  expect evidence_from([], :storm(:payments), Counts { first_tries: 1 }) == [
+    "It gets under 1 call a second, and can handle at most 266.",
+    "Of the calls that it gets, under 1 is a first try.",
+  ]
 }
 
 // What the trees of calls show of one cause, in the three seconds that its evidence covers.
@@ -120,7 +174,11 @@ fn is_share(figure: Int, part: Int, whole: Int) -> Bool {
   part > 0 and (figure * whole - part * 100).abs() < whole
 }
 
-// Only a service that makes no calls has its workers free again after its own work.
+// The trees don't keep whose fault a wait was at the time, so this only sets a limit.
+fn could_have_lost(percent: Int, calls: [Blamed]) -> Bool {
+  percent > 0 and (percent - 1) * calls.sum(call => call.ms) < 100 * calls.sum(call => call.lost_ms)
+}
+
 fn is_capacity(figure: Int, seen: Seen) -> Bool {
   service = seen.cause.place()
   ms = if seen.counts.jobs == 0 { service.work_ms } else { seen.counts.work_ms / seen.counts.jobs }
@@ -141,6 +199,8 @@ fn is_true(sentence: Str, seen: Seen) -> Bool {
     "It gets # calls a second and can handle #" => is_rate(figures[0], counts.calls())
       and is_capacity(figures[1], seen)
       and shop.callees(service).is_empty()
+    "It gets # calls a second and can handle at most #" =>
+      is_rate(figures[0], counts.calls()) and is_capacity(figures[1], seen)
     "Of the calls that it gets # are first tries" | "Of the calls that it gets # is a first try" =>
       is_rate(figures[0], counts.first_tries)
     "# of its own work ends in an error" => is_share(figures[0], counts.errors, counts.jobs)
@@ -148,9 +208,15 @@ fn is_true(sentence: Str, seen: Seen) -> Bool {
     "Its breaker stops # calls a second" => is_rate(figures[0], counts.blocked)
     "Its budget refuses # retries a second" | "Its budget refuses # retry a second" =>
       is_rate(figures[0], counts.refused)
-    "The calls that failed lost most of their time to it" => failed.sum(call => call.lost_ms) * 2
-        > failed.sum(call => call.ms)
-      and failed.all(call => call.verdict != :blocked)
+    "After its earlier failures breakers above it stop # calls a second"
+      | "After its earlier failures breakers above it stop #" => is_rate(
+        figures[0],
+        failed.count(call => call.verdict == :blocked and call.service != service),
+      )
+    "Queues that it holds up turn away # calls a second" =>
+      is_rate(figures[0], failed.count(call => call.verdict is :rejected | :gave_way))
+    "Callers give up after losing # of the time to it" =>
+      could_have_lost(figures[0], failed.filter(call => call.verdict == :timed_out))
     else => false
   }
 }

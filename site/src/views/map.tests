@@ -1,5 +1,5 @@
 import test_tabs { BrowserTab, becomes_true, wait }
-import ../helpers { attribute_of, leading_number, open_shop }
+import ../helpers { attribute_of, leading_number, open_shop, text_of }
 
 with test_tabs
 
@@ -31,4 +31,10 @@ test "a service whose workers are waiting shows them as busy, with an empty queu
   // Most of the gateway's 24 calls are at the storefront, where 80 workers fill a gauge 88 wide.
   expect 18 <= leading_number(attribute_of(tab, "#service-storefront .busy", "width")) <= 26
   expect attribute_of(tab, "#service-storefront .queued", "width") == "0"
+}
+
+test "a service that got one call in three seconds has a rate of under 1, and not 0" {
+  tab = open_shop()
+  tab.type("Customers", "5")
+  expect becomes_true(30s, () => text_of(tab, "#service-payments .rate") == "under 1/s")
 }

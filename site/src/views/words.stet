@@ -1,6 +1,7 @@
 // How the page writes its figures.
 import ../sim/budget { Share, retry_cost }
 import ../sim/diagnosis { Origin }
+import ../sim/history { Period }
 import ../sim/settings { Fault }
 
 pub fn clock(seconds: Int) -> Text { "{seconds / 60}:{(seconds % 60).zero_pad(2)}" }
@@ -12,6 +13,16 @@ pub fn percent(share: Int?) -> Text {
 pub fn times(factor: F64?) -> Text {
   known = factor else return "–"
   "{known.to_fixed(if known < 9.95 { 1 } else { 0 })}×"
+}
+
+// How many there are a second. Only none at all is 0.
+pub fn rate(count: Int, period: Period) -> Text {
+  rounded = period.per_second(count)
+  if rounded == 0 and count > 0 { "under 1" } else { rounded.with_commas() }
+}
+
+pub fn rate_of(count: Int, period: Period, one: Str, many: Str) -> Text {
+  "{rate(count, period)} {if count > 0 and period.per_second(count) <= 1 { one } else { many }}"
 }
 
 pub fn duration(ms: Int) -> Text {
@@ -48,3 +59,6 @@ expect times(1.0) == "1.0×" and times(26.7) == "27×"
 expect fault(Fault { slowdown: 5, error_percent: 30 }) == "5× slower, 30% errors"
 expect duration(999) == "999 ms" and duration(3000) == "3 s" and duration(1504) == "1.50 s"
 expect retries_left(1000) == "10 left" and retries_left(90) == "0.9 left"
+
+expect [0, 1, 2, 5].map(count => rate_of(count, Period { seconds: 3 }, "call", "calls"))
+  == ["0 calls", "under 1 call", "1 call", "2 calls"]
