@@ -1,5 +1,5 @@
 import test_tabs { BrowserTab, css, wait }
-import ../helpers { numbers_in, open_shop, open_storm, text_of }
+import ../helpers { leading_number, number_in, numbers_in, open_shop, open_storm, text_of }
 
 with test_tabs
 
@@ -162,4 +162,54 @@ test "a breaker that stopped one call in three seconds stops under 1 call a seco
 
   expect not said.contains("stops 0 calls") and not said.contains("stop 0")
   expect said.contains("Its breaker stops under 1 call a second.")
+}
+
+// How long the evidence says that Checkout's own work takes, if it says so.
+fn checkouts_work_ms(tab: BrowserTab) -> Int? {
+  facts = tab.texts(css(".finding li"))
+  fact = try facts.first_where(fact => fact.ends_with(" ms a call, up from 15 ms."))
+  leading_number(try fact.strip_prefix("Its own work takes "))
+}
+
+test "a timeout that hides a slow service gives its slowed work, and doesn't call that ordinary" {
+  set_time_limit(120s)
+  tab = open_shop()
+  tab.type("Drill", "Free play")
+  tab.type("Service", "Checkout")
+  tab.click("Only Checkout")
+  tab.type("Timeout", "150")
+  wait(10s)
+  expect tab.texts(css(".culprit")) == ["Checkout timeout"]
+  expect evidence_in(tab)
+    == "Callers give up although most of the time goes on ordinary work. The timeout is too short."
+
+  tab.type("Slowdown", "20")
+  wait(10s)
+  expect tab.texts(css(".culprit")) == ["Checkout timeout"]
+  expect not evidence_in(tab).contains("ordinary work")
+  expect checkouts_work_ms(tab) is some(270..=330)
+}
+
+test "behind a breaker, a timeout's evidence gives the slowed work whenever there has been any" {
+  set_time_limit(120s)
+  tab = open_shop()
+  tab.type("Drill", "Free play")
+  tab.click("Circuit breaker")
+  tab.type("Timeout", "200")
+  wait(10s)
+  expect number_in(tab, ".checkouts") >= 90
+  tab.type("Service", "Checkout")
+  tab.type("Slowdown", "4")
+  wait(10s)
+  var figures = List<Int>()
+  for _ in 0..30 {
+    wait(1s)
+    expect tab.texts(css(".culprit")) == ["Checkout timeout"]
+    ms = checkouts_work_ms(tab)
+    if text_of(tab, "#service-checkout .rate") is not "0/s" | "under 1/s" { expect ms is not none }
+    if ms is some(figure) { figures.push(figure) }
+  }
+
+  // It may be the time of a single trial, and one piece of work varies by half.
+  expect figures.all(ms => 28 <= ms <= 88) and 50 <= figures.sum() / figures.size <= 70
 }
