@@ -112,7 +112,7 @@ test "a storm's lone call isn't rounded away, and a caller's capacity is only a 
 }
 
 // What the trees of calls show of one cause, in the three seconds that its evidence covers.
-data Seen { cause: Origin, counts: Counts, blamed: List<Blamed> }
+data Seen { cause: Origin, counts: Counts, slowed_jobs: Int, blamed: List<Blamed> }
 
 // A failed call that was blamed on the cause. `lost_ms` is its time that wasn't ordinary work.
 data Blamed { service: Service, verdict: Verdict, ms: Int, lost_ms: Int }
@@ -146,7 +146,8 @@ fn look_at(cause: Origin, trees: [Request], now: Int) -> Seen {
   }
 
   calls = trees.flat_map(tree => tree.calls.filter(call => call.service == cause.place()))
-  Seen { cause, counts: recount(calls, cause.place(), now - 3000, now), blamed }
+  slowed_jobs = recount(calls.filter(call => call.is_slowed()), cause.place(), now - 3000, now).jobs
+  Seen { cause, counts: recount(calls, cause.place(), now - 3000, now), slowed_jobs, blamed }
 }
 
 // Splits a sentence into its words, with # for each figure, and those figures. "Under 1" is -1, and
@@ -189,6 +190,8 @@ fn is_capacity(figure: Int, seen: Seen) -> Bool {
 fn is_true(sentence: Str, seen: Seen) -> Bool {
   (shape, figures) = read_sentence(sentence)
   (service, counts, failed) = (seen.cause.place(), seen.counts, seen.blamed)
+  given_up = failed.filter(call => call.verdict == :timed_out and call.service == service)
+  healthy_ms = shop.usual_total_ms(service, :buy)
   match shape[..] {
     "Its own work takes # ms a calls up from # ms"
       | "Its own work takes # s a calls up from # ms" => sentence.contains(
@@ -217,6 +220,10 @@ fn is_true(sentence: Str, seen: Seen) -> Bool {
       is_rate(figures[0], failed.count(call => call.verdict is :rejected | :gave_way))
     "Callers give up after losing # of the time to it" =>
       could_have_lost(figures[0], failed.filter(call => call.verdict == :timed_out))
+    "Callers give up although most of the time goes on ordinary work" =>
+      given_up.sum(call => call.lost_ms) * 2 < given_up.sum(call => call.ms)
+    "The timeout is too short" =>
+      given_up.any(call => call.ms < healthy_ms or call.lost_ms * 2 < call.ms)
     else => false
   }
 }
@@ -224,17 +231,20 @@ fn is_true(sentence: Str, seen: Seen) -> Bool {
 fn audit_evidence(facts: [Text], seen: Seen) {
   expect not facts.is_empty()
   said = facts.join(" ") + " "
-  for sentence in said.split_text(". ") {
-    if not sentence.is_empty() {
-      expect (sentence, is_true(sentence, seen)) == (sentence, true)
-    }
-  }
+  sentences = said.split_text(". ").list().filter(sentence => not sentence.is_empty())
+  expect sentences.filter(sentence => not is_true(sentence, seen)) == []
 
   // Calls that breakers stopped are never passed over.
   for call in seen.blamed.filter(call => call.verdict == :blocked) {
     expect said.contains(
       if call.service == seen.cause.place() { "Its breaker" } else { "above it" }
     )
+  }
+
+  // Nor is work that was all slowed, and took longer for it. A storm isn't its service's fault.
+  (jobs, usual_ms) = (seen.counts.jobs, seen.cause.place().work_ms)
+  if seen.cause is not :storm(_) and 0 < jobs == seen.slowed_jobs {
+    expect said.contains("Its own work takes") == (seen.counts.work_ms / jobs > usual_ms)
   }
 }
 
@@ -255,7 +265,6 @@ test "each sentence of the evidence is true of the calls in its three seconds, w
     recent = trees.values()
       .filter(tree => tree.calls.any(call => (call.finished_at else now) > now - 3000))
     for cause in diagnosis.causes(window.failures) {
-      if cause is :timeout(_) { continue }
       audit_evidence(evidence(cause, window), look_at(cause, recent, now))
     }
   }
