@@ -196,6 +196,10 @@ pub fn Tally.add(edit self, origin: Origin, amount: Int) {
   }
 }
 
+pub fn Tally.add_all(edit self, other: Tally) {
+  for (origin, amount) in other.shares { @add(origin, amount) }
+}
+
 pub fn Tally.total(self) -> Int { @shares.sum(share => share.1) }
 
 pub fn Tally.owed_to(self, culprit: Origin) -> Int {

@@ -361,7 +361,7 @@ fn World.finish_work(edit self, id: CallId) {
     Station.note_fault(until: (old self).now()) called
   }
 
-  (service, is_wasted) = (@call(id).service, @call(id).is_wasted())
+  (service, is_wasted, is_slowed) = (@call(id).service, @call(id).is_wasted(), @call(id).is_slowed())
   ms = @call(id).work?.ms else panic("work is finished only after it has started")
   is_error = @rng.below(100) < @settings.fault(service).error_percent
   if is_error {
@@ -373,6 +373,7 @@ fn World.finish_work(edit self, id: CallId) {
   counts.jobs += 1
   counts.work_ms += ms
   if is_wasted { counts.wasted_ms += ms }
+  if is_slowed { counts.slowed += 1 }
   if is_error { counts.errors += 1 }
 
   if is_error { @finish(id, :failed, :service(service)) } else { @take_step(id) }

@@ -1,6 +1,6 @@
 // The console's sentences. Like the diagnosis, they come from measurements alone, and each is true
 // of the seconds that the window covers.
-import ../sim/diagnosis { Failure, Origin }
+import ../sim/diagnosis { Failure, Origin, Tally, Wait }
 import ../sim/history { Counts, Period }
 import ../sim/shop { Service }
 import ./words
@@ -10,9 +10,7 @@ pub fn evidence(origin: Origin, window: Period) -> List<Text> {
   (cause, service) = (origin.culprit(), origin.place())
   blamed = window.failures.filter(failure => failure.origin.culprit() == cause)
   var facts: List<Text> = match origin {
-    :timeout(_) => [
-      "Callers give up although most of the time goes on ordinary work. The timeout is too short.",
-    ]
+    :timeout(_) => slow_work(service, window) + short_timeout(service, blamed)
     :service(_) | :slowness(_) => evidence_against(service, window)
     :storm(_) => evidence_of_storm(service, window)
   }
@@ -22,7 +20,8 @@ pub fn evidence(origin: Origin, window: Period) -> List<Text> {
   // A failure begins as an error, a stopped call, a timeout or a full queue, and the first two
   // would have been mentioned by now. So every cause has some evidence.
   if facts.is_empty() {
-    facts = lost_time(cause, blamed) + turned_away(blamed, window)
+    facts =
+      lost_time(cause, blamed.filter_map(failure => failure.wait)) + turned_away(blamed, window)
   }
 
   facts + refused_retries(service, window)
@@ -73,11 +72,27 @@ fn stopped_calls(service: Service, blamed: [Failure], window: Period) -> List<Te
   }
 }
 
-fn lost_time(cause: Origin, blamed: [Failure]) -> List<Text> {
-  waits = blamed.filter_map(failure => failure.wait)
-  lost_ms = waits.sum(wait => wait.lost.owed_to(cause))
+fn lost_time(culprit: Origin, waits: [Wait]) -> List<Text> {
+  lost_ms = waits.sum(wait => wait.lost.owed_to(culprit))
   share = history.percent(lost_ms, waits.sum(wait => wait.ms)) else return []
-  ["Callers give up after losing {share}% of the time to it."]
+  ["Callers give up after losing {share}% of the time to {words.origin(culprit)}."]
+}
+
+// A timeout is blamed if two thirds of it went on ordinary work, or if it's too short for a healthy
+// call. So if most of the time was lost, it's the second.
+fn short_timeout(service: Service, blamed: [Failure]) -> List<Text> {
+  waits = blamed.filter(failure => failure.service == service).filter_map(failure => failure.wait)
+  if waits.is_empty() { return [] }
+  if waits.sum(wait => wait.lost.total()) * 2 < waits.sum(wait => wait.ms) {
+    return [
+      "Callers give up although most of the time goes on ordinary work. The timeout is too short.",
+    ]
+  }
+
+  var lost = Tally()
+  for wait in waits { lost.add_all(wait.lost) }
+  worst = lost.leader() else panic("most of the time was lost")
+  ["The timeout is too short even for a healthy call."] + lost_time(worst.culprit(), waits)
 }
 
 fn turned_away(blamed: [Failure], window: Period) -> List<Text> {
@@ -86,20 +101,21 @@ fn turned_away(blamed: [Failure], window: Period) -> List<Text> {
   ["Queues that it holds up turn away {calls(count, window)} a second."]
 }
 
+// Healthy work varies by half, so a smaller rise counts only if all of the work was slowed.
+fn slow_work(service: Service, window: Period) -> List<Text> {
+  counts = window.counts(service)
+  if counts.jobs == 0 { return [] }
+  work_ms = counts.work_ms / counts.jobs
+  usual_limit = if counts.slowed == counts.jobs { service.work_ms } else { service.work_ms * 3 / 2 }
+  if work_ms <= usual_limit { return [] }
+  ["Its own work takes {words.duration(work_ms)} a call, up from {service.work_ms} ms."]
+}
+
 fn evidence_against(service: Service, window: Period) -> List<Text> {
   counts = window.counts(service)
-  var facts = List<Text>()
-  if counts.jobs > 0 {
-    work_ms = counts.work_ms / counts.jobs
-    if work_ms > service.work_ms * 3 / 2 {
-      facts.push(
-        "Its own work takes {words.duration(work_ms)} a call, up from {service.work_ms} ms."
-      )
-    }
-
-    if window.per_second(counts.calls()) > capacity(service, counts) {
-      facts.push(load(service, window))
-    }
+  var facts = slow_work(service, window)
+  if counts.jobs > 0 and window.per_second(counts.calls()) > capacity(service, counts) {
+    facts.push(load(service, window))
   }
 
   if counts.errors > 0 {

@@ -99,9 +99,41 @@ test "with nothing else out of line, the evidence is the time that was lost and 
   ]
   refused = failing(4, :gateway, :rejected, database) + failing(2, :gateway, :gave_way, database)
   expect evidence_from(failures + refused, database) == [
-    "Callers give up after losing 45% of the time to it.",
+    "Callers give up after losing 45% of the time to Product DB.",
     "Queues that it holds up turn away 2 calls a second.",
   ]
+}
+
+test "a timeout's evidence speaks of ordinary work only if that took most of the time" {
+  (cause, slow) = (Origin.timeout(:checkout), slowness_of(:payments))
+  lost_ms = each(29, 30)
+  waits = [
+    timed_out(:checkout, cause, 100, [(slow, 30), (database, 40)]),
+    timed_out(:checkout, cause, 100, [(slow, lost_ms)]),
+  ]
+  expected: List<Text> = if lost_ms == 29 {
+    ["Callers give up although most of the time goes on ordinary work. The timeout is too short."]
+  } else {
+    [
+      "The timeout is too short even for a healthy call.",
+      "Callers give up after losing 30% of the time to Payments.",
+    ]
+  }
+
+  expect evidence_from(waits, cause) == expected
+}
+
+test "a timeout that's named only for stopped calls says nothing of where the time goes" {
+  cause = Origin.timeout(:checkout)
+  expect evidence_from(failing(9, :checkout, :blocked, cause), cause, Counts { blocked: 9 })
+    == ["Its breaker stops 3 calls a second."]
+}
+
+test "a small rise in the time of a service's work is given only if all of it was slowed" {
+  cause = each(database, Origin.timeout(:product_db))
+  counts = Counts { jobs: 2, slowed: 2, work_ms: 100 }
+  expect database_evidence(counts, cause) == ["Its own work takes 50 ms a call, up from 40 ms."]
+  expect database_evidence(Counts { ..counts, slowed: 1 }, cause) == []
 }
 
 test "a storm's lone call isn't rounded away, and a caller's capacity is only a ceiling" {
@@ -112,20 +144,21 @@ test "a storm's lone call isn't rounded away, and a caller's capacity is only a 
 }
 
 // What the trees of calls show of one cause, in the three seconds that its evidence covers.
-data Seen { cause: Origin, counts: Counts, slowed_jobs: Int, blamed: List<Blamed> }
+data Seen { cause: Origin, counts: Counts, blamed: List<Blamed> }
 
-// A failed call that was blamed on the cause. `lost_ms` is its time that wasn't ordinary work.
-data Blamed { service: Service, verdict: Verdict, ms: Int, lost_ms: Int }
+// A failed call that was blamed on the cause. A call that failed below it in its last millisecond
+// may have done so before or after it, so that one's work counts as both ordinary and lost.
+data Blamed { service: Service, verdict: Verdict, ms: Int, ordinary_ms: Int, lost_ms: Int }
 
 // The work that a call had had done by some time, less any slowdown and any calls that had failed.
-fn ordinary_ms(call: Call, tree: Request, until: Int) -> Int {
+fn ordinary_ms(call: Call, tree: Request, until: Int, failed_by: Int) -> Int {
   work = call.work else return 0
   own = ((until - work.started_at).clamp(0, work.ms) * work.usual_ms).ceil_div(work.ms)
   children = call.children.map(index => tree.calls[index])
-  own + children.sum(child => if has_failed(child, until) {
+  own + children.sum(child => if has_failed(child, failed_by) {
     0
   } else {
-    ordinary_ms(child, tree, until)
+    ordinary_ms(child, tree, until, failed_by)
   })
 }
 
@@ -140,26 +173,30 @@ fn look_at(cause: Origin, trees: [Request], now: Int) -> Seen {
       ending = call.ending else continue
       if ending.at <= now - 3000 or ending.origin?.culprit() != cause { continue }
       ms = ending.at - call.sent_at
-      lost_ms = ms - ordinary_ms(call, tree, ending.at)
-      blamed.push(Blamed { service: call.service, verdict: ending.verdict, ms, lost_ms })
+      blamed.push(Blamed {
+        service: call.service,
+        verdict: ending.verdict,
+        ms,
+        ordinary_ms: ordinary_ms(call, tree, ending.at, ending.at - 1),
+        lost_ms: ms - ordinary_ms(call, tree, ending.at, ending.at),
+      })
     }
   }
 
   calls = trees.flat_map(tree => tree.calls.filter(call => call.service == cause.place()))
-  slowed_jobs = recount(calls.filter(call => call.is_slowed()), cause.place(), now - 3000, now).jobs
-  Seen { cause, counts: recount(calls, cause.place(), now - 3000, now), slowed_jobs, blamed }
+  Seen { cause, counts: recount(calls, cause.place(), now - 3000, now), blamed }
 }
 
-// Splits a sentence into its words, with # for each figure, and those figures. "Under 1" is -1, and
-// seconds become milliseconds.
+// Splits a sentence into its words, with # for each figure, and those figures. "Under 1" is -1.
 fn read_sentence(sentence: Str) -> (Text, List<Int>) {
   var shape = List<Text>(), figures = List<Int>()
-  for word in sentence.replace("under 1", "-1").replace(",", "").words() {
+  plain = sentence.replace("under 1", "-1").replace("1 call ", "1 calls ").replace(",", "")
+  for word in plain.words() {
     if word.replace("%", "").to_float() is some(figure) {
       shape.push("#")
       figures.push(figure.round().to_int() else panic("it's a number"))
     } else {
-      shape.push(if word == "call" { "calls" } else { word })
+      shape.push(word)
     }
   }
 
@@ -192,11 +229,20 @@ fn is_true(sentence: Str, seen: Seen) -> Bool {
   (service, counts, failed) = (seen.cause.place(), seen.counts, seen.blamed)
   given_up = failed.filter(call => call.verdict == :timed_out and call.service == service)
   healthy_ms = shop.usual_total_ms(service, :buy)
-  match shape[..] {
-    "Its own work takes # ms a calls up from # ms"
-      | "Its own work takes # s a calls up from # ms" => sentence.contains(
-        " {words.duration(counts.work_ms / counts.jobs)} "
+  if shape.strip_prefix("Callers give up after losing # of the time to ") is some(culprit) {
+    if culprit == words.origin(seen.cause) {
+      return could_have_lost(figures[0], failed.filter(call => call.verdict == :timed_out))
+    }
+
+    return could_have_lost(figures[0], given_up)
+      and Service.all.any(
+        other => culprit.contains(other.label) and shop.route(service, other) is not none
       )
+  }
+
+  match shape[..] {
+    "Its own work takes # ms a call up from # ms" | "Its own work takes # s a call up from # ms" =>
+      sentence.contains(" {words.duration(counts.work_ms / counts.jobs)} ")
         and counts.work_ms / counts.jobs > figures[1]
         and figures[1] == service.work_ms
     "It gets # calls a second and can handle #" => is_rate(figures[0], counts.calls())
@@ -218,12 +264,11 @@ fn is_true(sentence: Str, seen: Seen) -> Bool {
       )
     "Queues that it holds up turn away # calls a second" =>
       is_rate(figures[0], failed.count(call => call.verdict is :rejected | :gave_way))
-    "Callers give up after losing # of the time to it" =>
-      could_have_lost(figures[0], failed.filter(call => call.verdict == :timed_out))
+    "The timeout is too short even for a healthy call" => given_up.any(call => call.ms < healthy_ms)
     "Callers give up although most of the time goes on ordinary work" =>
-      given_up.sum(call => call.lost_ms) * 2 < given_up.sum(call => call.ms)
+      given_up.sum(call => call.ordinary_ms) * 2 > given_up.sum(call => call.ms)
     "The timeout is too short" =>
-      given_up.any(call => call.ms < healthy_ms or call.lost_ms * 2 < call.ms)
+      given_up.any(call => call.ms < healthy_ms or call.ordinary_ms * 3 >= call.ms * 2)
     else => false
   }
 }
@@ -243,14 +288,16 @@ fn audit_evidence(facts: [Text], seen: Seen) {
 
   // Nor is work that was all slowed, and took longer for it. A storm isn't its service's fault.
   (jobs, usual_ms) = (seen.counts.jobs, seen.cause.place().work_ms)
-  if seen.cause is not :storm(_) and 0 < jobs == seen.slowed_jobs {
+  if seen.cause is not :storm(_) and 0 < jobs == seen.counts.slowed {
     expect said.contains("Its own work takes") == (seen.counts.work_ms / jobs > usual_ms)
   }
 }
 
 test "each sentence of the evidence is true of the calls in its three seconds, whatever is changed" {
   set_time_limit(120s)
-  seed = each(0..36)
+
+  // With the last seed, a call and the one below it time out in the same millisecond.
+  seed = each(each(0..36), 128)
   var rng = random.new(seed), trees = Map<Int, Request>()
   var world = tightly_tuned_shop(seed, edit rng)
   world.apply(:policy(:everywhere, :rest(RestSeconds(rng.between(1, 10)))))
@@ -258,7 +305,10 @@ test "each sentence of the evidence is true of the calls in its three seconds, w
   world.apply(:checkouts_first(rng.chance(0.3)))
   if seed % 3 == 0 { world.apply(:policy(:everywhere, :breaker(true))) }
   for second in 0..40 {
-    if second % 2 == 0 { world.apply(random_change(Service.all[seed / 3], edit rng)) }
+    if second % 2 == 0 {
+      world.apply(random_change(Service.all[seed / 3 % 12], edit rng))
+    }
+
     run_second(edit world, edit trees)
     if second < 2 { continue }
     (now, window) = (world.now(), world.history.window())
