@@ -197,9 +197,9 @@ figures, lists and drawings back.
   that timed-out calls lost to it, and the calls that were turned away by queues that it held up.
 - A timeout's evidence speaks of ordinary work only if that took over half the time of the calls that
   it cut short. Otherwise it names what they lost the most time to.
-- For a service or its timeout, the evidence gives the average time of the work that it finished, if
-  that's over 1.5 times the usual, or is over the usual and was all slowed. Behind a breaker, that
-  may be the time of a single trial.
+- If any work that its service finished was slowed, a timeout's evidence gives the time of an average
+  call's work at that pace. So it says "about 60 ms" of a Checkout that's 4× slower, even if the one
+  trial in those seconds was a short call or a long one.
 - What a service "can handle" goes by its own work. So for one that waits on others, it's "at most".
 - A rate that isn't zero but rounds to it reads "under 1", in the console and on the map.
 - The totals stop at the last whole second, as the charts do.

@@ -20,13 +20,14 @@ pub data Counts {
   // How calls to it turned out for their callers, including those that were stopped.
   succeeded: Int = 0,
   failed: Int = 0,
-  // The pieces of its own work that it finished, and how many of those were slowed or went wrong.
+  // The pieces of its own work that it finished, and how many of those went wrong.
   jobs: Int = 0,
-  slowed: Int = 0,
   errors: Int = 0,
   // The time that those took, and the part that was for callers who had given up.
   work_ms: Int = 0,
   wasted_ms: Int = 0,
+  // The time that they would have taken with no slowdown.
+  usual_ms: Int = 0,
 }
 
 fn Counts.add(edit self, other: Counts) {
@@ -37,10 +38,10 @@ fn Counts.add(edit self, other: Counts) {
   @succeeded += other.succeeded
   @failed += other.failed
   @jobs += other.jobs
-  @slowed += other.slowed
   @errors += other.errors
   @work_ms += other.work_ms
   @wasted_ms += other.wasted_ms
+  @usual_ms += other.usual_ms
 }
 
 pub fn Counts.calls(self) -> Int { @first_tries + @retries }

@@ -361,8 +361,8 @@ fn World.finish_work(edit self, id: CallId) {
     Station.note_fault(until: (old self).now()) called
   }
 
-  (service, is_wasted, is_slowed) = (@call(id).service, @call(id).is_wasted(), @call(id).is_slowed())
-  ms = @call(id).work?.ms else panic("work is finished only after it has started")
+  (service, is_wasted) = (@call(id).service, @call(id).is_wasted())
+  work = @call(id).work else panic("work is finished only after it has started")
   is_error = @rng.below(100) < @settings.fault(service).error_percent
   if is_error {
     @requests[id.request].note_own_error(id.index)
@@ -371,9 +371,9 @@ fn World.finish_work(edit self, id: CallId) {
 
   edit counts = @history.current.counts(service)
   counts.jobs += 1
-  counts.work_ms += ms
-  if is_wasted { counts.wasted_ms += ms }
-  if is_slowed { counts.slowed += 1 }
+  counts.work_ms += work.ms
+  counts.usual_ms += work.usual_ms
+  if is_wasted { counts.wasted_ms += work.ms }
   if is_error { counts.errors += 1 }
 
   if is_error { @finish(id, :failed, :service(service)) } else { @take_step(id) }

@@ -827,7 +827,7 @@ pub fn recount(calls: [Call], service: Service, since: Int, now: Int) -> Counts 
     if call.work is some(work) and since < work.started_at + work.ms <= now {
       counts.jobs += 1
       counts.work_ms += work.ms
-      if work.ms > work.usual_ms { counts.slowed += 1 }
+      counts.usual_ms += work.usual_ms
       if call.has_own_error { counts.errors += 1 }
       if call.is_wasted() { counts.wasted_ms += work.ms }
     }

@@ -1,5 +1,5 @@
 import test_tabs { BrowserTab, css, wait }
-import ../helpers { leading_number, number_in, numbers_in, open_shop, open_storm, text_of }
+import ../helpers { number_in, numbers_in, open_shop, open_storm, text_of }
 
 with test_tabs
 
@@ -164,13 +164,6 @@ test "a breaker that stopped one call in three seconds stops under 1 call a seco
   expect said.contains("Its breaker stops under 1 call a second.")
 }
 
-// How long the evidence says that Checkout's own work takes, if it says so.
-fn checkouts_work_ms(tab: BrowserTab) -> Int? {
-  facts = tab.texts(css(".finding li"))
-  fact = try facts.first_where(fact => fact.ends_with(" ms a call, up from 15 ms."))
-  leading_number(try fact.strip_prefix("Its own work takes "))
-}
-
 test "a timeout that hides a slow service gives its slowed work, and doesn't call that ordinary" {
   set_time_limit(120s)
   tab = open_shop()
@@ -186,8 +179,11 @@ test "a timeout that hides a slow service gives its slowed work, and doesn't cal
   tab.type("Slowdown", "20")
   wait(10s)
   expect tab.texts(css(".culprit")) == ["Checkout timeout"]
-  expect not evidence_in(tab).contains("ordinary work")
-  expect checkouts_work_ms(tab) is some(270..=330)
+  expect tab.texts(css(".finding li")) == [
+    "Its own work takes about 300 ms, up from 15 ms.",
+    "The timeout is too short even for a healthy call.",
+    "Callers give up after losing 94% of the time to Checkout.",
+  ]
 }
 
 test "behind a breaker, a timeout's evidence gives the slowed work whenever there has been any" {
@@ -201,15 +197,17 @@ test "behind a breaker, a timeout's evidence gives the slowed work whenever ther
   tab.type("Service", "Checkout")
   tab.type("Slowdown", "4")
   wait(10s)
-  var figures = List<Int>()
+  var seconds_with_work = 0
   for _ in 0..30 {
     wait(1s)
     expect tab.texts(css(".culprit")) == ["Checkout timeout"]
-    ms = checkouts_work_ms(tab)
-    if text_of(tab, "#service-checkout .rate") is not "0/s" | "under 1/s" { expect ms is not none }
-    if ms is some(figure) { figures.push(figure) }
+    said = evidence_in(tab)
+    if said.contains("own work")
+        or text_of(tab, "#service-checkout .rate") is not "0/s" | "under 1/s" {
+      expect said.starts_with("Its own work takes about 60 ms, up from 15 ms.")
+      seconds_with_work += 1
+    }
   }
 
-  // It may be the time of a single trial, and one piece of work varies by half.
-  expect figures.all(ms => 28 <= ms <= 88) and 50 <= figures.sum() / figures.size <= 70
+  expect seconds_with_work >= 20
 }

@@ -10,7 +10,7 @@ pub fn evidence(origin: Origin, window: Period) -> List<Text> {
   (cause, service) = (origin.culprit(), origin.place())
   blamed = window.failures.filter(failure => failure.origin.culprit() == cause)
   var facts: List<Text> = match origin {
-    :timeout(_) => slow_work(service, window) + short_timeout(service, blamed)
+    :timeout(_) => slowed_work(service, window.counts(service)) + short_timeout(service, blamed)
     :service(_) | :slowness(_) => evidence_against(service, window)
     :storm(_) => evidence_of_storm(service, window)
   }
@@ -101,21 +101,28 @@ fn turned_away(blamed: [Failure], window: Period) -> List<Text> {
   ["Queues that it holds up turn away {calls(count, window)} a second."]
 }
 
-// Healthy work varies by half, so a smaller rise counts only if all of the work was slowed.
-fn slow_work(service: Service, window: Period) -> List<Text> {
-  counts = window.counts(service)
-  if counts.jobs == 0 { return [] }
-  work_ms = counts.work_ms / counts.jobs
-  usual_limit = if counts.slowed == counts.jobs { service.work_ms } else { service.work_ms * 3 / 2 }
-  if work_ms <= usual_limit { return [] }
-  ["Its own work takes {words.duration(work_ms)} a call, up from {service.work_ms} ms."]
+// Behind a breaker there may be only one piece of work, and those vary by half. So this gives the
+// time of an average one, at the pace of those that were done.
+fn slowed_work(service: Service, counts: Counts) -> List<Text> {
+  if counts.work_ms == counts.usual_ms { return [] }
+  ms = (service.work_ms * counts.work_ms).ceil_div(counts.usual_ms)
+  ["Its own work takes about {words.duration(ms)}, up from {service.work_ms} ms."]
 }
 
 fn evidence_against(service: Service, window: Period) -> List<Text> {
   counts = window.counts(service)
-  var facts = slow_work(service, window)
-  if counts.jobs > 0 and window.per_second(counts.calls()) > capacity(service, counts) {
-    facts.push(load(service, window))
+  var facts = List<Text>()
+  if counts.jobs > 0 {
+    work_ms = counts.work_ms / counts.jobs
+    if work_ms > service.work_ms * 3 / 2 {
+      facts.push(
+        "Its own work takes {words.duration(work_ms)} a call, up from {service.work_ms} ms."
+      )
+    }
+
+    if window.per_second(counts.calls()) > capacity(service, counts) {
+      facts.push(load(service, window))
+    }
   }
 
   if counts.errors > 0 {

@@ -129,11 +129,11 @@ test "a timeout that's named only for stopped calls says nothing of where the ti
     == ["Its breaker stops 3 calls a second."]
 }
 
-test "a small rise in the time of a service's work is given only if all of it was slowed" {
-  cause = each(database, Origin.timeout(:product_db))
-  counts = Counts { jobs: 2, slowed: 2, work_ms: 100 }
-  expect database_evidence(counts, cause) == ["Its own work takes 50 ms a call, up from 40 ms."]
-  expect database_evidence(Counts { ..counts, slowed: 1 }, cause) == []
+test "a timeout's evidence gives an average call's time at the pace of the work that was done" {
+  cause = Origin.timeout(:product_db)
+  expect database_evidence(Counts { jobs: 1, work_ms: 40, usual_ms: 20 }, cause)
+    == ["Its own work takes about 80 ms, up from 40 ms."]
+  expect database_evidence(Counts { jobs: 1, work_ms: 60, usual_ms: 60 }, cause) == []
 }
 
 test "a storm's lone call isn't rounded away, and a caller's capacity is only a ceiling" {
@@ -245,6 +245,11 @@ fn is_true(sentence: Str, seen: Seen) -> Bool {
       sentence.contains(" {words.duration(counts.work_ms / counts.jobs)} ")
         and counts.work_ms / counts.jobs > figures[1]
         and figures[1] == service.work_ms
+    "Its own work takes about # ms up from # ms" => (
+      figures[0] * counts.usual_ms - service.work_ms * counts.work_ms
+    ).abs() < counts.usual_ms and figures[0] > figures[1] == service.work_ms
+    "Its own work takes about # s up from # ms" =>
+      service.work_ms * counts.work_ms > 999 * counts.usual_ms and figures[1] == service.work_ms
     "It gets # calls a second and can handle #" => is_rate(figures[0], counts.calls())
       and is_capacity(figures[1], seen)
       and shop.callees(service).is_empty()
@@ -286,10 +291,9 @@ fn audit_evidence(facts: [Text], seen: Seen) {
     )
   }
 
-  // Nor is work that was all slowed, and took longer for it. A storm isn't its service's fault.
-  (jobs, usual_ms) = (seen.counts.jobs, seen.cause.place().work_ms)
-  if seen.cause is not :storm(_) and 0 < jobs == seen.counts.slowed {
-    expect said.contains("Its own work takes") == (seen.counts.work_ms / jobs > usual_ms)
+  // Nor does a timeout hide its service's slowed work.
+  if seen.cause is :timeout(_) {
+    expect said.contains("Its own work takes") == (seen.counts.work_ms > seen.counts.usual_ms)
   }
 }
 
