@@ -234,3 +234,36 @@ test "the coach solves the first and fourth drills after timeouts of 100 ms" {
   take_the_help(tab)
   expect is_solved_within_a_minute(tab) and says_it_started_afresh(tab)
 }
+
+test "if no outage comes in twenty seconds, the coach says so, and has a button that brings one" {
+  set_time_limit(120s)
+  tab = open_shop()
+  tab.type("Customers", each("15", "0"))
+  tab.click("Back off")
+  tab.click("Checkouts first")
+  tab.click("Slow the Product DB")
+  wait(19_500ms)
+  expect text_of(tab, ".coach h2") == "Watch the retries multiply"
+  expect tab.is_disabled("Open a failed request")
+  wait(1s)
+  expect text_of(tab, ".coach h2") == "No outage has come"
+  tab.click("Bring on an outage")
+  expect tab.value("Customers") == "40" and tab.texts(css(".fault")) == ["5× slower"]
+  expect not tab.is_checked("Back off") and not tab.is_checked("Checkouts first")
+  expect text_of(tab, ".clock") == "0:35"
+
+  expect becomes_true(10s, () => text_of(tab, ".health") == "Outage")
+  expect text_of(tab, ".coach h2") == "Watch the retries multiply"
+  tab.click("Open a failed request")
+  expect tab.count(css("dialog")) == 1
+}
+
+test "with the usual settings, the coach never offers to bring an outage" {
+  set_time_limit(120s)
+  tab = open_shop()
+  tab.click("Slow the Product DB")
+  for _ in 0..30 {
+    wait(1s)
+    expect text_of(tab, ".coach button") == "Open a failed request"
+  }
+}
