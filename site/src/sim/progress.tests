@@ -107,6 +107,37 @@ test "no incident clears up by itself, and its answer solves it whenever that's 
   expect progress.step().goal is none and not progress.is_trouble_locked()
 }
 
+// Presses the coach's button if it can be pressed, as someone would who only does as she's told.
+fn follow_the_coach(edit progress: Progress, edit world: World) {
+  if not progress.step().answer.is_empty() {
+    press_button(edit progress, edit world)
+  } else if health_of(world) == :outage {
+    tell(edit progress, world, :failure_opened(world.history.window().success_percent()))
+  }
+}
+
+test "whatever she changes at any step of the first drill, the coach's buttons lead to its end" {
+  set_time_limit(120s)
+  position = each(0..4)
+  var rng = random.new(each(0..40) * 10 + position)
+  var progress = Progress(:first_storm), world = opening_world(:first_storm)
+  while progress.position < position {
+    follow_the_coach(edit progress, edit world)
+    play(edit progress, edit world, 2)
+  }
+
+  meddle(edit progress, edit world, edit rng)
+
+  // That's 20 s to wait for an outage, 10 s to bring one, and a minute to end the storm.
+  for _ in 0..90 {
+    if progress.step().goal is none { break }
+    follow_the_coach(edit progress, edit world)
+    play(edit progress, edit world, 1)
+  }
+
+  expect progress.step().goal is none
+}
+
 test "the coach starts afresh once for her changes, and not for slowing and repairing as it asked" {
   var progress = Progress(:first_storm), world = opening_world(:first_storm)
   (change, is_her_own) = each((Change.slowdown(:product_db, 2), false), (Change.traffic(45), true))
