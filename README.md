@@ -215,10 +215,13 @@ figures, lists and drawings back.
 - While the first drill waits for its outage, the coach goes back to its first step once five of the
   clock's seconds in a row have ended with "All is well" and the Product DB slowed less than 4 times.
   The shop, its clock and her settings carry on.
+- Once 20 seconds in a row have ended at that step without an outage, the coach says so until one
+  comes. Its button then puts the customers, faults and tuning back as they were when the drill
+  began, "Checkouts first" included, and slows the Product DB 5×. The clock carries on.
 - If she has changed anything in a drill, "Do it for me" starts the incident afresh, clock and all,
   before it gives the answer. The coach says so until her next change. The first drill starts afresh
   in the storm that follows the repair, and slowing and repairing the Product DB before then, as the
-  coach asks, isn't counted as a change.
+  coach asks, isn't counted as a change. Nor is one that the button for an outage has put back.
 - An incident's faults and traffic are locked until it's solved, and in the sixth drill so is all
   tuning but the budgets, "Checkouts first" included. Every drill starts from the same seed, and
   nothing is kept after a reload.

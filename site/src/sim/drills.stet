@@ -91,6 +91,15 @@ const first_storm: List<Step> = [
   },
 ]
 
+// This stands in for the first storm's second step, while its outage is overdue.
+pub const no_outage = Step {
+  title: "No outage has come",
+  text: "The shop has gone 20 seconds without one. The button puts the customers, faults and tuning back as they were when the drill began, and slows the Product DB 5×.",
+  goal: :failure_opened_in_outage,
+  button: "Bring on an outage",
+  answer: [:defaults, :slowdown(:product_db, 5)],
+}
+
 const flaky: List<Step> = [
   Step {
     title: "After the storm, someone banned retries",

@@ -26,6 +26,9 @@ const storm_slowdown = 4
 // After this many good seconds in a row with less than that slowdown, no storm is coming.
 const all_clear_seconds = 5
 
+// After this many seconds in a row without the outage that it's waiting for, the coach offers one.
+const outage_wait_seconds = 20
+
 pub fn opening_world(drill: Drill) -> World {
   var world = World(seed)
   world.advance(calm_seconds * 1000)
@@ -55,12 +58,16 @@ pub type Progress {
   pub readonly position: Int = 0,
   // How many seconds in a row enough customers have been served, or no storm has been in sight.
   pub readonly streak: Int = 0,
+  seconds_without_outage: Int = 0,
   pub readonly changes: Changes = :not_made,
 }
 
 pub fn Progress.new(drill: Drill) -> Progress { Progress { drill } }
 
-pub fn Progress.step(self) -> Step { drills.steps(@drill)[@position] }
+pub fn Progress.step(self) -> Step {
+  if @seconds_without_outage >= outage_wait_seconds { return drills.no_outage }
+  drills.steps(@drill)[@position]
+}
 
 // An incident has to be solved by tuning the calls, and not by switching its trouble off.
 pub fn Progress.is_trouble_locked(self) -> Bool {
@@ -98,7 +105,9 @@ pub fn Progress.give_answer(edit self, edit world: World) -> Bool {
     @changes = :undone
   }
 
-  for change in @step().answer { world.apply(change) }
+  answer = @step().answer
+  if answer.has(:defaults) { @changes = :not_made }
+  for change in answer { world.apply(change) }
   starts_afresh
 }
 
@@ -124,6 +133,7 @@ pub fn Progress.hear(edit self, news: News) {
       false
     }
     (:failure_opened_in_outage, :console_said(said)) => {
+      @seconds_without_outage = if said == :outage { 0 } else { @seconds_without_outage + 1 }
       @streak = if said == :well { @streak + 1 } else { 0 }
       if @streak >= all_clear_seconds { @go_to(0) }
       false

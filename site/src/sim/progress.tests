@@ -192,6 +192,48 @@ test "only five good seconds in a row, without a real slowdown, call off the wai
   expect progress == Progress(:first_storm)
 }
 
+test "the coach offers an outage from the twentieth second in a row without one, until one comes" {
+  var progress = Progress(:first_storm)
+  said = each(Health.all.filter(health => health != :outage))
+  progress.hear(:database_speed(5))
+  for waited in [19, 30] {
+    for second in 0..waited {
+      expect (progress.step() == drills.no_outage) == (second >= 20)
+      progress.hear(:console_said(said))
+      progress.hear(:database_speed(5))
+    }
+
+    progress.hear(:console_said(:outage))
+  }
+
+  expect progress.step() == drills.steps(:first_storm)[1]
+}
+
+test "the coach still goes back to its first step while it offers an outage" {
+  var progress = Progress(:first_storm)
+  progress.hear(:database_speed(5))
+  for _ in 0..20 { progress.hear(:console_said(:idle)) }
+  for _ in 0..5 { progress.hear(:console_said(:well)) }
+  expect progress == Progress(:first_storm)
+}
+
+test "whatever she has changed, the offered outage comes within ten seconds, on the same clock" {
+  set_time_limit(120s)
+  var rng = random.new(each(0..40))
+  var progress = Progress(:first_storm), world = opening_world(:first_storm)
+  meddle(edit progress, edit world, edit rng)
+  progress = Progress { ..progress, position: 1, seconds_without_outage: 20 }
+  (pressed_at, usual) = (world.now(), opening_world(:first_storm).settings)
+  press_button(edit progress, edit world)
+  expect world.now() == pressed_at and progress.changes == :not_made
+
+  play(edit progress, edit world, 10)
+  expect health_of(world) == :outage and progress.step().button == "Open a failed request"
+  expect world.settings.fault(:product_db).slowdown == 5
+  world.apply(:slowdown(:product_db, 1))
+  expect world.settings == usual
+}
+
 test "good seconds don't move any other step" {
   drill = each(Drill.all)
   position = each(0..drills.steps(drill).size)

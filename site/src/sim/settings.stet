@@ -41,6 +41,7 @@ pub type Change =
   | errors(Service, Percent)
   | policy(Scope, PolicyChange)
   | checkouts_first(Bool)
+  | defaults
 
 // Only customers call the gateway, and they have no policy but their patience.
 fn Scope.services(self) -> List<Service> {
@@ -76,6 +77,7 @@ pub fn Settings.apply(edit self, change: Change) {
       for service in scope.services() { @policies[Int(service)].apply(policy_change) }
     }
     :checkouts_first(is_on) => @puts_checkouts_first = is_on
+    :defaults => self = Settings()
   }
 }
 
