@@ -1,4 +1,4 @@
-import test_tabs { BrowserTab, css, wait }
+import test_tabs { BoundingBox, BrowserTab, css, wait }
 import ../helpers { leading_number, open_shop, open_storm, text_of }
 
 with test_tabs
@@ -112,4 +112,19 @@ test "a call that gives way after its timeout is still a timeout, and its tree s
   expect tab.count(css(".late")) > 0
   expect lines.join(", ").contains("Timed out, Gave way to a checkout")
   expect figures(tab)[0] == "{tab.count(css(".callee"))}"
+}
+
+fn right_of(box: BoundingBox) -> F64 { box.x + box.width }
+
+test "on a narrow phone, the first drill's tree shows each try clear of its verdict" {
+  set_time_limit(120s)
+  tab = open_shop()
+  tab.resize(each(360, 320), 740)
+  tab.click("Slow the Product DB")
+  wait(8s)
+  tab.click("Open a failed request")
+  names = tab.texts(css(".callee"))
+  expect names.has("Product DB try 2") and names.has("Product DB try 3")
+  verdicts = tab.bounding_boxes(css(".verdict"))
+  for row, name in tab.bounding_boxes(css(".callee")) { expect right_of(name) < verdicts[row].x }
 }
