@@ -1,5 +1,5 @@
 import test_tabs { BoundingBox, BrowserTab, becomes_true, css, open_blank_tab, wait }
-import ./helpers { number_in, open_shop, text_of }
+import ./helpers { is_inside, number_in, open_shop, text_of }
 
 with test_tabs
 
@@ -46,11 +46,6 @@ test "an incident fits a phone, a tablet and a small laptop" {
       expect not tab.overflows_horizontally(css(part))
     }
   }
-}
-
-fn is_inside(inner: BoundingBox, outer: BoundingBox) -> Bool {
-  outer.x <= inner.x < inner.x + inner.width <= outer.x + outer.width
-    and outer.y <= inner.y < inner.y + inner.height <= outer.y + outer.height
 }
 
 fn expect_inside(tab: BrowserTab, selector: Str, outer: BoundingBox) {

@@ -1,4 +1,4 @@
-import test_tabs { BrowserTab, css, open_tab, wait }
+import test_tabs { BoundingBox, BrowserTab, css, open_tab, wait }
 
 // Four frames a second is the least at which the shop keeps up with the clock.
 pub fn open_shop() -> BrowserTab {
@@ -39,4 +39,9 @@ pub fn number_in(tab: BrowserTab, selector: Str) -> Int { leading_number(text_of
 pub fn numbers_in(tab: BrowserTab, selector: Str) -> List<Int> {
   sentences = tab.texts(css(selector)).join(" ")
   sentences.words().list().filter(word => word[0].is_digit()).map(word => leading_number(word))
+}
+
+pub fn is_inside(inner: BoundingBox, outer: BoundingBox) -> Bool {
+  outer.x <= inner.x < inner.x + inner.width <= outer.x + outer.width
+    and outer.y <= inner.y < inner.y + inner.height <= outer.y + outer.height
 }

@@ -1,5 +1,5 @@
 import test_tabs { BoundingBox, BrowserTab, css, wait }
-import ../helpers { leading_number, open_shop, open_storm, text_of }
+import ../helpers { is_inside, leading_number, open_shop, open_storm, text_of }
 
 with test_tabs
 
@@ -127,4 +127,70 @@ test "on a narrow phone, the first drill's tree shows each try clear of its verd
   expect names.has("Product DB try 2") and names.has("Product DB try 3")
   verdicts = tab.bounding_boxes(css(".verdict"))
   for row, name in tab.bounding_boxes(css(".callee")) { expect right_of(name) < verdicts[row].x }
+}
+
+// Opens the newest failed request whose tree shows this name and this verdict.
+fn open_tree_with(tab: BrowserTab, name: Str, verdict: Str) {
+  tab.click("Pause")
+  for row in 1..=25 {
+    tab.click(css(".requests tbody tr:nth-child({row}) button"))
+    has_name = tab.texts(css(".callee")).has(name)
+    if has_name and tab.texts(css(".wording")).has(verdict) { return }
+    tab.click("Close")
+  }
+
+  panic("no tree has both {name} and {verdict}")
+}
+
+// Each is on a side of where the layout changes, or is a common screen.
+const widths: List<Int> = [320, 360, 390, 447, 448, 703, 704, 768, 1024, 1280]
+
+// At each width, the right edge of the longest name and the left edge of the longest verdict.
+fn edges_of_words(tab: BrowserTab) -> List<(F64, F64)> {
+  var edges = List<(F64, F64)>()
+  for width in widths {
+    tab.resize(width, 800)
+    (names, verdicts) = (tab.bounding_boxes(css(".callee")), tab.bounding_boxes(css(".verdict")))
+    (rows, lanes) =
+      (tab.bounding_boxes(css(".calls [role=treeitem]")), tab.bounding_boxes(css(".lane")))
+    expect not tab.overflows_horizontally(css(".calls"))
+    for words in names + verdicts + tab.bounding_boxes(css(".wording, .late, .refusal")) {
+      expect rows.any(row => is_inside(words, row)) and not lanes.any(lane => lane.overlaps(words))
+    }
+
+    expect lanes.all(lane => lane.width >= 50.0)
+    name_ends = names.map(right_of).max() else panic("a tree has rows")
+    verdict_begins = verdicts.map(verdict => verdict.x).min() else panic("a tree has rows")
+    edges.push((name_ends, verdict_begins))
+  }
+
+  edges
+}
+
+test "from 320 px up, the longest name and the longest verdict would fit in one row" {
+  set_time_limit(180s)
+  tripped = open_shop()
+  tripped.type("Customers", "5")
+  tripped.click("Only Product DB")
+  tripped.click("Circuit breaker")
+  tripped.type("Rest before trial calls", "1")
+  tripped.type("Errors", "100")
+  wait(8s)
+
+  // No name is longer or further in than this one.
+  open_tree_with(tripped, "Product DB try 3 trial", "Breaker open")
+  longest_names = edges_of_words(tripped)
+  tripped.close()
+
+  crowded = open_storm()
+  crowded.click("Checkouts first")
+  wait(10s)
+  open_tree_with(crowded, "Gateway", "Gave way to a checkout")
+  var too_narrow = List<Int>()
+  for i, (_, gave_way_begins) in edges_of_words(crowded) {
+    (name_ends, breaker_open_begins) = longest_names[i]
+    if name_ends + 4.0 > min(gave_way_begins, breaker_open_begins) { too_narrow.push(widths[i]) }
+  }
+
+  expect too_narrow == []
 }
