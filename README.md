@@ -30,6 +30,7 @@ then free play.
   A refused retry has a line where it would have been, and isn't counted as a call.
 
 At 1280×720, the map, the charts, the first two causes and the controls all fit the window.
+From 320 px wide, every row of a tree can be read in full. On a narrow phone its bars go below its words.
 
 ## The rules that it keeps
 

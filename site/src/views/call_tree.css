@@ -1,4 +1,5 @@
-.call-tree { --lane: 56%; width: min(64rem, 100vw - 1rem); max-width: none; margin-top: 4dvh; }
+/* The bars leave room for the longest name beside the longest verdict. */
+.call-tree { --lane: min(56%, 100% - 27rem); width: min(64rem, 100vw - 1rem); max-width: none; margin-top: 4dvh; }
 header { display: flex; align-items: center; justify-content: space-between; }
 
 .figures { display: flex; flex-wrap: wrap; gap: 0.5rem clamp(1rem, 4vw, 2.5rem); margin: 0.875rem 0 0; }
@@ -34,13 +35,19 @@ header { display: flex; align-items: center; justify-content: space-between; }
 .working_in_vain { --tone: var(--wasted); }
 .waiting_in_vain { --tone: color-mix(in srgb, var(--wasted) 35%, transparent); }
 
-/* The longest verdict takes two lines where one would run into its service's name. */
-@media (width < 65rem) {
-  .gave_way .wording { display: inline-block; width: 4.25rem; font-size: 0.6875rem; line-height: 1; text-align: end; vertical-align: middle; white-space: normal; }
-}
-
 @media (width < 44rem) {
   .call-tree { --lane: 22%; }
   .calls { font-size: 0.75rem; }
   .took { display: none; }
+
+  /* The longest verdict takes two lines. */
+  .gave_way .wording { display: inline-block; width: 4.25rem; font-size: 0.6875rem; line-height: 1; text-align: end; vertical-align: middle; white-space: normal; }
+}
+
+/* On a narrow phone the words need the whole row, so its bars go below them. */
+@media (width < 28rem) {
+  .call-tree { --lane: calc(100% - 1rem); padding-inline: 0.5rem; }
+  .calls :global([role="treeitem"]) { height: 2.5rem; padding-bottom: 0.875rem; border-radius: 0; box-shadow: inset 0 -1px var(--border); }
+  .verdict { right: 0.5rem; }
+  .lane { inset-block: auto 0.125rem; height: 0.75rem; }
 }

@@ -1,4 +1,4 @@
-import test_tabs { BoundingBox, BrowserTab, css, wait }
+import test_tabs { BoundingBox, BrowserTab, css, open_blank_tab, wait }
 import ../helpers { is_inside, leading_number, open_shop, open_storm, text_of }
 
 with test_tabs
@@ -169,7 +169,12 @@ fn edges_of_words(tab: BrowserTab) -> List<(F64, F64)> {
 
 test "from 320 px up, the longest name and the longest verdict would fit in one row" {
   set_time_limit(180s)
-  tripped = open_shop()
+
+  // A touch screen has wider arrows, so its names begin further in.
+  tripped = open_blank_tab()
+  tripped.add_touch_screen()
+  tripped.visit("/")
+  tripped.set_frame_rate(4)
   tripped.type("Customers", "5")
   tripped.click("Only Product DB")
   tripped.click("Circuit breaker")
