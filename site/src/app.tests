@@ -128,6 +128,12 @@ test "at 1280×720, there's room for two causes that each have every kind of evi
   expect_all_in_view(tab)
 }
 
+test "at 1280×720, the list has room below the console to say that it's empty" {
+  tab = open_shop()
+  tab.resize(1280, 720)
+  expect_inside(tab, ".rows table + *", tab.bounding_box(css(".rows")))
+}
+
 test "the controls fit a taller window too, on either side of where they spread out" {
   set_time_limit(120s)
   tab = open_shop()

@@ -25,4 +25,7 @@ header { display: flex; align-items: center; justify-content: space-between; }
   .requests { gap: 0.125rem; padding-block: 0 0.25rem; line-height: 1.25; }
   .listing { gap: 0; }
   .rows :global(td) { padding-block: 0.125rem; }
+
+  /* This is what an empty list shows. */
+  .rows :global(table + *) { padding-block: 0.375rem 0; }
 }
