@@ -30,7 +30,8 @@ then free play.
   A refused retry has a line where it would have been, and isn't counted as a call.
 
 At 1280×720, the map, the charts, the first two causes and the controls all fit the window.
-From 320 px wide, every row of a tree can be read in full. On a narrow phone its bars go below its words.
+From 320 px wide, every row of a tree can be read in full. On a narrow phone, a row's bars go below
+its words.
 
 ## The rules that it keeps
 
@@ -51,7 +52,7 @@ call, and that the page draws what they say. So no rule is proved from end to en
 **A service whose only failures come from something it calls is never named as the cause, even if it's
 slow. One whose own slowness keeps failing requests is named, whatever fails below it.** Each failed
 call is blamed on one thing. If it lost time to two faults, that's the one that lost it more. If its
-timeout is too short, that's the timeout, which can hide a slow service.
+timeout is too short, that's the timeout, and only its evidence shows that the service is slow.
 
 - Proved: a call that passes on a failure from below is never blamed on its own service, and no
   failure is blamed on a caller. A service is blamed for its call's error only if its own work went
@@ -129,6 +130,19 @@ With every budget off too, it goes as it did before there were budgets.**
 - Only tested: the rest. Twelve random sessions without budgets match the earlier code in the times
   and verdict of every call, and twelve with budgets match it in the blame too. A change that's meant
   to move calls has to record those sessions afresh (`world.tests`).
+
+**In every drill, the coach's help leads to the goal, whatever she changed before she took it.**
+
+- Only tested. Random sessions make changes in each drill, and at each step of the first, and then
+  press only the coach's buttons. "Do it for me" has a minute of the shop's clock to reach the goal
+  (`progress.tests`).
+
+**Each sentence of the console's evidence is true of the seconds that it covers, and every cause has
+some.**
+
+- Only tested. Random sessions read each sentence back, and recount its figures from the trees of
+  calls. They check a share of lost time only against all the time that was lost, so the share that
+  one cause gets rests on examples (`findings.tests`).
 
 Most claims take their numbers, such as three trials, from the code's constants, and tests pin those.
 Retries, dropping, the share of checkouts, the other measurements and the drills are only tested.
