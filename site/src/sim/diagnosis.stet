@@ -35,12 +35,13 @@ pub spec fn Origin.may_hold_up(self, service: Service) -> Bool {
   @culprit() == :service(service) or self == :storm(service) or @is_below(service)
 }
 
-// A call to `service` that failed. It has a wait if it timed out.
+// A call to `service` that failed. It has a wait if it timed out, which is frozen because a storm's
+// failures are copied by the thousand.
 pub data Failure {
   service: Service,
   origin: Origin,
   verdict: Verdict = :failed,
-  wait: Wait? = none,
+  wait: Frozen<Wait>? = none,
 }
 
 // How long a caller waited, and what that time was lost to. The rest went on ordinary work.

@@ -222,10 +222,13 @@ pub fn Request.abandon(edit self, index: Int, now: Int) {
 pub fn Request.origin_of_timeout(self, index: Int, now: Int) -> Origin {
   claim @calls[index].may_blame(result, :timed_out)
 
-  (service, wait) = (@calls[index].service, @wait_for(index, now))
-  if wait.ms < shop.usual_total_ms(service, @journey) { return :timeout(service) }
-  if wait.lost.total() * 3 > wait.ms and wait.lost.leader() is some(origin) { return origin }
-  :timeout(service)
+  call = @calls[index]
+  waited = now - call.sent_at
+  if waited < shop.usual_total_ms(call.service, @journey) { return :timeout(call.service) }
+
+  lost = @wait_for(index, now).lost
+  if lost.total() * 3 > waited and lost.leader() is some(origin) { return origin }
+  :timeout(call.service)
 }
 
 pub fn Request.wait_for(self, index: Int, now: Int) -> Wait {

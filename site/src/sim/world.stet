@@ -451,9 +451,9 @@ fn World.count_ending(edit self, id: CallId, ending: Ending) {
   }
 }
 
-fn World.wait_if_timed_out(self, id: CallId, ending: Ending) -> Wait? {
+fn World.wait_if_timed_out(self, id: CallId, ending: Ending) -> Frozen<Wait>? {
   if ending.verdict == :timed_out {
-    @requests[id.request].wait_for(id.index, ending.at)
+    Frozen.of(@requests[id.request].wait_for(id.index, ending.at))
   } else {
     none
   }

@@ -8,26 +8,32 @@ import ./words
 // Why something has been named as a cause.
 pub fn evidence(origin: Origin, window: Period) -> List<Text> {
   (cause, service) = (origin.culprit(), origin.place())
-  blamed = window.failures.filter(failure => failure.origin.culprit() == cause)
   var facts: List<Text> = match origin {
-    :timeout(_) => slowed_work(service, window.counts(service)) + short_timeout(service, blamed)
+    :timeout(_) => slowed_work(service, window.counts(service)) + short_timeout(service, window)
     :service(_) | :slowness(_) => evidence_against(service, window)
     :storm(_) => evidence_of_storm(service, window)
   }
 
-  facts += stopped_calls(service, blamed, window)
+  facts += stopped_calls(cause, window)
 
   // A failure begins as an error, a stopped call, a timeout or a full queue, and the first two
   // would have been mentioned by now. So every cause has some evidence.
   if facts.is_empty() {
-    facts =
-      lost_time(cause, blamed.filter_map(failure => failure.wait)) + turned_away(blamed, window)
+    waits = timeouts_blamed_on(cause, window).filter_map(failure => failure.wait)
+    facts = lost_time(cause, waits) + turned_away(cause, window)
   }
 
   facts + refused_retries(service, window)
 }
 
 fn calls(count: Int, window: Period) -> Text { words.rate_of(count, window, "call", "calls") }
+
+// A storm has thousands of failures, so here and below the cheap test of the verdict comes first.
+fn timeouts_blamed_on(cause: Origin, window: Period) -> List<Failure> {
+  window.failures.filter(
+    failure => failure.verdict == :timed_out and failure.origin.culprit() == cause
+  )
+}
 
 fn refused_retries(service: Service, window: Period) -> List<Text> {
   refused = window.counts(service).refused
@@ -56,9 +62,14 @@ fn evidence_of_storm(service: Service, window: Period) -> List<Text> {
 }
 
 // These are one fact, to save a line in the console.
-fn stopped_calls(service: Service, blamed: [Failure], window: Period) -> List<Text> {
+fn stopped_calls(cause: Origin, window: Period) -> List<Text> {
+  service = cause.place()
   here = window.counts(service).blocked
-  above = blamed.count(failure => failure.verdict == :blocked and failure.service != service)
+  above = window.failures.count(
+    failure => failure.verdict == :blocked
+      and failure.service != service
+      and failure.origin.culprit() == cause
+  )
   own = "Its breaker stops {calls(here, window)} a second."
   match (here > 0, above > 0) {
     (false, false) => []
@@ -72,7 +83,7 @@ fn stopped_calls(service: Service, blamed: [Failure], window: Period) -> List<Te
   }
 }
 
-fn lost_time(culprit: Origin, waits: [Wait]) -> List<Text> {
+fn lost_time(culprit: Origin, waits: [Frozen<Wait>]) -> List<Text> {
   lost_ms = waits.sum(wait => wait.lost.owed_to(culprit))
   share = history.percent(lost_ms, waits.sum(wait => wait.ms)) else return []
   ["Callers give up after losing {share}% of the time to {words.origin(culprit)}."]
@@ -80,7 +91,8 @@ fn lost_time(culprit: Origin, waits: [Wait]) -> List<Text> {
 
 // A timeout is blamed if two thirds of it went on ordinary work, or if it's too short for a healthy
 // call. So if most of the time was lost, it's the second.
-fn short_timeout(service: Service, blamed: [Failure]) -> List<Text> {
+fn short_timeout(service: Service, window: Period) -> List<Text> {
+  blamed = timeouts_blamed_on(:timeout(service), window)
   waits = blamed.filter(failure => failure.service == service).filter_map(failure => failure.wait)
   if waits.is_empty() { return [] }
   if waits.sum(wait => wait.lost.total()) * 2 < waits.sum(wait => wait.ms) {
@@ -95,8 +107,10 @@ fn short_timeout(service: Service, blamed: [Failure]) -> List<Text> {
   ["The timeout is too short even for a healthy call."] + lost_time(worst.culprit(), waits)
 }
 
-fn turned_away(blamed: [Failure], window: Period) -> List<Text> {
-  count = blamed.count(failure => failure.verdict is :rejected | :gave_way)
+fn turned_away(cause: Origin, window: Period) -> List<Text> {
+  count = window.failures.count(
+    failure => failure.verdict is :rejected | :gave_way and failure.origin.culprit() == cause
+  )
   if count == 0 { return [] }
   ["Queues that it holds up turn away {calls(count, window)} a second."]
 }

@@ -71,7 +71,7 @@ fn failing(count: Size, service: Service, verdict: Verdict, origin: Origin) -> L
 fn timed_out(service: Service, origin: Origin, ms: Int, losses: [(Origin, Int)]) -> Failure {
   var lost = Tally()
   for (owner, lost_ms) in losses { lost.add(owner, lost_ms) }
-  Failure { service, origin, verdict: :timed_out, wait: Wait { ms, lost } }
+  Failure { service, origin, verdict: :timed_out, wait: Frozen.of(Wait { ms, lost }) }
 }
 
 const database = Origin.service(:product_db)
