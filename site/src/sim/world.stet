@@ -404,18 +404,19 @@ fn World.finish(edit self, id: CallId, verdict: Verdict, origin: Origin?) {
 fn World.time_out(edit self, id: CallId) {
   if @call(id).ending is not none { return }
   origin = @requests[id.request].origin_of_timeout(id.index, @now())
+  wait = Frozen.of(@requests[id.request].wait_for(id.index, @now()))
   @requests[id.request].abandon(id.index, @ledger.now)
-  @end(id, :timed_out, origin)
+  @end(id, :timed_out, origin, wait: wait)
 }
 
 // Tells a call's caller how it turned out.
-fn World.end(edit self, id: CallId, verdict: Verdict, origin: Origin?) {
+fn World.end(edit self, id: CallId, verdict: Verdict, origin: Origin?, wait: Frozen<Wait>? = none) {
   proved require @is_fair(id, verdict, origin)
   claim any World.tell_breaker(_, told, news) returned _ { told == id and news.verdict == verdict }
 
   ending = Ending { verdict, at: @now(), origin }
   @requests[id.request].end(id.index, ending)
-  @count_ending(id, ending)
+  @count_ending(id, ending, wait)
   @tell_breaker(id, ending)
 
   if @call(id).parent is some(index) {
@@ -426,36 +427,22 @@ fn World.end(edit self, id: CallId, verdict: Verdict, origin: Origin?) {
 }
 
 // Every failure that the diagnosis sees is added here.
-fn World.count_ending(edit self, id: CallId, ending: Ending) {
+fn World.count_ending(edit self, id: CallId, ending: Ending, wait: Frozen<Wait>?) {
   proved require @is_fair(id, ending.verdict, ending.origin)
   claim @history.current.failures
     == old @history.current.failures + match ending.origin {
       some(origin) => [
-        Failure {
-          service: @call(id).service,
-          origin,
-          verdict: ending.verdict,
-          wait: (old self).wait_if_timed_out(id, ending),
-        },
+        Failure { service: @call(id).service, origin, verdict: ending.verdict, wait },
       ]
       none => []
     }
 
   service = @call(id).service
-  wait = @wait_if_timed_out(id, ending)
   if ending.verdict == :succeeded { @history.current.counts(service).succeeded += 1 }
   if ending.origin is some(origin) {
     @history.current.counts(service).failed += 1
     @history.current.failures.push(Failure { service, origin, verdict: ending.verdict, wait })
     @latest_origins[service] = origin
-  }
-}
-
-fn World.wait_if_timed_out(self, id: CallId, ending: Ending) -> Frozen<Wait>? {
-  if ending.verdict == :timed_out {
-    Frozen.of(@requests[id.request].wait_for(id.index, ending.at))
-  } else {
-    none
   }
 }
 
