@@ -33,11 +33,31 @@ At 1280×720, the map, the charts, the first two causes and the controls all fit
 From 320 px wide, every row of a tree can be read in full. On a narrow phone, a row's bars go below
 its words.
 
-## The rules that it keeps
+## What's proved
 
 The proofs cover the parts: the ledger of requests, a breaker, a budget, a queue and the diagnosis.
 Except where a line below says so, it's only tested that the simulation uses those parts for every
 call, and that the page draws what they say. So no rule is proved from end to end.
+
+Most claims take their numbers, such as three trials, from the code's constants, and tests pin those.
+Retries, dropping, the share of checkouts, the other measurements and the drills are only tested.
+
+## The rules
+
+The rules in bold must always hold, and below each is what's proved of it and what's only tested.
+The other rules are those that a user would notice. They're only tested, unless a line that begins
+"Proved" says the same.
+
+### Requests and calls
+
+- Customers wait 3 s and never retry. Being turned away by a full queue is a failure, and so are
+  giving way to a checkout and an error that began as a timeout further down.
+- A worker is tied up while it waits on its own calls, which it makes one at a time.
+- The Storefront carries on without Suggestions. Every other call is required.
+- A new timeout or slowdown doesn't affect a wait or a piece of work that has already begun.
+- A service that drops abandoned calls does so before it starts work or makes another call. It
+  doesn't interrupt work. A breaker's trial is never dropped, and nor is a call that it's waiting on.
+  A caller that's waiting on a dropped call stops too, even if that call was optional.
 
 **Every customer request ends exactly once, as a success, a failure or a timeout.**
 
@@ -49,10 +69,100 @@ call, and that the page draws what they say. So no rule is proved from end to en
 - Only tested: that the outcome is the right one for what happened to the request's calls, that the
   list has the latest requests once each, and that the totals and the chart show the same moment.
 
+### Retries and their budgets
+
+- A retry comes 50 ms after any failure, including a breaker's refusal. With backoff the pause
+  starts at about 200 ms and doubles.
+- A call comes from retries if it's a retry, or is made for a retry further up. Any other call is a
+  first try.
+- Each service but the Gateway has one retry budget, which its callers share. It's off at first, or
+  has a share of 10% to 100% in tens, and it holds at most 10 retries.
+- Each first try that reaches the service adds that share of a retry, even if the queue is full. One
+  that its breaker stops adds nothing.
+- Each retry of a call to the service costs one, even after a breaker's refusal, and is never
+  refunded. The calls that are made for it cost nothing. The Retries setting still limits each call.
+- When a retry is refused, its caller goes on at once as if it had used its last, and no blame moves.
+
+**In any stretch of time when a retry budget is on and unchanged, it grants at most 10 retries plus
+its share of the first tries.**
+
+- Proved: a budget keeps that limit, for the first tries that it's told of. It refuses a retry just
+  when it's on and has less than one saved. It's full when it's switched on, and a new share keeps
+  what's saved (`budget.stet`).
+- Proved: the pause before a retry begins only once a budget has granted it. A refusal adds no call
+  or failure, and no breaker hears of it (`world.stet`).
+- Only tested: that no retry is made without asking, that the budget is the called service's, and
+  that it's told of just the first tries that the load chart counts. Random sessions check the limit
+  from the trees of calls.
+
+### Circuit breakers
+
+- Each service but the Gateway has one breaker, which its callers share. Switching it off closes it.
+- When a breaker opens, the calls that were already in the queue are still served.
+
+**An open breaker passes only its trial calls. It stops a checkout's call like any other, and nobody
+gives way to a call that it stops.**
+
+- Proved: a closed breaker that's switched on opens as soon as 10 of its last 20 answers are
+  failures, and stays closed until then. It counts only the calls that it has passed since it closed.
+- Proved: an open breaker passes nothing while it rests, and at most three trials after each rest.
+  Three good trials close it, a bad one starts a whole rest, and no other answer moves it. A call that
+  it stops leaves the service's queue just as it was, even a checkout's while those come first
+  (`breaker.stet`, `station.stet`).
+- Proved: when a call that a breaker passed ends, that breaker is told whether it succeeded, unless
+  it was dropped (`world.stet`). That a trial is never dropped is checked on every call.
+- Only tested: that every call does end, once, and is still known to be a trial if it was one. Also
+  that only its switch resets a breaker, and that a shop with breakers recovers after a repair.
+
+### Checkouts first
+
+- The switch is off when a drill starts, and a flip applies at once to the calls that are waiting.
+- A checkout's call is any call that's made for a "Check out" request, retries included, and even if
+  its caller has given up.
+- A call that gives way to a checkout fails at once, and is blamed, retried and reported to its
+  breaker as if it had found the queue full just then. Its tree says "Gave way to a checkout". One
+  that had already timed out doesn't fail again: it stays a timeout, and its tree says both.
+
+**While "Checkouts first" is on, no other call gets a worker while a checkout's call waits in the
+same queue.** That goes for every service, the Gateway too.
+
+- Proved: while it's on, a free worker takes the first checkout's call in the queue, or else the
+  first call. While it's off, it takes the first call. A queue has no other way to give out a worker
+  (`station.stet`).
+- Proved: a new call that its breaker passes joins the back of the queue, unless that's full. While
+  the switch is on, a checkout's call gets in even then, if any other call is waiting, and the last
+  of those gives way. While it's off, no call gives way. A new call never pushes out a checkout's,
+  reorders the rest or interrupts work.
+- Proved: the code that delivers a call and the code that gives out a worker both pass on the switch's
+  true setting. A call is marked as a checkout's only for a "Check out" request, and always for one
+  (`world.stet`).
+- Only tested: that nothing else reorders a queue, so that first means oldest and last means newest.
+  Also that the page's switch changes the setting and interrupts no work, that free workers are given
+  out at once, and what becomes of a call that gave way. Random sessions check who gets each worker.
+
+### Blame for a failed call
+
+- Each failed call is blamed on one thing, which is at its own service or at one that it depends on.
+  If it lost time to two faults, that's the one that lost it more.
+- A timeout gets the blame, in place of a service, if it's shorter than an average healthy call, or
+  if two thirds of it went on ordinary work. Then only its evidence shows that the service is slow.
+- A queue belongs to whatever its workers are stuck on. Work for retries that came from trouble below
+  the service is owed to that trouble. If the workers aren't stuck on anything, the queue belongs to
+  its own service, or to a retry storm there.
+- A call that a full queue turns away is blamed on what that queue belongs to. A call's wait in a
+  queue is blamed on whatever held up the workers for the longest part of it.
+- A call that a breaker stops is blamed where the service's latest failure began, until a trial shows
+  otherwise. So a repaired service, or a storm that's over, may stay named until the rest of each
+  breaker on the way has ended.
+
+### Causes and symptoms
+
+- The diagnosis covers the last three whole seconds. A cause needs three failures that are blamed on
+  it, and a symptom needs three failed calls. Whatever explains the most failures comes first.
+- Slowness is a service's own failure when it makes calls fail, even if those are further up.
+
 **A service whose only failures come from something it calls is never named as the cause, even if it's
-slow. One whose own slowness keeps failing requests is named, whatever fails below it.** Each failed
-call is blamed on one thing. If it lost time to two faults, that's the one that lost it more. If its
-timeout is too short, that's the timeout, and only its evidence shows that the service is slow.
+slow. One whose own slowness keeps failing requests is named, whatever fails below it.**
 
 - Proved: a call that passes on a failure from below is never blamed on its own service, and no
   failure is blamed on a caller. A service is blamed for its call's error only if its own work went
@@ -71,31 +181,14 @@ timeout is too short, that's the timeout, and only its evidence shows that the s
   gets it instead, and that the diagnosis hears of every failure. Random sessions compare what's named
   with the faults that were really switched on.
 
-**An open breaker passes only its trial calls. It stops a checkout's call like any other, and nobody
-gives way to a call that it stops.**
+### Retry storms
 
-- Proved: an open breaker passes nothing while it rests, and at most three trials after each rest.
-  Three good trials close it, a bad one starts a whole rest, and no other answer moves it. A call that
-  it stops leaves the service's queue just as it was, even a checkout's while those come first
-  (`breaker.stet`, `station.stet`).
-- Proved: a closed breaker that's switched on opens as soon as 10 of its last 20 answers are
-  failures, and stays closed until then. It counts only the calls that it has passed since it closed.
-- Proved: when a call that a breaker passed ends, that breaker is told whether it succeeded, unless
-  it was dropped (`world.stet`). That a trial is never dropped is checked on every call.
-- Only tested: that every call does end, once, and is still known to be a trial if it was one. Also
-  that only its switch resets a breaker, and that a shop with breakers recovers after a repair.
-
-**In any stretch of time when a retry budget is on and unchanged, it grants at most 10 retries plus
-its share of the first tries.**
-
-- Proved: a budget keeps that limit, for the first tries that it's told of. It refuses a retry only
-  when it's on and has less than one saved. It's full when it's switched on, and a new share keeps
-  what's saved (`budget.stet`).
-- Proved: the pause before a retry begins only once a budget has granted it. A refusal adds no call
-  or failure, and no breaker hears of it (`world.stet`).
-- Only tested: that no retry is made without asking, that the budget is the called service's, and
-  that it's told of just the first tries that the load chart counts. Random sessions check the limit
-  from the trees of calls.
+- It's a storm at a service whenever over half of the calls that are queued or being served there
+  come from retries, and none of its work in the last 3,000 ms was slowed or ended in an error.
+  Slowed work counts until it ends.
+- The diagnosis goes by work that was done. So a storm may be named at a service whose errors are
+  switched on, if it has had none for three seconds, as after a breaker's rest.
+- A storm is ranked with the other causes. It doesn't make its service a cause.
 
 **A service's own slowness or errors are never put down to a retry storm.**
 
@@ -104,109 +197,11 @@ its share of the first tries.**
 - Proved: a queue isn't newly blamed on a storm at its service until three seconds after that
   service's latest error, or the end of its latest slowed work (`world.stet`).
 - Proved: a storm is named when three failures are blamed on it, and only then (`report.stet`).
-- Only tested: that an error counts against the right service, how many of a queue's calls are
+- Only tested: that an error counts against the right service, how many of a queue's calls come from
   retries, and the blame for a wait that was partly a storm's and partly a fault's.
 
-**While "Checkouts first" is on, no other call gets a worker while a checkout's call waits in the
-same queue.**
+### The console's evidence
 
-- Proved: while it's on, a free worker takes the first checkout's call in the queue, or else the
-  first call. A queue has no other way to give out a worker (`station.stet`).
-- Proved: a new call that its breaker passes joins the back of the queue, unless that's full. While
-  the switch is on, a checkout's call gets in even then, if any other call is waiting, and the last
-  of those leaves. A new call never pushes out a checkout's, reorders the rest or interrupts work.
-- Proved: the code that delivers a call and the code that gives out a worker both pass on the switch's
-  true setting. A call is marked as a checkout's only for a "Check out" request, and always for one
-  (`world.stet`).
-- Only tested: that nothing else reorders a queue, so that first means oldest. Also that the page's
-  switch changes the setting, that free workers are given out at once, and what becomes of a call
-  that gave way. Random sessions check who gets each worker.
-
-**If "Checkouts first" is never turned on, every call goes just as it did before there was a switch.
-With every budget off too, it goes as it did before there were budgets.**
-
-- Proved: with the switch off, a free worker takes the first call in the queue, and no call gives way
-  (`station.stet`).
-- Only tested: the rest. Twelve random sessions without budgets match the earlier code in the times
-  and verdict of every call, and twelve with budgets match it in the blame too. A change that's meant
-  to move calls has to record those sessions afresh (`world.tests`).
-
-**In every drill, the coach's help leads to the goal, whatever she changed before she took it.**
-
-- Only tested. Random sessions make changes in each drill, and at each step of the first, and then
-  press only the coach's buttons. "Do it for me" has a minute of the shop's clock to reach the goal
-  (`progress.tests`).
-
-**Each sentence of the console's evidence is true of the seconds that it covers, and every cause has
-some.**
-
-- Only tested. Random sessions read each sentence back, and recount its figures from the trees of
-  calls. They check a share of lost time only against all the time that was lost, so the share that
-  one cause gets rests on examples (`findings.tests`).
-
-Most claims take their numbers, such as three trials, from the code's constants, and tests pin those.
-Retries, dropping, the share of checkouts, the other measurements and the drills are only tested.
-Random sessions audit every call and recount the measurements from the trees. Page tests read the
-figures, lists and drawings back.
-
-## Other rules that a user would notice
-
-- Customers wait 3 s and never retry. Being turned away by a full queue is a failure, and so are
-  giving way to a checkout and an error that began as a timeout further down.
-- A worker is tied up while it waits on its own calls, which it makes one at a time.
-- The Storefront carries on without Suggestions. Every other call is required.
-- A retry comes 50 ms after any failure, including a breaker's refusal. With backoff the pause
-  starts at about 200 ms and doubles.
-- A new timeout or slowdown doesn't affect a wait or a piece of work that has already begun.
-- Each service but the Gateway has one breaker, which its callers share. It opens when 10 of the
-  last 20 calls failed, closes after three good trials, and rests again if one fails.
-  Calls that were already in the queue are still served. Switching a breaker off closes it.
-- Each service but the Gateway has one retry budget, which its callers share. It's off at first, or
-  has a share of 10% to 100% in tens. It holds at most 10 retries, is full when it's switched on, and
-  keeps what's saved when its share changes.
-- Each first try that reaches a service adds that share of a retry, even if the queue is full. A call
-  that's made for a retry further up, or that a breaker stops, adds nothing.
-- Each retry of a call to the service costs one, even after a breaker's refusal. It's paid before the
-  pause and never refunded, and the calls that are made for it cost nothing. The Retries setting
-  still limits each call.
-- With less than one saved, a retry is refused, and its caller goes on at once as if it had used its
-  last. A refusal is neither a call nor a failure, so no breaker hears of it and no blame moves.
-- A service that drops abandoned calls does so before it starts work or makes another call. It
-  doesn't interrupt work. A breaker's trial is never dropped, and nor is a call that it's waiting on.
-  A caller that's waiting on a dropped call stops too, even if that call was optional.
-- "Checkouts first" is off when a drill starts. A checkout's call is any call that's made for a
-  "Check out" request, retries included, and even if its caller has given up.
-- While it's on, a free worker at any service, the Gateway too, takes the oldest checkout's call in
-  the queue, or else the oldest call. Work that has begun isn't interrupted. A flip applies at once
-  to the calls that are waiting, and with it off the oldest call goes first.
-- While it's on, a checkout's call that its breaker passes is turned away only by a queue that's full
-  of checkouts' calls. In any other full queue, the newest other call gives up its place.
-- A call that gives way fails at once, and is blamed, retried and reported to its breaker as if it
-  had found the queue full just then. Its tree says "Gave way to a checkout". One that had already
-  timed out doesn't fail again: it stays a timeout, and its tree says both.
-- The share of checkouts is of those that ended in the same three seconds as the share of customers
-  covers. It's rounded the same way, and is "–" if none did.
-- A piece of work counts as wasted, in full, if anyone above it gave up before it was done.
-- A call counts as coming from retries if it's a retry or is made for one. The load's multiple is
-  all the calls that reached a service, divided by its first tries.
-- Rates and the diagnosis cover the last three whole seconds. A symptom needs three failures too.
-- Slowness is a service's own failure when it makes calls fail, even if those are further up. Three
-  such failures make it a cause. Whatever explains the most failures comes first.
-- A failure is traced only to its own service or to one that it depends on. A queue whose workers
-  aren't stuck on anything belongs to its own service, or to a retry storm there.
-- It's a storm whenever over half of the calls that are queued or being served there come from
-  retries, and none of the service's work in the last 3,000 ms was slowed or ended in an error.
-  Slowed work counts until it ends.
-- The diagnosis goes by work that was done. So a storm may be named at a service whose errors are
-  switched on, if it has had none for three seconds, as after a breaker's rest.
-- A storm needs three failures, and is ranked with the other causes. It doesn't make its service a
-  cause.
-- A call's wait in a queue is blamed on whatever held up the workers for the longest part of it.
-- A full queue belongs to whatever the workers are stuck on. Work for retries that came from trouble
-  below the service is owed to that trouble.
-- A stopped call is blamed where the service's latest failure began, until a trial shows otherwise.
-  So a repaired service, or a storm that's over, may stay named until the rest of each breaker on the
-  way has ended.
 - A cause's evidence gives the calls that its own breaker stopped, and those that breakers above it
   stopped and that are blamed on it. If nothing else is out of line, it gives the share of their time
   that timed-out calls lost to it, and the calls that were turned away by queues that it held up.
@@ -216,17 +211,40 @@ figures, lists and drawings back.
   call's work at that pace. So it says "about 60 ms" of a Checkout that's 4× slower, even if the one
   trial in those seconds was a short call or a long one.
 - What a service "can handle" goes by its own work. So for one that waits on others, it's "at most".
-- A rate that isn't zero but rounds to it reads "under 1", in the console and on the map.
-- The totals stop at the last whole second, as the charts do.
-- A timeout is named as the cause, in place of a service, if it's shorter than an average healthy
-  call, or if two thirds of it went on ordinary work.
-- It's an outage when the rounded share of customers served is under 50%. Only all is 100%, and
-  only none is 0%.
+
+**Each sentence of the console's evidence is true of the seconds that it covers, and every cause has
+some.**
+
+- Only tested. Random sessions read each sentence back, and recount its figures from the trees of
+  calls. They check a share of lost time only against all the time that was lost, so the share that
+  one cause gets rests on examples (`findings.tests`).
+
+### Figures
+
+- Rates and shares cover the last three whole seconds. The totals stop at the last whole second, as
+  the charts do.
+- A share is rounded, but only all is 100% and only none is 0%. A rate that isn't zero but rounds to
+  it reads "under 1", in the console and on the map.
+- It's an outage when the rounded share of customers served is under 50%.
+- The share of checkouts is of those that ended in the same three seconds as the share of customers
+  covers. It's "–" if none did.
+- A piece of work counts as wasted, in full, if anyone above it gave up before it was done.
+- The load's multiple is all the calls that reached a service, divided by its first tries.
+
+### The map and the list
+
+- The shop starts paused on a device that asks for reduced motion, and stands still in a hidden tab.
 - Dots are slower than the calls that they stand for, and each layer of the map is drawn 0.6 s
   behind the one above. So dots that were sent before a breaker opened can still be seen arriving.
-- The list of requests holds still under the pointer, under the keyboard's focus, and while a tree is open.
-  After a tree that the pointer opened, only the pointer holds it, until she moves into or within it
-  with Tab, Up, Down, Page Up, Page Down, Home or End, or opens a tree by the keys.
+- The list of requests holds still under the pointer, under the keyboard's focus, and while a tree is
+  open. After a tree that the pointer opened, only the pointer holds it, until she moves into or
+  within it with Tab, Up, Down, Page Up, Page Down, Home or End, or opens a tree by the keys.
+
+### The drills and the coach
+
+- Every drill starts from the same seed, and nothing is kept after a reload.
+- An incident's faults and traffic are locked until it's solved. In the sixth drill, so is all tuning
+  but the budgets, "Checkouts first" included.
 - While the first drill waits for its outage, the coach goes back to its first step once five of the
   clock's seconds in a row have ended with "All is well" and the Product DB slowed less than 4 times.
   The shop, its clock and her settings carry on.
@@ -237,10 +255,24 @@ figures, lists and drawings back.
   before it gives the answer. The coach says so until her next change. The first drill starts afresh
   in the storm that follows the repair, and slowing and repairing the Product DB before then, as the
   coach asks, isn't counted as a change. Nor is one that the button for an outage has put back.
-- An incident's faults and traffic are locked until it's solved, and in the sixth drill so is all
-  tuning but the budgets, "Checkouts first" included. Every drill starts from the same seed, and
-  nothing is kept after a reload.
-- The shop starts paused on a device that asks for reduced motion, and stands still in a hidden tab.
+
+**In every drill, the coach's help leads to the goal, whatever she changed before she took it.**
+
+- Only tested. Random sessions make changes in each drill, and at each step of the first, and then
+  press only the coach's buttons. "Do it for me" has a minute of the shop's clock to reach the goal
+  (`progress.tests`).
+
+## The tests
+
+Random sessions audit every call, and recount the measurements from the trees of calls. Page tests
+read the figures, lists and drawings back.
+
+Twenty-four recorded sessions guard against a change that moves a call by accident (`world.tests`).
+Each makes random changes from a fixed seed, and sums up the times and the verdict of every call in
+one number. Twelve of them also use budgets and sum up the blame, and none turns on "Checkouts
+first". They show that something has changed, and not which version is right. So record them afresh
+only when a change is meant to move calls or their blame, and say so in its commit. To do that, put
+the numbers that the failing tests print in place of the recorded ones.
 
 ## The code
 
