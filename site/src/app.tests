@@ -28,6 +28,24 @@ test "the clock follows the speed, and stops while paused" {
   expect text_of(tab, ".clock") == "0:25"
 }
 
+test "at a quarter speed, the clock takes four seconds for each of its own" {
+  tab = open_shop()
+  tab.set_frame_rate(60)
+  tab.click("¼×")
+  expect text_of(tab, ".clock") == "0:15"
+  wait(8500ms)
+  expect text_of(tab, ".clock") == "0:17"
+}
+
+test "a page that gets only one frame a second doesn't catch up" {
+  tab = open_shop()
+  tab.set_frame_rate(1)
+  wait(10s)
+  expect text_of(tab, ".clock") == "0:17"
+  wait(20s)
+  expect text_of(tab, ".clock") == "0:22"
+}
+
 test "the shop starts paused for someone who asks for less motion" {
   tab = open_blank_tab()
   tab.set_reduced_motion(true)

@@ -18,6 +18,11 @@ pub fn open_storm() -> BrowserTab {
   tab
 }
 
+pub fn give_errors(tab: BrowserTab, service: Str, percent: Int) {
+  tab.type("Service", service)
+  tab.type("Errors", "{percent}")
+}
+
 pub fn text_of(tab: BrowserTab, selector: Str) -> Text {
   [text] = tab.texts(css(selector)) else panic("expected exactly one {selector}")
   text

@@ -73,6 +73,17 @@ test "a tree goes on growing after its customer has had an error" {
   expect figures(tab)[2].ends_with(" s") and 2 <= leading_number(figures(tab)[2]) <= 6
 }
 
+test "a customer who was turned away has a tree of one row, and is told what held up the queue" {
+  tab = open_shop()
+  tab.type("Drill", "5. Save the carts")
+  tab.click("Pause")
+  open_newest(tab)
+  expect tab.count(css(".calls [role=treeitem]")) == 1
+  expect text_of(tab, ".callee") == "Gateway" and text_of(tab, ".wording") == "Queue full"
+  expect text_of(tab, ".story")
+    == "The customer was turned away at once, because the Gateway's queue was full. What held it up: Product DB."
+}
+
 test "a customer who gave way is listed as a failure, and wasn't turned away at once" {
   set_time_limit(120s)
   tab = open_storm()

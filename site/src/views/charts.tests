@@ -46,6 +46,22 @@ test "in a storm, they show the load multiplied and all of the work wasted" {
   expect attribute_of(tab, "#load .mark", "d").starts_with("M450 ")
 }
 
+fn marks(tab: BrowserTab) -> List<Int> {
+  ["served", "load", "waste"].map(chart => tab.count(css("#{chart} .mark")))
+}
+
+test "changes in the same second share one mark on each chart" {
+  tab = open_shop()
+  tab.type("Drill", "Free play")
+  wait(500ms)
+  tab.type("Retries", "1")
+  tab.click("Back off")
+  expect marks(tab) == [1, 1, 1]
+  wait(2s)
+  tab.click("Back off")
+  expect marks(tab) == [2, 2, 2]
+}
+
 test "the load is the selected service's" {
   tab = open_shop()
   tab.click("Sessions, healthy")

@@ -81,6 +81,21 @@ test "however she takes back the slowdown, the coach soon has a button that she 
   expect becomes_true(5s, () => tab.is_enabled(css(".coach button")))
 }
 
+test "a drill starts with its own service selected and its own goal, and free play has no goal" {
+  tab = open_shop()
+  tab.type("Drill", "3. Hair trigger")
+  expect tab.value("Service") == "checkout"
+  expect text_of(tab, "#load .caption") == "the load on Checkout, with retries"
+  expect text_of(tab, ".goal span") == "Goal: serve 95% for 10 seconds"
+  tab.type("Drill", "4. Too patient")
+  expect tab.value("Service") == "storefront"
+  tab.type("Drill", "5. Save the carts")
+  expect tab.value("Service") == "product_db" and tab.count(css(".coach button")) == 1
+  expect text_of(tab, ".goal span") == "Goal: serve 10% for 10 seconds"
+  tab.type("Drill", "Free play")
+  expect tab.count(css(".goal")) == 0 and tab.count(css(".coach button")) == 0
+}
+
 test "an incident's trouble can't be switched off until it's solved" {
   tab = open_shop()
   tab.type("Drill", "4. Too patient")

@@ -1,5 +1,5 @@
 import test_tabs { BrowserTab, css, wait }
-import ../helpers { number_in, numbers_in, open_shop, open_storm, text_of }
+import ../helpers { give_errors, number_in, numbers_in, open_shop, open_storm, text_of }
 
 with test_tabs
 
@@ -30,6 +30,18 @@ test "two faults are two causes, and clicking one selects it" {
   expect tab.texts(css(".symptoms .source"))[1..] == ["from Payments", "from Sessions"]
   tab.click(css(".culprit", text: "Sessions"))
   expect tab.value("Service") == "sessions"
+}
+
+test "a broken optional service is a cause with no symptoms, and every customer is served" {
+  tab = open_shop()
+  tab.type("Drill", "Free play")
+  give_errors(tab, "Suggestions", 100)
+  wait(6s)
+  expect text_of(tab, ".health") == "Trouble, but customers are served"
+  expect tab.texts(css(".culprit")) == ["Suggestions"] and tab.count(css(".symptoms")) == 0
+  expect text_of(tab, "#served .figure") == "100%" and tab.count(css(".outcome")) == 0
+  expect tab.texts(css(".amplification")) == ["3.0×"]
+  expect text_of(tab, "#service-suggestions .amplification") == "3.0×"
 }
 
 test "a slow service is the first cause, on the map too, although its database has a few errors" {

@@ -1,6 +1,6 @@
 import test_tabs { BrowserTab, css, wait }
 import ../helpers {
-  attribute_of, leading_number, number_in, numbers_in, open_shop, open_storm, text_of,
+  attribute_of, give_errors, leading_number, number_in, numbers_in, open_shop, open_storm, text_of,
 }
 
 with test_tabs
@@ -72,6 +72,29 @@ test "an open breaker lets nothing through while it rests, and closes after the 
     and text_of(tab, "#service-product_db .rate") == "0/s"
   tab.type("Errors", "0")
   wait(6s)
+  expect text_of(tab, ".breaker") == "closed"
+}
+
+test "a breaker's badge goes from closed to open, and stays on trial until calls come to close it" {
+  tab = open_shop()
+  tab.type("Drill", "Free play")
+  tab.click("Only Product DB")
+  expect not tab.is_visible("Rest before trial calls")
+  tab.click("Circuit breaker")
+  expect tab.is_visible("Rest before trial calls") and text_of(tab, ".breaker") == "closed"
+  give_errors(tab, "Product DB", 100)
+  wait(2s)
+  expect text_of(tab, ".breaker") == "open 2s"
+
+  tab.type("Customers", "0")
+  for pause in [6s, 30s] {
+    wait(pause)
+    expect text_of(tab, ".breaker") == "on trial"
+  }
+
+  give_errors(tab, "Product DB", 0)
+  tab.type("Customers", "40")
+  wait(2s)
   expect text_of(tab, ".breaker") == "closed"
 }
 

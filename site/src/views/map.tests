@@ -1,5 +1,5 @@
-import test_tabs { BrowserTab, becomes_true, wait }
-import ../helpers { attribute_of, leading_number, open_shop, text_of }
+import test_tabs { BrowserTab, becomes_true, css, wait }
+import ../helpers { attribute_of, give_errors, leading_number, open_shop, text_of }
 
 with test_tabs
 
@@ -37,4 +37,28 @@ test "a service that got one call in three seconds has a rate of under 1, and no
   tab = open_shop()
   tab.type("Customers", "5")
   expect becomes_true(30s, () => text_of(tab, "#service-payments .rate") == "under 1/s")
+}
+
+fn is_troubled(tab: BrowserTab, caller: Service, callee: Service) -> Bool {
+  tab.count(css(".wire.troubled[d='{layout.wire(caller, callee).path()}']")) == 1
+}
+
+test "only the wires that lead to a failing service are marked, and only while it fails" {
+  tab = open_shop()
+  tab.type("Drill", "Free play")
+  expect tab.count(css(".wire.troubled")) == 0
+  give_errors(tab, "Sessions", 100)
+  wait(5s)
+  expect tab.count(css(".wire.troubled")) == 2
+  expect is_troubled(tab, :gateway, :cart) and is_troubled(tab, :cart, :sessions)
+  give_errors(tab, "Sessions", 0)
+  wait(5s)
+  expect tab.count(css(".wire.troubled")) == 0
+}
+
+test "the space bar selects the card that has the focus, as Enter does" {
+  tab = open_shop()
+  expect tab.value("Service") == "product_db"
+  tab.press_in("Cart, healthy", each("space", "enter"))
+  expect tab.value("Service") == "cart" and tab.attribute("Cart, healthy", "aria-pressed") == "true"
 }
