@@ -82,9 +82,7 @@ pub fn open_row(id: Int, is_by_pointer: Bool) {
 
 fn open_request(id: Int) {
   @opened_id = id
-  if @world.requests[id].outcome != :success {
-    tell_coach(:failure_opened(@report.window.success_percent()))
-  }
+  if @world.requests[id].outcome != :success { tell_coach(:failure_opened(@health)) }
 }
 
 pub fn open_largest_failure() {
@@ -113,19 +111,10 @@ pub fn apply_answer() {
   started_afresh = @progress.give_answer(edit @world)
   if started_afresh { forget_old_world() }
   mark_change()
-  tell_coach(database_speed())
   @is_paused = false
 }
 
-fn database_speed() -> News { :database_speed(@world.settings.fault(:product_db).slowdown) }
-
-fn tell_coach(news: News) {
-  @progress.hear(news)
-
-  // She may have repaired the database before the next step could ask her to. And if it's
-  // still slow, a good second doesn't mean that no storm is coming.
-  @progress.hear(database_speed())
-}
+fn tell_coach(news: News) { @progress.hear(news, @world.settings) }
 
 // The report is made on the second, so that its totals stop where its charts do.
 fn advance(ms: Int) {
@@ -133,8 +122,7 @@ fn advance(ms: Int) {
   for second in @report.second + 1..=until / 1000 {
     @world.advance(second * 1000 - @world.now())
     @report = Report(@world)
-    tell_coach(:second_ended(@report.window.success_percent()))
-    tell_coach(:console_said(@health))
+    tell_coach(:second_ended(@report.window.success_percent(), @health))
   }
 
   @world.advance(until - @world.now())

@@ -1,8 +1,10 @@
 // How the shop is doing as a whole. The console shows it, and the coach listens to it.
 import ./diagnosis { Origin }
 import ./history { Period }
-import ./progress
 import ./shop { Service }
+
+// It's an outage when less than this share of the customers are served.
+const outage_percent = 50
 
 pub table Health | headline: Str {
   idle           | "No customers"
@@ -21,7 +23,7 @@ pub fn Health.of(window: Period, causes: [Origin]) -> Health {
 
   have_any_come = window.counts(:gateway).calls() != 0
   served = window.success_percent() else return if have_any_come { :waiting } else { :idle }
-  if served < progress.outage_percent { return :outage }
+  if served < outage_percent { return :outage }
   if served < 100 { return :degraded }
   if causes.is_empty() { :well } else { :coping }
 }

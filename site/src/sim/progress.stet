@@ -1,7 +1,7 @@
 // How far the engineer has got in a drill.
 import ./drills { Drill, Goal, Step }
 import ./health { Health }
-import ./settings { Change }
+import ./settings { Change, Settings }
 import ./world { World }
 
 // The same seed every time makes two tries at a drill comparable.
@@ -16,9 +16,6 @@ const repair_seconds = 5
 
 // When an incident is started afresh, each step that she had got past is replayed for this long.
 const replayed_step_seconds = 5
-
-// It's an outage when less than this share of the customers are served.
-pub const outage_percent = 50
 
 // The least slowdown at which the database falls behind the usual traffic.
 const storm_slowdown = 4
@@ -41,14 +38,9 @@ pub fn opening_world(drill: Drill) -> World {
   world
 }
 
-// Something that has just happened. A percent is the share of customers served, if there were any.
-// The console speaks once a second.
-pub type News =
-  | second_ended(Int?)
-  | console_said(Health)
-  | failure_opened(Int?)
-  | database_speed(slowdown: Int)
-  | she_changed(Change)
+// Something that has just happened. `served` is the share of customers, if there were any, and a
+// Health is what the console said at the time.
+pub type News = second_ended(served: Int?, Health) | failure_opened(Health) | she_changed(Change)
 
 // Whether she has changed anything that the coach didn't ask for, and what has become of that.
 pub type Changes = not_made | made | undone
@@ -56,9 +48,11 @@ pub type Changes = not_made | made | undone
 pub type Progress {
   pub readonly drill: Drill,
   pub readonly position: Int = 0,
-  // How many seconds in a row enough customers have been served, or no storm has been in sight.
-  pub readonly streak: Int = 0,
+  // Each of these counts seconds in a row, at this step. The first is toward a goal of serving
+  // customers, and the other two are for the wait for an outage.
+  pub readonly seconds_on_target: Int = 0,
   seconds_without_outage: Int = 0,
+  seconds_all_clear: Int = 0,
   pub readonly changes: Changes = :not_made,
 }
 
@@ -101,49 +95,70 @@ pub fn Progress.give_answer(edit self, edit world: World) -> Bool {
   starts_afresh = @changes == :made and @step().goal is some(:served(_, _))
   if starts_afresh {
     world = @fresh_world()
-    @streak = 0
+    @seconds_on_target = 0
     @changes = :undone
   }
 
   answer = @step().answer
   if answer.has(:defaults) { @changes = :not_made }
   for change in answer { world.apply(change) }
+  @check_database(world.settings)
   starts_afresh
 }
 
-fn Progress.go_to(edit self, position: Int) {
-  self = Progress { drill: @drill, position, changes: @changes }
+// `settings` are the shop's, with any change that the news tells of.
+pub fn Progress.hear(edit self, news: News, settings: Settings) {
+  match news {
+    :second_ended(served, health) => @count_second(served, health)
+    :failure_opened(health) => @note_opened_failure(health)
+    :she_changed(change) => @note_change(change)
+  }
+
+  @check_database(settings)
 }
 
-// Moves to the next step if the news meets this one's goal, or back to the first if the outage that
-// it's waiting for isn't coming.
-pub fn Progress.hear(edit self, news: News) {
-  if news is :she_changed(change) {
-    is_asked_for = change is :slowdown(:product_db, _) and @is_about_the_database()
-    if not is_asked_for { @changes = :made }
-  }
+fn Progress.note_change(edit self, change: Change) {
+  is_asked_for = change is :slowdown(:product_db, _) and @is_about_the_database()
+  if not is_asked_for { @changes = :made }
+}
 
-  goal = @step().goal else return
-  is_met = match (goal, news) {
-    (:database_slowed, :database_speed(slowdown)) => slowdown >= storm_slowdown
-    (:database_repaired, :database_speed(slowdown)) => slowdown == 1
-    (:failure_opened_in_outage, :failure_opened(some(served))) => served < outage_percent
-    (:failure_opened_in_outage, :database_speed(slowdown)) => {
-      if slowdown >= storm_slowdown { @streak = 0 }
-      false
-    }
-    (:failure_opened_in_outage, :console_said(said)) => {
-      @seconds_without_outage = if said == :outage { 0 } else { @seconds_without_outage + 1 }
-      @streak = if said == :well { @streak + 1 } else { 0 }
-      if @streak >= all_clear_seconds { @go_to(0) }
-      false
-    }
-    (:served(percent, seconds), :second_ended(served)) => {
-      @streak = if served is some(share) and share >= percent { @streak + 1 } else { 0 }
-      @streak >= seconds
-    }
-    else => false
-  }
+fn Progress.note_opened_failure(edit self, health: Health) {
+  if @step().goal == :failure_opened_in_outage and health == :outage { @go_on() }
+}
 
-  if is_met { @go_to(@position + 1) }
+fn Progress.count_second(edit self, served: Int?, health: Health) {
+  match @step().goal {
+    some(:served(percent, seconds)) => {
+      is_on_target = served is some(share) and share >= percent
+      @seconds_on_target = if is_on_target { @seconds_on_target + 1 } else { 0 }
+      if @seconds_on_target >= seconds { @go_on() }
+    }
+    some(:failure_opened_in_outage) => @wait_for_outage(health)
+    else => {}
+  }
+}
+
+// Goes back to the first step if no storm is coming.
+fn Progress.wait_for_outage(edit self, health: Health) {
+  @seconds_without_outage = if health == :outage { 0 } else { @seconds_without_outage + 1 }
+  @seconds_all_clear = if health == :well { @seconds_all_clear + 1 } else { 0 }
+  if @seconds_all_clear >= all_clear_seconds { @go_to(0) }
+}
+
+// This follows whatever happens, and not only a change to the database. She may have repaired that
+// before a step could ask her to, and while it's slow, a good second isn't an all-clear.
+fn Progress.check_database(edit self, settings: Settings) {
+  slowdown = settings.fault(:product_db).slowdown
+  match @step().goal {
+    some(:database_slowed) if slowdown >= storm_slowdown => @go_on()
+    some(:failure_opened_in_outage) if slowdown >= storm_slowdown => @seconds_all_clear = 0
+    some(:database_repaired) if slowdown == 1 => @go_on()
+    else => {}
+  }
+}
+
+fn Progress.go_on(edit self) { @go_to(@position + 1) }
+
+fn Progress.go_to(edit self, position: Int) {
+  self = Progress { drill: @drill, position, changes: @changes }
 }

@@ -1,15 +1,10 @@
 import random { Rng }
 import ./budget { Share }
 import ./diagnosis
-import ./settings { RestSeconds }
+import ./history { Period }
+import ./settings { RestSeconds, Slowdown }
 import ./shop { Service }
 import ./world { random_change }
-
-// As on the page, any news is followed by the database's speed.
-fn tell(edit progress: Progress, world: World, news: News) {
-  progress.hear(news)
-  progress.hear(:database_speed(world.settings.fault(:product_db).slowdown))
-}
 
 fn health_of(world: World) -> Health {
   window = world.history.window()
@@ -19,14 +14,9 @@ fn health_of(world: World) -> Health {
 fn play(edit progress: Progress, edit world: World, seconds: Int) {
   for _ in 0..seconds {
     world.advance(1000 - world.now() % 1000)
-    tell(edit progress, world, :second_ended(world.history.window().success_percent()))
-    tell(edit progress, world, :console_said(health_of(world)))
+    served = world.history.window().success_percent()
+    progress.hear(:second_ended(served, health_of(world)), world.settings)
   }
-}
-
-fn press_button(edit progress: Progress, edit world: World) {
-  _ = progress.give_answer(edit world)
-  progress.hear(:database_speed(world.settings.fault(:product_db).slowdown))
 }
 
 // Any change that the page's locks allow just now.
@@ -55,7 +45,7 @@ fn meddle(edit progress: Progress, edit world: World, edit rng: Rng) {
   for _ in 0..rng.below(9) {
     change = allowed_change(progress, edit rng)
     world.apply(change)
-    tell(edit progress, world, :she_changed(change))
+    progress.hear(:she_changed(change), world.settings)
     play(edit progress, edit world, rng.below(3))
   }
 
@@ -65,10 +55,10 @@ fn meddle(edit progress: Progress, edit world: World, edit rng: Rng) {
 
 // The first drill, at the step where the database has just been repaired.
 fn play_to_the_repair(edit progress: Progress, edit world: World) {
-  press_button(edit progress, edit world)
+  _ = progress.give_answer(edit world)
   play(edit progress, edit world, 8)
-  tell(edit progress, world, :failure_opened(world.history.window().success_percent()))
-  press_button(edit progress, edit world)
+  progress.hear(:failure_opened(health_of(world)), world.settings)
+  _ = progress.give_answer(edit world)
   expect progress.position == 3
 }
 
@@ -80,12 +70,12 @@ test "whatever she has changed, the coach's last help solves the drill within a 
   if drill == :first_storm { play_to_the_repair(edit progress, edit world) }
 
   meddle(edit progress, edit world, edit rng)
-  press_button(edit progress, edit world)
+  _ = progress.give_answer(edit world)
 
   // She may meddle with the answer too, and then ask again.
   if rng.chance(0.3) {
     meddle(edit progress, edit world, edit rng)
-    press_button(edit progress, edit world)
+    _ = progress.give_answer(edit world)
   }
 
   for _ in 0..60 {
@@ -110,9 +100,9 @@ test "no incident clears up by itself, and its answer solves it whenever that's 
 // Presses the coach's button if it can be pressed, as someone would who only does as she's told.
 fn follow_the_coach(edit progress: Progress, edit world: World) {
   if not progress.step().answer.is_empty() {
-    press_button(edit progress, edit world)
+    _ = progress.give_answer(edit world)
   } else if health_of(world) == :outage {
-    tell(edit progress, world, :failure_opened(world.history.window().success_percent()))
+    progress.hear(:failure_opened(health_of(world)), world.settings)
   }
 }
 
@@ -142,7 +132,7 @@ test "the coach starts afresh once for her changes, and not for slowing and repa
   var progress = Progress(:first_storm), world = opening_world(:first_storm)
   (change, is_her_own) = each((Change.slowdown(:product_db, 2), false), (Change.traffic(45), true))
   world.apply(change)
-  tell(edit progress, world, :she_changed(change))
+  progress.hear(:she_changed(change), world.settings)
   play_to_the_repair(edit progress, edit world)
   expect world.now() == 23_000
   expect progress.give_answer(edit world) == is_her_own
@@ -151,42 +141,85 @@ test "the coach starts afresh once for her changes, and not for slowing and repa
 
   // Either way, there's still a storm for the breakers to end.
   expect health_of(world) == :outage and progress.position == 3
-  progress.hear(:she_changed(:slowdown(:product_db, 2)))
+  slow_database(edit progress, 2)
   expect progress.changes == :made
+}
+
+fn with_slowdown(slowdown: Slowdown) -> Settings {
+  var settings = Settings()
+  settings.apply(:slowdown(:product_db, slowdown))
+  settings
+}
+
+fn slow_database(edit progress: Progress, slowdown: Slowdown) {
+  progress.hear(:she_changed(:slowdown(:product_db, slowdown)), with_slowdown(slowdown))
+}
+
+// Ends some seconds, of which the coach is told only what the console says.
+fn pass_seconds(edit progress: Progress, seconds: Int, health: Health, slowdown: Slowdown) {
+  for _ in 0..seconds {
+    progress.hear(:second_ended(none, health), with_slowdown(slowdown))
+  }
+}
+
+// Ends some seconds, in each of which this share of the customers are served.
+fn serve(edit progress: Progress, seconds: Int, percent: Int?) {
+  for _ in 0..seconds { progress.hear(:second_ended(percent, :degraded), Settings()) }
 }
 
 test "one bad second, or one with no customers, starts the count again" {
   var progress = Progress(:flaky)
-  for _ in 0..9 { progress.hear(:second_ended(95)) }
-  progress.hear(:second_ended(each(some(94), none)))
-  for _ in 0..9 { progress.hear(:second_ended(100)) }
-  expect progress.position == 0 and progress.streak == 9
-  progress.hear(:second_ended(95))
+  serve(edit progress, 9, 95)
+  serve(edit progress, 1, each(some(94), none))
+  serve(edit progress, 9, 100)
+  expect progress.position == 0 and progress.seconds_on_target == 9
+  serve(edit progress, 1, 95)
   expect progress.position == 1
+}
+
+fn opened_while_serving(percent: Int) -> News {
+  :failure_opened(Health.of(Period { outcomes: [percent, 100 - percent, 0] }, []))
 }
 
 test "the first storm waits for a real slowdown, a real outage and a full repair" {
   var progress = Progress(:first_storm)
-  misses: List<News> = [:database_speed(3), :failure_opened(50), :database_speed(2)]
-  hits: List<News> = [:database_speed(4), :failure_opened(49), :database_speed(1)]
-  for position, hit in hits {
-    progress.hear(misses[position])
-    expect progress.position == position
-    progress.hear(hit)
-    expect progress.position == position + 1
-  }
+  slow_database(edit progress, 3)
+  expect progress.position == 0
+  slow_database(edit progress, 4)
+  expect progress.position == 1
+  progress.hear(opened_while_serving(50), with_slowdown(4))
+  expect progress.position == 1
+  progress.hear(opened_while_serving(49), with_slowdown(4))
+  expect progress.position == 2
+  slow_database(edit progress, 2)
+  expect progress.position == 2
+  slow_database(edit progress, 1)
+  expect progress.position == 3
+}
+
+test "the coach doesn't ask for a repair that she has made already" {
+  var progress = Progress(:first_storm)
+  slow_database(edit progress, 5)
+  slow_database(edit progress, 1)
+  progress.hear(:failure_opened(:outage), with_slowdown(1))
+  expect progress.position == 3
 }
 
 test "only five good seconds in a row, without a real slowdown, call off the wait for an outage" {
   var progress = Progress(:first_storm)
-  progress.hear(:database_speed(5))
-  for _ in 0..4 { progress.hear(:console_said(:well)) }
-  others = Health.all.filter(said => said != :well).map(said => News.console_said(said))
-  progress.hear(each(others + [News.database_speed(4)]))
+  slow_database(edit progress, 5)
+  slow_database(edit progress, 3)
+  pass_seconds(edit progress, 4, :well, 3)
+  if each(false, true) {
+    pass_seconds(edit progress, 1, each(Health.all.filter(health => health != :well)), 3)
+  } else {
+    slow_database(edit progress, 4)
+    slow_database(edit progress, 3)
+  }
+
   for _ in 0..5 {
     expect progress.position == 1
-    progress.hear(:console_said(:well))
-    progress.hear(:database_speed(3))
+    pass_seconds(edit progress, 1, :well, 3)
   }
 
   expect progress == Progress(:first_storm)
@@ -195,15 +228,14 @@ test "only five good seconds in a row, without a real slowdown, call off the wai
 test "the coach offers an outage from the twentieth second in a row without one, until one comes" {
   var progress = Progress(:first_storm)
   said = each(Health.all.filter(health => health != :outage))
-  progress.hear(:database_speed(5))
+  slow_database(edit progress, 5)
   for waited in [19, 30] {
     for second in 0..waited {
       expect (progress.step() == drills.no_outage) == (second >= 20)
-      progress.hear(:console_said(said))
-      progress.hear(:database_speed(5))
+      pass_seconds(edit progress, 1, said, 5)
     }
 
-    progress.hear(:console_said(:outage))
+    pass_seconds(edit progress, 1, :outage, 5)
   }
 
   expect progress.step() == drills.steps(:first_storm)[1]
@@ -211,9 +243,10 @@ test "the coach offers an outage from the twentieth second in a row without one,
 
 test "the coach still goes back to its first step while it offers an outage" {
   var progress = Progress(:first_storm)
-  progress.hear(:database_speed(5))
-  for _ in 0..20 { progress.hear(:console_said(:idle)) }
-  for _ in 0..5 { progress.hear(:console_said(:well)) }
+  slow_database(edit progress, 5)
+  slow_database(edit progress, 1)
+  pass_seconds(edit progress, 20, :idle, 1)
+  pass_seconds(edit progress, 5, :well, 1)
   expect progress == Progress(:first_storm)
 }
 
@@ -224,7 +257,7 @@ test "whatever she has changed, the offered outage comes within ten seconds, on 
   meddle(edit progress, edit world, edit rng)
   progress = Progress { ..progress, position: 1, seconds_without_outage: 20 }
   (pressed_at, usual) = (world.now(), opening_world(:first_storm).settings)
-  press_button(edit progress, edit world)
+  _ = progress.give_answer(edit world)
   expect world.now() == pressed_at and progress.changes == :not_made
 
   play(edit progress, edit world, 10)
@@ -238,7 +271,9 @@ test "good seconds don't move any other step" {
   drill = each(Drill.all)
   position = each(0..drills.steps(drill).size)
   var progress = Progress { drill, position }
-  for _ in 0..20 { progress.hear(:console_said(:well)) }
+
+  // At this speed, the database counts as neither slowed nor repaired.
+  pass_seconds(edit progress, 20, :well, 2)
   expect progress.position == (if drill == :first_storm and position == 1 { 0 } else { position })
 }
 

@@ -18,7 +18,7 @@ pub view Coach() {
     if @step.goal is some(:served(percent, seconds)) {
       <label class="goal">
         <span>"Goal: serve {percent}% for {seconds} seconds"</span>
-        <progress max={seconds} value={session.progress.streak}></progress>
+        <progress max={seconds} value={session.progress.seconds_on_target}></progress>
       </label>
     }
     <NextMove step={@step}/>
