@@ -19,14 +19,18 @@ pub type Goal =
   | database_repaired
   | served(percent: Int, seconds: Int)
 
-// `answer` is one way to reach the goal, and `button` offers to do it. If there's a hint, that's
-// offered first.
+// What a step's button does. A reset puts every setting back to its default.
+pub type Move = answer | reset_and_answer | open_failure
+
+// `answer` is one way to reach the goal, and `button` is the label of the button that makes the
+// move. If there's a hint, that's offered first.
 pub data Step {
   title: Text,
   text: Text,
   goal: Goal? = none,
   hint: Text? = none,
   button: Text = "Do it for me",
+  move: Move = :answer,
   answer: List<Change> = [],
 }
 
@@ -70,6 +74,7 @@ const first_storm: List<Step> = [
     text: "Three layers each try three times, so one request becomes 3, then 9, then 27 calls. When the console says Outage, open a failed request and count them.",
     goal: :failure_opened_in_outage,
     button: "Open a failed request",
+    move: :open_failure,
   },
   Step {
     title: "Many services fail, but one is the cause",
@@ -97,7 +102,8 @@ pub const no_outage = Step {
   text: "The shop has gone 20 seconds without one. The button puts the customers, faults and tuning back as they were when the drill began, and slows the Product DB 5×.",
   goal: :failure_opened_in_outage,
   button: "Bring on an outage",
-  answer: [:defaults, :slowdown(:product_db, 5)],
+  move: :reset_and_answer,
+  answer: [:slowdown(:product_db, 5)],
 }
 
 const flaky: List<Step> = [

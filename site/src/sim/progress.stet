@@ -59,9 +59,10 @@ pub type Progress {
 pub fn Progress.new(drill: Drill) -> Progress { Progress { drill } }
 
 pub fn Progress.step(self) -> Step {
-  if @seconds_without_outage >= outage_wait_seconds { return drills.no_outage }
-  drills.steps(@drill)[@position]
+  if @is_outage_overdue() { drills.no_outage } else { drills.steps(@drill)[@position] }
 }
+
+fn Progress.is_outage_overdue(self) -> Bool { @seconds_without_outage >= outage_wait_seconds }
 
 // An incident has to be solved by tuning the calls, and not by switching its trouble off.
 pub fn Progress.is_trouble_locked(self) -> Bool {
@@ -89,7 +90,7 @@ fn Progress.fresh_world(self) -> World {
   world
 }
 
-// Does what this step's button offers, and returns whether it started the incident afresh first.
+// Gives this step's answer, and returns whether it started the incident afresh first.
 // Only undoing her changes wouldn't do, since a storm can outlive the settings that began it.
 pub fn Progress.give_answer(edit self, edit world: World) -> Bool {
   starts_afresh = @changes == :made and @step().goal is some(:served(_, _))
@@ -99,9 +100,12 @@ pub fn Progress.give_answer(edit self, edit world: World) -> Bool {
     @changes = :undone
   }
 
-  answer = @step().answer
-  if answer.has(:defaults) { @changes = :not_made }
-  for change in answer { world.apply(change) }
+  if @step().move == :reset_and_answer {
+    world.apply(:defaults)
+    @changes = :not_made
+  }
+
+  for change in @step().answer { world.apply(change) }
   @check_database(world.settings)
   starts_afresh
 }

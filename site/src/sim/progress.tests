@@ -99,7 +99,7 @@ test "no incident clears up by itself, and its answer solves it whenever that's 
 
 // Presses the coach's button if it can be pressed, as someone would who only does as she's told.
 fn follow_the_coach(edit progress: Progress, edit world: World) {
-  if not progress.step().answer.is_empty() {
+  if progress.step().move != :open_failure {
     _ = progress.give_answer(edit world)
   } else if health_of(world) == :outage {
     progress.hear(:failure_opened(health_of(world)), world.settings)

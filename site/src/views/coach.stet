@@ -36,7 +36,7 @@ view NextMove(step: Step) {
     if Drill.all.get(Int(session.progress.drill) + 1) is some(next) {
       <button class="primary" on.click={session.start(next)}>"Next: {next.label}"</button>
     }
-  } else if step.goal == :failure_opened_in_outage and step.answer.is_empty() {
+  } else if step.move == :open_failure {
     <button
       class="primary"
       disabled={not session.is_outage}
