@@ -57,6 +57,21 @@ test "backoff doubles the pause before each retry" (seed: Int) {
 type Pause = Int where 0 <= it <= 3
 type Session = List<(Change, Pause)> where it.size <= 8
 
+// `outcomes` has the first outcome that each request was seen with.
+fn audit_outcomes(world: World, edit outcomes: Map<Int, Outcome>) {
+  for id, seen in world.requests {
+    expected: Outcome? = match seen.calls[root].ending?.verdict {
+      none => none
+      some(:succeeded) => :success
+      some(:timed_out) => :timeout
+      else => :failure
+    }
+
+    expect seen.outcome == expected and world.ledger.waiting.has(id) == (expected is none)
+    if expected is some(outcome) { expect outcomes.get_or_insert(id, outcome) == outcome }
+  }
+}
+
 test "every request ends once, with the outcome of its own call" (
   session: Session,
   starts_in_storm: Bool,
@@ -68,23 +83,8 @@ test "every request ends once, with the outcome of its own call" (
   world.apply(:checkouts_first(checkouts_first))
   for (change, pause) in session + [(:traffic(0), 3)] {
     world.apply(change)
-
-    // Settled requests are forgotten on the second, so they're read just before it.
     for _ in 0..pause {
-      world.advance(999)
-      for id, seen in world.requests {
-        expected: Outcome? = match seen.calls[root].ending?.verdict {
-          none => none
-          some(:succeeded) => :success
-          some(:timed_out) => :timeout
-          else => :failure
-        }
-
-        expect seen.outcome == expected and world.ledger.waiting.has(id) == (expected is none)
-        if expected is some(outcome) { expect outcomes.get_or_insert(id, outcome) == outcome }
-      }
-
-      world.advance(1)
+      run_second(edit world, seen => audit_outcomes(seen, edit outcomes))
     }
   }
 
@@ -849,35 +849,32 @@ fn audit_checkouts(world: World, since: Int) {
   expect world.history.current.checkouts_served == served
 }
 
-fn run_audited(edit world: World, seconds: Int) {
-  for _ in 0..seconds {
-    world.advance(999)
-    var calls = List<Call>()
-    for _, tree in world.requests {
-      // A tree that was settled before this second has been audited already.
-      if tree.calls.all(call => world.now() - (call.finished_at else world.now()) > 999) {
-        continue
-      }
-
-      for call in tree.calls {
-        audit_call(call, tree, world.settings.policy(call.service))
-        calls.push(call)
-      }
+// Audits the second that's just ending.
+fn audit_second(world: World) {
+  (since, now) = (world.now() - 1000, world.now())
+  var calls = List<Call>()
+  for _, tree in world.requests {
+    // A tree that was settled before this second has been audited already.
+    if tree.calls.all(call => (call.finished_at else now) <= since) { continue }
+    for call in tree.calls {
+      audit_call(call, tree, world.settings.policy(call.service))
+      calls.push(call)
     }
-
-    audit_checkouts(world, world.now() - 999)
-    trials = calls.filter(call => call.is_trial())
-    for service in Service.all {
-      audit_breaker(world, service, trials)
-      held = world.station(service).queued() + world.station(service).serving
-      expect world.station(service).retries_held
-        == held.count(id => world.call(id).provoked_by is not none)
-      expect world.history.current.counts(service)
-        == recount(calls, service, world.now() - 999, world.now())
-    }
-
-    world.advance(1)
   }
+
+  audit_checkouts(world, since)
+  trials = calls.filter(call => call.is_trial())
+  for service in Service.all {
+    audit_breaker(world, service, trials)
+    held = world.station(service).queued() + world.station(service).serving
+    expect world.station(service).retries_held
+      == held.count(id => world.call(id).provoked_by is not none)
+    expect world.history.current.counts(service) == recount(calls, service, since, now)
+  }
+}
+
+fn run_audited(edit world: World, seconds: Int) {
+  for _ in 0..seconds { run_second(edit world, audit_second) }
 }
 
 test "a tightly tuned shop keeps its rules through a fault and a repair, and then empties" {
@@ -923,71 +920,11 @@ test "a shop with breakers recovers in full from any repaired fault, whatever it
   expect window.success_percent() == 100 and window.failures.is_empty()
 }
 
-// Sums up when each call was sent, worked on, ended and let go, and how it ended, but not its
-// blame.
-fn fingerprint(seed: Int) -> Int {
-  var world = World(seed), rng = random.new(seed), sum = 0
-  for _ in 0..40 {
-    world.apply(random_change(Service.all[seed % 12], edit rng))
-    world.advance(999)
-    for _, tree in world.requests {
-      for call in tree.calls {
-        facts: List<Int?> = [
-          Int(call.service),
-          call.sent_at,
-          call.work?.started_at,
-          call.ending?.at,
-          call.ending.map(ending => Int(ending.verdict)),
-          call.finished_at,
-        ]
-        for fact in facts { sum = (sum * 31 + (fact else -1) + 1) % 1_000_003 }
-      }
-    }
-
-    world.advance(1)
-  }
-
-  sum
-}
-
-test "with every budget off, every call goes as it did before there were budgets" {
-  set_time_limit(120s)
-  recorded = [
-    456674, 602798, 465345, 860707, 913660, 543285, 834943, 651783, 788412, 477866, 90899, 595015,
-  ]
-  seed = each(0..recorded.size)
-  expect fingerprint(seed) == recorded[seed]
-}
-
-// The same, in a busier shop that has budgets too, and with each call's blame.
-fn fingerprint_with_blame(seed: Int) -> Int {
-  var rng = random.new(seed), sum = 0
-  var world = tightly_tuned_shop(seed, edit rng)
-  for _ in 0..30 {
-    world.apply(random_change(Service.all[seed % 12], edit rng))
-    share: Share? = if rng.chance(0.5) { Share(10 * rng.between(1, 10)) } else { none }
-    world.apply(:policy(:only(Service.all[rng.below(12)]), :budget(share)))
-    world.advance(999)
-    for _, tree in world.requests {
-      for call in tree.calls {
-        facts: List<Int?> = [
-          Int(call.service),
-          call.sent_at,
-          call.work?.started_at,
-          call.ending?.at,
-          call.ending.map(ending => Int(ending.verdict)),
-          call.ending?.origin.map(origin => origin_number(origin)),
-          call.queued_behind.map(origin => origin_number(origin)),
-          call.finished_at,
-        ]
-        for fact in facts { sum = (sum * 31 + (fact else -1) + 1) % 1_000_003 }
-      }
-    }
-
-    world.advance(1)
-  }
-
-  sum
+// A plain session starts from the usual shop. A busy one starts from a tightly tuned shop, changes
+// a budget each second too, and records each call's blame.
+table Recording | seconds: Int {
+  plain         | 40
+  busy          | 30
 }
 
 fn origin_number(origin: Origin) -> Int {
@@ -1001,13 +938,63 @@ fn origin_number(origin: Origin) -> Int {
   kind * 12 + Int(origin.place())
 }
 
-test "if checkouts are never put first, every call goes as it did before they could be" {
+fn facts_of(call: Call, recording: Recording) -> List<Int?> {
+  var facts: List<Int?> = [
+    Int(call.service),
+    call.sent_at,
+    call.work?.started_at,
+    call.ending?.at,
+    call.ending.map(ending => Int(ending.verdict)),
+  ]
+  if recording == :busy {
+    facts.push(call.ending?.origin.map(origin => origin_number(origin)))
+    facts.push(call.queued_behind.map(origin => origin_number(origin)))
+  }
+
+  facts + [call.finished_at]
+}
+
+// Sums up every call of a session, in each of its seconds, as one number.
+fn fingerprint(recording: Recording, seed: Int) -> Int {
+  var rng = random.new(seed), sum = 0
+  var world = if recording == :busy { tightly_tuned_shop(seed, edit rng) } else { World(seed) }
+  for _ in 0..recording.seconds {
+    world.apply(random_change(Service.all[seed % 12], edit rng))
+    if recording == :busy {
+      share: Share? = if rng.chance(0.5) { Share(10 * rng.between(1, 10)) } else { none }
+      world.apply(:policy(:only(Service.all[rng.below(12)]), :budget(share)))
+    }
+
+    // The numbers were recorded at this stop, and run_second looks a millisecond later.
+    world.advance(before_forgetting_ms)
+    for _, tree in world.requests {
+      for call in tree.calls {
+        for fact in facts_of(call, recording) { sum = (sum * 31 + (fact else -1) + 1) % 1_000_003 }
+      }
+    }
+
+    world.advance(1)
+  }
+
+  sum
+}
+
+test "in twelve plain sessions, every call has the times and the verdict that were recorded" {
+  set_time_limit(120s)
+  recorded = [
+    456674, 602798, 465345, 860707, 913660, 543285, 834943, 651783, 788412, 477866, 90899, 595015,
+  ]
+  seed = each(0..recorded.size)
+  expect fingerprint(:plain, seed) == recorded[seed]
+}
+
+test "in twelve busy sessions with budgets, every call has the blame that was recorded too" {
   set_time_limit(120s)
   recorded = [
     195395, 258774, 868504, 500272, 980932, 736542, 22898, 790267, 572686, 492549, 289830, 91982,
   ]
   seed = each(0..recorded.size)
-  expect fingerprint_with_blame(seed) == recorded[seed]
+  expect fingerprint(:busy, seed) == recorded[seed]
 }
 
 fn expect_only_cause(windows: [Period], cause: Origin) {
@@ -1107,27 +1094,34 @@ test "a call that joined a storm's queue is blamed on the slowness that then kep
   expect world.call(id).ending?.origin == :service(:product_db)
 }
 
-// Runs the shop, and returns each request as it last was, even if the shop has forgotten it.
-fn record_trees(edit world: World, seconds: Int) -> List<Request> {
-  var trees = Map<Int, Request>()
-  for _ in 0..seconds {
-    world.advance(999)
-    for id, tree in world.requests { trees[id] = tree }
-    world.advance(1)
-  }
+// Runs a whole second, and shows `look` the shop just before it forgets its settled requests.
+pub fn run_second(edit world: World, look: fn(World)) {
+  require world.now() % 1000 == 0
 
-  trees.values()
+  for _ in 0..1000 { world.tick() }
+  look(world)
+  world.end_second()
 }
 
-// Runs a whole second, and brings these trees up to date before the shop can forget any.
-pub fn run_second(edit world: World, edit trees: Map<Int, Request>) {
-  world.advance(999)
-  world.tick()
-  for id, tree in world.requests {
-    if not (trees.get(id)?.is_settled() else false) { trees[id] = tree }
-  }
+// The shop forgets its settled requests as each second ends. So this far into one is the last stop
+// at which a test that moves the clock by itself can see them all.
+const before_forgetting_ms = 999
 
-  world.end_second()
+// Runs the shop, and keeps each request in `trees` as it last was, even if the shop forgets it.
+pub fn record_trees(edit world: World, seconds: Int, edit trees: Map<Int, Request>) {
+  for _ in 0..seconds {
+    run_second(edit world, seen => {
+      for id, tree in seen.requests {
+        if not (trees.get(id)?.is_settled() else false) { trees[id] = tree }
+      }
+    })
+  }
+}
+
+fn trees_in_next(edit world: World, seconds: Int) -> List<Request> {
+  var trees = Map<Int, Request>()
+  record_trees(edit world, seconds, edit trees)
+  trees.values()
 }
 
 // For each millisecond, whether any of these calls was slowed or went wrong in the 3 s before it.
@@ -1153,8 +1147,9 @@ test "however the calls are tuned, a service's slowness or errors aren't put dow
   fault = each(Change.slowdown(broken, 2), Change.errors(broken, 20))
   world.apply(fault)
   world.apply(:checkouts_first(each(false, true)))
-  calls =
-    record_trees(edit world, 20).flat_map(tree => tree.calls).filter(call => call.service == broken)
+  calls = trees_in_next(edit world, 20)
+    .flat_map(tree => tree.calls)
+    .filter(call => call.service == broken)
   is_faulty = faulty_moments(calls, world.now())
   for call in calls {
     ending = call.ending else continue
@@ -1214,7 +1209,7 @@ test "behind an open breaker, only the trials add to the budget" {
   expect_only_cause(watch(edit watched, [], 50), :service(:product_db))
 
   since = world.now()
-  calls = record_trees(edit world, 60).flat_map(tree => tree.calls)
+  calls = trees_in_next(edit world, 60).flat_map(tree => tree.calls)
   expect 1 <= calls.count(call => call.attempt > 1 and call.sent_at > since) <= 5
 }
 
@@ -1293,8 +1288,8 @@ test "the trees never show more retries, in any stretch, than ten and a share of
   )
 
   // How far each millisecond's retries are over their share, in hundredths.
-  var excess = Service.all.map(_ => List.filled(15_000, 0))
-  for tree in record_trees(edit world, 15) {
+  var excess = Service.all.map(_ => List.filled(15_000 + 1, 0))
+  for tree in trees_in_next(edit world, 15) {
     for caller in tree.calls {
       for i, child in caller.children {
         call = tree.calls[child]
@@ -1374,7 +1369,9 @@ fn search_then_checkout(edit world: World) -> List<Call> {
   search = send_in(edit world, :search, 1)
   world.advance(200)
   _ = send_in(edit world, :buy, 1)
-  world.advance(799)
+
+  // The tests go on to read this second's counts, so it mustn't end.
+  world.advance(before_forgetting_ms - 200)
   world.requests[search].calls[3..]
 }
 
@@ -1466,7 +1463,7 @@ test "in a busy shop, no other call gets a worker or keeps a place that a checko
       }
     }
 
-    if world.now() % 1000 != 999 { continue }
+    if world.now() % 1000 != before_forgetting_ms { continue }
     for _, tree in world.requests {
       for call in tree.calls {
         if tree.journey == :buy and call.ending?.verdict == :rejected {

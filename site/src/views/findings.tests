@@ -3,7 +3,7 @@ import ../sim/diagnosis { Tally, Wait, slowness_of }
 import ../sim/history { Counts }
 import ../sim/request { Call, Request, Verdict }
 import ../sim/settings { RestSeconds }
-import ../sim/world { random_change, recount, run_second, tightly_tuned_shop }
+import ../sim/world { random_change, record_trees, recount, tightly_tuned_shop }
 
 fn database_evidence(counts: Counts, origin: Origin = :service(:product_db)) -> List<Text> {
   var window = Period { seconds: 3 }
@@ -313,7 +313,7 @@ test "each sentence of the evidence is true of the calls in its three seconds, w
       world.apply(random_change(Service.all[seed / 3 % 12], edit rng))
     }
 
-    run_second(edit world, edit trees)
+    record_trees(edit world, 1, edit trees)
     if second < 2 { continue }
     (now, window) = (world.now(), world.history.window())
     recent = trees.values()
