@@ -1,10 +1,10 @@
 import random { Rng }
 import ./budget { Share }
 import ./diagnosis
+import ./helpers { random_change }
 import ./history { Period }
 import ./settings { RestSeconds, Slowdown }
 import ./shop { Service }
-import ./world { random_change }
 
 fn health_of(world: World) -> Health {
   window = world.history.window()

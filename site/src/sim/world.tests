@@ -1,19 +1,79 @@
 import ./budget { Share }
+import ./helpers {
+  Session, add_to_cart, before_forgetting_ms, call_at, callers_named, expect_only_cause,
+  free_play_without_retries, quiet_shop, random_change, recount, repaired_storm, run,
+  served_percent, shop_with_failing_sessions, storm, tightly_tuned_shop, trees_in_next, verdicts,
+  watch,
+}
 import ./history { Counts, Period }
 import ./progress
 import ./settings { Percent, PolicyChange, Retries, Scope, Slowdown, TimeoutMs, Traffic }
 
-fn run(edit world: World, changes: List<Change>, seconds: Int) -> Period {
-  for change in changes { world.apply(change) }
-  world.advance(seconds * 1000)
-  world.history.window()
+// Runs a whole second, and shows `look` the shop just before it forgets its settled requests.
+pub fn run_second(edit world: World, look: fn(World)) {
+  require world.now() % 1000 == 0
+
+  for _ in 0..1000 { world.tick() }
+  look(world)
+  world.end_second()
 }
 
-fn storm() -> World {
-  var world = World(1)
-  _ = run(edit world, [:slowdown(:product_db, 5)], 15)
-  world
+// Sends customers in at the same moment, and returns the number of the last.
+pub fn send_in(edit world: World, journey: Journey, count: Int = 1) -> Int {
+  for _ in 0..count { world.start_request(journey) }
+  world.ledger.started
 }
+
+// Fills the workers and the queue with calls that never finish, but for any spare places. They're a
+// checkout's, so that they never give way either.
+pub fn jam(edit world: World, service: Service, spare: Int = 0) {
+  id = world.ledger.start()
+  world.requests[id] = Request(id, :buy, 0)
+  index = world.requests[id].add_call(root, service, 0)
+  edit station = world.stations[Int(service)]
+  arrival = Arrival { id: CallId { request: id, index }, is_retry: false, is_checkout: true }
+  for _ in spare..service.workers + service.queue_limit {
+    expect station.receive(arrival, 0, false) is :accepted(_, none)
+    _ = station.start_next(false)
+  }
+}
+
+// Puts calls in the sessions' queue, each for a request of its own, and doesn't move the clock.
+pub fn queue_at_sessions(edit world: World, first_tries: Int, retries: Int) {
+  for i in 0..first_tries + retries {
+    id = world.ledger.start()
+    var tree = Request(id, :add_to_cart, world.now())
+    cart = tree.add_call(root, :cart, world.now())
+    var index = tree.add_call(cart, :sessions, world.now())
+    if i >= first_tries {
+      tree.end(index, Ending { verdict: :timed_out, at: world.now(), origin: :timeout(:sessions) })
+      index = tree.add_call(cart, :sessions, world.now())
+    }
+
+    world.requests[id] = tree
+    world.send(CallId { request: id, index })
+  }
+}
+
+// Gives a service a 10% budget that has only this many retries left.
+pub fn leave_retries(edit world: World, service: Service, left: Int) {
+  world.apply(:policy(:only(service), :budget(10)))
+  for _ in left..10 { expect world.stations[Int(service)].budget.pay_for_retry() }
+}
+
+// Opens a breaker that's switched on, with no rest, so that the next call is a trial.
+pub fn trip_breaker(edit world: World, service: Service) {
+  edit breaker = world.stations[Int(service)].breaker
+  while not breaker.is_open {
+    pass = breaker.admit(0) else panic("it's closed")
+    breaker.record(pass, false, 0, 0)
+  }
+}
+
+// Marks a request's calls as abandoned, without waiting for its customer to give up.
+pub fn abandon_request(edit world: World, id: Int) { world.requests[id].abandon(root, world.now()) }
+
+pub fn holdup_at(edit world: World, service: Service) -> Origin { world.holdup(service) }
 
 test "on a good day nothing fails, nothing is retried and nothing is wasted" {
   var world = World(1)
@@ -52,10 +112,6 @@ test "backoff doubles the pause before each retry" (seed: Int) {
   expect 100 <= pause_ms(Policy { backs_off: true }, 1, edit rng) <= 300
   expect 400 <= pause_ms(Policy { backs_off: true }, 3, edit rng) <= 1200
 }
-
-// A session at the controls: each change is followed by a wait.
-type Pause = Int where 0 <= it <= 3
-type Session = List<(Change, Pause)> where it.size <= 8
 
 // `outcomes` has the first outcome that each request was seen with.
 fn audit_outcomes(world: World, edit outcomes: Map<Int, Outcome>) {
@@ -220,24 +276,6 @@ test "a service whose own slowness keeps its queue full is named, whatever began
   expect storms >= 3
 }
 
-// Makes the changes, gives them ten seconds to settle, and returns each second's window after that.
-fn watch(edit world: World, changes: List<Change>, seconds: Int) -> List<Period> {
-  var windows: List<Period> = [run(edit world, changes, 10)]
-  for _ in 0..seconds { windows.push(run(edit world, [], 1)) }
-  windows
-}
-
-fn served_percent(windows: [Period]) -> Int {
-  windows.sum(window => window.ended_as(:success)) * 100
-    / windows.sum(window => window.outcomes.sum())
-}
-
-fn free_play_without_retries() -> World {
-  var world = progress.opening_world(:free_play)
-  world.apply(:policy(:everywhere, :retries(0)))
-  world
-}
-
 test "stray errors in the Product DB don't clear a slow Catalog, but a repair does" {
   var world = free_play_without_retries()
   trouble: List<Change> = [
@@ -393,7 +431,7 @@ test "a long wait in a queue is blamed on what held up the workers for most of i
 
     looks.push(world.main_delay(:gateway))
     world.advance(10)
-    call = world.call(world.station(:gateway).queue.first()?.id else continue)
+    call = call_at(world, world.station(:gateway).queue.first()?.id else continue)
     during = looks[call.sent_at / 10..]
     if during.size >= 50 and during.count(look => look == looks[step]) * 4 > during.size * 3 {
       checked += 1
@@ -415,8 +453,8 @@ test "in a storm, only trial calls reach a database whose breaker is open" {
     database = world.station(:product_db)
     if not was_open or not database.breaker.is_open { continue }
     for id in database.queued() + database.serving {
-      if world.call(id).sent_at < world.now() { continue }
-      expect world.call(id).is_trial()
+      if call_at(world, id).sent_at < world.now() { continue }
+      expect call_at(world, id).is_trial()
       trials += 1
     }
   }
@@ -467,55 +505,6 @@ test "a breaker closes after a repair, even if the customers have left before it
   ]
   expect run(edit world, setup + [:errors(:storefront, 100)], 20).success_percent() == 0
   expect run(edit world, [:errors(:storefront, 0)], 30).success_percent() == 100
-}
-
-// A shop with no retries, and no customers but those that a test sends in.
-fn quiet_shop(changes: List<Change>) -> World {
-  var world = World(1)
-  _ = run(edit world, [Change.traffic(0), :policy(:everywhere, :retries(0))] + changes, 0)
-  world
-}
-
-// Sends in one customer, and returns the calls made for them in the next half second. Those go to
-// the gateway, the cart and the sessions.
-fn add_to_cart(edit world: World) -> List<Call> {
-  world.start_request(:add_to_cart)
-  world.advance(500)
-  world.requests[world.ledger.started].calls
-}
-
-fn verdicts(calls: [Call]) -> List<Verdict> { calls.filter_map(call => call.ending?.verdict) }
-
-// The sessions have a breaker that rests for 2 s, and each call that it passes gets this verdict.
-fn shop_with_failing_sessions(verdict: Verdict) -> World {
-  var world = quiet_shop([
-    :policy(:only(:sessions), :breaker(true)),
-    :policy(:only(:sessions), :rest(2)),
-    :policy(:only(:sessions), :timeout(50)),
-  ])
-
-  match verdict {
-    :failed => world.apply(:errors(:sessions, 100))
-    :timed_out => world.apply(:slowdown(:sessions, 20))
-    :rejected => jam(edit world, :sessions)
-    else => panic("that isn't a way for a service to fail")
-  }
-
-  world
-}
-
-// Fills the workers and the queue with calls that never finish, but for any spare places. They're a
-// checkout's, so that they never give way either.
-fn jam(edit world: World, service: Service, spare: Int = 0) {
-  id = world.ledger.start()
-  world.requests[id] = Request(id, :buy, 0)
-  index = world.requests[id].add_call(root, service, 0)
-  edit station = world.stations[Int(service)]
-  arrival = Arrival { id: CallId { request: id, index }, is_retry: false, is_checkout: true }
-  for _ in spare..service.workers + service.queue_limit {
-    expect station.receive(arrival, 0, false) is :accepted(_, none)
-    _ = station.start_next(false)
-  }
 }
 
 test "the tenth error, timeout or full queue opens a breaker, for the rest that was set" {
@@ -576,7 +565,7 @@ test "a call that's turned away is retried after 50 ms, or with backoff after lo
   world.apply(:policy(:only(:sessions), :rest(10)))
   world.apply(:policy(:only(:sessions), :retries(4)))
   world.apply(:policy(:only(:sessions), :backoff(backs_off)))
-  world.start_request(:add_to_cart)
+  _ = send_in(edit world, :add_to_cart)
   world.advance(5000)
 
   tries = world.requests[world.ledger.started].calls[2..]
@@ -589,7 +578,7 @@ test "a call that's turned away is retried after 50 ms, or with backoff after lo
 
 test "the storefront carries on without suggestions" {
   var world = quiet_shop([:errors(:suggestions, 100)])
-  world.start_request(:browse)
+  _ = send_in(edit world, :browse)
   world.advance(500)
   expect verdicts(world.requests[1].calls)
     == [:succeeded, :succeeded, :failed, :succeeded, :succeeded]
@@ -597,7 +586,7 @@ test "the storefront carries on without suggestions" {
 
 test "ordinary work in a backlog is blamed only on what the service depends on" {
   var world = quiet_shop([])
-  world.start_request(:add_to_cart)
+  _ = send_in(edit world, :add_to_cart)
   while world.station(:cart).serving.is_empty() { world.advance(1) }
   blamed = Service.all[each(0..12)]
   world.requests[1].queue_behind(1, :service(blamed))
@@ -606,7 +595,7 @@ test "ordinary work in a backlog is blamed only on what the service depends on" 
 
 test "a retry's ordinary work is blamed on the callee that provoked it, in an answer kept for 50 ms" {
   var world = quiet_shop([:errors(:sessions, 100), :policy(:only(:cart), :retries(1))])
-  world.start_request(:add_to_cart)
+  _ = send_in(edit world, :add_to_cart)
   while world.requests[1].calls.size < 4 { world.advance(1) }
   expect world.holdup(:cart) == :service(:sessions)
   world.advance(50)
@@ -671,30 +660,12 @@ test "the calls for an abandoned trial are dropped only once that trial has time
     :policy(:only(:cart), :timeout(timeout_ms)),
   ]
   _ = run(edit world, changes, 3)
-  world.start_request(:add_to_cart)
+  _ = send_in(edit world, :add_to_cart)
   world.advance(20)
-  world.requests[11].abandon(root, world.now())
+  abandon_request(edit world, 11)
   world.advance(500)
   calls = world.requests[11].calls
   expect calls[1].is_trial() and verdicts(calls[1..]) == expected
-}
-
-// Any change at all, except that only `broken` is given faults. Generated values lean toward small
-// numbers, and these don't.
-pub fn random_change(broken: Service, edit rng: Rng) -> Change {
-  scope: Scope = if rng.chance(0.5) { :everywhere } else { :only(Service.all[rng.below(12)]) }
-  match rng.below(10) {
-    0 => :traffic(Traffic(rng.between(0, 120)))
-    1 => :slowdown(broken, Slowdown(rng.between(1, 20)))
-    2 => :slowdown(broken, 1)
-    3 => :errors(broken, Percent(rng.between(0, 100)))
-    4 => :errors(broken, 0)
-    5 => :policy(scope, :timeout(TimeoutMs(50 << rng.below(6))))
-    6 => :policy(scope, :retries(Retries(rng.between(0, 4))))
-    7 => :policy(scope, :backoff(rng.chance(0.5)))
-    8 => :policy(scope, :breaker(rng.chance(0.5)))
-    else => :policy(scope, :dropping(rng.chance(0.5)))
-  }
 }
 
 fn wrongly_named(seed: Int, checkouts_first: Bool) -> Origin? {
@@ -718,31 +689,6 @@ fn wrongly_named(seed: Int, checkouts_first: Bool) -> Origin? {
 test "a busy shop whose settings change every second never blames a caller for its callee" {
   set_time_limit(120s)
   expect wrongly_named(each(0..40), each(false, true)) is none
-}
-
-// A busy shop in which each service is tuned differently. Its timeouts leave little to spare, so
-// that a storm often outlives its fault.
-pub fn tightly_tuned_shop(seed: Int, edit rng: Rng) -> World {
-  var world = World(seed)
-  world.apply(:traffic(Traffic(rng.between(60, 120))))
-  for service in Service.all {
-    usual_ms = shop.usual_total_ms(service, :buy)
-    changes: List<PolicyChange> = [
-      :timeout(TimeoutMs(50 + rng.below(usual_ms * 4))),
-      :retries(Retries(rng.between(0, 4))),
-      :backoff(rng.chance(0.2)),
-      :breaker(rng.chance(0.2)),
-      :dropping(rng.chance(0.2)),
-    ]
-    for change in changes { world.apply(:policy(:only(service), change)) }
-  }
-
-  world
-}
-
-fn callers_named(window: Period) -> List<Service> {
-  causes = diagnosis.causes(window.failures)
-  Service.all.filter(named => causes.has(:service(named)) and not shop.callees(named).is_empty())
 }
 
 // The last moment at which a trial was waiting on this call, or 0 if none ever was.
@@ -806,36 +752,6 @@ fn audit_breaker(world: World, service: Service, trials: [Call]) {
   expect breaker.trials_sent - breaker.trials_succeeded == running
 }
 
-// Works out a service's measurements since a time afresh, from the calls in the trees.
-pub fn recount(calls: [Call], service: Service, since: Int, now: Int) -> Counts {
-  var counts = Counts {}
-  for call in calls {
-    if call.service != service { continue }
-    if call.sent_at > since {
-      match (call.ending?.verdict, call.provoked_by) {
-        (some(:blocked), _) => counts.blocked += 1
-        (_, some(_)) => counts.retries += 1
-        else => counts.first_tries += 1
-      }
-    }
-
-    if call.ending is some(ending) and ending.at > since and ending.verdict != :dropped {
-      if ending.verdict == :succeeded { counts.succeeded += 1 } else { counts.failed += 1 }
-      if call.is_retry_refused { counts.refused += 1 }
-    }
-
-    if call.work is some(work) and since < work.started_at + work.ms <= now {
-      counts.jobs += 1
-      counts.work_ms += work.ms
-      counts.usual_ms += work.usual_ms
-      if call.has_own_error { counts.errors += 1 }
-      if call.is_wasted() { counts.wasted_ms += work.ms }
-    }
-  }
-
-  counts
-}
-
 fn audit_checkouts(world: World, since: Int) {
   var ended = 0, served = 0
   for _, tree in world.requests {
@@ -868,7 +784,7 @@ fn audit_second(world: World) {
     audit_breaker(world, service, trials)
     held = world.station(service).queued() + world.station(service).serving
     expect world.station(service).retries_held
-      == held.count(id => world.call(id).provoked_by is not none)
+      == held.count(id => call_at(world, id).provoked_by is not none)
     expect world.history.current.counts(service) == recount(calls, service, since, now)
   }
 }
@@ -900,7 +816,9 @@ test "a tightly tuned shop keeps its rules through a fault and a repair, and the
 
   _ = run(edit world, [:traffic(0), :policy(:everywhere, :retries(0))], 15)
   expect world.requests.all((_, tree) => tree.is_settled())
-  expect world.stations.all(station => station.serving.is_empty() and station.queue.is_empty())
+  expect Service.all
+    .map(service => world.station(service))
+    .all(station => station.serving.is_empty() and station.queue.is_empty())
 }
 
 test "a shop with breakers recovers in full from any repaired fault, whatever its other defenses" {
@@ -997,18 +915,6 @@ test "in twelve busy sessions with budgets, every call has the blame that was re
   expect fingerprint(:busy, seed) == recorded[seed]
 }
 
-fn expect_only_cause(windows: [Period], cause: Origin) {
-  for window in windows { expect diagnosis.causes(window.failures) == [cause] }
-}
-
-// Free play, just after the repair of a Product DB that was five times slower for 15 s.
-fn repaired_storm() -> World {
-  var world = progress.opening_world(:free_play)
-  expect_only_cause([run(edit world, [:slowdown(:product_db, 5)], 15)], :service(:product_db))
-  world.apply(:slowdown(:product_db, 1))
-  world
-}
-
 test "a storm that outlives its fault is named in place of the database, until breakers end it" {
   var world = repaired_storm()
   windows = watch(edit world, [], 60)
@@ -1049,29 +955,12 @@ test "timeouts of 100 ms start a storm with no fault at all, and are named besid
   expect named.all(causes => causes.has(:timeout(:storefront)) and causes.has(:timeout(:checkout)))
 }
 
-// Puts calls in the sessions' queue, each for a request of its own, and doesn't move the clock.
-fn queue_at_sessions(edit world: World, first_tries: Int, retries: Int) {
-  for i in 0..first_tries + retries {
-    id = world.ledger.start()
-    var tree = Request(id, :add_to_cart, world.now())
-    cart = tree.add_call(root, :cart, world.now())
-    var index = tree.add_call(cart, :sessions, world.now())
-    if i >= first_tries {
-      tree.end(index, Ending { verdict: :timed_out, at: world.now(), origin: :timeout(:sessions) })
-      index = tree.add_call(cart, :sessions, world.now())
-    }
-
-    world.requests[id] = tree
-    world.send(CallId { request: id, index })
-  }
-}
-
 test "it's a storm only if over half of the calls that are queued or being served come from retries" {
   (first_tries, retries, is_storm) = each((5, 5, false), (5, 6, true), (4, 3, false), (0, 4, true))
   var world = quiet_shop([])
   queue_at_sessions(edit world, first_tries, retries)
   world.advance(1)
-  expect world.holdup(:sessions)
+  expect holdup_at(edit world, :sessions)
     == (if is_storm { Origin.storm(:sessions) } else { :service(:sessions) })
 }
 
@@ -1081,47 +970,17 @@ test "it's no storm until three seconds after slowed or failed work has ended" {
   (quiet_ms, expected) = each((2999, Origin.service(:sessions)), (3000, Origin.storm(:sessions)))
   world.advance(work.started_at + work.ms + quiet_ms - world.now())
   queue_at_sessions(edit world, 0, 9)
-  expect world.holdup(:sessions) == expected
+  expect holdup_at(edit world, :sessions) == expected
 }
 
 test "a call that joined a storm's queue is blamed on the slowness that then kept it there" {
   var world = repaired_storm()
   world.advance(10_000)
   id = world.station(:product_db).queue.last()?.id else panic("a storm has a queue")
-  expect world.call(id).queued_behind == :storm(:product_db)
+  expect call_at(world, id).queued_behind == :storm(:product_db)
   world.apply(:slowdown(:product_db, 20))
   world.advance(500)
-  expect world.call(id).ending?.origin == :service(:product_db)
-}
-
-// Runs a whole second, and shows `look` the shop just before it forgets its settled requests.
-pub fn run_second(edit world: World, look: fn(World)) {
-  require world.now() % 1000 == 0
-
-  for _ in 0..1000 { world.tick() }
-  look(world)
-  world.end_second()
-}
-
-// The shop forgets its settled requests as each second ends. So this far into one is the last stop
-// at which a test that moves the clock by itself can see them all.
-const before_forgetting_ms = 999
-
-// Runs the shop, and keeps each request in `trees` as it last was, even if the shop forgets it.
-pub fn record_trees(edit world: World, seconds: Int, edit trees: Map<Int, Request>) {
-  for _ in 0..seconds {
-    run_second(edit world, seen => {
-      for id, tree in seen.requests {
-        if not (trees.get(id)?.is_settled() else false) { trees[id] = tree }
-      }
-    })
-  }
-}
-
-fn trees_in_next(edit world: World, seconds: Int) -> List<Request> {
-  var trees = Map<Int, Request>()
-  record_trees(edit world, seconds, edit trees)
-  trees.values()
+  expect call_at(world, id).ending?.origin == :service(:product_db)
 }
 
 // For each millisecond, whether any of these calls was slowed or went wrong in the 3 s before it.
@@ -1224,12 +1083,6 @@ test "a budget spares broken suggestions most of their retries, and costs no cus
 
 fn saved(world: World, service: Service) -> Int { world.station(service).budget.saved }
 
-// Gives a service a 10% budget that has only this many retries left.
-fn leave_retries(edit world: World, service: Service, left: Int) {
-  world.apply(:policy(:only(service), :budget(10)))
-  for _ in left..10 { expect world.stations[Int(service)].budget.pay_for_retry() }
-}
-
 test "the calls that are made for a retry neither add to a budget nor cost it anything" {
   var world = quiet_shop([:errors(:sessions, 100), :policy(:only(:cart), :retries(3))])
   for service in [Service.cart, :sessions] { leave_retries(edit world, service, 5) }
@@ -1312,12 +1165,6 @@ test "the trees never show more retries, in any stretch, than ten and a share of
   }
 }
 
-// Sends customers in at the same moment, and returns the number of the last.
-fn send_in(edit world: World, journey: Journey, count: Int) -> Int {
-  for _ in 0..count { world.start_request(journey) }
-  world.ledger.started
-}
-
 fn gateway_call(world: World, request: Int) -> Call { world.requests[request].calls[root] }
 
 test "a flip applies to the calls that are already waiting, and interrupts no work" {
@@ -1325,7 +1172,7 @@ test "a flip applies to the calls that are already waiting, and interrupts no wo
   var world = quiet_shop([:slowdown(:gateway, 20), :checkouts_first(not is_on)])
   oldest = send_in(edit world, :add_to_cart, 25)
   world.advance(1)
-  checkout = send_in(edit world, :buy, 1)
+  checkout = send_in(edit world, :buy)
   world.apply(:checkouts_first(is_on))
   world.advance(1)
   expect world.station(:gateway).queue.size == 2
@@ -1339,7 +1186,7 @@ test "a flip applies to the calls that are already waiting, and interrupts no wo
 test "a call whose worker is taken by a checkout in the same millisecond has its wait blamed" {
   var world = quiet_shop([:checkouts_first(true)])
   overtaken = send_in(edit world, :add_to_cart, 24)
-  checkout = send_in(edit world, :buy, 1)
+  checkout = send_in(edit world, :buy)
   world.advance(1)
   expect gateway_call(world, checkout).work is not none
   expect gateway_call(world, overtaken).work is none
@@ -1350,13 +1197,13 @@ test "a customer who gives way at the gateway fails at once, with the blame of o
   var world = quiet_shop([:slowdown(:sessions, 20), :checkouts_first(true)])
   newest = send_in(edit world, :add_to_cart, 24 + 80)
   world.advance(100)
-  turned_away = send_in(edit world, :search, 1)
-  checkout = send_in(edit world, :buy, 1)
+  turned_away = send_in(edit world, :search)
+  checkout = send_in(edit world, :buy)
   expect gateway_call(world, turned_away).ending
-    == Ending { verdict: :rejected, at: 100, origin: world.holdup(:gateway) }
+    == Ending { verdict: :rejected, at: 100, origin: holdup_at(edit world, :gateway) }
   expect gateway_call(world, newest).ending
-    == Ending { verdict: :gave_way, at: 100, origin: world.holdup(:gateway) }
-  expect world.holdup(:gateway).place() == :sessions
+    == Ending { verdict: :gave_way, at: 100, origin: holdup_at(edit world, :gateway) }
+  expect holdup_at(edit world, :gateway).place() == :sessions
   expect world.requests[newest].is_settled() and world.requests[newest].outcome == :failure
   expect world.ledger.failures == 2 and world.ledger.waiting.has(checkout)
 }
@@ -1366,9 +1213,9 @@ test "a customer who gives way at the gateway fails at once, with the blame of o
 fn search_then_checkout(edit world: World) -> List<Call> {
   world.apply(:checkouts_first(true))
   jam(edit world, :product_db, spare: 1)
-  search = send_in(edit world, :search, 1)
+  search = send_in(edit world, :search)
   world.advance(200)
-  _ = send_in(edit world, :buy, 1)
+  _ = send_in(edit world, :buy)
 
   // The tests go on to read this second's counts, so it mustn't end.
   world.advance(before_forgetting_ms - 200)
@@ -1405,15 +1252,10 @@ test "a call that has timed out gives way without failing again" {
 test "a trial that gives way starts another rest" {
   var world = quiet_shop([:policy(:only(:product_db), :breaker(true)), :checkouts_first(true)])
   jam(edit world, :product_db, spare: 1)
-  edit database = world.stations[Int(Service.product_db)]
-  while not database.breaker.is_open {
-    pass = database.breaker.admit(0) else panic("it's closed")
-    database.breaker.record(pass, false, 0, 0)
-  }
-
-  search = send_in(edit world, :search, 1)
+  trip_breaker(edit world, :product_db)
+  search = send_in(edit world, :search)
   world.advance(200)
-  _ = send_in(edit world, :buy, 1)
+  _ = send_in(edit world, :buy)
   world.advance(200)
   trial = world.requests[search].calls[3]
   expect trial.is_trial() and trial.ending?.verdict == :gave_way
@@ -1428,8 +1270,8 @@ fn audit_turns(world: World, service: Service) -> Int {
   queued = world.station(service).queued()
   var passed_over = 0
   for id in world.station(service).serving {
-    if world.call(id).work?.started_at != world.now() { continue }
-    older = queued.filter(other => world.call(other).sent_at < world.call(id).sent_at)
+    if call_at(world, id).work?.started_at != world.now() { continue }
+    older = queued.filter(other => call_at(world, other).sent_at < call_at(world, id).sent_at)
     if not world.settings.puts_checkouts_first {
       expect older.is_empty()
     } else if is_for_checkout(world, id) {
@@ -1458,7 +1300,7 @@ test "in a busy shop, no other call gets a worker or keeps a place that a checko
       passed_over += audit_turns(world, service)
       oldest = world.station(service).queued().first_where(id => not is_for_checkout(world, id))
         else continue
-      if world.settings.puts_checkouts_first and world.call(oldest).sent_at < world.now() {
+      if world.settings.puts_checkouts_first and call_at(world, oldest).sent_at < world.now() {
         kept_places.add((service, world.now()))
       }
     }

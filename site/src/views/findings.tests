@@ -1,9 +1,9 @@
 import random
 import ../sim/diagnosis { Tally, Wait, slowness_of }
+import ../sim/helpers { random_change, record_trees, recount, tightly_tuned_shop }
 import ../sim/history { Counts }
 import ../sim/request { Call, Request, Verdict }
 import ../sim/settings { RestSeconds }
-import ../sim/world { random_change, record_trees, recount, tightly_tuned_shop }
 
 fn database_evidence(counts: Counts, origin: Origin = :service(:product_db)) -> List<Text> {
   var window = Period { seconds: 3 }
