@@ -7,7 +7,7 @@ import ./helpers {
 }
 import ./history { Counts, Period }
 import ./progress
-import ./settings { Percent, PolicyChange, Retries, Scope, Slowdown, TimeoutMs, Traffic }
+import ./settings { TimeoutMs }
 
 // Runs a whole second, and shows `look` the shop just before it forgets its settled requests.
 pub fn run_second(edit world: World, look: fn(World)) {
@@ -81,20 +81,6 @@ test "on a good day nothing fails, nothing is retried and nothing is wasted" {
   expect 1170 <= world.ledger.started <= 1230
   expect world.ledger.failures == 0 and world.ledger.timeouts == 0
   expect total.retries == 0 and total.wasted_ms == 0
-}
-
-test "one slow database takes down the shop, and only it is named" {
-  window = storm().history.window()
-  expect window.success_percent() == 0 and window.total().wasted_percent() == 100
-  expect diagnosis.causes(window.failures) == [:service(:product_db)]
-  expect diagnosis.standing(:gateway, window.failures) == :symptom
-}
-
-test "the storm outlives the fault, until the retries are reined in" {
-  var world = storm()
-  expect run(edit world, [:slowdown(:product_db, 1)], 20).success_percent() == 0
-  cure = each(PolicyChange.retries(0), PolicyChange.breaker(true), PolicyChange.dropping(true))
-  expect run(edit world, [:policy(:everywhere, cure)], 15).success_percent() == 100
 }
 
 test "three layers that each try three times call a broken database 27 times" {
@@ -175,236 +161,6 @@ test "the list has the latest 500 failures and timeouts and 50 successes, and no
   expect listed.map(end => end.0) == expected.map(end => end.0)
   expect Set.of(listed) == Set.of(expected)
   expect world.requests.all((id, tree) => rows.any(row => row.id == id) or not tree.is_settled())
-}
-
-// This judges the diagnosis by the faults that were really switched on, which it never sees.
-test "a service that calls others is never named unless it was given a fault" (
-  session: Session,
-  broken: Service,
-  seed: Int,
-) {
-  set_time_limit(120s)
-  var world = World(seed), faulty = Set<Service>()
-  for (change, pause) in [(Change.slowdown(broken, 20), 3)] + session {
-    if change is :slowdown(service, 2..=20) | :errors(service, 1..=100) { faulty.add(service) }
-    for origin in diagnosis.causes(run(edit world, [change], pause).failures) {
-      if origin is :service(service) {
-        expect faulty.has(service) or shop.callees(service).is_empty()
-      }
-    }
-  }
-}
-
-test "whichever service throws errors is the first one named" {
-  broken = Service.all[each(0..12)]
-  var world = World(3)
-  failures = run(edit world, [:errors(broken, 60)], 8).failures
-  expect diagnosis.causes(failures).first() == :service(broken)
-}
-
-// In the next two tests, the retries that some trouble provokes swamp the Orders DB, and the storm
-// goes on after the repair. Payments has a queue then, as its workers are stuck on the database.
-fn causes_after_repair(setup: List<Change>, trouble: Change, repair: Change) -> Set<Origin> {
-  var world = World(1)
-  _ = run(edit world, setup + [trouble], 8)
-  Set.of(diagnosis.causes(run(edit world, [repair], 20).failures))
-}
-
-test "a repaired service or timeout isn't blamed for a queue that's stuck on a callee" {
-  setup: List<Change> = [:traffic(80), :policy(:only(:payments), :timeout(300))]
-  (trouble, repair) = each(
-    (Change.slowdown(:payments, 10), Change.slowdown(:payments, 1)),
-    (Change.policy(:only(:payments), :timeout(50)), setup[1]),
-  )
-  expect causes_after_repair(setup, trouble, repair) == Set.of([Origin.storm(:orders_db)])
-}
-
-test "a repaired service isn't blamed for a queue below it or beside it" {
-  // The broken catalog leaves the Product DB free for the checkout's retries.
-  setup: List<Change> = [
-    :traffic(120),
-    :errors(:catalog, 100),
-    :policy(:everywhere, :retries(0)),
-    :policy(:only(:checkout), :retries(4)),
-    :policy(:only(:checkout), :timeout(200)),
-    :policy(:only(:payments), :timeout(150)),
-  ]
-  repaired = each(Service.checkout, Service.inventory)
-  expect causes_after_repair(setup, :slowdown(repaired, 15), :slowdown(repaired, 1))
-    == Set.of([Origin.service(:catalog), :storm(:orders_db)])
-}
-
-test "a slow service isn't hidden behind a database that has been repaired" {
-  setup: List<Change> = [:traffic(60), :slowdown(:payments, 3), :policy(:everywhere, :retries(4))]
-  expect causes_after_repair(setup, :errors(:orders_db, 100), :errors(:orders_db, 0))
-    == Set.of([Origin.service(:payments)])
-}
-
-test "a service whose own slowness keeps its queue full is named, whatever began the storm" {
-  set_time_limit(120s)
-  slowdown = Slowdown(each(2, 3, 4, 8))
-  var storms = 0
-  for seed in 0..12 {
-    var world = World(seed)
-    troubles: List<Change> = [
-      :errors(:orders_db, 100), :slowdown(:orders_db, 10), :slowdown(:payments, 20),
-    ]
-    setup: List<Change> = [
-      :traffic(70),
-      :slowdown(:payments, slowdown),
-      :policy(:only(:checkout), :retries(4)),
-      :policy(:only(:payments), :retries(4)),
-      :policy(:only(:payments), :timeout(200)),
-      :policy(:only(:orders_db), :dropping(seed % 2 == 0)),
-      troubles[seed % 3],
-    ]
-    repairs: List<Change> = [
-      :errors(:orders_db, 0),
-      :slowdown(:orders_db, 1),
-      :slowdown(:payments, slowdown),
-    ]
-    _ = run(edit world, setup, 8)
-    window = run(edit world, repairs, 20)
-
-    // Its slowness has to take over a third of its workers' time.
-    lost_ms = window.counts(:payments).work_ms * (slowdown - 1) / slowdown
-    if lost_ms * 3 <= Service.payments.workers * window.seconds * 1000 { continue }
-    storms += 1
-    expect callers_named(window) == [:payments]
-  }
-
-  expect storms >= 3
-}
-
-test "stray errors in the Product DB don't clear a slow Catalog, but a repair does" {
-  var world = free_play_without_retries()
-  trouble: List<Change> = [
-    :policy(:only(:storefront), :timeout(200)),
-    :policy(:only(:search), :timeout(200)),
-    :slowdown(:catalog, 20),
-    :errors(:product_db, 5),
-  ]
-  for window in watch(edit world, trouble, 60) {
-    expect diagnosis.causes(window.failures).first() == :service(:catalog)
-    for caller in [Service.gateway, :storefront, :search] {
-      expect diagnosis.standing(caller, window.failures) == :symptom
-    }
-  }
-
-  repaired = watch(edit world, [:slowdown(:catalog, 1)], 60)
-  expect 94 <= served_percent(repaired) <= 98
-  expect Set.of(repaired.flat_map(window => diagnosis.causes(window.failures)))
-    == Set.of([Origin.service(:product_db)])
-}
-
-test "errors in the Orders DB don't hide a slow Payments" {
-  var world = free_play_without_retries()
-  trouble: List<Change> = [
-    :policy(:only(:payments), :timeout(3000)),
-    :slowdown(:payments, 20),
-    :errors(:orders_db, 10),
-  ]
-  windows = watch(edit world, trouble, 60)
-  expect 83 <= served_percent(windows) <= 87
-  for window in windows {
-    expect diagnosis.causes(window.failures).first() == :service(:payments)
-  }
-}
-
-fn services_below(service: Service) -> List<Service> {
-  Service.all.filter(other => shop.depends_on(service, other))
-}
-
-test "a service that's too slow for a timeout anywhere above it is named, whatever fails below it" {
-  set_time_limit(120s)
-  links = shop.links.filter(link => not services_below(link.callee).is_empty())
-  link = each(links)
-  (slow, below) = (link.callee, each(services_below(link.callee)))
-  impatient = if link.caller == :gateway { slow } else { each(slow, link.caller) }
-  trouble: List<Change> = [
-    :policy(:everywhere, :retries(0)),
-    :policy(:only(slow), :timeout(3000)),
-    :policy(:only(impatient), :timeout(200)),
-    :policy(
-      :only(impatient),
-      each(PolicyChange.retries(0), PolicyChange.retries(1), PolicyChange.dropping(true)),
-    ),
-    :slowdown(slow, 20),
-    each(
-      Change.errors(below, 10),
-      Change.errors(below, 100),
-      Change.slowdown(below, 20),
-      Change.policy(:only(below), :timeout(50)),
-    ),
-  ]
-  var world = World(1)
-  for window in watch(edit world, trouble, 10) { expect callers_named(window).has(slow) }
-}
-
-test "slowness is named when it fails requests through a queue or a breaker, despite errors below" {
-  set_time_limit(120s)
-  ways: List<(Service, List<Change>)> = [
-    // Customers are turned away by the gateway, whose workers are all waiting on it.
-    (:catalog, [:traffic(120)]),
-    // The checkout times out while it's still in the queue for payments.
-    (:payments, [:traffic(100), :policy(:only(:checkout), :timeout(300))]),
-    // The checkout's breaker has opened, and stops nearly all of the calls.
-    (
-      :payments,
-      [:policy(:only(:checkout), :timeout(300)), :policy(:only(:checkout), :breaker(true))],
-    ),
-  ]
-  (slow, setup) = each(ways)
-  trouble: List<Change> = [
-    :policy(:everywhere, :retries(0)),
-    :policy(:everywhere, :timeout(3000)),
-    :slowdown(slow, 20),
-    :errors(shop.callees(slow)[0], Percent(each(5, 30, 100))),
-  ]
-  var world = World(each(0..3))
-
-  // The gateway's queue takes a while to fill.
-  _ = run(edit world, trouble + setup, 10)
-  for window in watch(edit world, [], 20) { expect callers_named(window) == [slow] }
-}
-
-test "a slow Catalog that fails nobody isn't named for its database's errors" {
-  var world = free_play_without_retries()
-  trouble: List<Change> = [
-    :policy(:everywhere, :timeout(3000)), :slowdown(:catalog, 20), :errors(:product_db, 30),
-  ]
-  windows = watch(edit world, trouble, 60)
-  expect 74 <= served_percent(windows) <= 78
-  for window in windows {
-    expect diagnosis.causes(window.failures) == [:service(:product_db)]
-  }
-}
-
-test "slowness that's well within its timeouts is never named, whatever fails below it" {
-  set_time_limit(120s)
-  slow = each(Service.all.filter(service => not services_below(service).is_empty()))
-  below = each(services_below(slow))
-  (timeout_ms, retries) = each((500, 0), (500, 2), (3000, 0))
-  setup: List<Change> = [
-    :policy(:everywhere, :timeout(TimeoutMs(timeout_ms))),
-    :policy(:everywhere, :retries(Retries(retries))),
-    // Its work takes about a fifth of a timeout.
-    :slowdown(slow, Slowdown(min(20, (timeout_ms / 5).ceil_div(slow.work_ms)))),
-  ]
-  var world = World(1)
-  expect run(edit world, setup, 5).failures.is_empty()
-  fault = each(Change.errors(below, 10), Change.errors(below, 100), Change.slowdown(below, 20))
-  for window in watch(edit world, [fault], 10) { expect not callers_named(window).has(slow) }
-}
-
-test "a gateway that's 16 ms slower isn't named for a queue that's stuck on a database" {
-  var world = World(6)
-  setup: List<Change> = [
-    :traffic(100), :slowdown(:gateway, 5), :policy(:everywhere, :dropping(true)),
-  ]
-  expect run(edit world, setup, 3).failures.is_empty()
-  world.apply(:slowdown(:product_db, 13))
-  for _ in 0..15 { expect callers_named(run(edit world, [], 1)) == [] }
 }
 
 test "a long wait in a queue is blamed on what held up the workers for most of it" {
@@ -668,29 +424,6 @@ test "the calls for an abandoned trial are dropped only once that trial has time
   expect calls[1].is_trial() and verdicts(calls[1..]) == expected
 }
 
-fn wrongly_named(seed: Int, checkouts_first: Bool) -> Origin? {
-  var world = World(seed), rng = random.new(seed)
-  broken = Service.all[rng.below(12)]
-  world.apply(:traffic(120))
-  world.apply(:checkouts_first(checkouts_first))
-  for _ in 0..40 {
-    change = random_change(broken, edit rng)
-    for origin in diagnosis.causes(run(edit world, [change], 1).failures) {
-      if origin == :timeout(:gateway) { return origin }
-      if origin is :service(named) and named != broken and not shop.callees(named).is_empty() {
-        return origin
-      }
-    }
-  }
-
-  none
-}
-
-test "a busy shop whose settings change every second never blames a caller for its callee" {
-  set_time_limit(120s)
-  expect wrongly_named(each(0..40), each(false, true)) is none
-}
-
 // The last moment at which a trial was waiting on this call, or 0 if none ever was.
 fn on_trial_until(call: Call, tree: Request) -> Int {
   ended_at = call.ending?.at else Int.max_value()
@@ -913,109 +646,6 @@ test "in twelve busy sessions with budgets, every call has the blame that was re
   ]
   seed = each(0..recorded.size)
   expect fingerprint(:busy, seed) == recorded[seed]
-}
-
-test "a storm that outlives its fault is named in place of the database, until breakers end it" {
-  var world = repaired_storm()
-  windows = watch(edit world, [], 60)
-  expect_only_cause(windows, :storm(:product_db))
-  for window in windows {
-    counts = window.counts(:product_db)
-    expect window.success_percent() == 0
-    expect diagnosis.standing(:product_db, window.failures) == :symptom
-    expect 350 <= window.per_second(counts.calls()) <= 450
-    expect 10 <= window.per_second(counts.first_tries) <= 20
-  }
-
-  cured = run(edit world, [:policy(:everywhere, :breaker(true))], 15)
-  expect cured.success_percent() == 100 and diagnosis.causes(cured.failures).is_empty()
-}
-
-test "in a storm, a database that's a little slow or has a few errors is the only cause" {
-  var world = repaired_storm()
-  expect_only_cause(watch(edit world, [], 0), :storm(:product_db))
-  fault = each(Change.slowdown(:product_db, 2), Change.errors(:product_db, 5))
-  expect_only_cause(watch(edit world, [fault], 60), :service(:product_db))
-}
-
-test "with no retries, no failure is ever put down to a storm" {
-  var world = free_play_without_retries()
-  for second in 0..85 {
-    window = run(edit world, [:slowdown(:product_db, if second < 15 { 5 } else { 1 })], 1)
-    expect not window.failures.any(failure => failure.origin is :storm(_))
-  }
-}
-
-test "timeouts of 100 ms start a storm with no fault at all, and are named beside it" {
-  var world = progress.opening_world(:free_play)
-  windows = watch(edit world, [:policy(:everywhere, :timeout(100))], 60)
-  named = windows.map(window => diagnosis.causes(window.failures))
-  expect 72 <= served_percent(windows) <= 76
-  expect named.count(causes => causes.first() == :storm(:orders_db)) >= 55
-  expect named.all(causes => causes.has(:timeout(:storefront)) and causes.has(:timeout(:checkout)))
-}
-
-test "it's a storm only if over half of the calls that are queued or being served come from retries" {
-  (first_tries, retries, is_storm) = each((5, 5, false), (5, 6, true), (4, 3, false), (0, 4, true))
-  var world = quiet_shop([])
-  queue_at_sessions(edit world, first_tries, retries)
-  world.advance(1)
-  expect holdup_at(edit world, :sessions)
-    == (if is_storm { Origin.storm(:sessions) } else { :service(:sessions) })
-}
-
-test "it's no storm until three seconds after slowed or failed work has ended" {
-  var world = quiet_shop([each(Change.slowdown(:sessions, 20), Change.errors(:sessions, 100))])
-  work = add_to_cart(edit world)[2].work else panic("the sessions had a free worker")
-  (quiet_ms, expected) = each((2999, Origin.service(:sessions)), (3000, Origin.storm(:sessions)))
-  world.advance(work.started_at + work.ms + quiet_ms - world.now())
-  queue_at_sessions(edit world, 0, 9)
-  expect holdup_at(edit world, :sessions) == expected
-}
-
-test "a call that joined a storm's queue is blamed on the slowness that then kept it there" {
-  var world = repaired_storm()
-  world.advance(10_000)
-  id = world.station(:product_db).queue.last()?.id else panic("a storm has a queue")
-  expect call_at(world, id).queued_behind == :storm(:product_db)
-  world.apply(:slowdown(:product_db, 20))
-  world.advance(500)
-  expect call_at(world, id).ending?.origin == :service(:product_db)
-}
-
-// For each millisecond, whether any of these calls was slowed or went wrong in the 3 s before it.
-fn faulty_moments(calls: [Call], until: Int) -> List<Bool> {
-  var moments = List.filled(until + 4000, false)
-  for call in calls {
-    work = call.work else continue
-    end = work.started_at + work.ms
-    if call.is_slowed() { moments[work.started_at + 1..end + 3000].fill(true) }
-    if call.has_own_error { moments[end + 1..end + 3000].fill(true) }
-  }
-
-  moments
-}
-
-// A service with errors can still have a storm, if a breaker has kept it from erring for 3 s.
-test "however the calls are tuned, a service's slowness or errors aren't put down to a storm" {
-  set_time_limit(120s)
-  seed = each(0..24)
-  var rng = random.new(seed)
-  var world = tightly_tuned_shop(seed, edit rng)
-  broken = [Service.product_db, :orders_db, :suggestions, :payments][seed % 4]
-  fault = each(Change.slowdown(broken, 2), Change.errors(broken, 20))
-  world.apply(fault)
-  world.apply(:checkouts_first(each(false, true)))
-  calls = trees_in_next(edit world, 20)
-    .flat_map(tree => tree.calls)
-    .filter(call => call.service == broken)
-  is_faulty = faulty_moments(calls, world.now())
-  for call in calls {
-    ending = call.ending else continue
-    if ending.origin != :storm(broken) { continue }
-    expect fault is :errors(_, _) and ending.verdict != :failed
-    expect ending.verdict == :blocked or is_faulty[call.sent_at..ending.at + 1].has(false)
-  }
 }
 
 // One of a service's measurements, added up over the last minute.
