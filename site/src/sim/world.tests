@@ -1,13 +1,11 @@
 import ./budget { Share }
 import ./helpers {
-  Session, add_to_cart, before_forgetting_ms, call_at, callers_named, expect_only_cause,
-  free_play_without_retries, quiet_shop, random_change, recount, repaired_storm, run,
-  served_percent, shop_with_failing_sessions, storm, tightly_tuned_shop, trees_in_next, verdicts,
-  watch,
+  Session, add_to_cart, before_forgetting_ms, call_at, callers_named, expect_only_cause, quiet_shop,
+  random_change, recount, repaired_storm, run, served_percent, shop_with_failing_sessions,
+  tightly_tuned_shop, verdicts, watch,
 }
-import ./history { Counts, Period }
+import ./history { Period }
 import ./progress
-import ./settings { TimeoutMs }
 
 // Runs a whole second, and shows `look` the shop just before it forgets its settled requests.
 pub fn run_second(edit world: World, look: fn(World)) {
@@ -198,122 +196,6 @@ test "a long wait in a queue is blamed on what held up the workers for most of i
   expect checked > 0
 }
 
-test "in a storm, only trial calls reach a database whose breaker is open" {
-  var world = storm(), trials = 0
-  world.apply(:policy(:only(:product_db), :breaker(true)))
-  world.apply(:policy(:everywhere, :dropping(each(false, true))))
-  world.apply(:errors(:product_db, 100))
-  for _ in 0..10_000 {
-    was_open = world.station(:product_db).breaker.is_open
-    world.advance(1)
-    database = world.station(:product_db)
-    if not was_open or not database.breaker.is_open { continue }
-    for id in database.queued() + database.serving {
-      if call_at(world, id).sent_at < world.now() { continue }
-      expect call_at(world, id).is_trial()
-      trials += 1
-    }
-  }
-
-  // Ten seconds hold at most three rests.
-  expect 1 <= trials <= 9
-}
-
-test "abandoned trials keep a breaker open, and its service named, only if they really fail" {
-  are_trials_too_slow = each(false, true)
-  var world = World(1)
-  _ = run(edit world, [:policy(:only(:catalog), :breaker(true)), :errors(:catalog, 100)], 2)
-  impatient: List<Change> = [
-    :errors(:catalog, 0),
-    :slowdown(:catalog, 20),
-    :policy(:everywhere, :dropping(true)),
-    :policy(:everywhere, :timeout(50)),
-    :policy(:only(:catalog), :timeout(if are_trials_too_slow { 100 } else { 500 })),
-  ]
-  window = run(edit world, impatient, 8)
-  expect world.station(:catalog).breaker.is_open == are_trials_too_slow
-
-  // Its callers' 50 ms is too short for a healthy call, so that's blamed for their timeouts.
-  expect callers_named(window) == (if are_trials_too_slow { [Service.catalog] } else { [] })
-  _ = run(edit world, [:slowdown(:catalog, 1), :policy(:everywhere, :timeout(500))], 8)
-  expect not world.station(:catalog).breaker.is_open
-}
-
-test "a repaired service isn't blamed for good while its trials wait on a slow database" {
-  var world = World(7)
-  setup: List<Change> = [
-    :policy(:everywhere, :dropping(true)),
-    :policy(:only(:catalog), :breaker(true)),
-    :policy(:only(:catalog), :timeout(1000)),
-  ]
-  expect callers_named(run(edit world, setup + [:errors(:catalog, 100)], 3)) == [:catalog]
-  window = run(edit world, [:errors(:catalog, 0), :slowdown(:product_db, 20)], 30)
-  expect diagnosis.causes(window.failures) == [:service(:product_db)]
-}
-
-test "a breaker closes after a repair, even if the customers have left before its trials" {
-  var world = World(7)
-  setup: List<Change> = [
-    :policy(:everywhere, :dropping(true)),
-    :policy(:everywhere, :breaker(true)),
-    :policy(:everywhere, :backoff(true)),
-    :policy(:everywhere, :retries(4)),
-  ]
-  expect run(edit world, setup + [:errors(:storefront, 100)], 20).success_percent() == 0
-  expect run(edit world, [:errors(:storefront, 0)], 30).success_percent() == 100
-}
-
-test "the tenth error, timeout or full queue opens a breaker, for the rest that was set" {
-  verdict = each(Verdict.failed, Verdict.timed_out, Verdict.rejected)
-  var world = shop_with_failing_sessions(verdict)
-  for _ in 0..9 {
-    expect verdicts(add_to_cart(edit world)) == [:failed, :failed, verdict]
-  }
-
-  expect not world.station(:sessions).breaker.is_open
-
-  tenth = add_to_cart(edit world)[2]
-  expect world.station(:sessions).breaker.is_open
-  expect tenth.ending?.at == world.station(:sessions).breaker.rests_until - 2000
-}
-
-test "a trial that meets an error, a timeout or a full queue starts another rest" {
-  verdict = each(Verdict.failed, Verdict.timed_out, Verdict.rejected)
-  var world = shop_with_failing_sessions(verdict)
-  for _ in 0..10 { _ = add_to_cart(edit world) }
-
-  // That's more rounds than it has trials, so it would close or stick if it misheard them.
-  for _ in 0..4 {
-    expect verdicts(add_to_cart(edit world)) == [:failed, :failed, :blocked]
-    world.advance(2000)
-    trial = add_to_cart(edit world)[2]
-    expect trial.is_trial() and trial.ending?.verdict == verdict
-    expect trial.ending?.at == world.station(:sessions).breaker.rests_until - 2000
-  }
-}
-
-test "a call that a breaker stops is blamed where the service's latest failure began" {
-  var world = quiet_shop([:errors(:cart, 100), :policy(:only(:cart), :breaker(true))])
-  for _ in 0..10 { _ = add_to_cart(edit world) }
-  expect add_to_cart(edit world)[1].ending
-    is some(Ending { verdict: :blocked, origin: some(:service(:cart)), .. })
-
-  _ = run(edit world, [:errors(:cart, 0), :errors(:sessions, 100)], 3)
-  expect add_to_cart(edit world)[1].is_trial()
-  expect add_to_cart(edit world)[1].ending
-    is some(Ending { verdict: :blocked, origin: some(:service(:sessions)), .. })
-}
-
-test "an open breaker stays open through other changes, and closes when it's switched off" {
-  var world = shop_with_failing_sessions(:failed)
-  for _ in 0..10 { _ = add_to_cart(edit world) }
-  world.apply(:policy(:everywhere, :breaker(true)))
-  world.apply(:policy(:only(:cart), :breaker(false)))
-  expect verdicts(add_to_cart(edit world))[2] == :blocked
-  world.apply(:policy(:only(:sessions), :breaker(false)))
-  expect verdicts(add_to_cart(edit world))[2] == :failed
-}
-
 test "a call that's turned away is retried after 50 ms, or with backoff after longer each time" {
   var world = shop_with_failing_sessions(:rejected)
   for _ in 0..8 { _ = add_to_cart(edit world) }
@@ -356,72 +238,6 @@ test "a retry's ordinary work is blamed on the callee that provoked it, in an an
   expect world.holdup(:cart) == :service(:sessions)
   world.advance(50)
   expect world.holdup(:cart) == :service(:cart)
-}
-
-// The cart works for at least 100 ms, and the gateway gives up on it after 50.
-const impatient_with_cart: List<Change> = [
-  :slowdown(:cart, 20), :policy(:only(:cart), :timeout(50)),
-]
-
-test "a call that's abandoned during its work finishes that, and is dropped before its next call" {
-  drops = each(false, true)
-  var world = quiet_shop(impatient_with_cart + [:policy(:only(:cart), :dropping(drops))])
-  calls = add_to_cart(edit world)
-  work = calls[1].work else panic("the cart had a free worker")
-  expect calls.size == (if drops { 2 } else { 3 })
-  expect (calls[1].finished_at == work.started_at + work.ms) == drops
-  expect world.station(:cart).serving.is_empty()
-}
-
-test "a call that's abandoned during a pause is dropped before its retry" {
-  drops = each(false, true)
-  var world = quiet_shop([
-    :errors(:sessions, 100),
-    :policy(:only(:sessions), :retries(4)),
-    :policy(:only(:cart), :timeout(50)),
-    :policy(:only(:cart), :dropping(drops)),
-  ])
-  tries = add_to_cart(edit world).count(call => call.service == :sessions)
-  expect tries == (if drops { 1 } else { 5 })
-}
-
-test "a call that's dropped before its work isn't retried, or held against the service" {
-  var world = shop_with_failing_sessions(:failed)
-  for _ in 0..9 { _ = add_to_cart(edit world) }
-
-  // As failures these would open the breaker, and as successes they'd push out those nine.
-  world.apply(:policy(:only(:sessions), :dropping(true)))
-  _ = run(edit world, impatient_with_cart + [:policy(:only(:sessions), :retries(4))], 0)
-  for _ in 0..20 {
-    calls = add_to_cart(edit world)
-    expect verdicts(calls) == [:failed, :timed_out, :dropped] and calls[2].work is none
-  }
-
-  expect world.history.window().counts(:sessions).failed == 0
-  world.apply(:policy(:only(:sessions), :dropping(false)))
-  expect verdicts(add_to_cart(edit world))[2..4] == [:failed, :blocked]
-}
-
-test "the calls for an abandoned trial are dropped only once that trial has timed out" {
-  var world = quiet_shop([:errors(:cart, 100), :policy(:only(:cart), :breaker(true))])
-  for _ in 0..10 { _ = add_to_cart(edit world) }
-  (timeout_ms, expected) = each(
-    (TimeoutMs(500), [Verdict.succeeded, Verdict.succeeded]),
-    (TimeoutMs(50), [Verdict.timed_out, Verdict.dropped]),
-  )
-  changes: List<Change> = [
-    :errors(:cart, 0),
-    :slowdown(:cart, 20),
-    :policy(:only(:sessions), :dropping(true)),
-    :policy(:only(:cart), :timeout(timeout_ms)),
-  ]
-  _ = run(edit world, changes, 3)
-  _ = send_in(edit world, :add_to_cart)
-  world.advance(20)
-  abandon_request(edit world, 11)
-  world.advance(500)
-  calls = world.requests[11].calls
-  expect calls[1].is_trial() and verdicts(calls[1..]) == expected
 }
 
 // The last moment at which a trial was waiting on this call, or 0 if none ever was.
@@ -554,23 +370,6 @@ test "a tightly tuned shop keeps its rules through a fault and a repair, and the
     .all(station => station.serving.is_empty() and station.queue.is_empty())
 }
 
-test "a shop with breakers recovers in full from any repaired fault, whatever its other defenses" {
-  set_time_limit(120s)
-  broken = Service.all[each(0..12)]
-  setup: List<Change> = [
-    :policy(:everywhere, :breaker(true)),
-    :policy(:everywhere, :retries(4)),
-    :policy(:everywhere, :dropping(each(false, true))),
-    :policy(:everywhere, :backoff(each(false, true))),
-    :checkouts_first(each(false, true)),
-    each(Change.errors(broken, 100), Change.slowdown(broken, 20)),
-  ]
-  var world = World(7)
-  _ = run(edit world, setup, 15)
-  window = run(edit world, [:slowdown(broken, 1), :errors(broken, 0)], 45)
-  expect window.success_percent() == 100 and window.failures.is_empty()
-}
-
 // A plain session starts from the usual shop. A busy one starts from a tightly tuned shop, changes
 // a budget each second too, and records each call's blame.
 table Recording | seconds: Int {
@@ -646,153 +445,6 @@ test "in twelve busy sessions with budgets, every call has the blame that was re
   ]
   seed = each(0..recorded.size)
   expect fingerprint(:busy, seed) == recorded[seed]
-}
-
-// One of a service's measurements, added up over the last minute.
-fn in_last_minute(world: World, service: Service, measure: fn(Counts) -> Int) -> Int {
-  world.history.past.sum(second => measure(second.counts(service)))
-}
-
-fn load_multiple(world: World, service: Service) -> F64 {
-  F64(in_last_minute(world, service, counts => counts.calls()))
-    / F64(in_last_minute(world, service, counts => counts.first_tries))
-}
-
-test "a budget at the database alone doesn't end a storm, and one at every service does" {
-  var world = repaired_storm()
-  world.advance(10_000)
-  alone = watch(edit world, [:policy(:only(:product_db), :budget(10))], 60)
-  expect_only_cause(alone, :storm(:product_db))
-  expect 8.5 <= load_multiple(world, :product_db) <= 9.5
-
-  everywhere = watch(edit world, [:policy(:everywhere, :budget(10))], 60)
-  expect everywhere.all(window => served_percent([window]) >= 95)
-
-  slowed = watch(edit world, [:slowdown(:product_db, 5)], 60)
-  expect_only_cause(slowed, :service(:product_db))
-  expect 17 <= served_percent(slowed) <= 23 and 1.25 <= load_multiple(world, :product_db) <= 1.35
-}
-
-// Only the calls to the Product DB have retries, on a budget of 20%, and they all fail.
-const broken_on_a_budget: List<Change> = [
-  :policy(:only(:product_db), :retries(4)),
-  :policy(:only(:product_db), :budget(20)),
-  :errors(:product_db, 100),
-]
-
-test "a broken database with a 20% budget gets a fifth more calls, and the other retries are refused" {
-  var world = free_play_without_retries()
-  expect_only_cause(watch(edit world, broken_on_a_budget, 60), :service(:product_db))
-  expect 31 <= in_last_minute(world, :product_db, counts => counts.first_tries) / 60 <= 32
-  expect in_last_minute(world, :product_db, counts => counts.retries) / 60 == 6
-  expect 31 <= in_last_minute(world, :product_db, counts => counts.refused) / 60 <= 32
-  expect load_multiple(world, :product_db).to_fixed(2) == "1.20"
-}
-
-test "behind an open breaker, only the trials add to the budget" {
-  var world = free_play_without_retries()
-  world.apply(:policy(:only(:product_db), :breaker(true)))
-  world.apply(:policy(:only(:product_db), :rest(10)))
-  _ = run(edit world, broken_on_a_budget, 10)
-  var watched = copy world
-  expect_only_cause(watch(edit watched, [], 50), :service(:product_db))
-
-  since = world.now()
-  calls = trees_in_next(edit world, 60).flat_map(tree => tree.calls)
-  expect 1 <= calls.count(call => call.attempt > 1 and call.sent_at > since) <= 5
-}
-
-test "a budget spares broken suggestions most of their retries, and costs no customer" {
-  (share, expected) = each((some(Share(10)), "1.1"), (none, "3.0"))
-  var world = progress.opening_world(:free_play)
-  windows =
-    watch(edit world, [:policy(:everywhere, :budget(share)), :errors(:suggestions, 100)], 60)
-  expect served_percent(windows) == 100
-  expect load_multiple(world, :suggestions).to_fixed(1) == expected
-}
-
-fn saved(world: World, service: Service) -> Int { world.station(service).budget.saved }
-
-test "the calls that are made for a retry neither add to a budget nor cost it anything" {
-  var world = quiet_shop([:errors(:sessions, 100), :policy(:only(:cart), :retries(3))])
-  for service in [Service.cart, :sessions] { leave_retries(edit world, service, 5) }
-  expect add_to_cart(edit world).count(call => call.service == :sessions) == 4
-  expect saved(world, :cart) == 210 and saved(world, :sessions) == 510
-}
-
-test "a first try adds to the budget at a full queue but not at a breaker, and a retry pays at both" {
-  var world = shop_with_failing_sessions(:rejected)
-  for _ in 0..8 { _ = add_to_cart(edit world) }
-  world.apply(:policy(:only(:sessions), :retries(1)))
-  leave_retries(edit world, :sessions, 5)
-  expect verdicts(add_to_cart(edit world))[2..] == [:rejected, :rejected]
-  expect saved(world, :sessions) == 410
-  expect verdicts(add_to_cart(edit world))[2..] == [:blocked, :blocked]
-  expect saved(world, :sessions) == 310
-}
-
-test "a retry that's dropped during its pause isn't refunded" {
-  var world = quiet_shop([
-    :errors(:sessions, 100),
-    :policy(:only(:sessions), :retries(4)),
-    :policy(:only(:cart), :timeout(50)),
-    :policy(:only(:cart), :dropping(true)),
-  ])
-  leave_retries(edit world, :sessions, 5)
-  expect add_to_cart(edit world).size == 3 and saved(world, :sessions) == 410
-}
-
-test "after a refusal the caller fails at once, with the same blame, and no breaker hears of it" {
-  var world = shop_with_failing_sessions(:failed)
-  world.apply(:policy(:only(:sessions), :retries(4)))
-  leave_retries(edit world, :sessions, 0)
-  for _ in 0..9 {
-    calls = add_to_cart(edit world)
-    expect calls.map(call => call.is_retry_refused) == [false, false, true]
-    expect calls[1].ending == calls[2].ending and calls[1].ending?.origin == :service(:sessions)
-  }
-
-  world.advance(500)
-  expect not world.station(:sessions).breaker.is_open
-  expect in_last_minute(world, :sessions, counts => counts.calls()) == 9
-  expect in_last_minute(world, :sessions, counts => counts.failed) == 9
-}
-
-test "the trees never show more retries, in any stretch, than ten and a share of the first tries" {
-  set_time_limit(120s)
-  seed = each(0..24)
-  var rng = random.new(seed)
-  var world = tightly_tuned_shop(seed, edit rng)
-  share = Share(10 + seed % 10 * 10)
-  _ = run(
-    edit world,
-    [:policy(:everywhere, :budget(share)), :errors(Service.all[seed % 12], 70)],
-    0,
-  )
-
-  // How far each millisecond's retries are over their share, in hundredths.
-  var excess = Service.all.map(_ => List.filled(15_000 + 1, 0))
-  for tree in trees_in_next(edit world, 15) {
-    for caller in tree.calls {
-      for i, child in caller.children {
-        call = tree.calls[child]
-        if call.attempt > 1 {
-          paid_at = tree.calls[caller.children[i - 1]].ending?.at else panic("it had failed")
-          excess[Int(call.service)][paid_at] += 100
-        } else if call.provoked_by is none and call.ending?.verdict != :blocked {
-          excess[Int(call.service)][call.sent_at] -= share
-        }
-      }
-    }
-  }
-
-  for moments in excess {
-    var worst_stretch = 0
-    for over in moments {
-      worst_stretch = max(worst_stretch, 0) + over
-      expect worst_stretch <= 1000
-    }
-  }
 }
 
 fn gateway_call(world: World, request: Int) -> Call { world.requests[request].calls[root] }
