@@ -267,7 +267,7 @@ some.**
 Random sessions audit every call, and recount the measurements from the trees of calls. Page tests
 read the figures, lists and drawings back.
 
-Twenty-four recorded sessions guard against a change that moves a call by accident (`world.tests`).
+Twenty-four recorded sessions guard against a change that moves a call by accident (`recorded.tests`).
 Each makes random changes from a fixed seed, and sums up the times and the verdict of every call in
 one number. Twelve of them also use budgets and sum up the blame, and none turns on "Checkouts
 first". They show that something has changed, and not which version is right. So record them afresh
