@@ -195,7 +195,7 @@ slow. One whose own slowness keeps failing requests is named, whatever fails bel
 - Proved: a call that ends in an error is never blamed on a storm at its own service, and nor is the
   time that a call loses after it has left the queue (`request.stet`).
 - Proved: a queue isn't newly blamed on a storm at its service until three seconds after that
-  service's latest error, or the end of its latest slowed work (`world.stet`).
+  service's latest error, or the end of its latest slowed work (`world/holdups.stet`).
 - Proved: a storm is named when three failures are blamed on it, and only then (`report.stet`).
 - Only tested: that an error counts against the right service, how many of a queue's calls come from
   retries, and the blame for a wait that was partly a storm's and partly a fault's.
