@@ -65,7 +65,7 @@ The other rules are those that a user would notice. They're only tested, unless 
   totals account for all of them, and none waits longer than three seconds (`ledger.stet`).
 - Proved: the list gives a request that same outcome. The counts behind the chart of customers add
   up to the totals, apart from the second that's under way and those over a minute old
-  (`world.stet`, `history.stet`, `report.stet`).
+  (`world.stet`, `world/customers.stet`, `history.stet`, `report.stet`).
 - Only tested: that the outcome is the right one for what happened to the request's calls, that the
   list has the latest requests once each, and that the totals and the chart show the same moment.
 

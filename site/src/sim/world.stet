@@ -7,7 +7,7 @@
 import random { Rng }
 import ./departures { Departure }
 import ./diagnosis { Failure, Origin, Tally, Wait }
-import ./history { History }
+import ./history { History, Period }
 import ./ledger { Ledger, Outcome }
 import ./request { Call, Ending, Request, Summary, Verdict, Work, root }
 import ./settings { Change, Policy, Settings }
@@ -17,7 +17,7 @@ import ./archive { Archive }
 import ./breaker { Breaker, Pass }
 import ./budget { Budget }
 
-part world/holdups
+part world/customers, world/holdups
 
 const retry_pause_ms = 50
 const first_backoff_ms = 200
@@ -89,14 +89,6 @@ pub fn World.apply(edit self, change: Change) {
   }
 }
 
-// The latest requests that have ended. Each stays in `requests` at least until the next call.
-pub fn World.list_ended(edit self) -> List<Summary> {
-  claim every row in result { @ledger.has_ended_as(row.id, row.outcome) }
-
-  ids = @archive.list()
-  ids.map(id => @requests[id].summary() else panic("only an ended request is archived"))
-}
-
 pub fn World.advance(edit self, ms: Int) {
   for _ in 0..ms {
     @tick()
@@ -148,25 +140,6 @@ fn World.ring_alarms(edit self) {
       :retry => @take_step(timer.call)
     }
   }
-}
-
-fn World.let_customer_in(edit self) {
-  @until_next_customer -= @settings.traffic
-  if @until_next_customer > 0 { return }
-  @until_next_customer += @rng.between(500, 1500)
-  journey = pick_journey(edit @rng)
-  @start_request(journey)
-}
-
-fn World.start_request(edit self, journey: Journey) {
-  id = @ledger.start()
-  @requests[id] = Request(id, journey, @now())
-  @send(CallId { request: id, index: root })
-}
-
-fn pick_journey(edit rng: Rng) -> Journey {
-  shares = Journey.all.map(journey => F64(journey.percent))
-  Journey.all[rng.weighted(shares) else panic("the shares add up to 100")]
 }
 
 fn World.send(edit self, id: CallId) {
@@ -435,38 +408,4 @@ fn pause_ms(policy: Policy, attempt: Int, edit rng: Rng) -> Int {
   if not policy.backs_off { return retry_pause_ms }
   middle = first_backoff_ms << (attempt - 1)
   rng.between(middle / 2, middle * 3 / 2)
-}
-
-// This and `move_clock` are the two ways for a request to end. Each brings the request, the list
-// and the charts into line with the ledger before anything else can happen.
-fn World.answer_customer(edit self, id: Int, is_success: Bool) {
-  if not @ledger.answer(id, is_success) { return }
-  outcome: Outcome = if is_success { :success } else { :failure }
-  @requests[id].outcome = outcome
-  @archive.add(id, outcome)
-  @history.current.ended_as(outcome) += 1
-  if @requests[id].is_checkout() {
-    @history.current.checkouts_ended += 1
-    if is_success { @history.current.checkouts_served += 1 }
-  }
-}
-
-// Moves on by a millisecond, and returns the requests whose customers have just given up.
-fn World.move_clock(edit self) -> List<Int> {
-  expired = @ledger.tick()
-  for done, id in expired {
-    invariant every number, tree in @requests {
-      tree.id == number and match tree.outcome {
-        some(outcome) => @ledger.has_ended_as(number, outcome)
-        none => @ledger.waiting.has(number) or expired[done..].has(number)
-      }
-    }
-
-    @requests[id].outcome = :timeout
-    @archive.add(id, :timeout)
-    if @requests[id].is_checkout() { @history.current.checkouts_ended += 1 }
-  }
-
-  @history.current.ended_as(:timeout) += expired.size
-  expired
 }

@@ -1,8 +1,4 @@
-// How customers' requests end, and which of them are listed.
 import ../helpers { Session, quiet_shop, run, verdicts }
-import ../ledger { Outcome }
-import ../request { root }
-import ../world { World, run_second, send_in }
 
 test "on a good day nothing fails, nothing is retried and nothing is wasted" {
   var world = World(1)
