@@ -18,5 +18,5 @@ pub data Departure { caller: Service?, callee: Service, at: Int, kind: Kind }
 pub fn kind_of(call: Call) -> Kind {
   if call.pass is none { return :blocked }
   if call.is_trial() { return :trial }
-  if call.provoked_by is none { :first_try } else { :retry }
+  if call.comes_from_retries() { :retry } else { :first_try }
 }

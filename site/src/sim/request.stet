@@ -56,6 +56,9 @@ pub data Call {
   has_given_way: Bool = false,
 }
 
+// Whether it's a retry, or is made for one further up, in which case it may be a first attempt.
+pub fn Call.comes_from_retries(self) -> Bool { @provoked_by is not none }
+
 pub fn Call.is_trial(self) -> Bool { @pass?.is_trial else false }
 
 // Whether its own work was still unfinished when it was abandoned.

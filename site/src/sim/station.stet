@@ -11,7 +11,7 @@ const sound_before_storm_ms = 3000
 pub data CallId { request: Int, index: Int }
 
 // A call as its queue knows it. It's a checkout's if it's made for a "Check out" request.
-pub data Arrival { id: CallId, is_retry: Bool, is_checkout: Bool }
+pub data Arrival { id: CallId, comes_from_retries: Bool, is_checkout: Bool }
 
 // `displaced` is the call that gave up its place, if one had to.
 pub type Admission = blocked | rejected(Pass) | accepted(Pass, displaced: CallId?)
@@ -104,12 +104,12 @@ pub fn Station.receive(edit self, call: Arrival, now: Int, checkouts_first: Bool
     newest_other =
       @queue.find_last_where(other => not other.is_checkout) else return :rejected(pass)
     other = @queue.remove(newest_other)
-    if other.is_retry { @retries_held -= 1 }
+    if other.comes_from_retries { @retries_held -= 1 }
     displaced = other.id
   }
 
   @queue.push(call)
-  if call.is_retry { @retries_held += 1 }
+  if call.comes_from_retries { @retries_held += 1 }
   :accepted(pass, displaced)
 }
 
@@ -143,9 +143,9 @@ pub fn Station.start_next(edit self, checkouts_first: Bool) -> CallId? {
   id
 }
 
-pub fn Station.release(edit self, id: CallId, is_retry: Bool) {
+pub fn Station.release(edit self, id: CallId, comes_from_retries: Bool) {
   @serving.swap_remove(@serving.find(id) else panic("only a call that has a worker can finish"))
-  if is_retry { @retries_held -= 1 }
+  if comes_from_retries { @retries_held -= 1 }
 }
 
 pub fn Station.note_fault(edit self, until: Int) {

@@ -1,7 +1,7 @@
 fn call(request: Int) -> CallId { CallId { request, index: 0 } }
 
 fn other(request: Int) -> Arrival {
-  Arrival { id: call(request), is_retry: false, is_checkout: false }
+  Arrival { id: call(request), comes_from_retries: false, is_checkout: false }
 }
 
 fn checkout(request: Int) -> Arrival { Arrival { ..other(request), is_checkout: true } }

@@ -177,8 +177,8 @@ fn World.deliver(edit self, id: CallId) -> Admission {
       and checkouts_first == (old @settings).puts_checkouts_first
   }
 
-  (service, is_retry) = (@call(id).service, @call(id).provoked_by is not none)
-  arrival = Arrival { id, is_retry, is_checkout: @requests[id.request].is_checkout() }
+  (service, comes_from_retries) = (@call(id).service, @call(id).comes_from_retries())
+  arrival = Arrival { id, comes_from_retries, is_checkout: @requests[id.request].is_checkout() }
   @stations[Int(service)].receive(arrival, @ledger.now, @settings.puts_checkouts_first)
 }
 
@@ -195,11 +195,11 @@ fn World.count_sent(edit self, id: CallId, pass: Pass?) {
   caller = @call(id).parent.map(index => @call(CallId { ..id, index }).service)
   @sent.push(Departure { caller, callee, at: @now(), kind })
 
-  is_retry = @call(id).provoked_by is not none
+  comes_from_retries = @call(id).comes_from_retries()
   edit counts = @history.current.counts(callee)
   if kind == :blocked {
     counts.blocked += 1
-  } else if is_retry {
+  } else if comes_from_retries {
     counts.retries += 1
   } else {
     counts.first_tries += 1
@@ -272,8 +272,8 @@ fn World.take_step(edit self, id: CallId) {
 fn World.finish(edit self, id: CallId, verdict: Verdict, origin: Origin?) {
   proved require @is_fair(id, verdict, origin)
 
-  is_retry = @call(id).provoked_by is not none
-  @stations[Int(@call(id).service)].release(id, is_retry)
+  (service, comes_from_retries) = (@call(id).service, @call(id).comes_from_retries())
+  @stations[Int(service)].release(id, comes_from_retries)
   @requests[id.request].finish(id.index, @ledger.now)
   if @call(id).ending is none { @end(id, verdict, origin) }
 }

@@ -22,7 +22,12 @@ pub fn jam(edit world: World, service: Service, spare: Int = 0) {
   world.requests[id] = Request(id, :buy, 0)
   index = world.requests[id].add_call(root, service, 0)
   edit station = world.stations[Int(service)]
-  arrival = Arrival { id: CallId { request: id, index }, is_retry: false, is_checkout: true }
+  arrival = Arrival {
+    id: CallId { request: id, index },
+    comes_from_retries: false,
+    is_checkout: true,
+  }
+
   for _ in spare..service.workers + service.queue_limit {
     expect station.receive(arrival, 0, false) is :accepted(_, none)
     _ = station.start_next(false)

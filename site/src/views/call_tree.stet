@@ -38,7 +38,7 @@ view Figures(calls: [Call]) {
   <dl class="figures">
     <div><dt>"Calls"</dt><dd>"{calls.size}"</dd></div>
     <div class="retry">
-      <dt>"From retries"</dt><dd>"{calls.count(call => call.provoked_by is not none)}"</dd>
+      <dt>"From retries"</dt><dd>"{calls.count(call => call.comes_from_retries())}"</dd>
     </div>
     <div class="wasted"><dt>"Work for nobody"</dt><dd>{words.duration(wasted_ms)}</dd></div>
     <div><dt>"Still running"</dt><dd>"{calls.count(call => call.finished_at is none)}"</dd></div>
