@@ -90,7 +90,7 @@ its share of the first tries.**
   when it's on and has less than one saved. It's full when it's switched on, and a new share keeps
   what's saved (`budget.stet`).
 - Proved: the pause before a retry begins only once a budget has granted it. A refusal adds no call
-  or failure, and no breaker hears of it (`world.stet`).
+  or failure, and no breaker hears of it (`world.stet`, `world/retries.stet`).
 - Only tested: that no retry is made without asking, that the budget is the called service's, and
   that it's told of just the first tries that the load chart counts. Random sessions check the limit
   from the trees of calls.

@@ -4,6 +4,9 @@
 // needs, and finishes. Meanwhile its caller may give up on it and send another, and unless the
 // service drops abandoned calls, the first one carries on regardless. That's all that a storm
 // needs.
+//
+// This file has the clock and a call's life. The parts in world/ have the rest, and the tests are
+// there too, with a file for each subject.
 import random { Rng }
 import ./departures { Departure }
 import ./diagnosis { Failure, Origin, Tally, Wait }
@@ -17,10 +20,7 @@ import ./archive { Archive }
 import ./breaker { Breaker, Pass }
 import ./budget { Budget }
 
-part world/customers, world/holdups
-
-const retry_pause_ms = 50
-const first_backoff_ms = 200
+part world/customers, world/holdups, world/retries
 
 type Alarm = work_done | timeout | retry
 data Timer { at: Int, alarm: Alarm, call: CallId }
@@ -387,25 +387,4 @@ fn World.resume(edit self, id: CallId, ending: Ending, child: Int) {
 
   @requests[id.request].next_step(id.index)
   @take_step(id)
-}
-
-// Returns false if the budget of the service that was tried refuses.
-fn World.pay_for_retry(edit self, tried: CallId) -> Bool {
-  // A refusal is neither a call nor a failure, and no breaker hears of it.
-  claim @history.current.failures == old @history.current.failures
-  claim Breaker.record never called and Request.add_call never called
-
-  service = @call(tried).service
-  if @stations[Int(service)].budget.pay_for_retry() { return true }
-  @requests[tried.request].refuse_retry(tried.index)
-  @history.current.counts(service).refused += 1
-  false
-}
-
-// Backoff doubles the pause after each attempt, and varies it so that callers don't return
-// together.
-fn pause_ms(policy: Policy, attempt: Int, edit rng: Rng) -> Int {
-  if not policy.backs_off { return retry_pause_ms }
-  middle = first_backoff_ms << (attempt - 1)
-  rng.between(middle / 2, middle * 3 / 2)
 }
