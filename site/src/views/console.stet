@@ -15,7 +15,7 @@ pub view Diagnosis() {
       <h2>"Console"</h2>
       <p class="health {@health.name}" role="status">{@health.headline}</p>
     </header>
-    for origin in session.report.causes key words.origin(origin) { <Cause origin={origin}/> }
+    for cause in session.report.causes key words.origin(cause) { <Cause cause={cause}/> }
     if not @symptoms.is_empty() {
       <h3>"Symptoms"</h3>
       <ul class="symptoms">
@@ -30,14 +30,14 @@ pub view Diagnosis() {
   </section>
 }
 
-view Cause(origin: Origin) {
+view Cause(cause: Origin) {
   <article class="finding">
     <h3>"Cause"</h3>
-    <button class="link culprit" on.click={session.select(origin.place())}>
-      {words.origin(origin)}
+    <button class="link culprit" on.click={session.select(cause.place())}>
+      {words.origin(cause)}
     </button>
     <ul>
-      for i, fact in findings.evidence(origin, session.report.window) key i { <li>{fact}</li> }
+      for i, fact in findings.evidence(cause, session.report.window) key i { <li>{fact}</li> }
     </ul>
   </article>
 }

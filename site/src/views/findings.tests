@@ -5,10 +5,10 @@ import ../sim/history { Counts }
 import ../sim/request { Call, Request, Verdict }
 import ../sim/settings { RestSeconds }
 
-fn database_evidence(counts: Counts, origin: Origin = :service(:product_db)) -> List<Text> {
+fn database_evidence(counts: Counts, cause: Origin = :service(:product_db)) -> List<Text> {
   var window = Period { seconds: 3 }
   window.counts(:product_db) = counts
-  evidence(origin, window)
+  evidence(cause, window)
 }
 
 test "the evidence gives each measurement that's out of line" {
@@ -52,10 +52,10 @@ test "a storm that's named only for stopped calls says so" {
 }
 
 test "every kind of cause says how many retries its service's budget refuses, if there are any" {
-  origin = each(Origin.service(:product_db), Origin.timeout(:product_db), Origin.storm(:product_db))
+  cause = each(Origin.service(:product_db), Origin.timeout(:product_db), Origin.storm(:product_db))
   (refused, rate) = each((96, "32 retries"), (3, "1 retry"), (1, "under 1 retry"))
-  expect database_evidence(Counts { refused }, origin)
-    == database_evidence(Counts {}, origin) + ["Its budget refuses {rate} a second."]
+  expect database_evidence(Counts { refused }, cause)
+    == database_evidence(Counts {}, cause) + ["Its budget refuses {rate} a second."]
 }
 
 fn evidence_from(failures: List<Failure>, cause: Origin, counts: Counts = Counts {}) -> List<Text> {

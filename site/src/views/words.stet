@@ -25,6 +25,8 @@ pub fn rate_of(count: Int, period: Period, one: Str, many: Str) -> Text {
   "{rate(count, period)} {if count > 0 and period.per_second(count) <= 1 { one } else { many }}"
 }
 
+pub fn rate_of_calls(count: Int, period: Period) -> Text { rate_of(count, period, "call", "calls") }
+
 pub fn duration(ms: Int) -> Text {
   if ms < 1000 { return "{ms} ms" }
   if ms % 1000 == 0 { "{ms / 1000} s" } else { "{(F64(ms) / 1000.0).to_fixed(2)} s" }
@@ -60,5 +62,5 @@ expect fault(Fault { slowdown: 5, error_percent: 30 }) == "5× slower, 30% error
 expect duration(999) == "999 ms" and duration(3000) == "3 s" and duration(1504) == "1.50 s"
 expect retries_left(1000) == "10 left" and retries_left(90) == "0.9 left"
 
-expect [0, 1, 2, 5].map(count => rate_of(count, Period { seconds: 3 }, "call", "calls"))
+expect [0, 1, 2, 5].map(count => rate_of_calls(count, Period { seconds: 3 }))
   == ["0 calls", "under 1 call", "1 call", "2 calls"]
