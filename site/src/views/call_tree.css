@@ -12,7 +12,7 @@ header { display: flex; align-items: center; justify-content: space-between; }
 
 .attempt { color: var(--retry); font-size: 0.75rem; }
 .refusal { color: var(--retry); font-style: italic; }
-.late { color: var(--muted-foreground); font-style: italic; }
+.gave-way-note { color: var(--muted-foreground); font-style: italic; }
 .trial { font-size: 0.75rem; font-weight: 700; }
 
 .verdict { position: absolute; right: calc(var(--lane) + 1.25rem); color: var(--muted-foreground); }

@@ -5,7 +5,7 @@ import extra/tree_view
 import widgets/dialog
 import ../session
 import ../sim/request { Call, Request, root }
-import ./waterfall { Activity, Timeline }
+import ./waterfall { Activity, RowId, Timeline }
 import ./words
 
 pub view CallTree(request: Request) {
@@ -48,14 +48,15 @@ view Figures(calls: [Call]) {
 view Calls(request: Request, timeline: Timeline) {
   // The closed branches are kept, and not the open ones, so that a branch is open when it appears.
   var closed = List<Text>()
-  live ids = List.filled_by(request.calls.size, index => "{index}")
+  live ids = List.filled_by(request.calls.size, index => RowId { kind: :call, index }.text())
   live open = @ids.filter(id => not @closed.has(id))
   live items = waterfall.items(request, root)
   live ended_at = request.calls[root].ending?.at else timeline.to
 
   fn keep_open(wanted: [Text]) {
-    @closed =
-      @ids.filter(id => not wanted.has(id) and not call_named(request, id).children.is_empty())
+    @closed = @ids.filter(
+      id => not wanted.has(id) and not request.calls[RowId.read(id).index].children.is_empty()
+    )
   }
 
   <tree_view.Tree
@@ -66,19 +67,14 @@ view Calls(request: Request, timeline: Timeline) {
     on.open={keep_open(value)}
   >
     view text(row) {
-      if row.id.ends_with(waterfall.refusal_suffix) {
-        <span class="refusal">{row.label}</span>
-      } else if row.id.ends_with(waterfall.gave_way_suffix) {
-        <span class="late">{row.label}</span>
-      } else {
-        <Row call={call_named(request, row.id)} timeline={timeline} ended_at={@ended_at}/>
+      id = RowId.read(row.id)
+      match id.kind {
+        :call => <Row call={request.calls[id.index]} timeline={timeline} ended_at={@ended_at}/>
+        :gave_way_note => <span class="gave-way-note">{row.label}</span>
+        :refusal_note => <span class="refusal">{row.label}</span>
       }
     }
   </tree_view.Tree>
-}
-
-fn call_named(request: Request, id: Str) -> read Call {
-  request.calls[id.to_int() else panic("a row's id is its call's position")]
 }
 
 view Row(call: Call, timeline: Timeline, ended_at: Int) {

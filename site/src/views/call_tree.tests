@@ -119,8 +119,8 @@ test "a call that gives way after its timeout is still a timeout, and its tree s
   // The first requests to fail had calls in the database's queue before it filled up.
   tab.click("No.")
   tab.click(css(".requests tbody tr:first-child button"))
-  lines = tab.texts(css(".wording, .late"))
-  expect tab.count(css(".late")) > 0
+  lines = tab.texts(css(".wording, .gave-way-note"))
+  expect tab.count(css(".gave-way-note")) > 0
   expect lines.join(", ").contains("Timed out, Gave way to a checkout")
   expect figures(tab)[0] == "{tab.count(css(".callee"))}"
 }
@@ -165,7 +165,7 @@ fn edges_of_words(tab: BrowserTab) -> List<(F64, F64)> {
     (rows, lanes) =
       (tab.bounding_boxes(css(".calls [role=treeitem]")), tab.bounding_boxes(css(".lane")))
     expect not tab.overflows_horizontally(css(".calls"))
-    for words in names + verdicts + tab.bounding_boxes(css(".wording, .late, .refusal")) {
+    for words in names + verdicts + tab.bounding_boxes(css(".wording, .gave-way-note, .refusal")) {
       expect rows.any(row => is_inside(words, row)) and not lanes.any(lane => lane.overlaps(words))
     }
 

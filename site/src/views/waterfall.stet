@@ -44,27 +44,40 @@ pub fn Timeline.percent(self, time: Int) -> F64 {
   100.0 * F64(time - @from) / F64(max(@to - @from, 1))
 }
 
-// A refused retry has a row where the retry would have been, whose id is the failed call's plus
-// this.
-pub const refusal_suffix = "-refusal"
+// Each call has a row, and up to two notes can follow it. One says that it gave way after it had
+// timed out, since it keeps that verdict. The other is where a refused retry would have been.
+pub type RowKind = call | gave_way_note | refusal_note
 
-// A call that gave way after it had timed out keeps its verdict, so a row after it says the rest.
-pub const gave_way_suffix = "-gave-way"
+// Which row of the tree this is. `index` is its call's position among the request's calls.
+pub data RowId { kind: RowKind, index: Int }
 
-// A call with all those below it, and the rows that follow it. An item's id is its call's position.
+// The tree view knows a row only by a text, which has to stay the same as the tree grows.
+pub fn RowId.text(self) -> Text { "{@kind.name}-{@index}" }
+
+pub fn RowId.read(text: Str) -> RowId {
+  (name, some(number)) = text.cut('-') else panic("a row's id has two parts")
+  kind = RowKind.from_name(name) else panic("a row's id begins with its kind")
+  RowId { kind, index: number.to_int() else panic("a row's id ends with its call's position") }
+}
+
+// A call's row with all those below it, and the notes that follow it.
 pub fn items(request: Request, index: Int) -> List<Item> {
   call = request.calls[index]
   children = call.children.flat_map(child => items(request, child))
-  var rows: List<Item> = [Item { id: "{index}", label: call.service.label, children }]
+  var rows: List<Item> = [item(:call, index, call.service.label, children: children)]
   if call.has_given_way and call.ending?.verdict != :gave_way {
-    rows.push(Item { id: "{index}{gave_way_suffix}", label: Verdict.gave_way.label })
+    rows.push(item(:gave_way_note, index, Verdict.gave_way.label))
   }
 
   if call.is_retry_refused {
-    rows.push(Item { id: "{index}{refusal_suffix}", label: "No retry: budget spent" })
+    rows.push(item(:refusal_note, index, "No retry: budget spent"))
   }
 
   rows
+}
+
+fn item(kind: RowKind, index: Int, label: Str, take children: List<Item> = []) -> Item {
+  Item { id: RowId { kind, index }.text(), label, children }
 }
 
 // What happened to the customer, and why.

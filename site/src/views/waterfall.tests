@@ -36,7 +36,12 @@ test "a call that gives way after its timeout has a row to say so, before any re
   request.end(search, Ending { verdict, at: 510, origin: :service(:product_db) })
   request.give_way(search, 510)
   request.refuse_retry(search)
-  late: List<Text> = if verdict == :timed_out { ["Gave way to a checkout"] } else { [] }
+  note: List<Text> = if verdict == :timed_out { ["Gave way to a checkout"] } else { [] }
   expect items(request, root)[0].children.map(item => item.label)
-    == ["Search"] + late + ["No retry: budget spent"]
+    == ["Search"] + note + ["No retry: budget spent"]
+}
+
+test "a row's kind and its call can be read back from its id" (kind: RowKind, index: Size) {
+  id = RowId { kind, index }
+  expect RowId.read(id.text()) == id
 }
