@@ -27,10 +27,14 @@ view Served() {
     id="served"
     figure={words.percent(session.report.window.success_percent())}
     caption="of customers are served"
-    checkouts={words.percent(session.report.window.checkout_percent())}
     unit="requests/s"
     layers={@layers}
-  />
+  >
+    <p class="checkouts">
+      <strong>{words.percent(session.report.window.checkout_percent())}</strong>
+      <span class="caption">" of checkouts are served"</span>
+    </p>
+  </Chart>
 }
 
 view Load() {
@@ -64,23 +68,13 @@ view Waste() {
   />
 }
 
-view Chart(
-  id: Literal,
-  figure: Str,
-  caption: Str,
-  unit: Str,
-  layers: [Series],
-  checkouts: Str? = none,
-) {
+// Any children go below the heading.
+view Chart(id: Literal, figure: Str, caption: Str, unit: Str, layers: [Series], children: view()) {
   live top = bars.ceiling(layers)
 
   <section id={id} class="panel chart">
     <h2><span class="figure">{figure}</span> <span class="caption">" {caption}"</span></h2>
-    if checkouts is some(share) {
-      <p class="checkouts">
-        <strong>{share}</strong><span class="caption">" of checkouts are served"</span>
-      </p>
-    }
+    children()
     <small class="scale">"{@top.with_commas()} {unit}"</small>
     <svg
       viewBox="0 0 {bars.width} {@top}"
