@@ -1,4 +1,5 @@
 // The page's state: the running shop, and what the engineer is looking at.
+import ./list_hold
 import ./sim/drills { Drill }
 import ./sim/health { Health }
 import ./sim/history
@@ -30,16 +31,11 @@ pub var changed_at = List<Int>()
 
 pub var ended = List<Summary>()
 var opened_id: Int? = none
-var is_pointing_at_list = false
-var is_focused_on_list = false
-
-// A clicked tree hands the focus back to the list when it closes, though she never moved it there.
-var is_focus_from_click = false
 
 pub live settings = @world.settings
 pub live health = Health.of(@report.window, @report.causes)
 pub live is_outage = @health == :outage
-pub live is_list_held = @is_pointing_at_list or @is_focused_on_list or @opened_id is not none
+pub live is_list_held = list_hold.is_held or @opened_id is not none
 
 // Only a listed request can be opened, and the list is held while it is, so the world still has it.
 pub live opened: Request? = @opened_id.map(id => @world.requests[id])
@@ -66,21 +62,7 @@ pub fn set_speed(speed: Speed) { @speed = speed }
 
 pub fn select(service: Service) { @selected = service }
 
-pub fn point_at_list(is_inside: Bool) { @is_pointing_at_list = is_inside }
-
-pub fn focus_list(is_inside: Bool) { @is_focused_on_list = is_inside and not @is_focus_from_click }
-
-pub fn move_in_list_by_keys() {
-  @is_focus_from_click = false
-  @is_focused_on_list = true
-}
-
-pub fn open_row(id: Int, is_by_pointer: Bool) {
-  @is_focus_from_click = is_by_pointer
-  open_request(id)
-}
-
-fn open_request(id: Int) {
+pub fn open_request(id: Int) {
   @opened_id = id
   if @world.requests[id].outcome != :success { tell_coach(:failure_opened(@health)) }
 }

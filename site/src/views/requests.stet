@@ -3,6 +3,7 @@ import fields
 import extra/data_table
 import extra/data_table/pagination { Pagination }
 import widgets/tabs
+import ../list_hold
 import ../session
 import ../sim/ledger { Outcome }
 import ../sim/request { Summary }
@@ -71,7 +72,7 @@ fn hear_key(press: KeyEvent) {
   // With these, Tab switches between the browser's tabs or windows.
   if press.ctrl or press.alt or press.meta { return }
   if press.key is "Tab" | "ArrowUp" | "ArrowDown" | "PageUp" | "PageDown" | "Home" | "End" {
-    session.move_in_list_by_keys()
+    list_hold.move_by_keys()
   }
 }
 
@@ -89,10 +90,10 @@ view Listing(shelf: Shelf) {
 
   <div
     class="listing"
-    on.pointerenter={session.point_at_list(true)}
-    on.pointerleave={session.point_at_list(false)}
-    on.focusin={session.focus_list(has_keyboard_focus())}
-    on.focusout={session.focus_list(false)}
+    on.pointerenter={list_hold.point(true)}
+    on.pointerleave={list_hold.point(false)}
+    on.focusin={list_hold.focus(has_keyboard_focus())}
+    on.focusout={list_hold.focus(false)}
     on.keydown={hear_key(event)}
     on.keyup={hear_key(event)}
   >
@@ -116,12 +117,17 @@ view Listing(shelf: Shelf) {
   </div>
 }
 
+fn open_row(id: Int, is_by_pointer: Bool) {
+  list_hold.note_opened_row(is_by_pointer)
+  session.open_request(id)
+}
+
 view Cell(row: Row, field: Str) {
   match field {
     "id" => <button
       class="link row-link"
       aria-label="Open request {row.id}"
-      on.click={session.open_row(row.id, event.click_count > 0)}
+      on.click={open_row(row.id, event.click_count > 0)}
     >
       "#{row.id}"
     </button>
