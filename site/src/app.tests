@@ -1,5 +1,7 @@
 import test_tabs { BoundingBox, BrowserTab, becomes_true, css, open_blank_tab, wait }
-import ./helpers { is_inside, number_in, open_shop, text_of }
+import ./helpers {
+  give_errors, is_inside, number_in, open_shop, slow_down, take_the_help, text_of, top_row,
+}
 
 with test_tabs
 
@@ -119,8 +121,7 @@ test "at 1280×720, everything still fits once the coach has started an incident
   tab.resize(1280, 720)
   tab.type("Drill", each("5. Save the carts", "6. Spend retries wisely"))
   tab.type("Retry budget", "10")
-  tab.click("Give me a hint")
-  tab.click("Do it for me")
+  take_the_help(tab)
   expect_all_in_view(tab)
   tab.click("4×")
   expect becomes_true(10s, () => tab.count(css(".coach.done strong")) == 1)
@@ -134,9 +135,8 @@ test "at 1280×720, there's room for two causes that each have every kind of evi
   tab.type("Customers", "120")
   tab.type("Retry budget", "10")
   for service in ["Sessions", "Product DB"] {
-    tab.type("Service", service)
-    tab.type("Slowdown", "20")
-    tab.type("Errors", "50")
+    slow_down(tab, service, 20)
+    give_errors(tab, service, 50)
   }
 
   wait(5s)
@@ -171,7 +171,7 @@ test "a real pointer can pick a service through the map's zooming, and a request
   tab.type("Drill", "3. Hair trigger")
   tab.click("Cart, healthy")
   expect tab.value("Service") == "cart"
-  tab.point_at(css(".requests tbody tr:first-child"), 200.0, 10.0)
+  tab.point_at(css(top_row), 200.0, 10.0)
   tab.pointer_down()
   tab.pointer_up()
   expect text_of(tab, ".story").ends_with("Where it began: Checkout timeout.")

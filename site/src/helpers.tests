@@ -18,10 +18,27 @@ pub fn open_storm() -> BrowserTab {
   tab
 }
 
+// This and `give_errors` leave the service selected.
+pub fn slow_down(tab: BrowserTab, service: Str, times: Int) {
+  tab.type("Service", service)
+  tab.type("Slowdown", "{times}")
+}
+
 pub fn give_errors(tab: BrowserTab, service: Str, percent: Int) {
   tab.type("Service", service)
   tab.type("Errors", "{percent}")
 }
+
+pub fn take_the_help(tab: BrowserTab) {
+  tab.click("Give me a hint")
+  tab.click("Do it for me")
+}
+
+// The first row of the list of requests, and the button in it that opens its tree.
+pub const top_row = ".requests tbody tr:first-child"
+pub const top_link = "{top_row} button"
+
+pub fn open_top_request(tab: BrowserTab) { tab.click(css(top_link)) }
 
 pub fn text_of(tab: BrowserTab, selector: Str) -> Text {
   [text] = tab.texts(css(selector)) else panic("expected exactly one {selector}")

@@ -1,20 +1,20 @@
 import test_tabs { BoundingBox, BrowserTab, css, open_blank_tab, wait }
-import ../helpers { is_inside, leading_number, open_shop, open_storm, text_of }
+import ../helpers {
+  give_errors, is_inside, leading_number, open_shop, open_storm, open_top_request, slow_down,
+  text_of, top_link,
+}
 
 with test_tabs
 
 fn figures(tab: BrowserTab) -> List<Text> { tab.texts(css(".figures dd")) }
 
-fn open_newest(tab: BrowserTab) { tab.click(css(".requests tbody tr:first-child button")) }
-
 test "a failed request opens as a tree of its tries, whose branches fold" {
   tab = open_shop()
   tab.type("Retries", "1")
-  tab.type("Service", "Sessions")
-  tab.type("Errors", "100")
+  give_errors(tab, "Sessions", 100)
   wait(2s)
-  number = text_of(tab, ".requests tbody tr:first-child button")
-  open_newest(tab)
+  number = text_of(tab, top_link)
+  open_top_request(tab)
   expect text_of(tab, "dialog h2") == "Request {number}: Add to cart"
   expect text_of(tab, ".story").ends_with("Where it began: Sessions.")
   expect tab.texts(css(".callee"))
@@ -31,9 +31,8 @@ test "a failed request opens as a tree of its tries, whose branches fold" {
 test "an open tree outlasts the requests that end after it, and the list moves on once it's closed" {
   tab = open_shop()
   tab.click("Succeeded")
-  open_newest(tab)
-  (title, newest) =
-    (text_of(tab, "dialog h2"), text_of(tab, ".requests tbody tr:first-child button"))
+  open_top_request(tab)
+  (title, newest) = (text_of(tab, "dialog h2"), text_of(tab, top_link))
 
   // Only fifty successes are kept, and this is time for 120.
   wait(3s)
@@ -41,7 +40,7 @@ test "an open tree outlasts the requests that end after it, and the list moves o
     and text_of(tab, ".story").starts_with("The customer was served")
   tab.click("Close")
   tab.hover("Pause")
-  expect text_of(tab, ".requests tbody tr:first-child button") != newest
+  expect text_of(tab, top_link) != newest
 }
 
 test "a tree goes on growing after its customer has had an error" {
@@ -50,10 +49,8 @@ test "a tree goes on growing after its customer has had an error" {
   tab.type("Customers", "5")
   tab.type("Retries", "0")
   tab.type("Timeout", "150")
-  tab.type("Service", "Storefront")
-  tab.type("Slowdown", "20")
-  tab.type("Service", "Suggestions")
-  tab.type("Slowdown", "20")
+  slow_down(tab, "Storefront", 20)
+  slow_down(tab, "Suggestions", 20)
   tab.click("Only Suggestions")
   tab.type("Retries", "4")
   tab.click("Back off")
@@ -77,7 +74,7 @@ test "a customer who was turned away has a tree of one row, and is told what hel
   tab = open_shop()
   tab.type("Drill", "5. Save the carts")
   tab.click("Pause")
-  open_newest(tab)
+  open_top_request(tab)
   expect tab.count(css(".calls [role=treeitem]")) == 1
   expect text_of(tab, ".callee") == "Gateway" and text_of(tab, ".wording") == "Queue full"
   expect text_of(tab, ".story")
@@ -118,7 +115,7 @@ test "a call that gives way after its timeout is still a timeout, and its tree s
 
   // The first requests to fail had calls in the database's queue before it filled up.
   tab.click("No.")
-  tab.click(css(".requests tbody tr:first-child button"))
+  open_top_request(tab)
   lines = tab.texts(css(".wording, .gave-way-note"))
   expect tab.count(css(".gave-way-note")) > 0
   expect lines.join(", ").contains("Timed out, Gave way to a checkout")

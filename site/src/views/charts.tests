@@ -1,5 +1,5 @@
 import test_tabs { BrowserTab, css, wait }
-import ../helpers { attribute_of, leading_number, number_in, open_shop, text_of }
+import ../helpers { attribute_of, give_errors, leading_number, number_in, open_shop, text_of }
 
 with test_tabs
 
@@ -80,8 +80,7 @@ test "with no customers, there are no shares to give" {
 
 test "the share of checkouts is apart from the share of customers" {
   tab = open_shop()
-  tab.type("Service", "Payments")
-  tab.type("Errors", "100")
+  give_errors(tab, "Payments", 100)
   wait(8s)
   expect text_of(tab, ".checkouts strong") == "0%" and 75 <= number_in(tab, "#served .figure") <= 95
 }

@@ -1,5 +1,5 @@
 import test_tabs { BrowserTab, becomes_true, css, wait }
-import ../helpers { open_shop, text_of }
+import ../helpers { open_shop, take_the_help, text_of }
 
 with test_tabs
 
@@ -101,8 +101,7 @@ test "an incident's trouble can't be switched off until it's solved" {
   tab.type("Drill", "4. Too patient")
   expect tab.texts(css(".culprit")) == ["Suggestions"]
   for control in ["Slowdown", "Errors", "Customers"] { expect tab.is_disabled(control) }
-  tab.click("Give me a hint")
-  tab.click("Do it for me")
+  take_the_help(tab)
   tab.click("4×")
   wait(6s)
   expect text_of(tab, ".coach h2") == "Solved. Waiting isn't free" and tab.is_enabled("Slowdown")
@@ -157,18 +156,12 @@ test "the sixth drill opens in a storm, and only budgets can be changed until th
     for control in others { expect tab.is_disabled(control) }
   }
 
-  tab.click("Give me a hint")
-  tab.click("Do it for me")
+  take_the_help(tab)
   expect tab.attribute("Retry budget", "aria-valuetext") == "50%"
   wait(25s)
   expect text_of(tab, ".coach p").contains("too small a budget lets errors through")
   expect not tab.is_visible(notice) and tab.is_visible("Next: Free play")
   for control in others { expect tab.is_enabled(control) }
-}
-
-fn take_the_help(tab: BrowserTab) {
-  tab.click("Give me a hint")
-  tab.click("Do it for me")
 }
 
 // At 4×, fifteen seconds are a minute of the shop's clock.

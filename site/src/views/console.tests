@@ -1,5 +1,7 @@
 import test_tabs { BrowserTab, css, wait }
-import ../helpers { give_errors, number_in, numbers_in, open_shop, open_storm, text_of }
+import ../helpers {
+  give_errors, number_in, numbers_in, open_shop, open_storm, open_top_request, slow_down, text_of,
+}
 
 with test_tabs
 
@@ -19,10 +21,7 @@ test "the console names the slow database, and traces six symptoms to it" {
 test "two faults are two causes, and clicking one selects it" {
   tab = open_shop()
   tab.type("Retries", "0")
-  for service in ["Sessions", "Payments"] {
-    tab.type("Service", service)
-    tab.type("Errors", "100")
-  }
+  for service in ["Sessions", "Payments"] { give_errors(tab, service, 100) }
 
   wait(5s)
   expect tab.texts(css(".culprit")).sorted() == ["Payments", "Sessions"]
@@ -55,10 +54,8 @@ test "a slow service is the first cause, on the map too, although its database h
     tab.type("Timeout", "200")
   }
 
-  tab.type("Service", "Catalog")
-  tab.type("Slowdown", "20")
-  tab.type("Service", "Product DB")
-  tab.type("Errors", "5")
+  slow_down(tab, "Catalog", 20)
+  give_errors(tab, "Product DB", 5)
   wait(10s)
   for _ in 0..60 {
     expect tab.texts(css(".culprit")) is ["Catalog"] | ["Catalog", "Product DB"]
@@ -84,8 +81,7 @@ test "the map and the console name the same services, in every second of an inci
   set_time_limit(120s)
   tab = open_shop()
   tab.type("Slowdown", "5")
-  tab.type("Service", "Cart")
-  tab.type("Errors", "50")
+  give_errors(tab, "Cart", 50)
   var named = Set<Text>()
   for _ in 0..10 {
     wait(1s)
@@ -106,10 +102,7 @@ test "the console doesn't say that there are no customers while they're all wait
   tab.type("Timeout", "3000")
   tab.type("Retries", "4")
   tab.click("Back off")
-  for service in ["Product DB", "Sessions"] {
-    tab.type("Service", service)
-    tab.type("Errors", "100")
-  }
+  for service in ["Product DB", "Sessions"] { give_errors(tab, service, 100) }
 
   tab.type("Customers", "30")
   wait(3s)
@@ -129,7 +122,7 @@ test "after a repair, the console, the map and the trees name the storm, until t
   expect tab.count(css(".service.cause")) == 0 and tab.count(css(".storm")) == 1
   expect text_of(tab, "#service-product_db .storm") == "Retry storm"
   expect tab.is_visible("Product DB, symptom, retry storm")
-  tab.click(css(".requests tbody tr:first-child button"))
+  open_top_request(tab)
   expect text_of(tab, ".story").ends_with(": Retry storm at Product DB.")
   tab.click("Close")
 
@@ -206,8 +199,7 @@ test "behind a breaker, a timeout's evidence gives the slowed work whenever ther
   tab.type("Timeout", "200")
   wait(10s)
   expect number_in(tab, ".checkouts") >= 90
-  tab.type("Service", "Checkout")
-  tab.type("Slowdown", "4")
+  slow_down(tab, "Checkout", 4)
   wait(10s)
   var seconds_with_work = 0
   for _ in 0..30 {

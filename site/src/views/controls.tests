@@ -1,6 +1,7 @@
 import test_tabs { BrowserTab, css, wait }
 import ../helpers {
-  attribute_of, give_errors, leading_number, number_in, numbers_in, open_shop, open_storm, text_of,
+  attribute_of, give_errors, leading_number, number_in, numbers_in, open_shop, open_storm,
+  open_top_request, text_of,
 }
 
 with test_tabs
@@ -141,7 +142,7 @@ test "a spent budget shows in the console, the trees and the map, and is filled 
   expect 28 <= numbers_in(tab, ".finding li")[2] <= 36
   expect text_of(tab, "#service-product_db .amplification") == "1.2×"
 
-  tab.click(css(".requests tbody tr:first-child button"))
+  open_top_request(tab)
   expect tab.texts(css(".refusal")) == ["No retry: budget spent"]
   expect tab.texts(css(".callee, .refusal")).last() == "No retry: budget spent"
   expect tab.texts(css(".figures dd"))[0] == "{tab.count(css(".callee"))}"

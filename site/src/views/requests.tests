@@ -1,5 +1,5 @@
 import test_tabs { BrowserTab, css, wait }
-import ../helpers { leading_number, open_shop }
+import ../helpers { give_errors, leading_number, open_shop, open_top_request, top_link }
 
 with test_tabs
 
@@ -28,8 +28,7 @@ test "the totals account for every request, through a storm and after it" {
 test "each request is listed under its outcome, with the calls that it made" {
   tab = open_shop()
   expect tab.is_visible("No request has failed yet. Slow something down.")
-  tab.type("Service", "Sessions")
-  tab.type("Errors", "100")
+  give_errors(tab, "Sessions", 100)
   wait(4s)
 
   // One call to the gateway, three to the cart and nine to the sessions.
@@ -97,18 +96,16 @@ test "however the keyboard moves about in the list, it comes back to the same ro
   expect focused_row(tab) == row and column(tab, 1) == held
 }
 
-const top_row = ".requests tbody tr:first-child button"
-
-fn click_top_request() -> BrowserTab {
+fn shop_with_clicked_tree() -> BrowserTab {
   tab = open_shop()
   tab.type("Drill", "5. Save the carts")
-  tab.click(css(top_row))
+  open_top_request(tab)
   tab
 }
 
 test "the list moves on after a clicked tree is closed with Escape" {
   set_time_limit(120s)
-  tab = click_top_request()
+  tab = shop_with_clicked_tree()
   clicked = column(tab, 1)[0]
   tab.press("escape")
   tab.hover("Pause")
@@ -138,7 +135,7 @@ test "however a clicked tree is closed, only the pointer holds the list" {
   tab = tab_into_list()
 
   // The row that's clicked may be the one that has the keyboard's focus.
-  tab.click(css(each(top_row, ".requests tbody button:focus")))
+  tab.click(css(each(top_link, ".requests tbody button:focus")))
   match each("escape", "enter", "space", "click") {
     "click" => tab.click("Close")
     key => tab.press(key)
@@ -156,7 +153,7 @@ test "however a clicked tree is closed, only the pointer holds the list" {
 
 test "after a clicked tree, the keys hold the list again once they're used in it" {
   set_time_limit(180s)
-  tab = click_top_request()
+  tab = shop_with_clicked_tree()
   tab.press("escape")
   match each("within", "forward", "backward", "reopen") {
     "within" => tab.press(each("tab", "shift+tab", "down"))
