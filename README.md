@@ -1,20 +1,52 @@
 # Retry Storm
 
-A practice shift on call for an online shop. Made-up requests travel through twelve services, and
-you watch timeouts and retries turn one slow database into an outage that outlives its cause.
+Retry Storm is a practice shift for an engineer who is new to being on call. Made-up requests travel
+through the twelve services of an online shop, and you watch timeouts and retries turn one slow
+database into an outage that outlives its cause. Then you tune the calls until the shop recovers,
+while a console tells the cause from its symptoms.
 
 It's a web page with no server, written in Stet. Stet's pages are experimental, and this one has
 been tried only in Chromium.
 
-    stet run --watch    # serves it locally, and needs Node 22.15 or later
-    stet test           # runs the tests, some of which need Chromium
-    stet prove          # proves the claims
-    stet release        # writes the site to site/dist
+## Run it
+
+You need Stet, and Node 22.15 or later. In this folder, run:
+
+    stet run --watch
+
+1. Open http://127.0.0.1:8080. The console says "All is well". If the shop has started paused, press
+   **Resume**.
+2. Press **Slow the Product DB**, and wait ten seconds. The console now says "Outage". It names the
+   Product DB as the only cause, and lists six other services as symptoms. The charts show that 0% of
+   customers are served, and that retries have multiplied the database's load about 27 times.
+3. Press **Open a failed request**. Its tree shows that one customer's request became 43 calls, of
+   which 38 came from retries.
+
+From there, the coach at the top leads you out of the storm. Five incidents to solve alone come next,
+and then free play.
+
+## What's proved and what's only tested
+
+Stet's prover shows that these hold for every input:
+
+- The ledger of requests ends each one exactly once, as a success, a failure or a timeout.
+- A call that only passes on a failure from below is never blamed on its own service, and the
+  diagnosis names nothing that has fewer than three failures blamed on it.
+- An open breaker passes only its trial calls.
+- A retry budget grants at most 10 retries plus its share of the first tries that it's told of.
+- While "Checkouts first" is on, a queue gives a free worker to a checkout's call if one is waiting.
+- Neither a call's error nor the time that it loses to its own slow work is ever blamed on a retry
+  storm at its service.
+
+Those proofs cover the parts. For the most part, it's only tested that the simulation uses those parts
+for every call, and that the page draws what they say. So no rule is proved from end to end. Most
+claims take their numbers, such as three trials, from the code's constants, and tests pin those.
+
+Retries, dropping, most of the blame for a queue, the console's evidence, the share of checkouts, the
+other measurements, the drills and the coach are only tested. [The rules](#the-rules) say just where
+each proof stops.
 
 ## Using it
-
-Press **Slow the Product DB** and follow the coach. Five incidents to solve alone come next, and
-then free play.
 
 - **The map** has a dot for every call. Pick a service to slow it down or give it errors. A dashed
   ring marks a retry storm, and a service shows what's left of its budget while that's on.
@@ -26,21 +58,12 @@ then free play.
 - **The console** names the cause, gives its evidence, and lists the symptoms. A cause is a service,
   a timeout that's too short, or a retry storm at a service.
 - **Click a request** to open its tree of calls, which can go on growing after its customer has left.
-  "Any failed request" means the latest 500, and the latest 50 successes can be opened too.
+  The list has the latest 500 requests that failed or timed out, and the latest 50 successes.
   A refused retry has a line where it would have been, and isn't counted as a call.
 
 At 1280×720, the map, the charts, the first two causes and the controls all fit the window.
 From 320 px wide, every row of a tree can be read in full. On a narrow phone, a row's bars go below
 its words.
-
-## What's proved
-
-The proofs cover the parts: the ledger of requests, a breaker, a budget, a queue and the diagnosis.
-Except where a line below says so, it's only tested that the simulation uses those parts for every
-call, and that the page draws what they say. So no rule is proved from end to end.
-
-Most claims take their numbers, such as three trials, from the code's constants, and tests pin those.
-Retries, dropping, the share of checkouts, the other measurements and the drills are only tested.
 
 ## The rules
 
@@ -264,6 +287,10 @@ some.**
 
 ## The tests
 
+    stet prove      # proves the claims
+    stet test       # runs the tests, some of which need Chromium
+    stet release    # does both in full, and writes the site to site/dist
+
 Random sessions audit every call, and recount the measurements from the trees of calls. Page tests
 read the figures, lists and drawings back.
 
@@ -271,16 +298,33 @@ Twenty-four recorded sessions guard against a change that moves a call by accide
 Each makes random changes from a fixed seed, and sums up the times and the verdict of every call in
 one number. Twelve of them also use budgets and sum up the blame, and none turns on "Checkouts
 first". They show that something has changed, and not which version is right. So record them afresh
-only when a change is meant to move calls or their blame, and say so in its commit. To do that, put
-the numbers that the failing tests print in place of the recorded ones.
+only when a change is meant to move calls or their blame, and say so in its commit. This prints the new
+numbers, to put in place of the old:
+
+    stet eval site/src/sim/world/recorded.tests 'fingerprint(each(Recording.all), each(0..12))'
 
 ## The code
 
-- `site/src/sim/` has the rules, the simulation and the drills, with no vars or views. Start at
-  `world.stet`.
-- `site/src/session.stet` has the page's state.
-- `site/src/views/` has the parts of the page.
+All of it is in `site/src/`, and a file's tests are beside it.
 
-It uses Stet's look, icons, dialog, tabs, data table, tree view and zoomable frame. It leaves out
+- `sim/` has the rules, the simulation and the drills, with no vars or views.
+  - Start at `world.stet`, which has the clock and a call's life. Its parts in `world/` have how
+    requests begin and end (`customers.stet`), the blame for a queue (`holdups.stet`), and a retry's
+    price and pause (`retries.stet`).
+  - `request.stet` has a request's tree of calls. `station.stet` has one service's queue and workers,
+    with its `breaker.stet` and `budget.stet`.
+  - `history.stet` has each second's measurements, `diagnosis.stet` finds the causes in them, and
+    `report.stet` is what the page reads once a second.
+  - `drills.stet` has the coach's steps, and `progress.stet` has how far she has got in them.
+- `session.stet` has the page's state, and `list_hold.stet` has what holds the list of requests still.
+- `app.stet` lays out the page, and `views/` has its parts. The console's sentences are in
+  `views/findings.stet`.
+
+The tests of the running shop are in `sim/world/`, with a file for each subject. They share
+`sim/helpers.tests`, and `sim/world.tests` has the few steps that need a World's private parts. The
+page tests share `helpers.tests`. Keep the spec functions, and the tests' recounts and audits, apart
+from the code that they check, so that one slip can't change both.
+
+The page uses Stet's look, icons, dialog, tabs, data table, tree view and zoomable frame. It leaves out
 extra/panes, since the columns rearrange themselves to fit the window; tooltips and toasts, since
 explanations here stay on the screen; and shortcuts, since nearly every action is a slider or a switch.

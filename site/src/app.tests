@@ -16,6 +16,20 @@ test "the map opens on twelve healthy services, each with its share of the traff
   expect (gateway - below).abs() <= 2
 }
 
+test "the README's example goes as it says, whether or not she begins at once" {
+  set_time_limit(120s)
+  tab = open_shop()
+  wait(each(0s, 4s))
+  expect text_of(tab, ".health") == "All is well"
+  tab.click("Slow the Product DB")
+  wait(10s)
+  expect text_of(tab, ".health") == "Outage" and tab.texts(css(".culprit")) == ["Product DB"]
+  expect tab.count(css(".symptoms li")) == 6 and text_of(tab, "#served .figure") == "0%"
+  expect 25 <= number_in(tab, "#load .figure") <= 29
+  tab.click("Open a failed request")
+  expect tab.texts(css(".figures dd"))[..2] == ["43", "38"]
+}
+
 test "the clock follows the speed, and stops while paused" {
   tab = open_shop()
   tab.set_frame_rate(60)
